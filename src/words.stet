@@ -1,0 +1,60 @@
+// Words, and the editor's rated list of them.
+
+pub const top_rating = 100
+
+// How familiar a word is, from 0 for obscure to 100 for a word that everyone knows.
+pub type Rating = Int where 0 <= it <= top_rating
+
+// A word as it goes into a grid.
+pub type Word = Text where it.size > 0 and it.bytes.all(letter => letter is 'A'..='Z')
+
+// A line of an input file that can't be used.
+pub data BadLine { number: Int, problem: Text }
+
+// Returns a word or a phrase as a grid has it, so "ice cream" becomes ICECREAM.
+pub fn to_word(phrase: Str) -> Word? {
+  letters = phrase.bytes.filter(byte => byte is not ' ' | '-' | '\'')
+  Word.of(try letters.upper_ascii().into_text())
+}
+
+// Returns the lines of a theme file or a word list that aren't blank or comments, with their
+// line numbers.
+pub fn content_lines(text: Str) -> List<(Int, Str)> {
+  var lines = List<(Int, Str)>()
+  for index, line in text.lines() {
+    content = line.trim()
+    if not content.is_empty() and not content.starts_with("#") { lines.push((index + 1, content)) }
+  }
+
+  lines
+}
+
+// The words are in the order that the searches try them: the most familiar first, and
+// alphabetically among equals.
+pub type WordList { pub readonly words: List<Word>, pub readonly ratings: Map<Text, Rating> }
+
+// Reads lines such as "apple;90", and leaves out the words that are rated below `min_rating`.
+pub fn WordList.parse(text: Str, min_rating: Rating = 0) -> WordList {
+  var ratings = Map<Text, Rating>()
+  for (number, line) in content_lines(text) {
+    (word, rating) = parse_line(number, line)
+    ratings[word] = rating
+  }
+
+  ratings.retain((_, rating) => rating >= min_rating)
+  var ranked = ratings.entry_list()
+  ranked.sort_by(entry => (-entry.value, entry.key[..]))
+  WordList { words: ranked.map(entry => Word(entry.key)), ratings }
+}
+
+fn parse_line(number: Int, line: Str) -> (Word, Rating) {
+  (phrase, some(digits)) = line.cut(';')
+    else fail BadLine { number, problem: "expected a word and a rating, as in APPLE;90" }
+  word = to_word(phrase.trim())
+    else fail BadLine { number, problem: "a word must be made of the letters A to Z" }
+  rating = parse_rating(digits.trim())
+    else fail BadLine { number, problem: "a rating must be a whole number from 0 to {top_rating}" }
+  (word, rating)
+}
+
+fn parse_rating(digits: Str) -> Rating? { Rating.of(try digits.parse_digits(10)) }
