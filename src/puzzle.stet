@@ -1,0 +1,145 @@
+// The puzzle to fill: a grid, its numbered slots and its theme entries.
+import ./words { BadLine, Word }
+
+pub const black: u8 = '#'
+pub const blank: u8 = '.'
+
+pub table Direction | letter: Str {
+  across            | "A"
+  down              | "D"
+}
+
+// A run of two or more white squares, which holds one entry.
+pub data Slot { number: Int, direction: Direction, squares: List<Size>, theme: Word? = none }
+
+// Returns the name that a clue list has for the slot, such as 12A.
+pub fn Slot.name(self) -> Text { "{@number}{@direction.letter}" }
+
+// Returns what the slot's squares hold in a grid.
+pub fn Slot.read(self, grid: [u8]) -> List<u8> { @squares.map(square => grid[square]) }
+
+// `squares` has the rows one after another. Each square is black, blank or a theme letter. The
+// slots are in reading order: by number, and across before down.
+pub type Puzzle {
+  pub readonly width: Size,
+  pub readonly squares: List<u8>,
+  pub readonly slots: List<Slot>,
+}
+
+// Reads a grid, which has a line for each row.
+pub fn Puzzle.parse(text: Str) -> Puzzle {
+  rows = text.trim_end().lines().map(line => line.trim())
+  width = (rows.first() else "").size
+  var squares = List<u8>()
+  for index, row in rows {
+    if not row.bytes.all(square => square == black or square == blank) {
+      fail BadLine {
+        number: index + 1,
+        problem: "a grid has only . for white and # for black (letters go in the theme file)",
+      }
+    }
+
+    if row.is_empty() {
+      fail BadLine { number: index + 1, problem: "a row can't be empty" }
+    }
+
+    if row.size != width {
+      fail BadLine { number: index + 1, problem: "every row must be as wide as the first" }
+    }
+
+    squares.extend(row)
+  }
+
+  if not squares.has(blank) {
+    fail BadLine { number: 1, problem: "there are no white squares" }
+  }
+
+  Puzzle { width, squares, slots: find_slots(width, squares) }
+}
+
+fn find_slots(width: Size, squares: [u8]) -> List<Slot> {
+  var slots = List<Slot>(), number = 1
+  for start, square in squares {
+    if square == black { continue }
+
+    var is_numbered = false, is_in_slot = false
+    for direction in Direction.all {
+      if white_neighbor(width, squares, start, direction, -1) is not none {
+        is_in_slot = true
+        continue
+      }
+
+      var run: List<Size> = [start]
+      while white_neighbor(width, squares, run[run.size - 1], direction, 1) is some(next) {
+        run.push(next)
+      }
+
+      if run.size >= 2 {
+        slots.push(Slot { number, direction, squares: run })
+        is_numbered = true
+      }
+    }
+
+    if is_numbered {
+      number += 1
+    } else if not is_in_slot {
+      problem = "the white square in column {start % width + 1} isn't part of any entry"
+      fail BadLine { number: start / width + 1, problem }
+    }
+  }
+
+  slots
+}
+
+// Returns the square that's `step` places from another, unless it's black or off the grid.
+fn white_neighbor(
+  width: Size,
+  squares: [u8],
+  from: Size,
+  direction: Direction,
+  step: Int,
+) -> Size? {
+  if direction is :across and not 0 <= from % width + step < width { return none }
+  neighbor = from
+    + step * match direction {
+      :across => 1
+      :down => width
+    }
+
+  if (try squares.get(neighbor)) == black { none } else { neighbor }
+}
+
+// Places the entries of a theme file, whose lines look like "12A ice cream".
+pub fn Puzzle.add_theme(edit self, text: Str) {
+  for (number, line) in words.content_lines(text) {
+    name = line.words().first() else panic("a content line isn't blank")
+    word = words.to_word(line[name.size..].trim()) else {
+      problem = "expected a slot and a word made of the letters A to Z, as in 1A APPLE"
+      fail BadLine { number, problem }
+    }
+
+    index = @slots.find_where(slot => slot.name().equals_no_case_ascii(name))
+      else fail BadLine { number, problem: "the grid has no slot named {name}" }
+    if @objection(@slots[index], word) is some(problem) { fail BadLine { number, problem } }
+
+    for position, square in @slots[index].squares { @squares[square] = word[position] }
+    @slots[index].theme = word
+  }
+}
+
+// Says why a theme word can't go in a slot, or returns none if it can.
+fn Puzzle.objection(self, slot: Slot, word: Word) -> Text? {
+  if slot.theme is some(other) { return "{slot.name()} already holds {other}" }
+  if @slots.any(other => other.theme == word) { return "{word} is already in the theme" }
+  if word.size != slot.squares.size {
+    return "{slot.name()} has {slot.squares.size} squares, but {word} has {word.size.with_noun("letter", "letters")}"
+  }
+
+  for position, held in slot.read(@squares) {
+    if held != blank and held != word[position] {
+      return "letter {position + 1} of {word} crosses the {Char(held)} of another theme entry"
+    }
+  }
+
+  none
+}
