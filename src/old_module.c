@@ -1,8 +1,9 @@
 // The C side of old_module.stet. It only converts arguments and results. Running out of memory
 // aborts, which Stet reports as a crash of the library.
 // files: old
-// cc: -O2 -Iold old/lexicon.c
+// cc: -O2 -Iold old/lexicon.c old/filler.c
 #include <stdlib.h>
+#include "filler.h"
 #include "lexicon.h"
 #include "stet.h"
 
@@ -29,4 +30,27 @@ static U32List old_module_Lexicon_lookup(Lexicon *self, Bytes pattern) {
   lexicon_cursor cursor = lexicon_find((lexicon *)self, to_string(pattern));
   for (uint32_t id; lexicon_next(&cursor, &id);) stet_push(&ids, id);
   return ids;
+}
+
+static Ending to_ending(filler_status status) {
+  switch (status) {
+    case FILLER_FILLED: return Ending_filled;
+    case FILLER_EXHAUSTED: return Ending_exhausted;
+    case FILLER_OUT_OF_BUDGET: return Ending_out_of_budget;
+    case FILLER_NO_MEMORY: break;
+  }
+  abort();
+}
+
+static Answer old_module_Lexicon_fill(Lexicon *self, Bytes grid, SpanList spans, int64_t budget) {
+  filler_slot *slots = stet_allocate(spans.size * sizeof *slots);
+  for (size_t i = 0; i < spans.size; i++) {
+    Span span = spans.data[i];
+    slots[i] = (filler_slot){span.start, span.step, span.length, span.is_theme};
+  }
+
+  char *squares = to_string(grid);
+  int64_t tries;
+  filler_status status = filler_fill((lexicon *)self, squares, slots, spans.size, budget, &tries);
+  return (Answer){to_ending(status), {(const uint8_t *)squares, grid.size}, tries};
 }

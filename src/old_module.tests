@@ -30,3 +30,32 @@ test "a lookup agrees with a plain scan" (spellings: List<List<Letter>>, pattern
   lexicon = Lexicon.index(listed.map(letters => Word(letters.map(letter => letter.text).join(""))))
   expect look_up(lexicon, pattern.map(letter => letter?.text else ".").join("")) == expected
 }
+
+fn fill(grid: Str, theme: Str, listed: [Word], budget: Size) -> Answer {
+  var puzzle = Puzzle.parse(grid)
+  puzzle.add_theme(theme)
+  fill_in_reading_order(Lexicon.index(listed), puzzle, budget)
+}
+
+const ring = "...\n.#.\n..."
+
+test "the old filler goes in reading order, and backs out of a dead end" {
+  // It tries CAT COW TOP, then CAT COW TEN WIN.
+  expect fill(ring, "", ["CAT", "COW", "TOP", "TEN", "WIN"], 100)
+    == Answer { ending: :filled, grid: copy "CATO#EWIN".bytes, tries: 5 }
+}
+
+test "the old filler uses no word twice, not even a theme word" {
+  expect fill(ring, each("", "1A TOT"), ["TOT", "TAT", "TUT"], 100).ending == :exhausted
+  expect fill(ring, "1A TNT", ["TOT", "TAT", "TUT"], 100).grid == "TNTO#ATUT".bytes
+}
+
+test "the old filler tells a spent budget from a finished search" {
+  listed: List<Word> = ["CAT", "COW", "TOP", "TEN", "WIN"]
+  budget = each(0..5)
+  expect fill(ring, "", listed, budget) is Answer { ending: :out_of_budget, tries, .. }
+    and tries == budget
+  expect fill(ring, "", listed, 5).ending == :filled
+  expect fill(ring, "1A ZIP", listed, 0).ending == :exhausted
+  expect fill("...", "1A ZIP", listed, 0).ending == :filled
+}
