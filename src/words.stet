@@ -8,6 +8,8 @@ pub type Rating = Int where 0 <= it <= top_rating
 // A word as it goes into a grid.
 pub type Word = Text where it.size > 0 and it.bytes.all(letter => letter is 'A'..='Z')
 
+pub data RatedWord { word: Word, rating: Rating }
+
 // A line of an input file that can't be used.
 pub data BadLine { number: Int, problem: Text }
 
@@ -29,22 +31,20 @@ pub fn content_lines(text: Str) -> List<(Int, Str)> {
   lines
 }
 
-// The words are in the order that the searches try them: the most familiar first, and
-// alphabetically among equals.
-pub type WordList { pub readonly words: List<Word>, pub readonly ratings: Map<Text, Rating> }
-
-// Reads lines such as "apple;90", and leaves out the words that are rated below `min_rating`.
-pub fn WordList.parse(text: Str, min_rating: Rating = 0) -> WordList {
-  var ratings = Map<Text, Rating>()
+// Reads lines such as "apple;90", and leaves out the words that are rated below `min_rating`. The
+// words come in the order that the searches try them: the most familiar first, and alphabetically
+// among equals.
+pub fn parse_list(text: Str, min_rating: Rating = 0) -> List<RatedWord> {
+  var ratings = Map<Word, Rating>()
   for (number, line) in content_lines(text) {
     (word, rating) = parse_line(number, line)
     ratings[word] = rating
   }
 
-  ratings.retain((_, rating) => rating >= min_rating)
-  var ranked = ratings.entry_list()
-  ranked.sort_by(entry => (-entry.value, entry.key[..]))
-  WordList { words: ranked.map(entry => Word(entry.key)), ratings }
+  var list = ratings.map((word, rating) => RatedWord { word, rating })
+  list.retain(listed => listed.rating >= min_rating)
+  list.sort_by(listed => (-listed.rating, listed.word[..]))
+  list
 }
 
 fn parse_line(number: Int, line: Str) -> (Word, Rating) {

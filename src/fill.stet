@@ -1,0 +1,79 @@
+// A finished crossword, and the rules that it has to obey whichever search made it.
+import ./puzzle { Puzzle, Slot, blank }
+import ./words { RatedWord, Rating, Word }
+
+// A theme entry has no rating.
+pub data Entry { word: Word, rating: Rating? }
+
+// `entries` has one entry for each of the puzzle's slots, in the same order.
+pub data Fill { grid: List<u8>, entries: List<Entry> }
+
+pub spec fn obeys_rules(fill: Fill, puzzle: Puzzle, list: [RatedWord]) -> Bool {
+  keeps_givens(fill.grid, puzzle)
+    and fill.entries.size == puzzle.slots.size
+    and (every i, slot in puzzle.slots { spells(fill.grid, slot, fill.entries[i].word) })
+    and (every i, slot in puzzle.slots { is_theme_or_listed(fill.entries[i], slot, list) })
+    and has_no_repeat(fill.entries)
+}
+
+// Theme letters and black squares are where they were, and every other square has a letter.
+pub spec fn keeps_givens(grid: [u8], puzzle: Puzzle) -> Bool {
+  grid.size == puzzle.squares.size and every square, given in puzzle.squares {
+    if given == blank { 'A' <= grid[square] <= 'Z' } else { grid[square] == given }
+  }
+}
+
+pub spec fn spells(grid: [u8], slot: Slot, word: Word) -> Bool {
+  word.size == slot.squares.size and every position, square in slot.squares {
+    square < grid.size and grid[square] == word[position]
+  }
+}
+
+pub spec fn is_theme_or_listed(entry: Entry, slot: Slot, list: [RatedWord]) -> Bool {
+  match slot.theme {
+    some(word) => entry.word == word and entry.rating is none
+    none => any listed in list { listed.word == entry.word and entry.rating == listed.rating }
+  }
+}
+
+pub spec fn has_no_repeat(entries: [Entry]) -> Bool {
+  every i in 0..entries.size {
+    every j in 0..i { entries[i].word != entries[j].word }
+  }
+}
+
+// Reads the entries out of a grid that a search has filled. Returns none if it breaks a rule.
+pub fn Fill.check(grid: [u8], puzzle: Puzzle, list: [RatedWord]) -> Fill? {
+  claim if result is some(fill) { fill.grid == grid and obeys_rules(fill, puzzle, list) }
+
+  if grid.size != puzzle.squares.size { return none }
+  for square, given in puzzle.squares {
+    is_right = if given == blank { grid[square] is 'A'..='Z' } else { grid[square] == given }
+    if not is_right { return none }
+  }
+
+  var entries = List<Entry>()
+  for slot in puzzle.slots {
+    entry = try read_entry(grid, slot, list)
+    if entries.any(earlier => earlier.word == entry.word) { return none }
+    entries.push(entry)
+  }
+
+  Fill { grid, entries }
+}
+
+fn read_entry(grid: [u8], slot: Slot, list: [RatedWord]) -> Entry? {
+  letters = slot.read(grid)
+  if slot.theme is some(word) {
+    return if word.bytes == letters { Entry { word, rating: none } } else { none }
+  }
+
+  listed = try list.first_where(each_word => each_word.word.bytes == letters)
+  Entry { word: listed.word, rating: listed.rating }
+}
+
+// Returns the ratings of the filler, which is every entry but the theme's.
+pub fn Fill.ratings(self) -> List<Rating> { @entries.filter_map(entry => entry.rating) }
+
+// Returns the rating of the least familiar filler, or none if every entry is a theme word.
+pub fn Fill.lowest_rating(self) -> Rating? { @ratings().min() }
