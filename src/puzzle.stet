@@ -19,11 +19,13 @@ pub fn Slot.name(self) -> Text { "{@number}{@direction.letter}" }
 pub fn Slot.read(self, grid: [u8]) -> List<u8> { @squares.map(square => grid[square]) }
 
 // `squares` has the rows one after another. Each square is black, blank or a theme letter. The
-// slots are in reading order: by number, and across before down.
+// slots are in reading order: by number, and across before down. `slots_at` has, for each square,
+// the positions in `slots` of those that pass through it.
 pub type Puzzle {
   pub readonly width: Size,
   pub readonly squares: List<u8>,
   pub readonly slots: List<Slot>,
+  pub readonly slots_at: List<List<Size>>,
 }
 
 // Reads a grid, which has a line for each row.
@@ -54,7 +56,13 @@ pub fn Puzzle.parse(text: Str) -> Puzzle {
     fail BadLine { number: 1, problem: "there are no white squares" }
   }
 
-  Puzzle { width, squares, slots: find_slots(width, squares) }
+  slots = find_slots(width, squares)
+  var slots_at = List.filled(squares.size, List<Size>())
+  for index, slot in slots {
+    for square in slot.squares { slots_at[square].push(index) }
+  }
+
+  Puzzle { width, squares, slots, slots_at }
 }
 
 fn find_slots(width: Size, squares: [u8]) -> List<Slot> {

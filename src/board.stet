@@ -1,0 +1,137 @@
+// A fill in progress: the words that each slot could still take, and the letters that each square
+// could still hold. Each narrows the other.
+import ./letters { Letters, all_letters, no_letters }
+import ./puzzle { Puzzle, Slot, blank }
+import ./words { RatedWord }
+
+// A word's position in the word list.
+pub type WordId = u32
+
+// An open slot's candidates are shared between copies of a board, so a copy is cheap, and the
+// search backtracks by dropping one.
+pub type SlotState = theme | open(Frozen<List<WordId>>) | placed(WordId)
+
+pub type Board { pub readonly allowed: List<Letters>, pub readonly slots: List<SlotState> }
+
+// Returns the narrowed board before any choice, or none if some slot is left with no word.
+// `candidates` has a list for each slot, and a theme slot's is ignored.
+pub fn Board.start(puzzle: Puzzle, list: [RatedWord], candidates: [List<WordId>]) -> Board? {
+  var board = Board {
+    allowed: puzzle.squares.map(given => if given == blank {
+      all_letters
+    } else {
+      Letters.only(given)
+    }),
+    slots: List.filled_by(puzzle.slots.size, index => {
+      if puzzle.slots[index].theme is none {
+        SlotState.open(Frozen.of(candidates[index]))
+      } else {
+        SlotState.theme
+      }
+    }),
+  }
+
+  if board.propagate(puzzle, list, List.filled_by(puzzle.slots.size, index => index)) {
+    board
+  } else {
+    none
+  }
+}
+
+// Returns the narrowed board with a word in an open slot, or none if that leaves another slot with
+// no word.
+pub fn Board.after_placing(
+  self,
+  puzzle: Puzzle,
+  list: [RatedWord],
+  index: Size,
+  id: WordId,
+) -> Board? {
+  var board = copy self, stale = List<Size>()
+  board.slots[index] = :placed(id)
+  board.narrow_squares(puzzle, list, index, [id], edit stale)
+  if board.propagate(puzzle, list, stale) { board } else { none }
+}
+
+// Returns the open slot with the fewest candidates, and the first in reading order among equals.
+pub fn Board.tightest_slot(self) -> Size? {
+  index = try @slots.find_min_by(state => (state is not :open(_), state.candidate_count()))
+  if @slots[index] is :open(_) { index } else { none }
+}
+
+pub fn Board.has_placed(self, id: WordId) -> Bool {
+  @slots.any(state => state is :placed(placed) and placed == id)
+}
+
+// Returns the grid with the placed words written in.
+pub fn Board.grid(self, puzzle: Puzzle, list: [RatedWord]) -> List<u8> {
+  var grid = puzzle.squares
+  for index, state in @slots {
+    :placed(id) = state else continue
+    for position, square in puzzle.slots[index].squares { grid[square] = list[id].word[position] }
+  }
+
+  grid
+}
+
+fn SlotState.candidate_count(self) -> Size {
+  if self is :open(candidates) { candidates.value.size } else { 0 }
+}
+
+// Narrows the stale slots, and those that cross any that changed, until nothing changes. Returns
+// false as soon as a slot has no word left.
+fn Board.propagate(edit self, puzzle: Puzzle, list: [RatedWord], take stale: List<Size>) -> Bool {
+  // The shortest lists go first. They're the cheapest to read, and the likeliest to run out.
+  while stale.find_min_by(index => @slots[index].candidate_count()) is some(next) {
+    index = stale.swap_remove(next)
+    :open(candidates) = @slots[index] else continue
+    kept = candidates.value.filter(id => fits(list[id].word, puzzle.slots[index], @allowed))
+    if kept.is_empty() { return false }
+
+    @narrow_squares(puzzle, list, index, kept, edit stale)
+    @slots[index] = :open(Frozen.of(kept))
+  }
+
+  true
+}
+
+fn fits(word: Str, slot: Slot, allowed: [Letters]) -> Bool {
+  for position, square in slot.squares {
+    if not allowed[square].has(word[position]) { return false }
+  }
+
+  true
+}
+
+// Limits a slot's squares to the letters that these words put there. A slot that crosses a square
+// which changed becomes stale.
+fn Board.narrow_squares(
+  edit self,
+  puzzle: Puzzle,
+  list: [RatedWord],
+  index: Size,
+  ids: [WordId],
+  edit stale: List<Size>,
+) {
+  for position, square in puzzle.slots[index].squares {
+    supported = letters_at(position, ids, list, @allowed[square])
+    if supported == @allowed[square] { continue }
+
+    @allowed[square] = supported
+    for crossing in puzzle.slots_at[square] {
+      if crossing != index { stale.push_unique(crossing) }
+    }
+  }
+}
+
+// Returns the letters that the words have at a position. They all fit their slot, so there's no
+// need to read on once every allowed letter has been seen.
+fn letters_at(position: Size, ids: [WordId], list: [RatedWord], allowed: Letters) -> Letters {
+  var seen = no_letters
+  for id in ids {
+    seen = seen.plus(list[id].word[position])
+    if seen == allowed { break }
+  }
+
+  seen
+}

@@ -1,0 +1,56 @@
+// The ring's slots are 1A, 1D, 2D and 3A: its top, left, right and bottom.
+fn ring() -> Puzzle { Puzzle.parse("...\n.#.\n...") }
+
+// Gives each slot its own words, which are separated by spaces.
+fn start(choices: [Str]) -> (List<RatedWord>, Board?) {
+  var list = List<RatedWord>(), candidates = List<List<WordId>>()
+  for choice in choices {
+    first = list.size
+    for word in choice.words() { list.push(RatedWord { word, rating: 50 }) }
+    candidates.push(List.filled_by(list.size - first, offset => u32(first + offset)))
+  }
+
+  board = Board.start(ring(), list, candidates)
+  (list, board)
+}
+
+fn describe(board: Board, list: [RatedWord]) -> Text {
+  board.slots
+    .map(state => match state {
+      :theme => Text("theme")
+      :open(candidates) => candidates.value.map(id => list[id].word).join(" ")
+      :placed(id) => "[{list[id].word}]"
+    })
+    .join(", ")
+}
+
+test "a word with no partner in a crossing slot is dropped before any choice" {
+  (list, some(board)) =
+    start(["CAT DOG ZIP", "COW DIP", "TEN GUT TOO", "WIN PAT PUN"]) else panic("no board")
+  expect describe(board, list) == "CAT DOG, COW DIP, TEN GUT, WIN PAT PUN"
+}
+
+test "a choice narrows the slots that it crosses, and those that they cross" {
+  (list, some(board)) =
+    start(["CAT DOG", "COW DIP", "TEN GUT", "WIN PAT PUN"]) else panic("no board")
+  next = board.after_placing(ring(), list, 0, 0) else panic("CAT fits")
+  expect describe(next, list) == "[CAT], COW, TEN, WIN"
+  expect next.has_placed(0) and not next.has_placed(1)
+  expect next.grid(ring(), list) == "CAT.#....".bytes
+  expect next.tightest_slot() == 1
+}
+
+test "a choice that leaves a distant slot with no word is refused at once" {
+  (list, some(board)) = start(["CAT DOG", "COW DIP", "TEN GUT", "WET PUN"]) else panic("no board")
+  expect board.after_placing(ring(), list, 0, each(0, 1)) is none
+}
+
+test "there's no board if a slot has no word from the start" {
+  expect start(["CAT", "COW", "TEN", each("", "WET")]).1 is none
+}
+
+test "the tightest slot has the fewest candidates" {
+  (_, some(board)) =
+    start(["CAT COT CUT", "COW CAW CHW", "TEN TAN", "WIN WON"]) else panic("no board")
+  expect board.tightest_slot() == 2
+}
