@@ -1,0 +1,73 @@
+import ./model { Sample }
+import ./old_module
+import ./words { Word }
+
+fn attempt(grid: Str, theme: Str, listed: Str, floor: Rating, budget: Size) -> Attempt {
+  var puzzle = Puzzle.parse(grid)
+  puzzle.add_theme(theme)
+  list = words.parse_list(listed)
+  fill_tightest_first(puzzle, list, Lexicon.index(list.map(rated => rated.word)), floor, budget)
+}
+
+fn Sample.attempt(self, floor: Rating, budget: Size) -> Attempt {
+  attempt(@grid_file(), @theme_file(), @list_file(), floor, budget)
+}
+
+const ring = "...\n.#.\n..."
+
+test "the more familiar word is tried first" {
+  expect attempt("...", "", "ant;10\nbee;90", 0, 9).outcome is :filled(fill)
+    and fill.grid == "BEE".bytes
+}
+
+test "a grid that could only be filled by repeating a word is impossible" {
+  expect attempt(ring, each("", "1A TOT"), "tot;1\ntat;1\ntut;1", 0, 100).outcome is :impossible
+}
+
+test "a word that theme entries spell by crossing it has to be in the list" {
+  expect attempt("..\n..", "1A AT\n3A NO", "an;1", 0, 9).outcome is :impossible
+  expect attempt("..\n..", "1A AT\n3A NO", "an;1\nto;1", 0, 9).outcome is :filled(_)
+}
+
+test "a fill is found exactly when the model has one" {
+  var filled = 0, refuted_by_search = 0
+  for seed in 0..300 {
+    sample = Sample.from_seed(u64(seed))
+    fills = sample.all_fills()
+    for floor in [0, 20, 41] {
+      found = sample.attempt(floor, 1_000_000)
+      if fills.any((_, lowest) => lowest >= floor) {
+        expect found.outcome is :filled(fill) and fills[fill.grid.utf8_lossy()] >= floor
+        filled += 1
+      } else {
+        expect found.outcome is :impossible
+        if found.tries > 0 { refuted_by_search += 1 }
+      }
+    }
+  }
+
+  // The samples have to reach both answers for this test to mean anything.
+  expect filled > 100 and refuted_by_search > 100
+}
+
+test "a budget that's too small is reported as that, and one that's just enough will do" (
+  seed: u64,
+) {
+  sample = Sample.from_seed(seed)
+  full = sample.attempt(0, 1_000_000)
+  expect sample.attempt(0, full.tries) == full
+  for budget in 0..min(full.tries, 20) {
+    expect sample.attempt(0, budget) == Attempt { outcome: :out_of_budget, tries: budget }
+  }
+}
+
+test "the old filler agrees with the model too" (seed: u64) {
+  sample = Sample.from_seed(seed)
+  var puzzle = Puzzle.parse(sample.grid_file())
+  puzzle.add_theme(sample.theme_file())
+  lexicon = Lexicon.index(sample.ratings.map((word, _) => Word(word)))
+  answer = old_module.fill_in_reading_order(lexicon, puzzle, 1_000_000)
+  fills = sample.all_fills()
+  expect answer.ending == if fills.is_empty() { :exhausted } else { :filled }
+  expect fills.is_empty() or fills.has(answer.grid.utf8_lossy())
+}
