@@ -1,0 +1,65 @@
+// Runs the old filler and the new search on one puzzle, and decides what to tell the editor.
+import ./fill { Fill, obeys_rules }
+import ./old_module { Lexicon }
+import ./puzzle { Puzzle }
+import ./search { Attempt, Outcome }
+import ./words { RatedWord }
+
+pub data Run { outcome: Outcome, tries: Size, time: Duration }
+
+pub data Comparison { reading_order: Run, tightest_first: Run, verdict: Outcome }
+
+// Each search gets the whole budget, and the same words in the same order.
+pub fn compare(puzzle: Puzzle, list: [RatedWord], budget: Size) -> Comparison {
+  claim if result.verdict is :filled(fill) { obeys_rules(fill, puzzle, list) }
+  claim result.reading_order.tries <= budget and result.tightest_first.tries <= budget
+
+  lexicon = Lexicon.index(list.map(listed => listed.word))
+  reading_order = timed(() => run_old_filler(puzzle, list, lexicon, budget))
+  tightest_first = timed(() => search.fill_tightest_first(puzzle, list, lexicon, 0, budget))
+  Comparison {
+    reading_order,
+    tightest_first,
+    verdict: judge(reading_order.outcome, tightest_first.outcome),
+  }
+}
+
+fn timed(attempt: fn() -> Attempt) -> Run {
+  start = Clock.monotonic()
+  Attempt { outcome, tries } = attempt()
+  Run { outcome, tries, time: Clock.monotonic() - start }
+}
+
+fn run_old_filler(puzzle: Puzzle, list: [RatedWord], lexicon: Lexicon, budget: Size) -> Attempt {
+  answer = old_module.fill_in_reading_order(lexicon, puzzle, budget)
+  outcome: Outcome = match answer.ending {
+    :filled =>
+      :filled(Fill.check(answer.grid, puzzle, list) else panic("the old filler broke a rule"))
+    :exhausted => :impossible
+    :out_of_budget => :out_of_budget
+  }
+
+  Attempt { outcome, tries: answer.tries }
+}
+
+// A fill from either search will do, since it has been checked. But the C code's word that there's
+// no fill can't be checked, so only the new search can call a grid impossible.
+fn judge(from_old: Outcome, from_new: Outcome) -> Outcome {
+  match (from_old, from_new) {
+    (:filled(_), :impossible) | (:impossible, :filled(_)) => panic("the two searches disagree")
+    (:filled(old_fill), :filled(new_fill)) => if is_more_familiar(old_fill, new_fill) {
+      from_old
+    } else {
+      from_new
+    }
+    (:filled(_), :out_of_budget) => from_old
+    else => from_new
+  }
+}
+
+// The least familiar word decides, since one obscure word spoils a puzzle. The total breaks a tie.
+fn is_more_familiar(fill: Fill, other: Fill) -> Bool {
+  (some(lowest), some(other_lowest)) =
+    (fill.lowest_rating(), other.lowest_rating()) else return false
+  lowest > other_lowest or (lowest == other_lowest and fill.ratings().sum() > other.ratings().sum())
+}
