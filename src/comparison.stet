@@ -1,27 +1,40 @@
 // Runs the old filler and the new search on one puzzle, and decides what to tell the editor.
 import ./fill { Fill, obeys_rules }
 import ./old_module { Lexicon }
+import ./polish { Polished, polish }
 import ./puzzle { Puzzle }
 import ./search { Attempt, Outcome }
 import ./words { RatedWord }
 
 pub data Run { outcome: Outcome, tries: Size, time: Duration }
 
-pub data Comparison { reading_order: Run, tightest_first: Run, verdict: Outcome }
+// What the editor is told. A fill comes with the time that it took to polish.
+pub type Verdict = filled(Polished, Duration) | impossible | out_of_budget
 
-// Each search gets the whole budget, and the same words in the same order.
+pub data Comparison { reading_order: Run, tightest_first: Run, verdict: Verdict }
+
+// Both searches get the same words in the same order. Each gets the whole budget, and so does the
+// polishing of the better fill.
 pub fn compare(puzzle: Puzzle, list: [RatedWord], budget: Size) -> Comparison {
-  claim if result.verdict is :filled(fill) { obeys_rules(fill, puzzle, list) }
+  claim if result.verdict is :filled(polished, _) {
+    obeys_rules(polished.fill, puzzle, list) and polished.tries <= budget
+  }
+
   claim result.reading_order.tries <= budget and result.tightest_first.tries <= budget
 
   lexicon = Lexicon.index(list.map(listed => listed.word))
   reading_order = timed(() => run_old_filler(puzzle, list, lexicon, budget))
   tightest_first = timed(() => search.fill_tightest_first(puzzle, list, lexicon, 0, budget))
-  Comparison {
-    reading_order,
-    tightest_first,
-    verdict: judge(reading_order.outcome, tightest_first.outcome),
+
+  start = Clock.monotonic()
+  verdict: Verdict = match judge(reading_order.outcome, tightest_first.outcome) {
+    :filled(first) =>
+      :filled(polish(first, puzzle, list, lexicon, budget), Clock.monotonic() - start)
+    :impossible => :impossible
+    :out_of_budget => :out_of_budget
   }
+
+  Comparison { reading_order, tightest_first, verdict }
 }
 
 fn timed(attempt: fn() -> Attempt) -> Run {

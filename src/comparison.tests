@@ -27,5 +27,5 @@ test "the new search avoids a dead end that the old one walks into" {
   comparison = compare(Puzzle.parse("...\n.#.\n..."), list, 4)
   expect comparison.reading_order.outcome is :out_of_budget
   expect comparison.tightest_first.tries == 4
-  expect comparison.verdict is :filled(fill) and fill.grid == "CATO#EWIN".bytes
+  expect comparison.verdict is :filled(polished, _) and polished.fill.grid == "CATO#EWIN".bytes
 }

@@ -2,10 +2,9 @@
 import cli
 import io
 import system
-import ./comparison
+import ./comparison { Verdict }
 import ./puzzle { Puzzle }
 import ./report { report }
-import ./search { Outcome }
 import ./words { Rating }
 
 // Fills a crossword grid with familiar words, and compares the new search with the old one.
@@ -24,8 +23,8 @@ type BadInput { message: Text }
 const bad_input_code: u8 = 2
 const lost_output_code: u8 = 4
 
-table exit_code(verdict: Outcome) -> u8 {
-  :filled(_)     => 0
+table exit_code(verdict: Verdict) -> u8 {
+  :filled(_, _)  => 0
   :impossible    => 1
   :out_of_budget => 3
 }

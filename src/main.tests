@@ -21,9 +21,12 @@ test "a fill is printed with its entries and the comparison" with scenarios {
     1  CAT      theme    1  COW       90
     3  WIN         50    2  TEN       65
 
+    The least familiar word is rated 50. No fill does better.
+
     Search               Result  Lowest  Average  Words tried  Seconds
     Old: reading order   filled      50     68.3            4    0.000
     New: tightest first  filled      50     68.3            3    0.000
+    Polishing            filled      50     68.3            0    0.000
 
     """
   with_tool(() => {
@@ -43,6 +46,16 @@ test "running out of budget isn't reported as an impossible grid" with scenarios
   with_tool(() => {
     expect run_command("ring list --theme theme --budget 2")
       == CommandResult { exit_code: 3, stdout: expected }
+  })
+}
+
+test "a fill isn't called the best when polishing ran out of budget" with scenarios {
+  with_tool(() => {
+    write_file("choices", "cow;99\ncob;90\ncup;60\ntan;60\nwen;5\nben;10\npen;60")
+    expect run_command("ring choices --theme theme --budget 5").stdout
+      .contains("The least familiar word is rated 10. A larger --budget may do better.")
+    expect run_command("ring choices --theme theme --budget 6").stdout
+      .contains("The least familiar word is rated 60. No fill does better.")
   })
 }
 

@@ -2,13 +2,14 @@
 import unicode
 import ./comparison { Comparison, Run }
 import ./fill { Fill }
+import ./polish { Polished }
 import ./puzzle { Direction, Puzzle }
 import ./words { Rating }
 
 // `min_rating` is the one that the word list was read with.
 pub fn report(comparison: Comparison, puzzle: Puzzle, min_rating: Rating) -> Text {
   verdict = match comparison.verdict {
-    :filled(fill) => "{draw_grid(fill, puzzle)}\n{list_entries(fill, puzzle)}"
+    :filled(polished, _) => describe_fill(polished, puzzle)
     :impossible if min_rating > 0 =>
       "This grid cannot be filled from the words rated {min_rating} or higher.\n"
     :impossible => "This grid cannot be filled from this word list.\n"
@@ -17,6 +18,18 @@ pub fn report(comparison: Comparison, puzzle: Puzzle, min_rating: Rating) -> Tex
   }
 
   "{verdict}\n{compare_runs(comparison)}"
+}
+
+fn describe_fill(polished: Polished, puzzle: Puzzle) -> Text {
+  shown = "{draw_grid(polished.fill, puzzle)}\n{list_entries(polished.fill, puzzle)}"
+  lowest = polished.fill.lowest_rating() else return shown
+  prospects = if polished.is_best {
+    "No fill does better."
+  } else {
+    "A larger --budget may do better."
+  }
+
+  "{shown}\nThe least familiar word is rated {lowest}. {prospects}\n"
 }
 
 fn draw_grid(fill: Fill, puzzle: Puzzle) -> Text {
@@ -57,11 +70,19 @@ fn entry_cells(fill: Fill, puzzle: Puzzle, direction: Direction) -> List<List<Te
 }
 
 fn compare_runs(comparison: Comparison) -> Text {
-  rows: List<List<Text>> = [
+  var rows: List<List<Text>> = [
     ["Search", "Result", "Lowest", "Average", "Words tried", "Seconds"],
     run_cells("Old: reading order", comparison.reading_order),
     run_cells("New: tightest first", comparison.tightest_first),
   ]
+
+  if comparison.verdict is :filled(polished, time) {
+    rows.push(run_cells("Polishing", Run {
+      outcome: :filled(polished.fill),
+      tries: polished.tries,
+      time,
+    }))
+  }
 
   unicode.format_table(rows, [:left, :left, :right, :right, :right, :right])
 }

@@ -1,0 +1,38 @@
+// A first fill often has one obscure word, where the search was cornered. Polishing searches again
+// without any word that's rated so low, for as long as that succeeds.
+import ./fill { Fill, obeys_rules }
+import ./old_module { Lexicon }
+import ./puzzle { Puzzle }
+import ./search
+import ./words { RatedWord, Rating }
+
+// `is_best` says that no fill has a higher lowest rating. It's false if the budget ran out first.
+pub data Polished { fill: Fill, is_best: Bool, tries: Size }
+
+// All the rounds share the one budget.
+pub fn polish(
+  first: Fill,
+  puzzle: Puzzle,
+  list: [RatedWord],
+  lexicon: Lexicon,
+  budget: Size,
+) -> Polished {
+  claim if obeys_rules(first, puzzle, list) { obeys_rules(result.fill, puzzle, list) }
+  claim result.tries <= budget
+
+  var fill = first, tries: Size = 0
+  while next_floor(fill) is some(floor) {
+    attempt = search.fill_tightest_first(puzzle, list, lexicon, floor, budget - tries)
+    tries += attempt.tries
+    match attempt.outcome {
+      :filled(better) => fill = better
+      :impossible => break
+      :out_of_budget => return Polished { fill, is_best: false, tries }
+    }
+  }
+
+  Polished { fill, is_best: true, tries }
+}
+
+// Returns the least that a better fill's words would be rated, or none if there's no such rating.
+fn next_floor(fill: Fill) -> Rating? { Rating.of((try fill.lowest_rating()) + 1) }
