@@ -36,3 +36,10 @@ expect_text err 'no such file or folder'
 
 expect_exit 0 "$PROGRAM" --help
 expect_text out usage
+
+# The example in README.md.
+sample=$(dirname "$0")/../sample
+expect_exit 0 "$PROGRAM" "$sample/grid.txt" "$sample/words.txt" --theme "$sample/theme.txt"
+expect_text out 'S W E E T # #'
+expect_text out '# # T R E A T'
+expect_text out 'The least familiar word is rated 70. No fill does better.'

@@ -1,0 +1,2 @@
+6A sweet
+10A treat
