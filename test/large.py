@@ -1,0 +1,67 @@
+#!/usr/bin/env python3
+"""Runs the built program on a list of 500,000 words, and checks each printed grid by itself."""
+import os
+import random
+import re
+import subprocess
+
+NEWSPAPER = """
+....#.....#....
+....#.....#....
+....#.....#....
+...............
+###....#....###
+......#........
+.....#....#....
+...#.......#...
+....#....#.....
+........#......
+###....#....###
+...............
+....#.....#....
+....#.....#....
+....#.....#....
+""".split()
+
+# With 500 slots, this makes both searches go far deeper than any real puzzle does.
+TALL = [".....", "#####"] * 500
+
+
+def make_ratings():
+    """Returns made-up words with roughly English letter frequencies, rated at random."""
+    rng = random.Random(1)
+    letters = "EEEEEEAAAATTTTOOOIIINNNSSSRRRLLDDHCUMPGBYK"
+    ratings = {}
+    while len(ratings) < 500_000:
+        ratings["".join(rng.choices(letters, k=rng.randint(3, 15)))] = rng.randint(0, 100)
+    return ratings
+
+
+def check(grid, theme, ratings):
+    """`theme` maps a slot's name to its row and its word, which fills that row."""
+    with open("grid", "w") as file:
+        file.write("\n".join(grid))
+    with open("theme", "w") as file:
+        file.writelines(f"{name} {word}\n" for name, (_, word) in theme.items())
+    command = [os.environ["PROGRAM"], "grid", "list", "--theme", "theme", "--budget", "5000"]
+    output = subprocess.run(command, capture_output=True, text=True, check=True).stdout
+
+    rows = [line.replace(" ", "") for line in output.splitlines()[: len(grid)]]
+    assert [re.sub("[A-Z]", ".", row) for row in rows] == grid
+    assert all(rows[row] == word for row, word in theme.values())
+    lines = rows + ["".join(column) for column in zip(*rows)]
+    entries = [entry for line in lines for entry in re.findall("[A-Z]{2,}", line)]
+    assert len(set(entries)) == len(entries)
+    filler = set(entries) - {word for _, word in theme.values()}
+    assert f"least familiar word is rated {min(ratings[word] for word in filler)}." in output
+
+
+def main():
+    ratings = make_ratings()
+    with open("list", "w") as file:
+        file.writelines(f"{word};{rating}\n" for word, rating in ratings.items())
+    check(NEWSPAPER, {"20A": (3, "LARGEPRINTBOOKS")}, ratings)
+    check(TALL, {}, ratings)
+
+
+main()
