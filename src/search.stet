@@ -21,6 +21,7 @@ pub fn fill_tightest_first(
   budget: Size,
 ) -> Attempt {
   claim result.tries <= budget
+  claim if result.outcome is :out_of_budget { result.tries == budget }
   claim if result.outcome is :filled(fill) { obeys_rules(fill, puzzle, list) }
 
   theme_words = puzzle.slots.filter_map(slot => slot.theme)
@@ -37,6 +38,10 @@ pub fn fill_tightest_first(
 }
 
 fn descend(board: Board, puzzle: Puzzle, list: [RatedWord], edit tries_left: Size) -> Outcome {
+  claim tries_left <= old tries_left
+  claim if result is :out_of_budget { tries_left == 0 }
+  claim if result is :filled(fill) { obeys_rules(fill, puzzle, list) }
+
   index = board.tightest_slot() else return :filled(
     Fill.check(board.grid(puzzle, list), puzzle, list) else panic("the search broke a rule")
   )
