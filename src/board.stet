@@ -1,8 +1,9 @@
 // A fill in progress: the words that each slot could still take, and the letters that each square
 // could still hold. Each narrows the other.
+import ./fill { Fill, obeys_rules, spells }
 import ./letters { Letters, all_letters, no_letters }
 import ./puzzle { Puzzle, Slot, blank }
-import ./words { RatedWord }
+import ./words { RatedWord, Word }
 
 // A word's position in the word list.
 pub type WordId = u32
@@ -13,9 +14,58 @@ pub type SlotState = theme | open(Frozen<List<WordId>>) | placed(WordId)
 
 pub type Board { pub readonly allowed: List<Letters>, pub readonly slots: List<SlotState> }
 
+// The fill is legal, and the board hasn't ruled it out. The claims below say that narrowing never
+// loses such a fill, which is why a search that finds nothing proves that there's none.
+pub spec fn Board.admits(self, fill: Fill, puzzle: Puzzle, list: [RatedWord]) -> Bool {
+  obeys_rules(fill, puzzle, list)
+    and allows_grid(@allowed, fill.grid)
+    and @slots.size == fill.entries.size
+    and every index, state in @slots { state.allows(fill.entries[index].word, list) }
+}
+
+pub spec fn allows_grid(allowed: [Letters], grid: [u8]) -> Bool {
+  allowed.size == grid.size and every square, letters in allowed { letters.has(grid[square]) }
+}
+
+pub spec fn SlotState.allows(self, word: Word, list: [RatedWord]) -> Bool {
+  match self {
+    :theme => true
+    :open(candidates) => has_word(candidates.value, word, list)
+    :placed(id) => is_word(id, word, list)
+  }
+}
+
+pub spec fn is_word(id: WordId, word: Word, list: [RatedWord]) -> Bool {
+  id < list.size and list[id].word == word
+}
+
+pub spec fn has_word(ids: [WordId], word: Word, list: [RatedWord]) -> Bool {
+  any id in ids { is_word(id, word, list) }
+}
+
+// Each filler word of the fill is among its slot's candidates.
+pub spec fn covers(
+  candidates: [List<WordId>],
+  fill: Fill,
+  puzzle: Puzzle,
+  list: [RatedWord],
+) -> Bool {
+  candidates.size == puzzle.slots.size
+    and fill.entries.size == puzzle.slots.size
+    and every index, slot in puzzle.slots {
+      if slot.theme is none { has_word(candidates[index], fill.entries[index].word, list) }
+    }
+}
+
 // Returns the narrowed board before any choice, or none if some slot is left with no word.
 // `candidates` has a list for each slot, and a theme slot's is ignored.
 pub fn Board.start(puzzle: Puzzle, list: [RatedWord], candidates: [List<WordId>]) -> Board? {
+  claim every fill: Fill {
+    if obeys_rules(fill, puzzle, list) and covers(candidates, fill, puzzle, list) {
+      result is some(board) and board.admits(fill, puzzle, list)
+    }
+  }
+
   var board = Board {
     allowed: puzzle.squares.map(given => if given == blank {
       all_letters
@@ -47,6 +97,12 @@ pub fn Board.after_placing(
   index: Size,
   id: WordId,
 ) -> Board? {
+  claim every fill: Fill {
+    if @admits(fill, puzzle, list) and is_word(id, fill.entries[index].word, list) {
+      result is some(board) and board.admits(fill, puzzle, list)
+    }
+  }
+
   var board = copy self, stale = List<Size>()
   board.slots[index] = :placed(id)
   board.narrow_squares(puzzle, list, index, [id], edit stale)
@@ -81,8 +137,16 @@ fn SlotState.candidate_count(self) -> Size {
 // Narrows the stale slots, and those that cross any that changed, until nothing changes. Returns
 // false as soon as a slot has no word left.
 fn Board.propagate(edit self, puzzle: Puzzle, list: [RatedWord], take stale: List<Size>) -> Bool {
+  claim every fill: Fill {
+    if (old self).admits(fill, puzzle, list) { result and @admits(fill, puzzle, list) }
+  }
+
   // The shortest lists go first. They're the cheapest to read, and the likeliest to run out.
   while stale.find_min_by(index => @slots[index].candidate_count()) is some(next) {
+    invariant every fill: Fill {
+      if (old self).admits(fill, puzzle, list) { @admits(fill, puzzle, list) }
+    }
+
     index = stale.swap_remove(next)
     :open(candidates) = @slots[index] else continue
     kept = candidates.value.filter(id => fits(list[id].word, puzzle.slots[index], @allowed))
@@ -95,7 +159,11 @@ fn Board.propagate(edit self, puzzle: Puzzle, list: [RatedWord], take stale: Lis
   true
 }
 
-fn fits(word: Str, slot: Slot, allowed: [Letters]) -> Bool {
+fn fits(word: Word, slot: Slot, allowed: [Letters]) -> Bool {
+  claim every grid: List<u8> {
+    if allows_grid(allowed, grid) and spells(grid, slot, word) { result }
+  }
+
   for position, square in slot.squares {
     if not allowed[square].has(word[position]) { return false }
   }
@@ -113,7 +181,20 @@ fn Board.narrow_squares(
   ids: [WordId],
   edit stale: List<Size>,
 ) {
+  claim identical(@slots, old @slots)
+  claim every fill: Fill {
+    if (old self).admits(fill, puzzle, list) and has_word(ids, fill.entries[index].word, list) {
+      allows_grid(@allowed, fill.grid)
+    }
+  }
+
   for position, square in puzzle.slots[index].squares {
+    invariant every fill: Fill {
+      if (old self).admits(fill, puzzle, list) and has_word(ids, fill.entries[index].word, list) {
+        allows_grid(@allowed, fill.grid)
+      }
+    }
+
     supported = letters_at(position, ids, list, @allowed[square])
     if supported == @allowed[square] { continue }
 
@@ -127,8 +208,12 @@ fn Board.narrow_squares(
 // Returns the letters that the words have at a position. They all fit their slot, so there's no
 // need to read on once every allowed letter has been seen.
 fn letters_at(position: Size, ids: [WordId], list: [RatedWord], allowed: Letters) -> Letters {
+  claim result == allowed or every id in ids { result.has(list[id].word[position]) }
+
   var seen = no_letters
-  for id in ids {
+  for at, id in ids {
+    invariant every done in ids[..at] { seen.has(list[done].word[position]) }
+
     seen = seen.plus(list[id].word[position])
     if seen == allowed { break }
   }
