@@ -42,6 +42,12 @@ pub spec fn has_no_repeat(entries: [Entry]) -> Bool {
   }
 }
 
+pub spec fn Fill.is_rated_at_least(self, floor: Int) -> Bool {
+  every entry in @entries {
+    if entry.rating is some(rating) { rating >= floor }
+  }
+}
+
 // Reads the entries out of a grid that a search has filled. Returns none if it breaks a rule.
 pub fn Fill.check(grid: [u8], puzzle: Puzzle, list: [RatedWord]) -> Fill? {
   claim if result is some(fill) { fill.grid == grid and obeys_rules(fill, puzzle, list) }

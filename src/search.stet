@@ -1,9 +1,10 @@
 // The new search. It starts from the old module's lookup, always fills the tightest slot next, and
 // narrows the others after each choice.
-import ./board { Board, WordId }
+import ./board { Board, has_word }
+import ./candidates
 import ./fill { Fill, obeys_rules }
 import ./old_module { Lexicon }
-import ./puzzle { Puzzle, Slot }
+import ./puzzle { Puzzle }
 import ./words { RatedWord, Rating }
 
 // :impossible means that every possibility was ruled out. :out_of_budget says nothing either way.
@@ -23,17 +24,27 @@ pub fn fill_tightest_first(
   claim result.tries <= budget
   claim if result.outcome is :out_of_budget { result.tries == budget }
   claim if result.outcome is :filled(fill) { obeys_rules(fill, puzzle, list) }
+  claim if result.outcome is :impossible {
+    every fill: Fill {
+      not (obeys_rules(fill, puzzle, list) and fill.is_rated_at_least(floor))
+    }
+  }
 
-  theme_words = puzzle.slots.filter_map(slot => slot.theme)
-  candidates = puzzle.slots.map(slot => {
-    lexicon.lookup(slot.read(puzzle.squares))
-      .filter(id => list[id].rating >= floor and not theme_words.has(list[id].word))
-  })
-
-  board = Board.start(puzzle, list, candidates)
-    else return Attempt { outcome: :impossible, tries: 0 }
+  matches = candidates.look_up(puzzle, lexicon)
   var tries_left = budget
-  outcome = descend(board, puzzle, list, edit tries_left)
+  outcome: Outcome = match Board.start(
+    puzzle,
+    list,
+    candidates.usable(matches, puzzle, list, floor),
+  ) {
+    some(board) => descend(board, puzzle, list, edit tries_left)
+    none => :impossible
+  }
+
+  if outcome is :impossible and not candidates.is_complete(matches, puzzle, list) {
+    panic("the old module's lookup is wrong")
+  }
+
   Attempt { outcome, tries: budget - tries_left }
 }
 
@@ -41,13 +52,22 @@ fn descend(board: Board, puzzle: Puzzle, list: [RatedWord], edit tries_left: Siz
   claim tries_left <= old tries_left
   claim if result is :out_of_budget { tries_left == 0 }
   claim if result is :filled(fill) { obeys_rules(fill, puzzle, list) }
+  claim if result is :impossible {
+    every fill: Fill { not board.admits(fill, puzzle, list) }
+  }
 
   index = board.tightest_slot() else return :filled(
     Fill.check(board.grid(puzzle, list), puzzle, list) else panic("the search broke a rule")
   )
 
-  :open(candidates) = board.slots[index] else panic("the tightest slot is an open one")
-  for id in candidates.value {
+  :open(ids) = board.slots[index] else panic("the tightest slot is an open one")
+  for at, id in ids.value {
+    invariant every fill: Fill {
+      if board.admits(fill, puzzle, list) {
+        not has_word(ids.value[..at], fill.entries[index].word, list)
+      }
+    }
+
     if board.has_placed(id) { continue }
     if tries_left == 0 { return :out_of_budget }
 
