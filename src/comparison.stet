@@ -1,7 +1,7 @@
 // Runs the old filler and the new search on one puzzle, and decides what to tell the editor.
 import ./fill { Fill, obeys_rules }
 import ./old_module { Lexicon }
-import ./polish { Polished, polish }
+import ./polish { Polished, is_unbeaten, polish }
 import ./puzzle { Puzzle }
 import ./search { Attempt, Outcome }
 import ./words { RatedWord }
@@ -18,6 +18,14 @@ pub data Comparison { reading_order: Run, tightest_first: Run, verdict: Verdict 
 pub fn compare(puzzle: Puzzle, list: [RatedWord], budget: Size) -> Comparison {
   claim if result.verdict is :filled(polished, _) {
     obeys_rules(polished.fill, puzzle, list) and polished.tries <= budget
+  }
+
+  claim if result.verdict is :filled(polished, _) and polished.is_best {
+    is_unbeaten(polished.fill, puzzle, list)
+  }
+
+  claim if result.verdict is :impossible {
+    every fill: Fill { not obeys_rules(fill, puzzle, list) }
   }
 
   claim result.reading_order.tries <= budget and result.tightest_first.tries <= budget

@@ -9,6 +9,17 @@ import ./words { RatedWord, Rating }
 // `is_best` says that no fill has a higher lowest rating. It's false if the budget ran out first.
 pub data Polished { fill: Fill, is_best: Bool, tries: Size }
 
+// Whatever rating another legal fill's words all reach, this fill's words reach too.
+pub spec fn is_unbeaten(fill: Fill, puzzle: Puzzle, list: [RatedWord]) -> Bool {
+  every other: Fill {
+    every floor: Rating {
+      if obeys_rules(other, puzzle, list) and other.is_rated_at_least(floor) {
+        fill.is_rated_at_least(floor)
+      }
+    }
+  }
+}
+
 // All the rounds share the one budget.
 pub fn polish(
   first: Fill,
@@ -18,6 +29,7 @@ pub fn polish(
   budget: Size,
 ) -> Polished {
   claim if obeys_rules(first, puzzle, list) { obeys_rules(result.fill, puzzle, list) }
+  claim if result.is_best { is_unbeaten(result.fill, puzzle, list) }
   claim result.tries <= budget
 
   var fill = first, tries: Size = 0
