@@ -189,12 +189,6 @@ fn Board.narrow_squares(
   }
 
   for position, square in puzzle.slots[index].squares {
-    invariant every fill: Fill {
-      if (old self).admits(fill, puzzle, list) and has_word(ids, fill.entries[index].word, list) {
-        allows_grid(@allowed, fill.grid)
-      }
-    }
-
     supported = letters_at(position, ids, list, @allowed[square])
     if supported == @allowed[square] { continue }
 
