@@ -13,3 +13,23 @@
 4. "This grid cannot be filled" is said only when no fill exists. Running out of budget is never
    reported that way.
 5. No search tries more words than its budget.
+
+## Other rules
+- An entry is any run of two or more white squares. A square may be in just one entry, but a square
+  in none is an error, and so is a grid with no white squares. Symmetry isn't required.
+- A grid can't hold letters. A theme entry fills its whole slot, and needn't be in the list.
+- A theme entry that's repeated, has the wrong length or clashes with another is an input error,
+  not an impossible grid.
+- A word that theme entries spell by crossing it still has to be in the list.
+- Words are read without regard to case, spaces, hyphens or apostrophes. Any other character outside
+  A to Z is an error. Two entries are the same only if they're spelled the same, so TEN and TENS
+  may both appear.
+- In the word list and the theme file, blank lines and lines that start with # are skipped.
+- A word that's listed twice takes its last rating, so corrections can be added at the end.
+- Both searches try words from the most familiar down, and alphabetically among equals. The same
+  input always gives the same fill.
+- Of two first fills, the better has the higher lowest rating, then the higher total, and otherwise
+  is the new search's. Polishing only raises the lowest rating, and may lower the average.
+- If only the old filler finds a fill within the budget, that one is polished and printed. If it
+  finds that there's none while the new search runs out of budget, the verdict is that the budget
+  ran out, since the C code's word isn't a proof.
