@@ -7,6 +7,7 @@ import ./words { RatedWord, Rating, Word }
 
 // Returns, for each slot, the listed words that have its length and its theme letters.
 pub fn look_up(puzzle: Puzzle, lexicon: Lexicon) -> List<List<WordId>> {
+  // allow(slow-guard): a pattern is a few bytes, and testing them keeps the C code in bounds.
   puzzle.slots.map(slot => lexicon.lookup(slot.read(puzzle.squares)))
 }
 

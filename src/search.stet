@@ -31,12 +31,9 @@ pub fn fill_tightest_first(
   }
 
   matches = candidates.look_up(puzzle, lexicon)
+  usable = candidates.usable(matches, puzzle, list, floor)
   var tries_left = budget
-  outcome: Outcome = match Board.start(
-    puzzle,
-    list,
-    candidates.usable(matches, puzzle, list, floor),
-  ) {
+  outcome: Outcome = match Board.start(puzzle, list, usable) {
     some(board) => descend(board, puzzle, list, edit tries_left)
     none => :impossible
   }
@@ -56,9 +53,10 @@ fn descend(board: Board, puzzle: Puzzle, list: [RatedWord], edit tries_left: Siz
     every fill: Fill { not board.admits(fill, puzzle, list) }
   }
 
-  index = board.tightest_slot() else return :filled(
-    Fill.check(board.grid(puzzle, list), puzzle, list) else panic("the search broke a rule")
-  )
+  index = board.tightest_slot() else {
+    grid = board.grid(puzzle, list)
+    return :filled(Fill.check(grid, puzzle, list) else panic("the search broke a rule"))
+  }
 
   :open(ids) = board.slots[index] else panic("the tightest slot is an open one")
   for at, id in ids.value {
