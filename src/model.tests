@@ -2,15 +2,52 @@
 // to letter the grid, and calls none of the program's code.
 import random
 
-// `theme` is the word for 1 Across, if there is one.
-pub data Sample { rows: List<Text>, theme: Text?, ratings: Map<Text, Int> }
+// This keeps the number of letterings small enough to try them all.
+const max_white_squares = 12
+
+// A run of two or more white squares, each of which is a row and a column.
+pub data Place { number: Int, is_across: Bool, squares: List<(Int, Int)> }
+
+pub fn Place.name(self) -> Text { "{@number}{if @is_across { "A" } else { "D" }}" }
+
+pub fn Place.read(self, rows: [Text]) -> Text {
+  @squares.map(((y, x)) => "{Char(rows[y][x])}").join("")
+}
+
+pub fn Place.crosses(self, other: Place) -> Bool {
+  self != other and @squares.any(square => other.squares.has(square))
+}
+
+// `theme` has the word for some of the places, in no special order.
+pub data Sample { rows: List<Text>, theme: Map<Place, Text>, ratings: Map<Text, Int> }
 
 pub fn Sample.from_seed(seed: u64) -> Sample {
   var rng = random.new(seed)
+  rows = random_grid(edit rng)
+  var ratings = Map<Text, Int>()
+  for length in 2..=5 {
+    for word in spellings(length) {
+      if rng.below(4) > 0 { ratings[word] = 20 * rng.below(6) }
+    }
+  }
+
+  // The theme is read from one lettering, so its words agree where they cross.
+  lettering = lettered(rows, random_word(edit rng, max_white_squares))
+  var shuffled = places(rows), theme = Map<Place, Text>()
+  rng.shuffle(edit shuffled)
+  for place in shuffled.first_items(rng.below(4)) {
+    word = place.read(lettering)
+    if not theme.values().has(word) { theme[place] = word }
+  }
+
+  Sample { rows, theme, ratings }
+}
+
+fn random_grid(edit rng: random.Rng) -> List<Text> {
   loop {
-    width = 2 + rng.below(3)
+    width = 1 + rng.below(5)
     var rows = List<Text>()
-    for _ in 0..2 + rng.below(2) {
+    for _ in 0..1 + rng.below(5) {
       var row = ""
       for _ in 0..width {
         row.add(if rng.below(4) == 0 { "#" } else { "." })
@@ -19,28 +56,23 @@ pub fn Sample.from_seed(seed: u64) -> Sample {
       rows.push(row)
     }
 
-    if not is_proper(rows) { continue }
-
-    var ratings = Map<Text, Int>()
-    for word in spellings(2) + spellings(3) + spellings(4) {
-      if rng.below(4) > 0 { ratings[word] = 20 * rng.below(6) }
-    }
-
-    first_run = rows[0].split('#').list()[0].size
-    themes = spellings(first_run)
-    has_theme = first_run >= 2 and rng.below(2) == 0
-    return Sample {
-      rows,
-      theme: if has_theme { themes[rng.below(themes.size)] } else { none },
-      ratings,
-    }
+    if is_proper(rows) and 4 <= white_count(rows) <= max_white_squares { return rows }
   }
+}
+
+pub fn random_word(edit rng: random.Rng, length: Int) -> Text {
+  var word = ""
+  for _ in 0..length {
+    word.add(if rng.below(2) == 0 { "A" } else { "B" })
+  }
+
+  word
 }
 
 pub fn Sample.grid_file(self) -> Text { @rows.join("\n") }
 
 pub fn Sample.theme_file(self) -> Text {
-  if @theme is some(word) { "1A {word}" } else { "" }
+  @theme.map((place, word) => "{place.name()} {word}\n").join("")
 }
 
 pub fn Sample.list_file(self) -> Text {
@@ -50,48 +82,43 @@ pub fn Sample.list_file(self) -> Text {
 // Returns every legal fill, as its rows joined together, with its filler's lowest rating. That's
 // 100 if it has no filler.
 pub fn Sample.all_fills(self) -> Map<Text, Int> {
+  all_places = places(@rows)
+  filler = all_places.filter(place => not @theme.has(place))
   var fills = Map<Text, Int>()
-  for letters in spellings(@rows.sum(row => row.count("."))) {
-    var rows = List<Text>(), next = 0
-    for row in @rows {
-      var lettered = ""
-      for square in row.chars {
-        lettered.push_char(if square == '#' { square } else { Char(letters[next]) })
-        if square != '#' { next += 1 }
-      }
-
-      rows.push(lettered)
-    }
-
-    entries = runs(rows) + runs(columns(rows))
-    if @theme is some(word) and entries[0] != word { continue }
-    filler = entries[if @theme is none { 0 } else { 1 }..]
-    if Set.of(entries).size == entries.size and filler.all(word => @ratings.has(word)) {
-      fills[rows.join("")] = filler.map(word => @ratings[word]).min() else 100
+  for letters in spellings(white_count(@rows)) {
+    rows = lettered(@rows, letters)
+    if @theme.all((place, word) => place.read(rows) == word)
+        and filler.all(place => @ratings.has(place.read(rows)))
+        and Set.of(all_places.map(place => place.read(rows))).size == all_places.size {
+      fills[rows.join("")] = filler.map(place => @ratings[place.read(rows)]).min() else 100
     }
   }
 
   fills
 }
 
-fn spellings(length: Int) -> List<Text> {
-  if length == 0 {
-    [""]
-  } else {
-    spellings(length - 1).flat_map(start => [start + "A", start + "B"])
-  }
-}
-
-fn columns(rows: [Text]) -> List<Text> {
-  List.filled_by(rows[0].size, column => rows.map(row => "{Char(row[column])}").join(""))
-}
-
-fn runs(lines: [Text]) -> List<Text> {
-  lines.flat_map(line => line.split('#').filter(run => run.size >= 2).map(run => Text(run)))
+// Returns the places by number, and across before down. The squares that begin one are numbered
+// from 1, in reading order.
+pub fn places(rows: [Text]) -> List<Place> {
+  height = rows.size
+  width = rows[0].size
+  across = List.filled_by(height, y => List.filled_by(width, x => (y, x)))
+  down = List.filled_by(width, x => List.filled_by(height, y => (y, x)))
+  runs = (across + down)
+    .flat_map(line => line.split_where(((y, x)) => rows[y][x] == '#').map(run => copy run))
+    .filter(run => run.size >= 2)
+  starts = Set.of(runs.map(run => run[0]))
+  runs
+    .map(run => Place {
+      number: starts.count(start => start <= run[0]),
+      is_across: run[0].0 == run[1].0,
+      squares: run,
+    })
+    .sorted_by(place => (place.number, not place.is_across))
 }
 
 // There's a white square, and each has a white neighbor.
-fn is_proper(rows: [Text]) -> Bool {
+pub fn is_proper(rows: [Text]) -> Bool {
   for y, row in rows {
     for x, square in row.bytes {
       neighbors = [(x - 1, y), (x + 1, y), (x, y - 1), (x, y + 1)]
@@ -101,5 +128,31 @@ fn is_proper(rows: [Text]) -> Bool {
     }
   }
 
-  rows.any(row => row.has('.'))
+  white_count(rows) > 0
+}
+
+fn white_count(rows: [Text]) -> Int { rows.sum(row => row.count(".")) }
+
+// Writes the letters into the white squares, in reading order.
+fn lettered(grid: [Text], letters: Str) -> List<Text> {
+  var rows = List<Text>(), next = 0
+  for row in grid {
+    var line = ""
+    for square in row.chars {
+      line.push_char(if square == '#' { square } else { Char(letters[next]) })
+      if square != '#' { next += 1 }
+    }
+
+    rows.push(line)
+  }
+
+  rows
+}
+
+fn spellings(length: Int) -> List<Text> {
+  if length == 0 {
+    [""]
+  } else {
+    spellings(length - 1).flat_map(start => [start + "A", start + "B"])
+  }
 }

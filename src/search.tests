@@ -1,4 +1,4 @@
-import ./model { Sample }
+import ./model { Place, Sample }
 import ./old_module
 import ./words { Word }
 
@@ -11,6 +11,10 @@ fn attempt(grid: Str, theme: Str, listed: Str, floor: Rating, budget: Size) -> A
 
 fn Sample.attempt(self, floor: Rating, budget: Size) -> Attempt {
   attempt(@grid_file(), @theme_file(), @list_file(), floor, budget)
+}
+
+fn has_crossing(places: [Place]) -> Bool {
+  places.any(place => places.any(other => place.crosses(other)))
 }
 
 const ring = "...\n.#.\n..."
@@ -30,24 +34,29 @@ test "a word that theme entries spell by crossing it has to be in the list" {
 }
 
 test "a fill is found exactly when the model has one" {
-  var filled = 0, refuted_by_search = 0
-  for seed in 0..300 {
+  var filled = List<Sample>(), refuted = List<Sample>()
+  for seed in 0..600 {
     sample = Sample.from_seed(u64(seed))
     fills = sample.all_fills()
     for floor in [0, 20, 41] {
       found = sample.attempt(floor, 1_000_000)
       if fills.any((_, lowest) => lowest >= floor) {
         expect found.outcome is :filled(fill) and fills[fill.grid.utf8_lossy()] >= floor
-        filled += 1
+        filled.push(sample)
       } else {
         expect found.outcome is :impossible
-        if found.tries > 0 { refuted_by_search += 1 }
+        if found.tries > 0 { refuted.push(sample) }
       }
     }
   }
 
-  // The samples have to reach both answers for this test to mean anything.
-  expect filled > 100 and refuted_by_search > 100
+  // Each kind of puzzle has to reach both answers for this test to mean anything.
+  for samples in [filled, refuted] {
+    expect samples.size > 100
+    expect samples.count(sample => sample.rows.size > 3) > 20
+    expect samples.count(sample => sample.theme.any((place, _) => not place.is_across)) > 20
+    expect samples.count(sample => has_crossing(sample.theme.keys())) > 20
+  }
 }
 
 test "a budget that's too small is reported as that, and one that's just enough will do" (
