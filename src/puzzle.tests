@@ -1,3 +1,6 @@
+import random
+import ./model { Sample }
+
 fn describe(puzzle: Puzzle) -> Text {
   puzzle.slots.map(slot => "{slot.name()}={slot.squares}").join(" ")
 }
@@ -10,6 +13,32 @@ test "slots are numbered as in a printed crossword" {
 test "a square may be in only one entry" {
   expect describe(Puzzle.parse("...\r\n.#.\r\n\r\n")) == "1A=[0, 1, 2] 1D=[0, 3] 2D=[2, 5]"
   expect describe(Puzzle.parse(".\n.\n#\n.\n.")) == "1D=[0, 1] 2D=[3, 4]"
+}
+
+test "every grid of up to 12 squares has the model's slots, or is refused as the model refuses it" {
+  for height in 1..=12 {
+    for width in 1..=12 / height {
+      for blacks in 0..1 << (height * width) {
+        rows = grid_from_bits(height, width, blacks)
+        if not model.is_proper(rows) {
+          expect Puzzle.parse(rows.join("\n")) fails BadLine { .. }
+          continue
+        }
+
+        expected = model.places(rows)
+          .map(place => "{place.name()}={place.squares.map(((y, x)) => y * width + x)}")
+        expect describe(Puzzle.parse(rows.join("\n"))) == expected.join(" ")
+      }
+    }
+  }
+}
+
+fn grid_from_bits(height: Int, width: Int, blacks: Int) -> List<Text> {
+  List.filled_by(height, y => {
+    List
+      .filled_by(width, x => if ((blacks >> (y * width + x)) & 1) == 1 { "#" } else { "." })
+      .join("")
+  })
 }
 
 test "a bad grid is reported by its line" {
@@ -44,4 +73,41 @@ test "a theme entry that doesn't fit is refused" {
   bad = each(BadTheme.all)
   var puzzle = Puzzle.parse("...\n.#.\n...")
   expect puzzle.add_theme("1A CAT\n{bad.line}") fails BadLine { number: 2, problem: bad.problem }
+}
+
+test "a theme is refused at its first entry that repeats a word or clashes with another" {
+  var accepted = 0, refused = 0
+  for seed in 0..500 {
+    var rng = random.new(u64(seed))
+    rows = Sample.from_seed(u64(seed)).rows
+    var places = model.places(rows)
+    rng.shuffle(edit places)
+
+    var puzzle = Puzzle.parse(rows.join("\n"))
+    var file = "", used = Set<Text>(), letters = Map<(Int, Int), u8>(), bad_line: Int? = none
+    for index, place in places.first_items(4) {
+      word = model.random_word(edit rng, place.squares.size)
+      file.add("{place.name()} {word}\n")
+      var is_good = not used.has(word)
+      used.add(word)
+      for position, square in place.squares {
+        if letters.get_or_insert(square, word[position]) != word[position] { is_good = false }
+      }
+
+      if not is_good and bad_line is none { bad_line = index + 1 }
+    }
+
+    if bad_line is some(number) {
+      expect puzzle.add_theme(file) fails BadLine { number: number, .. }
+      refused += 1
+    } else {
+      puzzle.add_theme(file)
+      var expected = rows.join("").into_bytes()
+      for (y, x), letter in letters { expected[y * rows[0].size + x] = letter }
+      expect puzzle.squares == expected
+      accepted += 1
+    }
+  }
+
+  expect accepted > 100 and refused > 100
 }
