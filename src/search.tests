@@ -1,4 +1,5 @@
 import ./model { Place, Sample }
+import ./model_searches { Search }
 import ./old_module
 import ./words { Word }
 
@@ -79,4 +80,46 @@ test "the old filler agrees with the model too" (seed: u64) {
   fills = sample.all_fills()
   expect answer.ending == if fills.is_empty() { :exhausted } else { :filled }
   expect fills.is_empty() or fills.has(answer.grid.utf8_lossy())
+}
+
+// Returns a search's fill as its words in reading order, or else why it has none.
+fn Search.summary(self, sample: Sample) -> Text {
+  match @ending {
+    :filled(fill) => model.places(sample.rows).map(place => fill[place]).join(" ")
+    :no_fill => "no fill"
+    :out_of_budget => "out of budget"
+  }
+}
+
+test "the search makes the same choices as a plain one that narrows and takes the tightest slot" {
+  for seed in 0..600 {
+    sample = Sample.from_seed(u64(seed))
+    expected = model_searches.search(sample, :tightest_first, 0, 1_000_000)
+    found = sample.attempt(0, 1_000_000)
+    summary: Text = match found.outcome {
+      :filled(fill) => fill.entries.map(entry => entry.word).join(" ")
+      :impossible => "no fill"
+      :out_of_budget => "out of budget"
+    }
+
+    expect (summary, found.tries) == (expected.summary(sample), expected.tries)
+  }
+}
+
+test "the old filler makes the same choices as a plain one that goes in reading order" {
+  for seed in 0..600 {
+    sample = Sample.from_seed(u64(seed))
+    var puzzle = Puzzle.parse(sample.grid_file())
+    puzzle.add_theme(sample.theme_file())
+    lexicon = Lexicon.index(words.parse_list(sample.list_file()).map(listed => listed.word))
+    expected = model_searches.search(sample, :reading_order, 0, 200)
+    answer = old_module.fill_in_reading_order(lexicon, puzzle, 200)
+    summary: Text = match answer.ending {
+      :filled => puzzle.slots.map(slot => slot.read(answer.grid).utf8_lossy()).join(" ")
+      :exhausted => "no fill"
+      :out_of_budget => "out of budget"
+    }
+
+    expect (summary, answer.tries) == (expected.summary(sample), expected.tries)
+  }
 }

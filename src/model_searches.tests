@@ -1,0 +1,85 @@
+// Plain versions of the two searches, which say which fill each finds and how many words it tries.
+// Like the model that they run on, they call none of the program's code.
+import ./model { Place, Sample }
+
+pub type Method = reading_order | tightest_first
+
+// A fill has the word for every place.
+pub type Ending = filled(Map<Place, Text>) | no_fill | out_of_budget
+
+pub data Search { ending: Ending, tries: Int }
+
+// The words that each place could still take, the most familiar first.
+type Choices = Map<Place, List<Text>>
+
+// Searches among the words that are rated `floor` or higher.
+pub fn search(sample: Sample, method: Method, floor: Int, budget: Int) -> Search {
+  ranked = sample.ratings.keys()
+    .filter(word => sample.ratings[word] >= floor and not sample.theme.values().has(word))
+    .sorted_by(word => (-sample.ratings[word], word[..]))
+  choices = Map.of(model.places(sample.rows), place => {
+    (place, ranked.filter(word => word.size == place.squares.size))
+  })
+
+  var tries = 0
+  ending = extend(sample.theme, choices, method, budget, edit tries)
+  Search { ending, tries }
+}
+
+fn extend(
+  written: Map<Place, Text>,
+  choices: Choices,
+  method: Method,
+  budget: Int,
+  edit tries: Int,
+) -> Ending {
+  open = choices.keys().filter(place => not written.has(place))
+  if open.is_empty() { return :filled(written) }
+
+  var left = matching(choices, written)
+  if method is :tightest_first { left = narrowed(left) }
+  place = match method {
+    :reading_order => open[0]
+    :tightest_first => open.sorted_by(each_place => left[each_place].size)[0]
+  }
+
+  for word in left[place] {
+    if written.values().has(word) { continue }
+    if tries == budget { return :out_of_budget }
+
+    tries += 1
+    var longer = written
+    longer[place] = word
+    ending = extend(longer, choices, method, budget, edit tries)
+    if ending is not :no_fill { return ending }
+  }
+
+  :no_fill
+}
+
+// Keeps the words that agree with the letters that have been written.
+fn matching(choices: Choices, written: Map<Place, Text>) -> Choices {
+  Map.of(choices.keys(), place => {
+    words: List<Text> = if written.get(place) is some(word) { [word] } else { choices[place] }
+    (place, words.filter(word => written.all((other, held) => agree(place, word, other, held))))
+  })
+}
+
+// Drops each word that has no partner in a place that crosses it, until there are none to drop.
+fn narrowed(choices: Choices) -> Choices {
+  fewer = Map.of(choices.keys(), place => {
+    kept = choices[place].filter(word => choices.all((other, partners) => {
+      not place.crosses(other) or partners.any(partner => agree(place, word, other, partner))
+    }))
+
+    (place, kept)
+  })
+
+  if fewer == choices { fewer } else { narrowed(fewer) }
+}
+
+fn agree(place: Place, word: Str, other: Place, other_word: Str) -> Bool {
+  every position, square in place.squares {
+    if other.squares.find(square) is some(there) { word[position] == other_word[there] }
+  }
+}
