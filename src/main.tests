@@ -1,5 +1,8 @@
 // These tests run the real main, and the real C code, on a simulated machine.
 import server/scenarios { CommandResult, run_command, start_command, write_file }
+import ./model { Sample }
+import ./model_report { expected_report }
+import ./model_searches
 
 fn with_tool(scene: fn()) {
   files: List<(Str, [u8])> = [
@@ -70,6 +73,68 @@ test "an impossible grid is reported with the words that it was tried with" with
     expect strict.stdout.starts_with(
       "This grid cannot be filled from the words rated 51 or higher.\n"
     )
+  })
+}
+
+// Runs the command on one of the model's puzzles, and expects all that the model says it prints.
+// What it says about the grid is also compared with the fills that were found by trying them all.
+fn run_against_model(sample: Sample, min_rating: Int, budget: Int) -> Text {
+  write_file("grid", sample.grid_file())
+  write_file("theme", sample.theme_file())
+  write_file("list", sample.list_file())
+  ran = run_command("grid list --theme theme --min-rating {min_rating} --budget {budget}")
+  expected = expected_report(sample, min_rating, budget)
+  expect ran == CommandResult { stdout: expected.stdout, exit_code: expected.exit_code }
+
+  var fills = sample.all_fills()
+  fills.retain((_, lowest) => lowest >= min_rating)
+  if ran.exit_code == 1 { expect fills.is_empty() }
+  if ran.exit_code == 0 {
+    printed = ran.stdout.lines()[..sample.rows.size].join("").replace(" ", "")
+    expect fills.has(printed)
+    if ran.stdout.contains("No fill does better") { expect fills[printed] == fills.values().max() }
+  }
+
+  ran.stdout
+}
+
+table Sighting    | text: Str {
+  best_fill       | "No fill does better."
+  unfinished_fill | "A larger --budget may do better."
+  only_theme      | "filled       -        -"
+  impossible      | "cannot be filled from this word list."
+  too_strict      | "cannot be filled from the words rated 40 or higher."
+  out_of_budget   | "The search budget ran out."
+}
+
+test "the output and the exit code are the model's, whatever the verdict" with scenarios {
+  set_time_limit(120s)
+  with_tool(() => {
+    var outputs = List<Text>()
+    for seed in 0..400 {
+      sample = Sample.from_seed(u64(seed))
+      just_enough = model_searches.search(sample, :tightest_first, 0, 1_000_000).tries
+      for budget in [1_000_000, just_enough, max(just_enough - 1, 0)] {
+        outputs.push(run_against_model(sample, 0, budget))
+      }
+
+      outputs.push(run_against_model(sample, 40, 1_000_000))
+    }
+
+    // Each kind of report has to be reached for this test to mean anything.
+    for sighting in Sighting.all {
+      expect outputs.count(output => output.contains(sighting.text)) >= 5
+    }
+  })
+}
+
+test "the output is the model's for any puzzle, rating and budget" (
+  seed: u64,
+  min_rating: Rating,
+  budget: u8,
+) with scenarios {
+  with_tool(() => {
+    _ = run_against_model(Sample.from_seed(seed), min_rating, budget)
   })
 }
 

@@ -1,0 +1,103 @@
+// What the command should print for one of the model's puzzles, going by README.md and NOTES.md.
+import unicode
+import ./model { Place, Sample }
+import ./model_searches { Ending, Search, search }
+
+pub data Report { stdout: Text, exit_code: u8 }
+
+type Words = Map<Place, Text>
+
+pub fn expected_report(sample: Sample, min_rating: Int, budget: Int) -> Report {
+  from_old = search(sample, :reading_order, min_rating, budget)
+  from_new = search(sample, :tightest_first, min_rating, budget)
+  var rows: List<List<Text>> = [
+    ["Search", "Result", "Lowest", "Average", "Words tried", "Seconds"],
+    search_row(sample, "Old: reading order", from_old),
+    search_row(sample, "New: tightest first", from_new),
+  ]
+
+  var fills = List<Words>()
+  for ending in [from_new.ending, from_old.ending] {
+    if ending is :filled(fill) { fills.push(fill) }
+  }
+
+  fills.sort_by(fill => (-(ratings(sample, fill).min() else 0), -ratings(sample, fill).sum()))
+  var verdict = "The search budget ran out. A fill may still exist, so try a larger --budget.\n"
+  var exit_code: u8 = 3
+  if fills.first() is some(first) {
+    (fill, tries, is_best) = polish(sample, first, budget)
+    rows.push(search_row(sample, "Polishing", Search { ending: :filled(fill), tries }))
+    (verdict, exit_code) = (describe(sample, fill, is_best), 0)
+  } else if from_new.ending is :no_fill {
+    source = if min_rating == 0 {
+      "this word list"
+    } else {
+      "the words rated {min_rating} or higher"
+    }
+
+    (verdict, exit_code) = ("This grid cannot be filled from {source}.\n", 1)
+  }
+
+  comparison = unicode.format_table(rows, [:left, :left, :right, :right, :right, :right])
+  Report { stdout: "{verdict}\n{comparison}", exit_code }
+}
+
+fn ratings(sample: Sample, fill: Words) -> List<Int> {
+  fill.keys().filter(place => not sample.theme.has(place)).map(place => sample.ratings[fill[place]])
+}
+
+// Returns the last fill, the words tried, and whether it was shown to be the best.
+fn polish(sample: Sample, fill: Words, budget: Int) -> (Words, Int, Bool) {
+  lowest = ratings(sample, fill).min() else 100
+  if lowest == 100 { return (fill, 0, true) }
+
+  round = search(sample, :tightest_first, lowest + 1, budget)
+  :filled(better) = round.ending else return (fill, round.tries, round.ending is :no_fill)
+  (best, tries, is_best) = polish(sample, better, budget - round.tries)
+  (best, round.tries + tries, is_best)
+}
+
+fn describe(sample: Sample, fill: Words, is_best: Bool) -> Text {
+  var squares = sample.rows.map(row => row.char_list())
+  for place, word in fill {
+    for position, (y, x) in place.squares { squares[y][x] = Char(word[position]) }
+  }
+
+  grid = squares.map(row => "{row.map(square => "{square}").join(" ")}\n").join("")
+  shown = "{grid}\n{entry_table(sample, fill)}"
+  lowest = ratings(sample, fill).min() else return shown
+  prospects = if is_best { "No fill does better." } else { "A larger --budget may do better." }
+  "{shown}\nThe least familiar word is rated {lowest}. {prospects}\n"
+}
+
+fn entry_table(sample: Sample, fill: Words) -> Text {
+  var rows: List<List<Text>> = [["", "Across", "Rating", "", "", "Down", "Rating"]]
+  var across = 0, down = 0
+  for place in model.places(sample.rows) {
+    if place.is_across { across += 1 } else { down += 1 }
+    (row, column) = if place.is_across { (across, 0) } else { (down, 4) }
+    if row == rows.size { rows.push(List.filled(7, Text(""))) }
+
+    word = fill[place]
+    rows[row][column] = "{place.number}"
+    rows[row][column + 1] = word
+    rows[row][column + 2] = if sample.theme.has(place) { "theme" } else { "{sample.ratings[word]}" }
+  }
+
+  unicode.format_table(rows, [:right, :left, :right, :left, :right, :left, :right])
+}
+
+// No time passes on a simulated machine.
+fn search_row(sample: Sample, name: Str, run: Search) -> List<Text> {
+  tries = run.tries.with_commas()
+  match run.ending {
+    :no_fill => [name, "no fill", "-", "-", tries, "0.000"]
+    :out_of_budget => [name, "out of budget", "-", "-", tries, "0.000"]
+    :filled(fill) => {
+      filler = ratings(sample, fill)
+      lowest = filler.min() else return [name, "filled", "-", "-", tries, "0.000"]
+      average = F64(filler.sum()) / F64(filler.size)
+      [name, "filled", "{lowest}", average.to_fixed(1), tries, "0.000"]
+    }
+  }
+}
