@@ -1,5 +1,6 @@
 // A finished crossword, and the rules that it has to obey whichever search made it.
-import ./puzzle { Puzzle, Slot, blank }
+import ./layout
+import ./puzzle { Direction, Puzzle, Slot, blank }
 import ./words { RatedWord, Rating, Word }
 
 // A theme entry has no rating.
@@ -46,6 +47,24 @@ pub spec fn Fill.is_rated_at_least(self, floor: Int) -> Bool {
   every entry in @entries {
     if entry.rating is some(rating) { rating >= floor }
   }
+}
+
+// The rules speak of slots, but a solver sees only the finished grid. Whichever run of letters she
+// reads in it, across or down, is one of the entries that the rules are about.
+pub proof fn every_run_is_an_entry(
+  fill: Fill,
+  puzzle: Puzzle,
+  list: [RatedWord],
+  direction: Direction,
+  run: [Size],
+) {
+  require obeys_rules(fill, puzzle, list)
+  require layout.is_run(fill.grid, puzzle.width, direction, run)
+  claim any i, slot in puzzle.slots {
+    slot.squares == run and spells(fill.grid, slot, fill.entries[i].word)
+  }
+
+  layout.run_has_slot(puzzle.slots, puzzle.squares, fill.grid, puzzle.width, direction, run)
 }
 
 // Reads the entries out of a grid that a search has filled. Returns none if it breaks a rule.

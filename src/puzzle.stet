@@ -1,4 +1,5 @@
 // The puzzle to fill: a grid, its numbered slots and its theme entries.
+import ./layout { are_numbered, are_the_runs, is_joined, is_run, starts_run, stride }
 import ./words { BadLine, Word }
 
 pub const black: u8 = '#'
@@ -15,6 +16,8 @@ pub data Slot { number: Int, direction: Direction, squares: List<Size>, theme: W
 // Returns the name that a clue list has for the slot, such as 12A.
 pub fn Slot.name(self) -> Text { "{@number}{@direction.letter}" }
 
+pub spec fn Slot.start(self) -> Int { @squares.first() else 0 }
+
 // Returns what the slot's squares hold in a grid.
 pub fn Slot.read(self, grid: [u8]) -> List<u8> { @squares.map(square => grid[square]) }
 
@@ -27,6 +30,8 @@ pub type Puzzle {
   pub readonly slots: List<Slot>,
   pub readonly slots_at: List<List<Size>>,
 }
+  claim are_the_runs(@slots, @squares, @width)
+  claim are_numbered(@slots)
 
 // Reads a grid, which has a line for each row.
 pub fn Puzzle.parse(text: Str) -> Puzzle {
@@ -66,37 +71,71 @@ pub fn Puzzle.parse(text: Str) -> Puzzle {
 }
 
 fn find_slots(width: Size, squares: [u8]) -> List<Slot> {
+  require width > 0
+  claim if succeeds {
+    are_the_runs(result, squares, width) and are_numbered(result)
+  }
+
   var slots = List<Slot>(), number = 1
   for start, square in squares {
-    if square == black { continue }
-
-    var is_numbered = false, is_in_slot = false
-    for direction in Direction.all {
-      if white_neighbor(width, squares, start, direction, -1) is not none {
-        is_in_slot = true
-        continue
-      }
-
-      var run: List<Size> = [start]
-      while white_neighbor(width, squares, run[run.size - 1], direction, 1) is some(next) {
-        run.push(next)
-      }
-
-      if run.size >= 2 {
-        slots.push(Slot { number, direction, squares: run })
-        is_numbered = true
-      }
+    invariant every slot in slots { is_run(squares, width, slot.direction, slot.squares) }
+    invariant layout.has_slots_up_to(slots, squares, width, start)
+    invariant layout.has_neighbors_up_to(squares, width, start)
+    invariant are_numbered(slots)
+    invariant if slots.last() is some(last) {
+      last.start() < start and last.number == number - 1
+    } else {
+      number == 1
     }
 
-    if is_numbered {
+    if square == black { continue }
+
+    count = slots.size
+    if run_from(width, squares, start, :across) is some(run) {
+      slots.push(Slot { number, direction: :across, squares: run })
+    }
+
+    if run_from(width, squares, start, :down) is some(run) {
+      slots.push(Slot { number, direction: :down, squares: run })
+    }
+
+    if slots.size > count {
       number += 1
-    } else if not is_in_slot {
+    } else if not continues_run(width, squares, start, :across)
+        and not continues_run(width, squares, start, :down) {
       problem = "the white square in column {start % width + 1} isn't part of any entry"
       fail BadLine { number: start / width + 1, problem }
     }
   }
 
   slots
+}
+
+// Returns the squares of the run that begins at a white square, if one does.
+fn run_from(width: Size, squares: [u8], start: Size, direction: Direction) -> List<Size>? {
+  require width > 0 and start < squares.size and squares[start] != black
+  claim (result is not none) == starts_run(squares, width, start, direction)
+  claim if result is some(run) { is_run(squares, width, direction, run) and run[0] == start }
+
+  if continues_run(width, squares, start, direction) { return none }
+
+  var run: List<Size> = [start]
+  while white_neighbor(width, squares, run[run.size - 1], direction, 1) is some(next) {
+    invariant run.size > 0 and run[0] == start
+    invariant run[run.size - 1] < squares.size and squares[run[run.size - 1]] != black
+    invariant every i in 1..run.size {
+      is_joined(squares, width, run[i - 1], direction)
+        and run[i] == run[i - 1] + stride(width, direction)
+    }
+
+    run.push(next)
+  }
+
+  if run.size >= 2 { run } else { none }
+}
+
+fn continues_run(width: Size, squares: [u8], square: Size, direction: Direction) -> Bool {
+  white_neighbor(width, squares, square, direction, -1) is not none
 }
 
 // Returns the square that's `step` places from another, unless it's black or off the grid.
@@ -130,9 +169,19 @@ pub fn Puzzle.add_theme(edit self, text: Str) {
       else fail BadLine { number, problem: "the grid has no slot named {name}" }
     if @objection(@slots[index], word) is some(problem) { fail BadLine { number, problem } }
 
-    for position, square in @slots[index].squares { @squares[square] = word[position] }
-    @slots[index].theme = word
+    @place(index, word)
   }
+}
+
+fn Puzzle.place(edit self, index: Size, word: Word) {
+  for position, square in @slots[index].squares {
+    invariant layout.same_blacks(@squares, old @squares)
+
+    @squares[square] = word[position]
+  }
+
+  @slots[index].theme = word
+  proof layout.theme_keeps_layout(old @slots, old @squares, @slots, @squares, @width)
 }
 
 // Says why a theme word can't go in a slot, or returns none if it can.
