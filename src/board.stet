@@ -1,8 +1,8 @@
 // A fill in progress: the words that each slot could still take, and the letters that each square
 // could still hold. Each narrows the other.
-import ./fill { Fill, obeys_rules, spells }
+import ./fill { Fill, obeys_rules }
 import ./letters { Letters, all_letters, no_letters }
-import ./puzzle { Puzzle, Slot, blank }
+import ./puzzle { Puzzle, Slot, blank, spells }
 import ./words { RatedWord, Word }
 
 // A word's position in the word list.

@@ -1,6 +1,6 @@
 // The words that each slot starts with, which come from the old module's lookup.
 import ./board { WordId, covers, has_word }
-import ./fill { Fill, keeps_givens, obeys_rules, spells }
+import ./fill { Fill, obeys_rules }
 import ./old_module { Lexicon }
 import ./puzzle { Puzzle, Slot, blank }
 import ./words { RatedWord, Rating, Word }

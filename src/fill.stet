@@ -1,6 +1,6 @@
 // A finished crossword, and the rules that it has to obey whichever search made it.
 import ./layout
-import ./puzzle { Direction, Puzzle, Slot, blank }
+import ./puzzle { Direction, Puzzle, Slot, blank, spells }
 import ./words { RatedWord, Rating, Word }
 
 // A theme entry has no rating.
@@ -21,12 +21,6 @@ pub spec fn obeys_rules(fill: Fill, puzzle: Puzzle, list: [RatedWord]) -> Bool {
 pub spec fn keeps_givens(grid: [u8], puzzle: Puzzle) -> Bool {
   grid.size == puzzle.squares.size and every square, given in puzzle.squares {
     if given == blank { 'A' <= grid[square] <= 'Z' } else { grid[square] == given }
-  }
-}
-
-pub spec fn spells(grid: [u8], slot: Slot, word: Word) -> Bool {
-  word.size == slot.squares.size and every position, square in slot.squares {
-    square < grid.size and grid[square] == word[position]
   }
 }
 

@@ -21,6 +21,12 @@ pub spec fn Slot.start(self) -> Int { @squares.first() else 0 }
 // Returns what the slot's squares hold in a grid.
 pub fn Slot.read(self, grid: [u8]) -> List<u8> { @squares.map(square => grid[square]) }
 
+pub spec fn spells(grid: [u8], slot: Slot, word: Word) -> Bool {
+  word.size == slot.squares.size and every position, square in slot.squares {
+    square < grid.size and grid[square] == word[position]
+  }
+}
+
 // `squares` has the rows one after another. Each square is black, blank or a theme letter. The
 // slots are in reading order: by number, and across before down. `slots_at` has, for each square,
 // the positions in `slots` of those that pass through it.
@@ -32,6 +38,20 @@ pub type Puzzle {
 }
   claim are_the_runs(@slots, @squares, @width)
   claim are_numbered(@slots)
+  claim shows_theme(@squares, @slots)
+
+// Each theme word is spelled out in its slot, and the grid has no other letters.
+pub spec fn shows_theme(grid: [u8], slots: [Slot]) -> Bool {
+  opaque
+  (every slot in slots {
+    if slot.theme is some(word) { spells(grid, slot, word) }
+  })
+    and every square, given in grid {
+      given == black
+        or given == blank
+        or any slot in slots { slot.theme is not none and slot.squares.has(square) }
+    }
+}
 
 // Reads a grid, which has a line for each row.
 pub fn Puzzle.parse(text: Str) -> Puzzle {
@@ -74,6 +94,10 @@ fn find_slots(width: Size, squares: [u8]) -> List<Slot> {
   require width > 0
   claim if succeeds {
     are_the_runs(result, squares, width) and are_numbered(result)
+  }
+
+  claim if succeeds {
+    every slot in result { slot.theme is none }
   }
 
   var slots = List<Slot>(), number = 1
@@ -158,6 +182,8 @@ fn white_neighbor(
 
 // Places the entries of a theme file, whose lines look like "12A ice cream".
 pub fn Puzzle.add_theme(edit self, text: Str) {
+  claim @width == old @width and layout.same_blacks(@squares, old @squares)
+
   for (number, line) in words.content_lines(text) {
     name = line.words().first() else panic("a content line isn't blank")
     word = words.to_word(line[name.size..].trim()) else {
@@ -174,8 +200,18 @@ pub fn Puzzle.add_theme(edit self, text: Str) {
 }
 
 fn Puzzle.place(edit self, index: Size, word: Word) {
+  proved require index < @slots.size and @has_room(@slots[index], word)
+  claim @slots == (old @slots).with_item_at(index, Slot { ..(old @slots)[index], theme: word })
+  claim @width == old @width and layout.same_blacks(@squares, old @squares)
+
+  spec slot = @slots[index]
+  proof layout.run_rises(@squares, @width, slot.direction, slot.squares)
   for position, square in @slots[index].squares {
     invariant layout.same_blacks(@squares, old @squares)
+    invariant every done in 0..position { @squares[slot.squares[done]] == word[done] }
+    invariant every other, given in old @squares {
+      @squares[other] == given or (given == blank and slot.squares.has(other))
+    }
 
     @squares[square] = word[position]
   }
@@ -184,8 +220,16 @@ fn Puzzle.place(edit self, index: Size, word: Word) {
   proof layout.theme_keeps_layout(old @slots, old @squares, @slots, @squares, @width)
 }
 
+spec fn Puzzle.has_room(self, slot: Slot, word: Word) -> Bool {
+  slot.theme is none and word.size == slot.squares.size and every position, square in slot.squares {
+    square < @squares.size and (@squares[square] == blank or @squares[square] == word[position])
+  }
+}
+
 // Says why a theme word can't go in a slot, or returns none if it can.
 fn Puzzle.objection(self, slot: Slot, word: Word) -> Text? {
+  claim if result is none { @has_room(slot, word) }
+
   if slot.theme is some(other) { return "{slot.name()} already holds {other}" }
   if @slots.any(other => other.theme == word) { return "{word} is already in the theme" }
   if word.size != slot.squares.size {

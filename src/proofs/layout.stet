@@ -68,3 +68,11 @@ proof fn start_decides_run(
 
   prove every i in 0..min(run.size, other.size) { run[i] == other[i] }
 }
+
+// No square is in a run twice.
+pub proof fn run_rises(grid: [u8], width: Int, direction: Direction, run: [Size]) {
+  require width > 0 and is_run(grid, width, direction, run)
+  claim every later in 0..run.size {
+    every earlier in 0..later { run[earlier] < run[later] }
+  }
+}
