@@ -13,6 +13,12 @@ pub type Verdict = filled(Polished, Duration) | impossible | out_of_budget
 
 pub data Comparison { reading_order: Run, tightest_first: Run, verdict: Verdict }
 
+spec fn is_no_worse(verdict: Verdict, outcome: Outcome) -> Bool {
+  if outcome is :filled(first) {
+    verdict is :filled(polished, _) and polished.fill.is_as_familiar_as(first)
+  }
+}
+
 // Both searches get the same words in the same order. Each gets the whole budget, and so does the
 // polishing of the better fill.
 pub fn compare(puzzle: Puzzle, list: [RatedWord], budget: Size) -> Comparison {
@@ -28,6 +34,19 @@ pub fn compare(puzzle: Puzzle, list: [RatedWord], budget: Size) -> Comparison {
     every fill: Fill { not obeys_rules(fill, puzzle, list) }
   }
 
+  claim if result.verdict is :filled(polished, _) and not polished.is_best {
+    polished.tries == budget
+  }
+
+  // A fill that either search found is never lost, and the one that's printed is no more obscure.
+  claim is_no_worse(result.verdict, result.reading_order.outcome)
+  claim is_no_worse(result.verdict, result.tightest_first.outcome)
+
+  claim if result.verdict is :out_of_budget {
+    result.tightest_first.outcome is :out_of_budget and result.tightest_first.tries == budget
+  }
+
+  claim if result.reading_order.outcome is :out_of_budget { result.reading_order.tries == budget }
   claim result.reading_order.tries <= budget and result.tightest_first.tries <= budget
 
   lexicon = Lexicon.index(list.map(listed => listed.word))

@@ -43,6 +43,13 @@ pub spec fn Fill.is_rated_at_least(self, floor: Int) -> Bool {
   }
 }
 
+// Whatever rating the other fill's words all reach, this fill's words reach too.
+pub spec fn Fill.is_as_familiar_as(self, other: Fill) -> Bool {
+  every floor: Rating {
+    if other.is_rated_at_least(floor) { @is_rated_at_least(floor) }
+  }
+}
+
 // The rules speak of slots, but a solver sees only the finished grid. Whichever run of letters she
 // reads in it, across or down, is one of the entries that the rules are about.
 pub proof fn every_run_is_an_entry(
@@ -95,4 +102,11 @@ fn read_entry(grid: [u8], slot: Slot, list: [RatedWord]) -> Entry? {
 pub fn Fill.ratings(self) -> List<Rating> { @entries.filter_map(entry => entry.rating) }
 
 // Returns the rating of the least familiar filler, or none if every entry is a theme word.
-pub fn Fill.lowest_rating(self) -> Rating? { @ratings().min() }
+pub fn Fill.lowest_rating(self) -> Rating? {
+  claim (result is none) == every entry in @entries { entry.rating is none }
+  claim if result is some(lowest) {
+    @is_rated_at_least(lowest) and any entry in @entries { entry.rating == lowest }
+  }
+
+  @ratings().min()
+}

@@ -24,11 +24,13 @@ pub port OldModule {
 
   Lexicon.fill(self, grid: [u8], spans: [Span], budget: Size) readonly -> Answer
     guarded claim result.tries <= budget
+    guarded claim if result.ending is :out_of_budget { result.tries == budget }
 }
 
 // Runs the old filler.
 pub fn fill_in_reading_order(lexicon: Lexicon, puzzle: Puzzle, budget: Size) -> Answer {
   claim result.tries <= budget
+  claim if result.ending is :out_of_budget { result.tries == budget }
 
   spans = puzzle.slots.map(slot => Span {
     start: slot.squares[0],

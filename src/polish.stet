@@ -30,7 +30,9 @@ pub fn polish(
 ) -> Polished {
   claim if obeys_rules(first, puzzle, list) { obeys_rules(result.fill, puzzle, list) }
   claim if result.is_best { is_unbeaten(result.fill, puzzle, list) }
+  claim result.fill.is_as_familiar_as(first)
   claim result.tries <= budget
+  claim result.is_best or result.tries == budget
 
   var fill = first, tries: Size = 0
   while next_floor(fill) is some(floor) {

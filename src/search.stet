@@ -23,7 +23,10 @@ pub fn fill_tightest_first(
 ) -> Attempt {
   claim result.tries <= budget
   claim if result.outcome is :out_of_budget { result.tries == budget }
-  claim if result.outcome is :filled(fill) { obeys_rules(fill, puzzle, list) }
+  claim if result.outcome is :filled(fill) {
+    obeys_rules(fill, puzzle, list) and fill.is_rated_at_least(floor)
+  }
+
   claim if result.outcome is :impossible {
     every fill: Fill {
       not (obeys_rules(fill, puzzle, list) and fill.is_rated_at_least(floor))
@@ -40,6 +43,11 @@ pub fn fill_tightest_first(
 
   if outcome is :impossible and not candidates.is_complete(matches, puzzle, list) {
     panic("the old module's lookup is wrong")
+  }
+
+  // Polishing would go round and round on a fill that's no better than the last.
+  if outcome is :filled(fill) and fill.lowest_rating() is some(lowest) and lowest < floor {
+    panic("the search used a word that's rated too low")
   }
 
   Attempt { outcome, tries: budget - tries_left }
