@@ -1,4 +1,8 @@
+import runtime
+import sim
+import tasks
 import ./fill { Entry }
+import ./old_module { Answer, OldModule }
 import ./words { Rating }
 
 fn rated(ratings: [Rating]) -> Outcome {
@@ -28,4 +32,49 @@ test "the new search avoids a dead end that the old one walks into" {
   expect comparison.reading_order.outcome is :out_of_budget
   expect comparison.tightest_first.tries == 4
   expect comparison.verdict is :filled(polished, _) and polished.fill.grid == "CATO#EWIN".bytes
+}
+
+// Compares the searches on a ring that has just one fill. Returns why the program stopped, if it
+// did.
+fn reason_to_stop() -> Text? {
+  sim.allow_panics(1)
+  _ = tasks.isolated(() => {
+    var puzzle = Puzzle.parse("...\n.#.\n...")
+    puzzle.add_theme("1A CAT")
+    compare(puzzle, words.parse_list("cow;90\nten;60\nwin;50"), 9).verdict
+  }) catch _ {
+    stop = runtime.last_stop() else panic("the task was stopped")
+    return if stop.message.is_empty() { stop.kind } else { stop.message }
+  }
+
+  none
+}
+
+// A broken guarded claim has no message, and its kind of stop is "Ensures".
+table Lie       | ending: old_module.Ending | grid: Str   | tries: Size | reason: Str {
+  unlisted_word | :filled                   | "CATO#EWON" | 3           | "the old filler broke a rule"
+  theme_changed | :filled                   | "COWA#ITEN" | 3           | "the old filler broke a rule"
+  missed_fill   | :exhausted                | ""          | 3           | "the two searches disagree"
+  overspent     | :filled                   | "CATO#EWIN" | 10          | "Ensures"
+  gave_up       | :out_of_budget            | ""          | 8           | "Ensures"
+}
+
+test "the program stops if the old filler's answer is wrong" {
+  expect reason_to_stop() is none
+
+  lie = each(Lie.all)
+  OldModule.fill.answer_next(Answer {
+    ending: lie.ending,
+    grid: copy lie.grid.bytes,
+    tries: lie.tries,
+  })
+
+  expect reason_to_stop() == lie.reason
+}
+
+test "a word that the old lookup misses can't make a grid look impossible" {
+  OldModule.fill.answer_next(Answer { ending: :exhausted, grid: [], tries: 0 })
+  OldModule.lookup.answer_next([])
+  OldModule.lookup.answer_next([])
+  expect reason_to_stop() == "the old module's lookup is wrong"
 }
