@@ -20,7 +20,7 @@ pub spec fn is_joined(grid: [u8], width: Int, square: Int, direction: Direction)
     and (direction is :down or not ends_row(width, square))
 }
 
-spec fn ends_row(width: Int, square: Int) -> Bool { width > 0 and square % width == width - 1 }
+pub spec fn ends_row(width: Int, square: Int) -> Bool { width > 0 and square % width == width - 1 }
 
 pub spec fn starts_run(grid: [u8], width: Int, square: Int, direction: Direction) -> Bool {
   is_joined(grid, width, square, direction)

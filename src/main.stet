@@ -40,6 +40,22 @@ fn load<T: Owned>(file: cli.File, parse: fn(Str) -> T fails words.BadLine) -> T 
 }
 
 fn run(options: Options) -> (Text, u8) {
+  claim comparison.compare.calls.size <= 1
+  claim if succeeds {
+    any comparison.compare(puzzle, list, budget) returned compared {
+      budget == options.budget
+        and (any words.parse_list(_, floor) returned parsed {
+          parsed == list and floor == options.min_rating
+        })
+        and result.0 == report(compared, puzzle, options.min_rating)
+        and match compared.verdict {
+          :filled(_, _) => result.1 == 0
+          :impossible => result.1 == 1
+          :out_of_budget => result.1 == 3
+        }
+    }
+  }
+
   var puzzle = load(options.grid, text => Puzzle.parse(text))
   if options.theme is some(file) { load(file, text => puzzle.add_theme(text)) }
   list = load(options.list, text => words.parse_list(text, options.min_rating))
@@ -49,6 +65,20 @@ fn run(options: Options) -> (Text, u8) {
 }
 
 fn main() -> u8 {
+  claim run.calls.size <= 1
+  claim every run(_) returned ran {
+    result == lost_output_code or (io.printed() == ran.0.bytes and result == ran.1)
+  }
+
+  // Scripts act on these two codes, so nothing else may exit with them.
+  claim if result == 1 {
+    any comparison.compare(_, _, _) returned compared { compared.verdict is :impossible }
+  }
+
+  claim if result == 3 {
+    any comparison.compare(_, _, _) returned compared { compared.verdict is :out_of_budget }
+  }
+
   options = cli.read<Options>("crossfill") catch e { return cli.report(e) }
   (output, code) = run(options) catch bad {
     return io.report(bad_input_code, "crossfill: {system.unquoted_line(bad.message)}")

@@ -1,13 +1,20 @@
 // The text that the editor reads.
 import unicode
 import ./comparison { Comparison, Run }
-import ./fill { Fill }
+import ./fill { Entry, Fill }
+import ./layout
 import ./polish { Polished }
-import ./puzzle { Direction, Puzzle }
+import ./puzzle { Direction, Puzzle, Slot }
 import ./words { Rating }
 
 // `min_rating` is the one that the word list was read with.
 pub fn report(comparison: Comparison, puzzle: Puzzle, min_rating: Rating) -> Text {
+  claim result.starts_with("This grid cannot be filled") == (comparison.verdict is :impossible)
+  claim result.starts_with("The search budget ran out.") == (comparison.verdict is :out_of_budget)
+  claim if comparison.verdict is :filled(polished, _) {
+    result.starts_with(describe_fill(polished, puzzle))
+  }
+
   verdict = match comparison.verdict {
     :filled(polished, _) => describe_fill(polished, puzzle)
     :impossible if min_rating > 0 =>
@@ -17,10 +24,29 @@ pub fn report(comparison: Comparison, puzzle: Puzzle, min_rating: Rating) -> Tex
       "The search budget ran out. A fill may still exist, so try a larger --budget.\n"
   }
 
-  "{verdict}\n{compare_runs(comparison)}"
+  text = "{verdict}\n{compare_runs(comparison)}"
+
+  // The first three bytes tell the verdicts apart.
+  prove match comparison.verdict {
+    :filled(_, _) => text[0] == '\n' or text[1] is ' ' | '\n'
+    :impossible => text[2] == 'i'
+    :out_of_budget => text[2] == 'e'
+  }
+
+  text
 }
 
 fn describe_fill(polished: Polished, puzzle: Puzzle) -> Text {
+  claim begins_with_grid(result, polished.fill.grid, puzzle.width)
+  claim result.size > 2 * polished.fill.grid.size and result[2 * polished.fill.grid.size] == '\n'
+  claim if polished.fill.lowest_rating() is some(lowest) {
+    if polished.is_best {
+      result.ends_with("rated {lowest}. No fill does better.\n")
+    } else {
+      result.ends_with("rated {lowest}. A larger --budget may do better.\n")
+    }
+  }
+
   shown = "{draw_grid(polished.fill, puzzle)}\n{list_entries(polished.fill, puzzle)}"
   lowest = polished.fill.lowest_rating() else return shown
   prospects = if polished.is_best {
@@ -32,10 +58,21 @@ fn describe_fill(polished: Polished, puzzle: Puzzle) -> Text {
   "{shown}\nThe least familiar word is rated {lowest}. {prospects}\n"
 }
 
+// Each square is followed by a space, or by a line break if it ends its row.
+pub spec fn begins_with_grid(text: [u8], grid: [u8], width: Int) -> Bool {
+  text.size >= 2 * grid.size and every square, held in grid {
+    text[2 * square] == held
+      and text[2 * square + 1] == if layout.ends_row(width, square) { '\n' } else { ' ' }
+  }
+}
+
 fn draw_grid(fill: Fill, puzzle: Puzzle) -> Text {
+  claim result.size == 2 * fill.grid.size and begins_with_grid(result, fill.grid, puzzle.width)
+
   var drawing = ""
-  for row in fill.grid.chunks(puzzle.width) {
-    drawing.add("{row.map(square => "{Char(square)}").join(" ")}\n")
+  for square, held in fill.grid {
+    drawing.push(Ascii(held))
+    drawing.push(if square % puzzle.width == puzzle.width - 1 { '\n' } else { ' ' })
   }
 
   drawing
@@ -54,7 +91,25 @@ fn list_entries(fill: Fill, puzzle: Puzzle) -> Text {
   unicode.format_table(rows, [:right, :left, :right, :left, :right, :left, :right])
 }
 
+spec fn shows_entry(cells: [Text], slot: Slot, entry: Entry) -> Bool {
+  cells.size == 3
+    and cells[0] == "{slot.number}"
+    and cells[1] == entry.word
+    and match entry.rating {
+      some(rating) => cells[2] == "{rating}"
+      none => cells[2] == "theme"
+    }
+}
+
 fn entry_cells(fill: Fill, puzzle: Puzzle, direction: Direction) -> List<List<Text>> {
+  claim result.size == puzzle.slots.count(slot => slot.direction == direction)
+  claim every index, slot in puzzle.slots {
+    if slot.direction == direction {
+      index < fill.entries.size
+        and any cells in result { shows_entry(cells, slot, fill.entries[index]) }
+    }
+  }
+
   var rows = List<List<Text>>()
   for index, slot in puzzle.slots {
     if slot.direction != direction { continue }
@@ -88,6 +143,8 @@ fn compare_runs(comparison: Comparison) -> Text {
 }
 
 fn run_cells(name: Str, run: Run) -> List<Text> {
+  claim result.size == 6 and (result[1] == "no fill") == (run.outcome is :impossible)
+
   (ending, ratings) = match run.outcome {
     :filled(fill) => ("filled", fill.ratings())
     :impossible => ("no fill", List<Rating>())
