@@ -55,6 +55,12 @@ pub spec fn shows_theme(grid: [u8], slots: [Slot]) -> Bool {
 
 // Reads a grid, which has a line for each row.
 pub fn Puzzle.parse(text: Str) -> Puzzle {
+  claim if succeeds {
+    result.squares == text.trim_end().lines().flat_map(line => line.trim().bytes)
+      and (every line in text.trim_end().lines() { line.trim().size == result.width })
+      and every slot in result.slots { slot.theme is none }
+  }
+
   rows = text.trim_end().lines().map(line => line.trim())
   width = (rows.first() else "").size
   var squares = List<u8>()
@@ -183,20 +189,40 @@ fn white_neighbor(
 // Places the entries of a theme file, whose lines look like "12A ice cream".
 pub fn Puzzle.add_theme(edit self, text: Str) {
   claim @width == old @width and layout.same_blacks(@squares, old @squares)
+  claim if succeeds {
+    @slots.count(slot => slot.theme is not none)
+      == (old @slots).count(slot => slot.theme is not none) + words.content_lines(text).size
+  }
+
+  claim if succeeds {
+    every (number, line) in words.content_lines(text) {
+      if parse_theme_line(number, line) returns entry {
+        any slot in @slots {
+          slot.name().equals_no_case_ascii(entry.0) and slot.theme == entry.1
+        }
+      }
+    }
+  }
 
   for (number, line) in words.content_lines(text) {
-    name = line.words().first() else panic("a content line isn't blank")
-    word = words.to_word(line[name.size..].trim()) else {
-      problem = "expected a slot and a word made of the letters A to Z, as in 1A APPLE"
-      fail BadLine { number, problem }
-    }
-
+    (name, word) = parse_theme_line(number, line)
     index = @slots.find_where(slot => slot.name().equals_no_case_ascii(name))
       else fail BadLine { number, problem: "the grid has no slot named {name}" }
     if @objection(@slots[index], word) is some(problem) { fail BadLine { number, problem } }
 
     @place(index, word)
   }
+}
+
+// Returns the slot's name and its word.
+fn parse_theme_line(number: Int, line: Str) -> (Str, Word) {
+  name = line.words().first() else panic("a content line isn't blank")
+  word = words.to_word(line[name.size..].trim()) else {
+    problem = "expected a slot and a word made of the letters A to Z, as in 1A APPLE"
+    fail BadLine { number, problem }
+  }
+
+  (name, word)
 }
 
 fn Puzzle.place(edit self, index: Size, word: Word) {

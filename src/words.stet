@@ -35,10 +35,51 @@ pub fn content_lines(text: Str) -> List<(Int, Str)> {
 // words come in the order that the searches try them: the most familiar first, and alphabetically
 // among equals.
 pub fn parse_list(text: Str, min_rating: Rating = 0) -> List<RatedWord> {
+  claim if succeeds {
+    every listed in result {
+      listed.rating >= min_rating and last_rating(content_lines(text), listed.word) == listed.rating
+    }
+  }
+
+  claim if succeeds {
+    every word: Word {
+      if last_rating(content_lines(text), word) is some(rating) and rating >= min_rating {
+        any listed in result { listed.word == word }
+      }
+    }
+  }
+
   var ratings = Map<Word, Rating>()
-  for (number, line) in content_lines(text) {
+  lines = content_lines(text)
+  for at, (number, line) in lines {
+    invariant every any_word: Word { ratings.get(any_word) == last_rating(lines[..at], any_word) }
+
     (word, rating) = parse_line(number, line)
     ratings[word] = rating
+  }
+
+  rank(ratings, min_rating)
+}
+
+// The rating on the last line that has the word, if any has.
+spec fn last_rating(lines: [(Int, Str)], word: Word) -> Rating? {
+  (number, line) = lines.last() else return none
+  if parse_line(number, line) returns parsed and parsed.0 == word {
+    parsed.1
+  } else {
+    last_rating(lines[..lines.size - 1], word)
+  }
+}
+
+fn rank(ratings: Map<Word, Rating>, min_rating: Rating) -> List<RatedWord> {
+  claim every listed in result {
+    ratings.get(listed.word) == listed.rating and listed.rating >= min_rating
+  }
+
+  claim every word, rating in ratings {
+    if rating >= min_rating {
+      any listed in result { listed.word == word }
+    }
   }
 
   var list = ratings.map((word, rating) => RatedWord { word, rating })
