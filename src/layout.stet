@@ -4,17 +4,17 @@ part proofs/layout
 
 import ./puzzle { Direction, Slot, black }
 
-pub spec fn is_white(grid: [u8], square: Int) -> Bool {
+spec fn is_white(grid: [u8], square: Int) -> Bool {
   0 <= square < grid.size and grid[square] != black
 }
 
 // How far it is from a square to the next one.
-pub spec fn stride(width: Int, direction: Direction) -> Int {
+spec fn stride(width: Int, direction: Direction) -> Int {
   if direction is :across { 1 } else { width }
 }
 
 // The square and the next one are both white, and the edge of the grid isn't between them.
-pub spec fn is_joined(grid: [u8], width: Int, square: Int, direction: Direction) -> Bool {
+spec fn is_joined(grid: [u8], width: Int, square: Int, direction: Direction) -> Bool {
   is_white(grid, square)
     and is_white(grid, square + stride(width, direction))
     and (direction is :down or not ends_row(width, square))
@@ -66,7 +66,7 @@ spec fn has_slot_for(
   }
 }
 
-pub spec fn has_neighbors_up_to(grid: [u8], width: Int, end: Int) -> Bool {
+spec fn has_neighbors_up_to(grid: [u8], width: Int, end: Int) -> Bool {
   every square in 0..end {
     if is_white(grid, square) {
       has_neighbor(grid, width, square, :across) or has_neighbor(grid, width, square, :down)

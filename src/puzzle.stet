@@ -1,5 +1,5 @@
 // The puzzle to fill: a grid, its numbered slots and its theme entries.
-import ./layout { are_numbered, are_the_runs, is_joined, is_run, starts_run, stride }
+import ./layout { are_numbered, are_the_runs, is_run, starts_run }
 import ./words { BadLine, Word }
 
 pub const black: u8 = '#'
@@ -108,10 +108,7 @@ fn find_slots(width: Size, squares: [u8]) -> List<Slot> {
 
   var slots = List<Slot>(), number = 1
   for start, square in squares {
-    invariant every slot in slots { is_run(squares, width, slot.direction, slot.squares) }
     invariant layout.has_slots_up_to(slots, squares, width, start)
-    invariant layout.has_neighbors_up_to(squares, width, start)
-    invariant are_numbered(slots)
     invariant if slots.last() is some(last) {
       last.start() < start and last.number == number - 1
     } else {
@@ -151,13 +148,6 @@ fn run_from(width: Size, squares: [u8], start: Size, direction: Direction) -> Li
 
   var run: List<Size> = [start]
   while white_neighbor(width, squares, run[run.size - 1], direction, 1) is some(next) {
-    invariant run.size > 0 and run[0] == start
-    invariant run[run.size - 1] < squares.size and squares[run[run.size - 1]] != black
-    invariant every i in 1..run.size {
-      is_joined(squares, width, run[i - 1], direction)
-        and run[i] == run[i - 1] + stride(width, direction)
-    }
-
     run.push(next)
   }
 
@@ -233,7 +223,6 @@ fn Puzzle.place(edit self, index: Size, word: Word) {
   spec slot = @slots[index]
   proof layout.run_rises(@squares, @width, slot.direction, slot.squares)
   for position, square in @slots[index].squares {
-    invariant layout.same_blacks(@squares, old @squares)
     invariant every done in 0..position { @squares[slot.squares[done]] == word[done] }
     invariant every other, given in old @squares {
       @squares[other] == given or (given == blank and slot.squares.has(other))

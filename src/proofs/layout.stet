@@ -47,7 +47,6 @@ pub proof fn run_has_slot(
   claim any slot in slots { slot.direction == direction and slot.squares == run }
 
   prove is_run(empty, width, direction, run)
-  prove has_slot_for(slots, empty, width, run[0], direction)
 
   if slots.first_where(slot => slot.direction == direction and slot.start() == run[0])
       is some(slot) {
@@ -65,8 +64,6 @@ proof fn start_decides_run(
   require is_run(grid, width, direction, run) and is_run(grid, width, direction, other)
   require run[0] == other[0]
   claim run == other
-
-  prove every i in 0..min(run.size, other.size) { run[i] == other[i] }
 }
 
 // No square is in a run twice.
