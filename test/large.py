@@ -55,6 +55,11 @@ def check(grid, theme, ratings):
     filler = set(entries) - {word for _, word in theme.values()}
     assert f"least familiar word is rated {min(ratings[word] for word in filler)}." in output
 
+    table = output.split("\n\n")[1]
+    listed = re.findall(r"\d+ +([A-Z]{2,}) +(\w+)", table)
+    expected = [(word, str(ratings[word]) if word in filler else "theme") for word in entries]
+    assert sorted(listed) == sorted(expected)
+
 
 def main():
     ratings = make_ratings()
