@@ -12,7 +12,9 @@
 3. Theme letters and black squares never move.
 4. "This grid cannot be filled" is said only when no fill exists. Running out of budget is never
    reported that way.
-5. No search tries more words than its budget.
+5. No search tries more words than its budget, and none blames the budget until it's all spent.
+6. A fill that either search finds is never lost. The printed fill's lowest rating is at least as
+   high.
 
 ## Other rules
 - An entry is any run of two or more white squares. A square may be in just one entry, but a square

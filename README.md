@@ -60,27 +60,49 @@ The sample takes a few milliseconds. With 500,000 made-up words and the default 
 grid took 10 seconds and 80 MB, and a 7 by 7 with no black squares took 17 seconds.
 
 ## What you can rely on
-These are about the puzzle and the list as they were read, and the verdict before it's printed.
+The proofs are about runs that end normally. If a check below fails, the program stops with exit
+code 101 and prints no report.
 
 **Proved**
-- When the verdict is that the grid cannot be filled, no legal fill exists. So a spent budget can't
-  be taken for that. This doesn't trust the C code: its lookups are compared with a plain scan of
-  the list before that verdict is given, and the program stops if they differ.
-- When a fill is called the best, no legal fill has a higher lowest rating.
-- The new search and the polishing never count more tries than the budget, and the new search says
-  that the budget ran out only when all of it is spent.
+- The slots are exactly the grid's runs of two or more white squares, numbered in reading order. So
+  every run of letters in a finished grid is one of the entries that are checked.
+- Each theme line's word is spelled out in the slot that it names. The grid has no other letters,
+  and its black squares are those of the grid file.
+- The searches are given just the listed words whose last rating meets `--min-rating`.
+- The report begins "This grid cannot be filled", or the exit code is 1, only when no legal fill
+  exists. So a spent budget can't be taken for that. This doesn't trust the C code: its lookups are
+  compared with a plain scan of the list before that verdict is given.
+- The report begins "The search budget ran out", or the exit code is 3, only when neither search
+  found a fill and the new one spent all of its budget.
+- If either search found a fill, the report begins with the final fill's grid, square for square,
+  and the exit code is 0, unless the output couldn't be written.
+- The sentence below a fill gives its lowest rating. It ends "No fill does better" only when no
+  legal fill has a higher one, and suggests a larger budget only when polishing spent all of it.
+- The new search and the polishing never count more tries than the budget.
 
 **Checked on every run**
+
+It's proved that these checks ensure what they say and that nothing skips them, but not that the
+searches always pass them.
 - Every entry is its slot's theme word or comes from the list, none appears twice, and theme letters
-  and black squares are where they were. It's proved that the check ensures this and that no fill
-  skips it. If either search made a fill that failed it, the program would stop.
-- The old filler reports no more tries than the budget.
+  and black squares are where they were.
+- Each round of polishing uses no word below the rating that it asked for. From that it's proved
+  that the printed fill's lowest rating is at least that of both first fills.
+- The old filler reports no more tries than the budget, and all of it if it says that it ran out.
 
 **Only tested**
-- Reading the files, finding and numbering the slots, applying `--min-rating`, and the printed
-  report and exit code.
+- Reading the options and the files, and handing the grid and the theme on to the searches.
+- Telling comments from content, and making a word, a rating or a slot's name out of one line.
+- That good files are accepted, and the messages for bad ones.
+- The two tables in the report. Each entry's number, word and rating are proved to be in the cells
+  that are made for the first, but laying those out is only tested.
 - That the search finds a fill when there is one and the budget allows, that it takes the tightest
-  slot first, and that polishing doesn't stop early or lower the lowest rating.
+  slot and the most familiar word first, and that it counts every try.
 - All of the C code, including a "no fill" in its row of the table. It runs in a sandbox.
+  test/memory.sh runs it and its glue under AddressSanitizer, UBSan and Valgrind, and makes each
+  allocation of a small job fail in turn.
 
-Both searches and the polishing are compared with a model that tries every lettering of tiny grids.
+The tests compare both searches, the polishing and the whole output with a model, on grids of up to
+12 white squares and up to three theme entries, which may go down or cross. The model tries every
+lettering of the grid, and has a plain version of each search. test/large.py checks the printed
+grid and entries of larger puzzles.
