@@ -164,3 +164,13 @@ test "lost output has an exit code of its own" with scenarios {
     expect process.wait_for_exit(1m) == 4
   })
 }
+
+test "a comment doesn't hide the rest of a file whose lines end in CR" with scenarios {
+  with_tool(() => {
+    write_file("mac_theme", "# Pets\r1A cow\r")
+    write_file("mac_list", "# Mine\rcat;99\rcow;90\rten;65\rwin;50\r")
+    write_file("four", "cat;99\ncow;90\nten;65\nwin;50\n")
+    expect run_command("ring four --theme mac_theme").stdout.starts_with("C O W\n")
+    expect run_command("ring mac_list").stdout.starts_with("C A T\n")
+  })
+}
