@@ -1,4 +1,5 @@
 // These tests run the real main, and the real C code, on a simulated machine.
+import random
 import server/scenarios { CommandResult, run_command, start_command, write_file }
 import ./model { Sample }
 import ./model_report { expected_report }
@@ -172,5 +173,50 @@ test "a comment doesn't hide the rest of a file whose lines end in CR" with scen
     write_file("four", "cat;99\ncow;90\nten;65\nwin;50\n")
     expect run_command("ring four --theme mac_theme").stdout.starts_with("C O W\n")
     expect run_command("ring mac_list").stdout.starts_with("C A T\n")
+  })
+}
+
+// These are all that Unicode says must end a line.
+const line_ends: List<Text> = [
+  "\n",
+  "\r\n",
+  "\r",
+  "\u{b}",
+  "\u{c}",
+  "\u{85}",
+  "\u{2028}",
+  "\u{2029}",
+]
+
+fn with_comments(file: Str, edit rng: random.Rng) -> Text {
+  file.lines().map(line => "{"# A note; 1A\n".repeat(rng.below(2))}{line}\n").join("")
+}
+
+// Returns a file that looks the same on the editor's screen.
+fn resaved(file: Str, edit rng: random.Rng) -> Text {
+  "\u{feff}".repeat(rng.below(2))
+    + file.lines().map(line => "{line}{line_ends[rng.below(line_ends.size)]}").join("")
+}
+
+test "the output is the model's, whatever the files' comments and line ends" (seed: u64)
+    with scenarios {
+  with_tool(() => {
+    var rng = random.new(seed)
+    sample = Sample.from_seed(seed)
+    write_file("grid", resaved(sample.grid_file(), edit rng))
+    write_file("theme", resaved(with_comments(sample.theme_file(), edit rng), edit rng))
+    write_file("list", resaved(with_comments(sample.list_file(), edit rng), edit rng))
+    expected = expected_report(sample, 0, 200)
+    expect run_command("grid list --theme theme --budget 200")
+      == CommandResult { stdout: expected.stdout, exit_code: expected.exit_code }
+  })
+}
+
+test "a bad line has the same number, whatever the line ends" with scenarios {
+  line_end = each(line_ends)
+  with_tool(() => {
+    write_file("bad", "# Pets\n\n9D cat\n".replace("\n", line_end))
+    expect run_command("ring list --theme bad")
+      == refusal("bad, line 3: the grid has no slot named 9D")
   })
 }
