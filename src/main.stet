@@ -29,12 +29,22 @@ table exit_code(verdict: Verdict) -> u8 {
   :out_of_budget => 3
 }
 
+// Drops a byte-order mark, and ends each line with LF. `lines` doesn't know the other line ends
+// that a Mac or a word processor may save, so a comment would run on past them.
+fn plain_text(saved: Str) -> Text {
+  var text = saved.trim_prefix("\u{feff}").replace("\r\n", "\n")
+  for line_end in ["\r", "\u{b}", "\u{c}", "\u{85}", "\u{2028}", "\u{2029}"] {
+    text = text.replace(line_end, "\n")
+  }
+
+  text
+}
+
 // Reads a file and parses it, and names the file in any failure.
 fn load<T: Owned>(file: cli.File, parse: fn(Str) -> T fails words.BadLine) -> T {
   text = io.read_text(file.path()) catch e { fail BadInput { message: e.unquoted() } }
 
-  // Some Windows editors begin a file with a byte-order mark.
-  parse(text.trim_prefix("\u{feff}")) catch bad {
+  parse(plain_text(text)) catch bad {
     fail BadInput { message: "{file.text()}, line {bad.number}: {bad.problem}" }
   }
 }
