@@ -220,3 +220,11 @@ test "a bad line has the same number, whatever the line ends" with scenarios {
       == refusal("bad, line 3: the grid has no slot named 9D")
   })
 }
+
+test "a second theme file doesn't silently replace the first" with scenarios {
+  with_tool(() => {
+    write_file("more", "3A win")
+    expect run_command("ring list --theme more --theme theme")
+      == refusal("--theme was given twice (see --help)")
+  })
+}
