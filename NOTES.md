@@ -28,6 +28,7 @@
   may both appear.
 - In the word list and the theme file, blank lines and lines that start with # are skipped.
 - Files are UTF-8. A line may end in LF, CR LF, CR or any other of Unicode's line breaks.
+- An option that's given twice is an error, so a second `--theme` can't replace the first.
 - A word that's listed twice takes its last rating, so corrections can be added at the end.
 - Both searches try words from the most familiar down, and alphabetically among equals. The same
   input always gives the same fill.

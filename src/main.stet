@@ -89,7 +89,7 @@ fn main() -> u8 {
     any comparison.compare(_, _, _) returned compared { compared.verdict is :out_of_budget }
   }
 
-  options = cli.read<Options>("crossfill") catch e { return cli.report(e) }
+  options = cli.read<Options>("crossfill", reject_repeats: true) catch e { return cli.report(e) }
   (output, code) = run(options) catch bad {
     return io.report(bad_input_code, "crossfill: {system.unquoted_line(bad.message)}")
   }
