@@ -25,3 +25,7 @@ test "a bad line is reported by its number" {
   line = each("cat", ";5", "- ;5", "r2d2;5", "café;5", "cat;", "cat;101", "cat;-1", "cat;5;6")
   expect parse_list("dog;5\n\n{line}") fails BadLine { number: 3, .. }
 }
+
+test "a curly apostrophe is read like a straight one" {
+  expect describe(parse_list("Mother’s Day;90")) == "MOTHERSDAY=90"
+}
