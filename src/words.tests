@@ -29,3 +29,21 @@ test "a bad line is reported by its number" {
 test "a curly apostrophe is read like a straight one" {
   expect describe(parse_list("Mother’s Day;90")) == "MOTHERSDAY=90"
 }
+
+test "any character in a phrase is a letter, is skipped as punctuation, or is refused" {
+  spaces = " \u{a0}"
+  hyphens = "-\u{2010}\u{2011}"
+  apostrophes = "'‘’"
+  punctuation = "{spaces}{hyphens}{apostrophes}".char_list()
+  for code in 0..=0x10ffff {
+    middle = Char.of(u32(code)) else continue
+    word = to_word("a{middle}z")
+    if middle is 'a'..='z' | 'A'..='Z' {
+      expect word == Word("A{middle}Z".upper_ascii())
+    } else if punctuation.has(middle) {
+      expect word == Word("AZ")
+    } else {
+      expect word is none
+    }
+  }
+}
