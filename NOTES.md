@@ -23,9 +23,9 @@
 - A theme entry that's repeated, has the wrong length or clashes with another is an input error,
   not an impossible grid.
 - A word that theme entries spell by crossing it still has to be in the list.
-- Words are read without regard to case, spaces, hyphens or apostrophes. Any other character outside
-  A to Z is an error. Two entries are the same only if they're spelled the same, so TEN and TENS
-  may both appear.
+- Words are read without regard to case, spaces, hyphens or apostrophes, even no-break or curly
+  ones. Any other character outside A to Z is an error. Two entries are the same only if they're
+  spelled the same, so TEN and TENS may both appear.
 - In the word list and the theme file, blank lines and lines that start with # are skipped.
 - Files are UTF-8. A line may end in LF, CR LF, CR or any other of Unicode's line breaks.
 - An option that's given twice is an error, so a second `--theme` can't replace the first.

@@ -15,8 +15,17 @@ pub data BadLine { number: Int, problem: Text }
 
 // Returns a word or a phrase as a grid has it, so "ice cream" becomes ICECREAM.
 pub fn to_word(phrase: Str) -> Word? {
-  letters = phrase.bytes.filter(byte => byte is not ' ' | '-' | '\'')
-  Word.of(try letters.upper_ascii().into_text())
+  var letters = ""
+  for typed in phrase.chars {
+    if not is_punctuation(typed) { letters.push_char(typed) }
+  }
+
+  Word.of(letters.upper_ascii())
+}
+
+// Spaces, hyphens and apostrophes, as a keyboard types them and as a word processor sets them.
+fn is_punctuation(typed: Char) -> Bool {
+  typed is ' ' | '\u{a0}' | '-' | '\u{2010}' | '\u{2011}' | '\'' | '‘' | '’'
 }
 
 // Returns the lines of a theme file or a word list that aren't blank or comments, with their
