@@ -29,6 +29,17 @@ test "a grid that could only be filled by repeating a word is impossible" {
   expect attempt(ring, each("", "1A TOT"), "tot;1\ntat;1\ntut;1", 0, 100).outcome is :impossible
 }
 
+test "a slot whose words have all been used is the tightest" {
+  // The theme forces ANT, BEE and DOG, which leaves nothing for 4A. 5A still has two words.
+  grid = """
+    ...#...#...#...
+    .###.###.######
+    ###########....
+    """
+  expect attempt(grid, "1D AT\n2D BE\n3D DO", "ant;9\nbee;9\ndog;9\nfish;9\ngoat;9", 0, 3)
+    == Attempt { outcome: :impossible, tries: 3 }
+}
+
 test "a word that theme entries spell by crossing it has to be in the list" {
   expect attempt("..\n..", "1A AT\n3A NO", "an;1", 0, 9).outcome is :impossible
   expect attempt("..\n..", "1A AT\n3A NO", "an;1\nto;1", 0, 9).outcome is :filled(_)
