@@ -38,13 +38,16 @@ fn extend(
 
   var left = matching(choices, written)
   if method is :tightest_first { left = narrowed(left) }
+  for each_place in open {
+    left[each_place].retain(word => not written.values().has(word))
+  }
+
   place = match method {
     :reading_order => open[0]
     :tightest_first => open.sorted_by(each_place => left[each_place].size)[0]
   }
 
   for word in left[place] {
-    if written.values().has(word) { continue }
     if tries == budget { return :out_of_budget }
 
     tries += 1
