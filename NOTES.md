@@ -32,6 +32,8 @@
 - A word that's listed twice takes its last rating, so corrections can be added at the end.
 - Both searches try words from the most familiar down, and alphabetically among equals. The same
   input always gives the same fill.
+- The tightest slot has the fewest words that fit and aren't in the grid yet. Reading order breaks
+  a tie.
 - Of two first fills, the better has the higher lowest rating, then the higher total, and otherwise
   is the new search's. Polishing only raises the lowest rating, and may lower the average.
 - If only the old filler finds a fill within the budget, that one is polished and printed. If it

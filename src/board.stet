@@ -109,10 +109,28 @@ pub fn Board.after_placing(
   if board.propagate(puzzle, list, stale) { board } else { none }
 }
 
-// Returns the open slot with the fewest candidates, and the first in reading order among equals.
+// Returns the open slot with the fewest candidates that haven't been placed elsewhere, and the
+// first in reading order among equals. Placed words are left in the other slots' lists, since
+// taking them out would copy those lists at every try.
 pub fn Board.tightest_slot(self) -> Size? {
-  index = try @slots.find_min_by(state => (state is not :open(_), state.candidate_count()))
-  if @slots[index] is :open(_) { index } else { none }
+  placed = @slots.filter_map(state => if state is :placed(id) { some(id) } else { none })
+  var tightest: Size? = none, fewest = Int.max_value()
+  for index, state in @slots {
+    :open(candidates) = state else continue
+
+    // Most lists are too long to win, even if they have every placed word.
+    if candidates.value.size - placed.size >= fewest { continue }
+
+    unused = candidates.value.size - placed.count(id => has_id(candidates.value, id))
+    if unused < fewest { (tightest, fewest) = (index, unused) }
+  }
+
+  tightest
+}
+
+// The lookup returns ids in rising order, and narrowing keeps that order.
+fn has_id(rising: [WordId], id: WordId) -> Bool {
+  rising.get(rising.partition_point(other => other < id)) == id
 }
 
 pub fn Board.has_placed(self, id: WordId) -> Bool {
