@@ -228,3 +228,12 @@ test "a second theme file doesn't silently replace the first" with scenarios {
       == refusal("--theme was given twice (see --help)")
   })
 }
+
+test "a fill is only called the best for its lowest rating" with scenarios {
+  with_tool(() => {
+    // TAN can't be avoided, so polishing keeps WEN, though CUP and PEN would do better.
+    write_file("forced", "cow;99\ncup;90\ntan;5\nwen;5\npen;90")
+    output = run_command("ring forced --theme theme").stdout
+    expect output.contains("rated 5. No fill has a higher lowest rating.\n")
+  })
+}
