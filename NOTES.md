@@ -1,6 +1,10 @@
 # Notes
 
 ## Open questions
+- **If one obscure word can't be avoided, should the others still be?** Polishing stops once the
+  lowest rating can't rise. With the sample and the theme `6A BRAIN`, it leaves three words rated
+  40 where one would do. It could go on to look for the fewest such words, at the cost of more
+  search.
 - **What counts as obscure?** The brief gives no cutoff. Every listed word is allowed unless the
   editor sets `--min-rating`, and the command makes the least familiar word as familiar as it can.
 - **Are theme entries placed by the editor?** "Theme letters never move" is read as yes: each one

@@ -30,7 +30,7 @@ S W E E T # #
 12  NAME        90     9  FAME       90
 13  DEN         90    11  TEN        90
 
-The least familiar word is rated 70. No fill does better.
+The least familiar word is rated 70. No fill has a higher lowest rating.
 
 Search               Result  Lowest  Average  Words tried  Seconds
 Old: reading order   filled      70     87.5        3,292    0.000
@@ -76,8 +76,8 @@ code 101 and prints no report.
   found a fill and the new one spent all of its budget.
 - If either search found a fill, the report begins with the final fill's grid, square for square,
   and the exit code is 0, unless the output couldn't be written.
-- The sentence below a fill gives its lowest rating. It ends "No fill does better" only when no
-  legal fill has a higher one, and suggests a larger budget only when polishing spent all of it.
+- The sentence below a fill gives its lowest rating. It ends "No fill has a higher lowest rating"
+  only when that's so, and suggests a larger budget only when polishing spent all of it.
 - The new search and the polishing never count more tries than the budget.
 
 **Checked on every run**

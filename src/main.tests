@@ -25,7 +25,7 @@ test "a fill is printed with its entries and the comparison" with scenarios {
     1  CAT      theme    1  COW       90
     3  WIN         50    2  TEN       65
 
-    The least familiar word is rated 50. No fill does better.
+    The least familiar word is rated 50. No fill has a higher lowest rating.
 
     Search               Result  Lowest  Average  Words tried  Seconds
     Old: reading order   filled      50     68.3            4    0.000
@@ -59,7 +59,7 @@ test "a fill isn't called the best when polishing ran out of budget" with scenar
     expect run_command("ring choices --theme theme --budget 5").stdout
       .contains("The least familiar word is rated 10. A larger --budget may do better.")
     expect run_command("ring choices --theme theme --budget 6").stdout
-      .contains("The least familiar word is rated 60. No fill does better.")
+      .contains("The least familiar word is rated 60. No fill has a higher lowest rating.")
   })
 }
 
@@ -93,14 +93,16 @@ fn run_against_model(sample: Sample, min_rating: Int, budget: Int) -> Text {
   if ran.exit_code == 0 {
     printed = ran.stdout.lines()[..sample.rows.size].join("").replace(" ", "")
     expect fills.has(printed)
-    if ran.stdout.contains("No fill does better") { expect fills[printed] == fills.values().max() }
+    if ran.stdout.contains("No fill has a higher lowest rating") {
+      expect fills[printed] == fills.values().max()
+    }
   }
 
   ran.stdout
 }
 
 table Sighting    | text: Str {
-  best_fill       | "No fill does better."
+  best_fill       | "No fill has a higher lowest rating."
   unfinished_fill | "A larger --budget may do better."
   only_theme      | "filled       -        -"
   impossible      | "cannot be filled from this word list."

@@ -66,7 +66,12 @@ fn describe(sample: Sample, fill: Words, is_best: Bool) -> Text {
   grid = squares.map(row => "{row.map(square => "{square}").join(" ")}\n").join("")
   shown = "{grid}\n{entry_table(sample, fill)}"
   lowest = ratings(sample, fill).min() else return shown
-  prospects = if is_best { "No fill does better." } else { "A larger --budget may do better." }
+  prospects = if is_best {
+    "No fill has a higher lowest rating."
+  } else {
+    "A larger --budget may do better."
+  }
+
   "{shown}\nThe least familiar word is rated {lowest}. {prospects}\n"
 }
 

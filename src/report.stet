@@ -41,7 +41,7 @@ fn describe_fill(polished: Polished, puzzle: Puzzle) -> Text {
   claim result.size > 2 * polished.fill.grid.size and result[2 * polished.fill.grid.size] == '\n'
   claim if polished.fill.lowest_rating() is some(lowest) {
     if polished.is_best {
-      result.ends_with("rated {lowest}. No fill does better.\n")
+      result.ends_with("rated {lowest}. No fill has a higher lowest rating.\n")
     } else {
       result.ends_with("rated {lowest}. A larger --budget may do better.\n")
     }
@@ -50,7 +50,7 @@ fn describe_fill(polished: Polished, puzzle: Puzzle) -> Text {
   shown = "{draw_grid(polished.fill, puzzle)}\n{list_entries(polished.fill, puzzle)}"
   lowest = polished.fill.lowest_rating() else return shown
   prospects = if polished.is_best {
-    "No fill does better."
+    "No fill has a higher lowest rating."
   } else {
     "A larger --budget may do better."
   }

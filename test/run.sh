@@ -42,4 +42,4 @@ sample=$(dirname "$0")/../sample
 expect_exit 0 "$PROGRAM" "$sample/grid.txt" "$sample/words.txt" --theme "$sample/theme.txt"
 expect_text out 'S W E E T # #'
 expect_text out '# # T R E A T'
-expect_text out 'The least familiar word is rated 70. No fill does better.'
+expect_text out 'The least familiar word is rated 70. No fill has a higher lowest rating.'
