@@ -49,13 +49,33 @@ fn load<T: Owned>(file: cli.File, parse: fn(Str) -> T fails words.BadLine) -> T 
   }
 }
 
+spec fn was_read(text: Str, file: cli.File) -> Bool {
+  any io.read_text(path, _) returned saved {
+    path == file.path() and plain_text(saved) returned text
+  }
+}
+
+// The puzzle is the grid file's, with the theme file's entries if there is one.
+spec fn was_asked_for(puzzle: Puzzle, options: Options) -> Bool {
+  any Puzzle.parse(grid) returned empty {
+    was_read(grid, options.grid) and match options.theme {
+      none => puzzle == empty
+      some(file) => any Puzzle.add_theme(themed, theme) returned _ {
+        themed == puzzle and was_read(theme, file)
+      }
+    }
+  }
+}
+
 fn run(options: Options) -> (Text, u8) {
-  claim comparison.compare.calls.size <= 1
+  claim comparison.compare.calls.size <= 1 and Puzzle.parse.calls.size <= 1
+  claim before Puzzle.add_theme(empty, _) { Puzzle.parse returned empty }
   claim if succeeds {
     any comparison.compare(puzzle, list, budget) returned compared {
       budget == options.budget
-        and (any words.parse_list(_, floor) returned parsed {
-          parsed == list and floor == options.min_rating
+        and was_asked_for(puzzle, options)
+        and (any words.parse_list(text, floor) returned parsed {
+          parsed == list and floor == options.min_rating and was_read(text, options.list)
         })
         and result.0 == report(compared, puzzle, options.min_rating)
         and match compared.verdict {
@@ -80,7 +100,13 @@ fn main() -> u8 {
     result == lost_output_code or (io.printed() == ran.0.bytes and result == ran.1)
   }
 
-  // Scripts act on these two codes, so nothing else may exit with them.
+  claim if run failed _ { result == 2 }
+
+  // Scripts act on these codes, so nothing else may exit with them. --help quits before `run`.
+  claim if result == 0 {
+    any comparison.compare(_, _, _) returned compared { compared.verdict is :filled(_, _) }
+  }
+
   claim if result == 1 {
     any comparison.compare(_, _, _) returned compared { compared.verdict is :impossible }
   }
