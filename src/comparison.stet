@@ -1,6 +1,6 @@
 // Runs the old filler and the new search on one puzzle, and decides what to tell the editor.
 import ./fill { Fill, obeys_rules }
-import ./old_module { Lexicon }
+import ./old_module { Answer, Lexicon, OldModule }
 import ./polish { Polished, is_unbeaten, polish }
 import ./puzzle { Puzzle }
 import ./search { Attempt, Outcome }
@@ -16,6 +16,14 @@ pub data Comparison { reading_order: Run, tightest_first: Run, verdict: Verdict 
 spec fn is_no_worse(verdict: Verdict, outcome: Outcome) -> Bool {
   if outcome is :filled(first) {
     verdict is :filled(polished, _) and polished.fill.is_as_familiar_as(first)
+  }
+}
+
+spec fn is_as_answered(run: Run, answer: Answer) -> Bool {
+  run.tries == answer.tries and match run.outcome {
+    :filled(fill) => answer.ending is :filled and fill.grid == answer.grid
+    :impossible => answer.ending is :exhausted
+    :out_of_budget => answer.ending is :out_of_budget
   }
 }
 
@@ -48,6 +56,12 @@ pub fn compare(puzzle: Puzzle, list: [RatedWord], budget: Size) -> Comparison {
 
   claim if result.reading_order.outcome is :out_of_budget { result.reading_order.tries == budget }
   claim result.reading_order.tries <= budget and result.tightest_first.tries <= budget
+
+  // The comparison is fair: the old filler gets every word, and its run is what it reported.
+  claim before OldModule.index(words) { words == list.map(listed => listed.word) }
+  claim any old_module.fill_in_reading_order(_, given, allowed) returned answer {
+    given == puzzle and allowed == budget and is_as_answered(result.reading_order, answer)
+  }
 
   lexicon = Lexicon.index(list.map(listed => listed.word))
   reading_order = timed(() => run_old_filler(puzzle, list, lexicon, budget))

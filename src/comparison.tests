@@ -2,7 +2,6 @@ import runtime
 import sim
 import tasks
 import ./fill { Entry }
-import ./old_module { Answer, OldModule }
 import ./words { Rating }
 
 fn rated(ratings: [Rating]) -> Outcome {

@@ -58,6 +58,10 @@ pub fn parse_list(text: Str, min_rating: Rating = 0) -> List<RatedWord> {
     }
   }
 
+  // Both searches tell words apart by their positions, so one that was here twice could be
+  // repeated.
+  claim if succeeds { has_each_word_once(result) }
+
   var ratings = Map<Word, Rating>()
   lines = content_lines(text)
   for at, (number, line) in lines {
@@ -80,7 +84,14 @@ spec fn last_rating(lines: [(Int, Str)], word: Word) -> Rating? {
   }
 }
 
+spec fn has_each_word_once(list: [RatedWord]) -> Bool {
+  every i in 0..list.size {
+    every j in 0..i { list[i].word != list[j].word }
+  }
+}
+
 fn rank(ratings: Map<Word, Rating>, min_rating: Rating) -> List<RatedWord> {
+  claim has_each_word_once(result)
   claim every listed in result {
     ratings.get(listed.word) == listed.rating and listed.rating >= min_rating
   }
