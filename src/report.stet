@@ -124,7 +124,20 @@ fn entry_cells(fill: Fill, puzzle: Puzzle, direction: Direction) -> List<List<Te
   rows
 }
 
+spec fn shows_run(cells: [Text], name: Str, run: Run) -> Bool {
+  cells.size == 6
+    and cells[0] == name
+    and (cells[1] == "no fill") == (run.outcome is :impossible)
+    and (cells[1] == "out of budget") == (run.outcome is :out_of_budget)
+}
+
 fn compare_runs(comparison: Comparison) -> Text {
+  claim before unicode.format_table(shown, _) {
+    shown.size >= 3
+      and shows_run(shown[1], "Old: reading order", comparison.reading_order)
+      and shows_run(shown[2], "New: tightest first", comparison.tightest_first)
+  }
+
   var rows: List<List<Text>> = [
     ["Search", "Result", "Lowest", "Average", "Words tried", "Seconds"],
     run_cells("Old: reading order", comparison.reading_order),
@@ -143,7 +156,7 @@ fn compare_runs(comparison: Comparison) -> Text {
 }
 
 fn run_cells(name: Str, run: Run) -> List<Text> {
-  claim result.size == 6 and (result[1] == "no fill") == (run.outcome is :impossible)
+  claim shows_run(result, name, run)
 
   (ending, ratings) = match run.outcome {
     :filled(fill) => ("filled", fill.ratings())
