@@ -2,6 +2,7 @@ import runtime
 import sim
 import tasks
 import ./fill { Entry }
+import ./model { Sample }
 import ./words { Rating }
 
 fn rated(ratings: [Rating]) -> Outcome {
@@ -31,6 +32,14 @@ test "the new search avoids a dead end that the old one walks into" {
   expect comparison.reading_order.outcome is :out_of_budget
   expect comparison.tightest_first.tries == 4
   expect comparison.verdict is :filled(polished, _) and polished.fill.grid == "CATO#EWIN".bytes
+}
+
+test "a larger puzzle that has a fill gets one, and passes every check on the way" (seed: u64) {
+  sample = Sample.fillable(seed)
+  var puzzle = Puzzle.parse(sample.grid_file())
+  puzzle.add_theme(sample.theme_file())
+  comparison = compare(puzzle, words.parse_list(sample.list_file()), 1_000_000)
+  expect comparison.tightest_first.outcome is :filled(_)
 }
 
 // Compares the searches on a ring that has just one fill. Returns why the program stopped, if it

@@ -23,7 +23,7 @@ pub data Sample { rows: List<Text>, theme: Map<Place, Text>, ratings: Map<Text, 
 
 pub fn Sample.from_seed(seed: u64) -> Sample {
   var rng = random.new(seed)
-  rows = random_grid(edit rng)
+  rows = random_grid(edit rng, 5, max_white_squares)
   var ratings = Map<Text, Int>()
   for length in 2..=5 {
     for word in spellings(length) {
@@ -31,23 +31,43 @@ pub fn Sample.from_seed(seed: u64) -> Sample {
     }
   }
 
-  // The theme is read from one lettering, so its words agree where they cross.
   lettering = lettered(rows, random_word(edit rng, max_white_squares))
-  var shuffled = places(rows), theme = Map<Place, Text>()
+  Sample { rows, theme: random_theme(edit rng, lettering), ratings }
+}
+
+// Returns a puzzle of up to 7 by 7 with any of the 26 letters, which is too much for `all_fills`.
+// Its list has the words of several letterings, and the last of those is a legal fill.
+pub fn Sample.fillable(seed: u64) -> Sample {
+  var rng = random.new(seed), ratings = Map<Text, Int>()
+  rows = random_grid(edit rng, 7, 49)
+  loop {
+    letters = List.filled_by(white_count(rows), _ => 'A' + u8(rng.below(26)))
+    lettering = lettered(rows, letters.utf8_lossy())
+    entries = places(rows).map(place => place.read(lettering))
+    for word in entries { ratings[word] = rng.below(101) }
+    if Set.of(entries).size == entries.size and rng.below(20) == 0 {
+      return Sample { rows, theme: random_theme(edit rng, lettering), ratings }
+    }
+  }
+}
+
+// The theme is read from one lettering, so its words agree where they cross.
+fn random_theme(edit rng: random.Rng, lettering: [Text]) -> Map<Place, Text> {
+  var shuffled = places(lettering), theme = Map<Place, Text>()
   rng.shuffle(edit shuffled)
   for place in shuffled.first_items(rng.below(4)) {
     word = place.read(lettering)
     if not theme.values().has(word) { theme[place] = word }
   }
 
-  Sample { rows, theme, ratings }
+  theme
 }
 
-fn random_grid(edit rng: random.Rng) -> List<Text> {
+fn random_grid(edit rng: random.Rng, max_side: Int, max_white: Int) -> List<Text> {
   loop {
-    width = 1 + rng.below(5)
+    width = 1 + rng.below(max_side)
     var rows = List<Text>()
-    for _ in 0..1 + rng.below(5) {
+    for _ in 0..1 + rng.below(max_side) {
       var row = ""
       for _ in 0..width {
         row.add(if rng.below(4) == 0 { "#" } else { "." })
@@ -56,7 +76,7 @@ fn random_grid(edit rng: random.Rng) -> List<Text> {
       rows.push(row)
     }
 
-    if is_proper(rows) and 4 <= white_count(rows) <= max_white_squares { return rows }
+    if is_proper(rows) and 4 <= white_count(rows) <= max_white { return rows }
   }
 }
 
