@@ -7,8 +7,11 @@
   search.
 - **What counts as obscure?** The brief gives no cutoff. Every listed word is allowed unless the
   editor sets `--min-rating`, and the command makes the least familiar word as familiar as it can.
+  So the sample's crosswordese, rated 40, is used where a theme forces it. A default cutoff would
+  refuse those grids instead.
 - **Are theme entries placed by the editor?** "Theme letters never move" is read as yes: each one
-  names its slot, and the command never looks for a better place.
+  names its slot, and the command never looks for a better place, even when the grid cannot be
+  filled as it stands.
 
 ## Rules that must always hold
 1. Every entry is a theme word or comes from the word list.

@@ -4,7 +4,7 @@ Fills small crossword grids with familiar words, for large-print puzzle books.
 The editor's old C module, in old/, looks up words by letter pattern and fills slots in reading
 order. This command keeps its lookup, but narrows the crossing slots after each choice and fills
 the tightest one next. It runs both searches, takes the better fill, and *polishes* it: it searches
-again without the least familiar words, until no better fill exists or the budget is spent.
+again without the least familiar words, until the lowest rating can't rise or the budget is spent.
 
 ## Running it
 It needs a C compiler. Keep the folder out/crossfill.foreign beside the program.
@@ -56,8 +56,9 @@ time it's written into a slot. The new search does more work for each, so the ti
 | 3 | The budget ran out, and a fill may still exist |
 | 4 | The output couldn't be written |
 
-The sample takes a few milliseconds. With 500,000 made-up words and the default budget, a 15 by 15
-grid took 10 seconds and 80 MB, and a 7 by 7 with no black squares took 17 seconds.
+The sample takes a few milliseconds. The budget limits tries and not time, and a try costs more with
+a longer list. With test/large.py's 500,000 made-up words and the default budget, its 15 by 15 grid
+took 75 seconds, and a 7 by 7 with no black squares took 50.
 
 ## What you can rely on
 The proofs are about runs that end normally. If a check below fails, the program stops with exit
@@ -68,14 +69,15 @@ code 101 and prints no report.
   every run of letters in a finished grid is one of the entries that are checked.
 - Each theme line's word is spelled out in the slot that it names. The grid has no other letters,
   and its black squares are those of the grid file.
-- The searches are given just the listed words whose last rating meets `--min-rating`.
+- The searches are given the puzzle from those two files, and just the words of the list file whose
+  last rating meets `--min-rating`, each of them once.
 - The report begins "This grid cannot be filled", or the exit code is 1, only when no legal fill
   exists. So a spent budget can't be taken for that. This doesn't trust the C code: its lookups are
   compared with a plain scan of the list before that verdict is given.
 - The report begins "The search budget ran out", or the exit code is 3, only when neither search
   found a fill and the new one spent all of its budget.
 - If either search found a fill, the report begins with the final fill's grid, square for square,
-  and the exit code is 0, unless the output couldn't be written.
+  and the exit code is 0, unless the output couldn't be written. Only that and `--help` exit with 0.
 - The sentence below a fill gives its lowest rating. It ends "No fill has a higher lowest rating"
   only when that's so, and suggests a larger budget only when polishing spent all of it.
 - The new search and the polishing never count more tries than the budget.
@@ -91,11 +93,12 @@ searches always pass them.
 - The old filler reports no more tries than the budget, and all of it if it says that it ran out.
 
 **Only tested**
-- Reading the options and the files, and handing the grid and the theme on to the searches.
-- Telling comments from content, and making a word, a rating or a slot's name out of one line.
+- Reading the options, splitting a file into lines, telling comments from content, and making a
+  word, a rating or a slot's name out of one line. What's proved about the files rests on these.
 - That good files are accepted, and the messages for bad ones.
 - The two tables in the report. Each entry's number, word and rating are proved to be in the cells
-  that are made for the first, but laying those out is only tested.
+  that are made for the first. In those for the second, it's proved that each search has "no fill"
+  or "out of budget" just when it ended that way. The figures there and the layout are only tested.
 - That the search finds a fill when there is one and the budget allows, that it takes the tightest
   slot and the most familiar word first, and that it counts every try.
 - All of the C code, including a "no fill" in its row of the table. It runs in a sandbox.
@@ -104,5 +107,6 @@ searches always pass them.
 
 The tests compare both searches, the polishing and the whole output with a model, on grids of up to
 12 white squares and up to three theme entries, which may go down or cross. The model tries every
-lettering of the grid, and has a plain version of each search. test/large.py checks the printed
-grid and entries of larger puzzles.
+lettering of the grid, and has a plain version of each search. Puzzles of up to 7 by 7, with all 26
+letters and a planted fill, have to be filled. test/large.py checks the printed grid and entries of
+larger ones.
