@@ -101,7 +101,7 @@ fn run_old_filler(puzzle: Puzzle, list: [RatedWord], lexicon: Lexicon, budget: S
 fn judge(from_old: Outcome, from_new: Outcome) -> Outcome {
   match (from_old, from_new) {
     (:filled(_), :impossible) | (:impossible, :filled(_)) => panic("the two searches disagree")
-    (:filled(old_fill), :filled(new_fill)) => if is_more_familiar(old_fill, new_fill) {
+    (:filled(old_fill), :filled(new_fill)) => if old_fill.profile() > new_fill.profile() {
       from_old
     } else {
       from_new
@@ -109,11 +109,4 @@ fn judge(from_old: Outcome, from_new: Outcome) -> Outcome {
     (:filled(_), :out_of_budget) => from_old
     else => from_new
   }
-}
-
-// The least familiar word decides, since one obscure word spoils a puzzle. The total breaks a tie.
-fn is_more_familiar(fill: Fill, other: Fill) -> Bool {
-  (some(lowest), some(other_lowest)) =
-    (fill.lowest_rating(), other.lowest_rating()) else return false
-  lowest > other_lowest or (lowest == other_lowest and fill.ratings().sum() > other.ratings().sum())
 }

@@ -9,11 +9,18 @@ fn rated(ratings: [Rating]) -> Outcome {
   :filled(Fill { grid: [], entries: ratings.map(rating => Entry { word: "A", rating }) })
 }
 
-test "the fill whose weakest word is more familiar wins, and then the higher total" {
+test "the fill whose weakest word is more familiar wins, and then the next weakest" {
   expect judge(rated([50, 50]), rated([100, 40])) == rated([50, 50])
   expect judge(rated([100, 40]), rated([50, 50])) == rated([50, 50])
   expect judge(rated([50, 70]), rated([60, 50])) == rated([50, 70])
   expect judge(rated([50, 60]), rated([60, 50])) == rated([60, 50])
+  expect judge(rated([60, 30, 60]), rated([30, 35, 95])) == rated([60, 30, 60])
+  expect judge(rated([50, 50, 50]), rated([49, 100, 100])) == rated([50, 50, 50])
+}
+
+test "a higher total doesn't make a fill more familiar" {
+  expect judge(rated([30, 40, 100]), rated([50, 30, 50])) == rated([50, 30, 50])
+  expect judge(rated([50, 30, 50]), rated([30, 40, 100])) == rated([50, 30, 50])
 }
 
 test "one search's fill stands when the other runs out of budget" {

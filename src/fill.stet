@@ -101,6 +101,12 @@ fn read_entry(grid: [u8], slot: Slot, list: [RatedWord]) -> Entry? {
 // Returns the ratings of the filler, which is every entry but the theme's.
 pub fn Fill.ratings(self) -> List<Rating> { @entries.filter_map(entry => entry.rating) }
 
+// A fill's ratings, from the lowest up. Of two fills of one puzzle, the more familiar has the
+// greater profile, since lists are compared at the first place where they differ.
+pub type Profile = List<Rating>
+
+pub fn Fill.profile(self) -> Profile { @ratings().sorted() }
+
 // Returns the rating of the least familiar filler, or none if every entry is a theme word.
 pub fn Fill.lowest_rating(self) -> Rating? {
   claim (result is none) == every entry in @entries { entry.rating is none }

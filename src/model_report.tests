@@ -21,7 +21,7 @@ pub fn expected_report(sample: Sample, min_rating: Int, budget: Int) -> Report {
     if ending is :filled(fill) { fills.push(fill) }
   }
 
-  fills.sort_by(fill => (-(ratings(sample, fill).min() else 0), -ratings(sample, fill).sum()))
+  fills.sort_by(fill => ratings(sample, fill).sorted().map(rating => -rating))
   var verdict = "The search budget ran out. A fill may still exist, so try a larger --budget.\n"
   var exit_code: u8 = 3
   if fills.first() is some(first) {
