@@ -47,6 +47,7 @@ time it's written into a slot. The new search does more work for each, so the ti
 | `--theme FILE` | Lines such as `6A sweet` or `3D ice cream`, by the grid's usual clue numbers |
 | `--min-rating N` | Use no listed word that's rated below N. The default is 0 |
 | `--budget N` | How many words each of the three searches may try. The default is 1,000,000 |
+| `--no-table` | Leave out the table of searches, whose seconds vary, so that reports can be compared |
 
 | Exit code | Meaning |
 |-|-|

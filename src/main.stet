@@ -1,4 +1,4 @@
-// crossfill GRID WORDS [--theme FILE] [--min-rating N] [--budget N]
+// crossfill GRID WORDS [--theme FILE] [--min-rating N] [--budget N] [--no-table]
 import cli
 import io
 import system
@@ -14,6 +14,7 @@ data Options {
   theme: cli.File?,          // theme entries, on lines such as 1A APPLE
   min_rating: Rating = 0,    // use no word that's rated lower
   budget: Size = 1_000_000,  // how many words each search may try
+  no_table: Bool,            // leave out the table of searches
 }
 
 Options is cli.Cli { grid as "GRID", list as "WORDS", theme as "--theme FILE" }
@@ -77,7 +78,7 @@ fn run(options: Options) -> (Text, u8) {
         and (any words.parse_list(text, floor) returned parsed {
           parsed == list and floor == options.min_rating and was_read(text, options.list)
         })
-        and result.0 == report(compared, puzzle, options.min_rating)
+        and result.0 == report(compared, puzzle, options.min_rating, not options.no_table)
         and match compared.verdict {
           :filled(_, _) => result.1 == 0
           :impossible => result.1 == 1
@@ -91,7 +92,7 @@ fn run(options: Options) -> (Text, u8) {
   list = load(options.list, text => words.parse_list(text, options.min_rating))
 
   compared = comparison.compare(puzzle, list, options.budget)
-  (report(compared, puzzle, options.min_rating), exit_code(compared.verdict))
+  (report(compared, puzzle, options.min_rating, not options.no_table), exit_code(compared.verdict))
 }
 
 fn main() -> u8 {

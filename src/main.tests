@@ -53,6 +53,18 @@ test "running out of budget isn't reported as an impossible grid" with scenarios
   })
 }
 
+test "--no-table leaves out the table and the blank line before it" with scenarios {
+  with_tool(() => {
+    expect run_command("ring list --theme theme --budget 0 --no-table") == CommandResult {
+      exit_code: 3,
+      stdout: "The search budget ran out. A fill may still exist, so try a larger --budget.\n",
+    }
+
+    expect run_command("ring list --no-table")
+      == CommandResult { exit_code: 1, stdout: "This grid cannot be filled from this word list.\n" }
+  })
+}
+
 test "a fill isn't called the best when polishing ran out of budget" with scenarios {
   with_tool(() => {
     write_file("choices", "cow;99\ncob;90\ncup;60\ntan;60\nwen;5\nben;10\npen;60")
@@ -83,9 +95,11 @@ fn run_against_model(sample: Sample, min_rating: Int, budget: Int) -> Text {
   write_file("grid", sample.grid_file())
   write_file("theme", sample.theme_file())
   write_file("list", sample.list_file())
-  ran = run_command("grid list --theme theme --min-rating {min_rating} --budget {budget}")
+  command = "grid list --theme theme --min-rating {min_rating} --budget {budget}"
+  ran = run_command(command)
   expected = expected_report(sample, min_rating, budget)
   expect ran == CommandResult { stdout: expected.stdout, exit_code: expected.exit_code }
+  expect run_command("{command} --no-table") == CommandResult { ..ran, stdout: expected.verdict }
 
   var fills = sample.all_fills()
   fills.retain((_, lowest) => lowest >= min_rating)

@@ -3,7 +3,8 @@ import unicode
 import ./model { Place, Sample }
 import ./model_searches { Ending, Search, search }
 
-pub data Report { stdout: Text, exit_code: u8 }
+// `verdict` is all that's printed with --no-table.
+pub data Report { verdict: Text, stdout: Text, exit_code: u8 }
 
 type Words = Map<Place, Text>
 
@@ -39,7 +40,7 @@ pub fn expected_report(sample: Sample, min_rating: Int, budget: Int) -> Report {
   }
 
   comparison = unicode.format_table(rows, [:left, :left, :right, :right, :right, :right])
-  Report { stdout: "{verdict}\n{comparison}", exit_code }
+  Report { verdict, stdout: "{verdict}\n{comparison}", exit_code }
 }
 
 fn ratings(sample: Sample, fill: Words) -> List<Int> {

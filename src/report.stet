@@ -8,7 +8,7 @@ import ./puzzle { Direction, Puzzle, Slot }
 import ./words { Rating }
 
 // `min_rating` is the one that the word list was read with.
-pub fn report(comparison: Comparison, puzzle: Puzzle, min_rating: Rating) -> Text {
+pub fn report(comparison: Comparison, puzzle: Puzzle, min_rating: Rating, has_table: Bool) -> Text {
   claim result.starts_with("This grid cannot be filled") == (comparison.verdict is :impossible)
   claim result.starts_with("The search budget ran out.") == (comparison.verdict is :out_of_budget)
   claim if comparison.verdict is :filled(polished, _) {
@@ -24,7 +24,7 @@ pub fn report(comparison: Comparison, puzzle: Puzzle, min_rating: Rating) -> Tex
       "The search budget ran out. A fill may still exist, so try a larger --budget.\n"
   }
 
-  text = "{verdict}\n{compare_runs(comparison)}"
+  text = if has_table { "{verdict}\n{compare_runs(comparison)}" } else { verdict }
 
   // The first three bytes tell the verdicts apart.
   prove match comparison.verdict {
