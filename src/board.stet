@@ -3,7 +3,7 @@
 import ./fill { Fill, obeys_rules }
 import ./letters { Letters, all_letters, no_letters }
 import ./puzzle { Puzzle, Slot, blank, spells }
-import ./words { RatedWord, Word }
+import ./words { RatedWord, Rating, Word }
 
 // A word's position in the word list.
 pub type WordId = u32
@@ -107,6 +107,30 @@ pub fn Board.after_placing(
   board.slots[index] = :placed(id)
   board.narrow_squares(puzzle, list, index, [id], edit stale)
   if board.propagate(puzzle, list, stale) { board } else { none }
+}
+
+// Takes an open slot's first few candidates away, and narrows the board. Returns false if that
+// leaves a slot with no word.
+pub fn Board.drop_first(
+  edit self,
+  puzzle: Puzzle,
+  list: [RatedWord],
+  index: Size,
+  count: Size,
+) -> Bool {
+  :open(candidates) = @slots[index] else panic("only an open slot has candidates")
+  @slots[index] = :open(Frozen.of(copy candidates.value[count..]))
+  @propagate(puzzle, list, [index])
+}
+
+// Returns the highest rating that the slot could still have, or none if it's a theme slot. The word
+// list has the most familiar words first, and so do a slot's candidates.
+pub fn SlotState.ceiling(self, list: [RatedWord]) -> Rating? {
+  match self {
+    :theme => none
+    :open(candidates) => list[candidates.value[0]].rating
+    :placed(id) => list[id].rating
+  }
 }
 
 // Returns the open slot with the fewest candidates that haven't been placed elsewhere, and the

@@ -1,3 +1,5 @@
+import ./words
+
 // The ring's slots are 1A, 1D, 2D and 3A: its top, left, right and bottom.
 fn ring() -> Puzzle { Puzzle.parse("...\n.#.\n...") }
 
@@ -53,4 +55,15 @@ test "the tightest slot has the fewest candidates" {
   (_, some(board)) =
     start(["CAT COT CUT", "COW CAW CHW", "TEN TAN", "WIN WON"]) else panic("no board")
   expect board.tightest_slot() == 2
+}
+
+test "dropping a slot's first words narrows the others, and lowers its ceiling" {
+  list = words.parse_list("cat;90\ndog;80\ncow;70\ndip;60\nten;50\ngut;40\nwin;30\npat;20")
+  var board = Board.start(ring(), list, [[0, 1], [2, 3], [4, 5], [6, 7]]) else panic("no board")
+  expect board.slots.filter_map(state => state.ceiling(list)) == [90, 70, 50, 30]
+
+  expect board.drop_first(ring(), list, 0, 1)
+  expect describe(board, list) == "DOG, DIP, GUT, PAT"
+  expect board.slots.filter_map(state => state.ceiling(list)) == [80, 60, 40, 20]
+  expect not board.drop_first(ring(), list, 0, 1)
 }

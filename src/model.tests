@@ -117,6 +117,24 @@ pub fn Sample.all_fills(self) -> Map<Text, Int> {
   fills
 }
 
+// Returns the ratings of one of `all_fills`, without the theme and from the lowest up.
+pub fn Sample.sorted_ratings(self, fill: Str) -> List<Int> {
+  rows = lettered(@rows, fill.replace("#", ""))
+  places(@rows)
+    .filter(place => not @theme.has(place))
+    .map(place => @ratings[place.read(rows)])
+    .sorted()
+}
+
+// The first place where two fills' sorted ratings differ decides, and the higher rating wins.
+pub fn beats(sorted: [Int], other: [Int]) -> Bool {
+  for at, rating in sorted {
+    if rating != other[at] { return rating > other[at] }
+  }
+
+  false
+}
+
 // Returns the places by number, and across before down. The squares that begin one are numbered
 // from 1, in reading order.
 pub fn places(rows: [Text]) -> List<Place> {

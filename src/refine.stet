@@ -1,0 +1,74 @@
+// One obscure word that can't be avoided is no reason to let others in. Refining looks for the most
+// familiar fill of all. It searches as the new search does, but goes on after each fill, and gives
+// up on a board as soon as its most familiar words couldn't beat the best fill so far.
+import ./board { Board }
+import ./candidates
+import ./fill { Fill, Profile }
+import ./old_module { Lexicon }
+import ./puzzle { Puzzle }
+import ./words { RatedWord }
+
+// `is_best` says that no fill is more familiar. It's false if the budget ran out first.
+pub data Refined { fill: Fill, is_best: Bool, tries: Size }
+
+// Returns `polished` unless it finds a more familiar fill. `lexicon` is the index of `list`.
+pub fn refine(
+  polished: Fill,
+  puzzle: Puzzle,
+  list: [RatedWord],
+  lexicon: Lexicon,
+  budget: Size,
+) -> Refined {
+  floor = polished.lowest_rating() else return Refined { fill: polished, is_best: true, tries: 0 }
+  matches = candidates.look_up(puzzle, lexicon)
+  usable = candidates.usable(matches, puzzle, list, floor)
+  var best = polished, tries_left = budget
+  is_best = match Board.start(puzzle, list, usable) {
+    some(board) => improve(board, puzzle, list, edit best, edit tries_left)
+    none => true
+  }
+
+  if is_best and not candidates.is_complete(matches, puzzle, list) {
+    panic("the old module's lookup is wrong")
+  }
+
+  Refined { fill: best, is_best, tries: budget - tries_left }
+}
+
+// Replaces `best` with each fill of the board that beats it. Returns false if the budget ran out.
+fn improve(
+  take board: Board,
+  puzzle: Puzzle,
+  list: [RatedWord],
+  edit best: Fill,
+  edit tries_left: Size,
+) -> Bool {
+  loop {
+    hoped = highest_profile(board, list)
+    if hoped <= best.profile() { return true }
+
+    index = board.tightest_slot() else {
+      best =
+        Fill.check(board.grid(puzzle, list), puzzle, list) else panic("the search broke a rule")
+      if best.profile() != hoped { panic("the search misjudged a fill's ratings") }
+      return true
+    }
+
+    :open(ids) = board.slots[index] else panic("the tightest slot is an open one")
+    at = ids.value.find_where(id => not board.has_placed(id)) else return true
+    if tries_left == 0 { return false }
+
+    tries_left -= 1
+    if board.after_placing(puzzle, list, index, ids.value[at]) is some(next) {
+      if not improve(next, puzzle, list, edit best, edit tries_left) { return false }
+    }
+
+    // Taking a word out once it's been tried lowers what the rest of the board can hope for.
+    if not board.drop_first(puzzle, list, index, at + 1) { return true }
+  }
+}
+
+// No fill of the board has a greater profile than this.
+fn highest_profile(board: Board, list: [RatedWord]) -> Profile {
+  board.slots.filter_map(state => state.ceiling(list)).sorted()
+}

@@ -1,0 +1,94 @@
+import runtime
+import sim
+import tasks
+import ./model { Sample, beats }
+import ./words
+
+// Refines a fill, which is given as its rows joined together.
+fn refine_from(start: Str, grid: Str, theme: Str, listed: Str, budget: Size) -> Refined {
+  var puzzle = Puzzle.parse(grid)
+  puzzle.add_theme(theme)
+  list = words.parse_list(listed)
+  fill = Fill.check(start.bytes, puzzle, list) else panic("the fill is legal")
+  refine(fill, puzzle, list, Lexicon.index(list.map(rated => rated.word)), budget)
+}
+
+fn Sample.refine(self, start: Str, budget: Size) -> Refined {
+  refine_from(start, @grid_file(), @theme_file(), @list_file(), budget)
+}
+
+fn refine_ring(start: Str, listed: Str, budget: Size) -> Refined {
+  refine_from(start, "...\n.#.\n...", "1A CAT", listed, budget)
+}
+
+// COB can't be avoided, and TEN is the favorite, but it needs BEN.
+const one_forced = "cob;30\nten;95\nben;35\ntoy;60\nboy;60"
+
+test "an obscure word is given up, though another can't be" {
+  refined = refine_ring("CATO#EBEN", one_forced, 100)
+  expect refined.fill.grid == "CATO#OBOY".bytes and refined.is_best
+}
+
+test "the fill stands, and isn't called the best, when there's no budget to look for another" {
+  refined = refine_ring("CATO#EBEN", one_forced, 0)
+  expect refined.fill.grid == "CATO#EBEN".bytes and not refined.is_best and refined.tries == 0
+}
+
+test "a fill that only ties doesn't replace the polished one" {
+  start = each("CATO#EBIN", "CATO#OBOY")
+  refined = refine_ring(start, "cob;30\nten;80\nbin;50\ntoy;50\nboy;80", 100)
+  expect refined.fill.grid == start.bytes and refined.is_best
+}
+
+test "a fill of theme words or top-rated words needs no tries" {
+  refined = refine_from("CAT", "...", each("", "1A CAT"), "cat;100\ndog;100", 0)
+  expect refined.is_best and refined.tries == 0
+}
+
+test "refining gets from the model's worst fill to its most familiar one" {
+  var improved = 0
+  for seed in 0..500 {
+    sample = Sample.from_seed(u64(seed))
+    fills = sample.all_fills().keys()
+    worst = fills.min_by(fill => sample.sorted_ratings(fill)) else continue
+    refined = sample.refine(worst, 1_000_000)
+    found = refined.fill.grid.utf8_lossy()
+    expect refined.is_best and fills.has(found)
+    expect not fills.any(fill => beats(sample.sorted_ratings(fill), sample.sorted_ratings(found)))
+    if found != worst { improved += 1 }
+  }
+
+  // Some fills have to be beaten for this test to mean anything.
+  expect improved > 100
+}
+
+test "a budget that runs out is all spent, and keeps the most familiar fill so far" {
+  var partly_improved = 0
+  for seed in 0..200 {
+    sample = Sample.from_seed(u64(seed))
+    worst = sample.all_fills().keys().min_by(fill => sample.sorted_ratings(fill)) else continue
+    full = sample.refine(worst, 1_000_000)
+    expect sample.refine(worst, full.tries) == full
+
+    var last = worst
+    for budget in 0..full.tries {
+      refined = sample.refine(worst, budget)
+      found = refined.fill.grid.utf8_lossy()
+      expect not refined.is_best and refined.tries == budget
+      expect found == last or beats(sample.sorted_ratings(found), sample.sorted_ratings(last))
+      if found != worst and refined.fill != full.fill { partly_improved += 1 }
+      last = found
+    }
+  }
+
+  expect partly_improved > 20
+}
+
+test "a word that the old lookup misses can't make a fill look the most familiar" {
+  // These are for 1A and 1D, so COB is missed.
+  old_module.OldModule.lookup.answer_next([])
+  old_module.OldModule.lookup.answer_next([])
+  sim.allow_panics(1)
+  _ = tasks.isolated(() => refine_ring("CATO#EBEN", one_forced, 100)) catch _ {}
+  expect runtime.last_stop()?.message == "the old module's lookup is wrong"
+}
