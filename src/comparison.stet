@@ -3,19 +3,30 @@ import ./fill { Fill, obeys_rules }
 import ./old_module { Answer, Lexicon, OldModule }
 import ./polish { Polished, is_unbeaten, polish }
 import ./puzzle { Puzzle }
+import ./refine { Refined, refine }
 import ./search { Attempt, Outcome }
 import ./words { RatedWord }
 
 pub data Run { outcome: Outcome, tries: Size, time: Duration }
 
-// What the editor is told. A fill comes with the time that it took to polish.
-pub type Verdict = filled(Polished, Duration) | impossible | out_of_budget
+// What became of the better first fill. The refined fill is the one that's printed.
+pub data Finished {
+  polished: Polished,
+  polishing_time: Duration,
+  refined: Refined,
+  refining_time: Duration,
+}
+
+// What the editor is told.
+pub type Verdict = filled(Finished) | impossible | out_of_budget
 
 pub data Comparison { reading_order: Run, tightest_first: Run, verdict: Verdict }
 
 spec fn is_no_worse(verdict: Verdict, outcome: Outcome) -> Bool {
   if outcome is :filled(first) {
-    verdict is :filled(polished, _) and polished.fill.is_as_familiar_as(first)
+    verdict is :filled(finished)
+      and finished.polished.fill.is_as_familiar_as(first)
+      and finished.refined.fill.is_as_familiar_as(first)
   }
 }
 
@@ -28,21 +39,23 @@ spec fn is_as_answered(run: Run, answer: Answer) -> Bool {
 }
 
 // Both searches get the same words in the same order. Each gets the whole budget, and so does the
-// polishing of the better fill.
+// polishing of the better fill. Refining gets a tenth, so that it adds little to the wait.
 pub fn compare(puzzle: Puzzle, list: [RatedWord], budget: Size) -> Comparison {
-  claim if result.verdict is :filled(polished, _) {
-    obeys_rules(polished.fill, puzzle, list) and polished.tries <= budget
+  claim if result.verdict is :filled(Finished { polished, refined, .. }) {
+    obeys_rules(polished.fill, puzzle, list)
+      and obeys_rules(refined.fill, puzzle, list)
+      and polished.tries <= budget
   }
 
-  claim if result.verdict is :filled(polished, _) and polished.is_best {
-    is_unbeaten(polished.fill, puzzle, list)
+  claim if result.verdict is :filled(Finished { polished, refined, .. }) and polished.is_best {
+    is_unbeaten(polished.fill, puzzle, list) and is_unbeaten(refined.fill, puzzle, list)
   }
 
   claim if result.verdict is :impossible {
     every fill: Fill { not obeys_rules(fill, puzzle, list) }
   }
 
-  claim if result.verdict is :filled(polished, _) and not polished.is_best {
+  claim if result.verdict is :filled(Finished { polished, .. }) and not polished.is_best {
     polished.tries == budget
   }
 
@@ -67,15 +80,32 @@ pub fn compare(puzzle: Puzzle, list: [RatedWord], budget: Size) -> Comparison {
   reading_order = timed(() => run_old_filler(puzzle, list, lexicon, budget))
   tightest_first = timed(() => search.fill_tightest_first(puzzle, list, lexicon, 0, budget))
 
-  start = Clock.monotonic()
   verdict: Verdict = match judge(reading_order.outcome, tightest_first.outcome) {
-    :filled(first) =>
-      :filled(polish(first, puzzle, list, lexicon, budget), Clock.monotonic() - start)
+    :filled(first) => :filled(finish(first, puzzle, list, lexicon, budget))
     :impossible => :impossible
     :out_of_budget => :out_of_budget
   }
 
   Comparison { reading_order, tightest_first, verdict }
+}
+
+fn finish(
+  first: Fill,
+  puzzle: Puzzle,
+  list: [RatedWord],
+  lexicon: Lexicon,
+  budget: Size,
+) -> Finished {
+  start = Clock.monotonic()
+  polished = polish(first, puzzle, list, lexicon, budget)
+  between = Clock.monotonic()
+  refined = refine(polished.fill, puzzle, list, lexicon, budget.ceil_div(10))
+  Finished {
+    polished,
+    polishing_time: between - start,
+    refined,
+    refining_time: Clock.monotonic() - between,
+  }
 }
 
 fn timed(attempt: fn() -> Attempt) -> Run {

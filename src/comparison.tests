@@ -38,7 +38,7 @@ test "the new search avoids a dead end that the old one walks into" {
   comparison = compare(Puzzle.parse("...\n.#.\n..."), list, 4)
   expect comparison.reading_order.outcome is :out_of_budget
   expect comparison.tightest_first.tries == 4
-  expect comparison.verdict is :filled(polished, _) and polished.fill.grid == "CATO#EWIN".bytes
+  expect comparison.verdict is :filled(finished) and finished.refined.fill.grid == "CATO#EWIN".bytes
 }
 
 test "a larger puzzle that has a fill gets one, and passes every check on the way" (seed: u64) {

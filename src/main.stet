@@ -13,7 +13,7 @@ data Options {
   list: cli.File,            // rated words, on lines such as APPLE;90
   theme: cli.File?,          // theme entries, on lines such as 1A APPLE
   min_rating: Rating = 0,    // use no word that's rated lower
-  budget: Size = 1_000_000,  // how many words each search may try
+  budget: Size = 1_000_000,  // how many words each search may try (refining gets a tenth)
   no_table: Bool,            // leave out the table of searches
 }
 
@@ -25,7 +25,7 @@ const bad_input_code: u8 = 2
 const lost_output_code: u8 = 4
 
 table exit_code(verdict: Verdict) -> u8 {
-  :filled(_, _)  => 0
+  :filled(_)     => 0
   :impossible    => 1
   :out_of_budget => 3
 }
@@ -80,7 +80,7 @@ fn run(options: Options) -> (Text, u8) {
         })
         and result.0 == report(compared, puzzle, options.min_rating, not options.no_table)
         and match compared.verdict {
-          :filled(_, _) => result.1 == 0
+          :filled(_) => result.1 == 0
           :impossible => result.1 == 1
           :out_of_budget => result.1 == 3
         }
@@ -105,7 +105,7 @@ fn main() -> u8 {
 
   // Scripts act on these codes, so nothing else may exit with them. --help quits before `run`.
   claim if result == 0 {
-    any comparison.compare(_, _, _) returned compared { compared.verdict is :filled(_, _) }
+    any comparison.compare(_, _, _) returned compared { compared.verdict is :filled(_) }
   }
 
   claim if result == 1 {

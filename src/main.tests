@@ -25,12 +25,13 @@ test "a fill is printed with its entries and the comparison" with scenarios {
     1  CAT      theme    1  COW       90
     3  WIN         50    2  TEN       65
 
-    The least familiar word is rated 50. No fill has a higher lowest rating.
+    The least familiar word is rated 50. No fill is more familiar.
 
     Search               Result  Lowest  Average  Words tried  Seconds
     Old: reading order   filled      50     68.3            4    0.000
     New: tightest first  filled      50     68.3            3    0.000
     Polishing            filled      50     68.3            0    0.000
+    Refining             filled      50     68.3            0    0.000
 
     """
   with_tool(() => {
@@ -71,7 +72,7 @@ test "a fill isn't called the best when polishing ran out of budget" with scenar
     expect run_command("ring choices --theme theme --budget 5").stdout
       .contains("The least familiar word is rated 10. A larger --budget may do better.")
     expect run_command("ring choices --theme theme --budget 6").stdout
-      .contains("The least familiar word is rated 60. No fill has a higher lowest rating.")
+      .contains("The least familiar word is rated 60. No fill is more familiar.")
   })
 }
 
@@ -110,13 +111,19 @@ fn run_against_model(sample: Sample, min_rating: Int, budget: Int) -> Text {
     if ran.stdout.contains("No fill has a higher lowest rating") {
       expect fills[printed] == fills.values().max()
     }
+
+    if ran.stdout.contains("No fill is more familiar") {
+      best = sample.sorted_ratings(printed)
+      expect not fills.any((other, _) => model.beats(sample.sorted_ratings(other), best))
+    }
   }
 
   ran.stdout
 }
 
 table Sighting    | text: Str {
-  best_fill       | "No fill has a higher lowest rating."
+  best_fill       | "No fill is more familiar."
+  best_lowest     | "No fill has a higher lowest rating. A larger --budget may improve the other words."
   unfinished_fill | "A larger --budget may do better."
   only_theme      | "filled       -        -"
   impossible      | "cannot be filled from this word list."
@@ -245,11 +252,25 @@ test "a second theme file doesn't silently replace the first" with scenarios {
   })
 }
 
-test "a fill is only called the best for its lowest rating" with scenarios {
+test "a fill is only called the best for its lowest rating until refining has finished"
+    with scenarios {
   with_tool(() => {
     // TAN can't be avoided, so polishing keeps WEN, though CUP and PEN would do better.
     write_file("forced", "cow;99\ncup;90\ntan;5\nwen;5\npen;90")
-    output = run_command("ring forced --theme theme").stdout
-    expect output.contains("rated 5. No fill has a higher lowest rating.\n")
+    cut_short = run_command("ring forced --theme theme --budget 30").stdout
+    expect cut_short.starts_with("C A T\nO # A\nW E N\n")
+      and cut_short.contains(
+        "rated 5. No fill has a higher lowest rating. A larger --budget may improve the other words.\n"
+      )
+
+    // A tenth of this, rounded up, is the four tries that refining needs.
+    finished = run_command("ring forced --theme theme --budget 31").stdout
+    expect finished.starts_with("C A T\nU # A\nP E N\n")
+    expect finished.contains("rated 5. No fill is more familiar.\n")
+    expect finished.ends_with("""
+      Polishing            filled       5     36.3            0    0.000
+      Refining             filled       5     61.7            4    0.000
+
+      """)
   })
 }

@@ -1,7 +1,7 @@
 // What the command should print for one of the model's puzzles, going by README.md and NOTES.md.
 import unicode
 import ./model { Place, Sample }
-import ./model_searches { Ending, Search, search }
+import ./model_searches { Ending, Search, ratings, refine, search }
 
 // `verdict` is all that's printed with --no-table.
 pub data Report { verdict: Text, stdout: Text, exit_code: u8 }
@@ -22,13 +22,16 @@ pub fn expected_report(sample: Sample, min_rating: Int, budget: Int) -> Report {
     if ending is :filled(fill) { fills.push(fill) }
   }
 
-  fills.sort_by(fill => ratings(sample, fill).sorted().map(rating => -rating))
+  fills.sort_by(fill => ratings(sample, fill).map(rating => -rating))
   var verdict = "The search budget ran out. A fill may still exist, so try a larger --budget.\n"
   var exit_code: u8 = 3
   if fills.first() is some(first) {
     (fill, tries, is_best) = polish(sample, first, budget)
     rows.push(search_row(sample, "Polishing", Search { ending: :filled(fill), tries }))
-    (verdict, exit_code) = (describe(sample, fill, is_best), 0)
+    refining = refine(sample, fill, (budget + 9) / 10)
+    refined = Search { ending: :filled(refining.best), tries: refining.tries }
+    rows.push(search_row(sample, "Refining", refined))
+    (verdict, exit_code) = (describe(sample, refining.best, not refining.ran_out, is_best), 0)
   } else if from_new.ending is :no_fill {
     source = if min_rating == 0 {
       "this word list"
@@ -43,10 +46,6 @@ pub fn expected_report(sample: Sample, min_rating: Int, budget: Int) -> Report {
   Report { verdict, stdout: "{verdict}\n{comparison}", exit_code }
 }
 
-fn ratings(sample: Sample, fill: Words) -> List<Int> {
-  fill.keys().filter(place => not sample.theme.has(place)).map(place => sample.ratings[fill[place]])
-}
-
 // Returns the last fill, the words tried, and whether it was shown to be the best.
 fn polish(sample: Sample, fill: Words, budget: Int) -> (Words, Int, Bool) {
   lowest = ratings(sample, fill).min() else 100
@@ -58,7 +57,7 @@ fn polish(sample: Sample, fill: Words, budget: Int) -> (Words, Int, Bool) {
   (best, round.tries + tries, is_best)
 }
 
-fn describe(sample: Sample, fill: Words, is_best: Bool) -> Text {
+fn describe(sample: Sample, fill: Words, is_most_familiar: Bool, is_lowest_settled: Bool) -> Text {
   var squares = sample.rows.map(row => row.char_list())
   for place, word in fill {
     for position, (y, x) in place.squares { squares[y][x] = Char(word[position]) }
@@ -67,8 +66,10 @@ fn describe(sample: Sample, fill: Words, is_best: Bool) -> Text {
   grid = squares.map(row => "{row.map(square => "{square}").join(" ")}\n").join("")
   shown = "{grid}\n{entry_table(sample, fill)}"
   lowest = ratings(sample, fill).min() else return shown
-  prospects = if is_best {
-    "No fill has a higher lowest rating."
+  prospects = if is_most_familiar {
+    "No fill is more familiar."
+  } else if is_lowest_settled {
+    "No fill has a higher lowest rating. A larger --budget may improve the other words."
   } else {
     "A larger --budget may do better."
   }

@@ -1,4 +1,4 @@
-// Plain versions of the two searches, which say which fill each finds and how many words it tries.
+// Plain versions of the searches, which say which fill each finds and how many words it tries.
 // Like the model that they run on, they call none of the program's code.
 import ./model { Place, Sample }
 
@@ -14,16 +14,68 @@ type Choices = Map<Place, List<Text>>
 
 // Searches among the words that are rated `floor` or higher.
 pub fn search(sample: Sample, method: Method, floor: Int, budget: Int) -> Search {
+  var tries = 0
+  ending = extend(sample.theme, first_choices(sample, floor), method, budget, edit tries)
+  Search { ending, tries }
+}
+
+fn first_choices(sample: Sample, floor: Int) -> Choices {
   ranked = sample.ratings.keys()
     .filter(word => sample.ratings[word] >= floor and not sample.theme.values().has(word))
     .sorted_by(word => (-sample.ratings[word], word[..]))
-  choices = Map.of(model.places(sample.rows), place => {
+  Map.of(model.places(sample.rows), place => {
     (place, ranked.filter(word => word.size == place.squares.size))
   })
+}
 
-  var tries = 0
-  ending = extend(sample.theme, choices, method, budget, edit tries)
-  Search { ending, tries }
+// Returns a fill's ratings, without the theme and from the lowest up.
+pub fn ratings(sample: Sample, fill: Map<Place, Text>) -> List<Int> {
+  filler = fill.keys().filter(place => not sample.theme.has(place))
+  filler.map(place => sample.ratings[fill[place]]).sorted()
+}
+
+pub data Refining { best: Map<Place, Text>, tries: Int = 0, ran_out: Bool = false }
+
+pub fn refine(sample: Sample, polished: Map<Place, Text>, budget: Int) -> Refining {
+  var refining = Refining { best: polished }
+  choices = first_choices(sample, ratings(sample, polished).min() else 0)
+  refining.explore(sample, sample.theme, choices, budget)
+  refining
+}
+
+// Looks at the fills that have the tightest place's first word, and then at those that don't.
+fn Refining.explore(
+  edit self,
+  sample: Sample,
+  written: Map<Place, Text>,
+  choices: Choices,
+  budget: Int,
+) {
+  var left = narrowed(matching(choices, written))
+  if left.any((_, words) => words.is_empty()) { return }
+
+  hoped = ratings(sample, Map.of(left.keys(), place => (place, left[place][0])))
+  if not model.beats(hoped, ratings(sample, @best)) { return }
+
+  used = written.values()
+  open = left.keys().filter(place => not written.has(place))
+  place = open.min_by(each_place => left[each_place].count(word => not used.has(word))) else {
+    @best = written
+    return
+  }
+
+  at = left[place].find_where(word => not used.has(word)) else return
+  if @tries == budget {
+    @ran_out = true
+    return
+  }
+
+  @tries += 1
+  var longer = written
+  longer[place] = left[place][at]
+  @explore(sample, longer, left, budget)
+  left[place].remove_range(0, at + 1)
+  @explore(sample, written, left, budget)
 }
 
 fn extend(

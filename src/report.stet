@@ -1,9 +1,8 @@
 // The text that the editor reads.
 import unicode
-import ./comparison { Comparison, Run }
+import ./comparison { Comparison, Finished, Run }
 import ./fill { Entry, Fill }
 import ./layout
-import ./polish { Polished }
 import ./puzzle { Direction, Puzzle, Slot }
 import ./words { Rating }
 
@@ -11,12 +10,12 @@ import ./words { Rating }
 pub fn report(comparison: Comparison, puzzle: Puzzle, min_rating: Rating, has_table: Bool) -> Text {
   claim result.starts_with("This grid cannot be filled") == (comparison.verdict is :impossible)
   claim result.starts_with("The search budget ran out.") == (comparison.verdict is :out_of_budget)
-  claim if comparison.verdict is :filled(polished, _) {
-    result.starts_with(describe_fill(polished, puzzle))
+  claim if comparison.verdict is :filled(finished) {
+    result.starts_with(describe_fill(finished, puzzle))
   }
 
   verdict = match comparison.verdict {
-    :filled(polished, _) => describe_fill(polished, puzzle)
+    :filled(finished) => describe_fill(finished, puzzle)
     :impossible if min_rating > 0 =>
       "This grid cannot be filled from the words rated {min_rating} or higher.\n"
     :impossible => "This grid cannot be filled from this word list.\n"
@@ -28,7 +27,7 @@ pub fn report(comparison: Comparison, puzzle: Puzzle, min_rating: Rating, has_ta
 
   // The first three bytes tell the verdicts apart.
   prove match comparison.verdict {
-    :filled(_, _) => text[0] == '\n' or text[1] is ' ' | '\n'
+    :filled(_) => text[0] == '\n' or text[1] is ' ' | '\n'
     :impossible => text[2] == 'i'
     :out_of_budget => text[2] == 'e'
   }
@@ -36,21 +35,29 @@ pub fn report(comparison: Comparison, puzzle: Puzzle, min_rating: Rating, has_ta
   text
 }
 
-fn describe_fill(polished: Polished, puzzle: Puzzle) -> Text {
-  claim begins_with_grid(result, polished.fill.grid, puzzle.width)
-  claim result.size > 2 * polished.fill.grid.size and result[2 * polished.fill.grid.size] == '\n'
-  claim if polished.fill.lowest_rating() is some(lowest) {
-    if polished.is_best {
-      result.ends_with("rated {lowest}. No fill has a higher lowest rating.\n")
+fn describe_fill(finished: Finished, puzzle: Puzzle) -> Text {
+  spec printed = finished.refined.fill
+  claim begins_with_grid(result, printed.grid, puzzle.width)
+  claim result.size > 2 * printed.grid.size and result[2 * printed.grid.size] == '\n'
+  claim if printed.lowest_rating() is some(lowest) {
+    if finished.refined.is_best {
+      result.ends_with("rated {lowest}. No fill is more familiar.\n")
+    } else if finished.polished.is_best {
+      result.ends_with(
+        "rated {lowest}. No fill has a higher lowest rating. A larger --budget may improve the other words.\n"
+      )
     } else {
       result.ends_with("rated {lowest}. A larger --budget may do better.\n")
     }
   }
 
-  shown = "{draw_grid(polished.fill, puzzle)}\n{list_entries(polished.fill, puzzle)}"
-  lowest = polished.fill.lowest_rating() else return shown
-  prospects = if polished.is_best {
-    "No fill has a higher lowest rating."
+  fill = finished.refined.fill
+  shown = "{draw_grid(fill, puzzle)}\n{list_entries(fill, puzzle)}"
+  lowest = fill.lowest_rating() else return shown
+  prospects = if finished.refined.is_best {
+    "No fill is more familiar."
+  } else if finished.polished.is_best {
+    "No fill has a higher lowest rating. A larger --budget may improve the other words."
   } else {
     "A larger --budget may do better."
   }
@@ -144,11 +151,17 @@ fn compare_runs(comparison: Comparison) -> Text {
     run_cells("New: tightest first", comparison.tightest_first),
   ]
 
-  if comparison.verdict is :filled(polished, time) {
+  if comparison.verdict is :filled(Finished { polished, polishing_time, refined, refining_time }) {
     rows.push(run_cells("Polishing", Run {
       outcome: :filled(polished.fill),
       tries: polished.tries,
-      time,
+      time: polishing_time,
+    }))
+
+    rows.push(run_cells("Refining", Run {
+      outcome: :filled(refined.fill),
+      tries: refined.tries,
+      time: refining_time,
     }))
   }
 

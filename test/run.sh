@@ -42,4 +42,13 @@ sample=$(dirname "$0")/../sample
 expect_exit 0 "$PROGRAM" "$sample/grid.txt" "$sample/words.txt" --theme "$sample/theme.txt"
 expect_text out 'S W E E T # #'
 expect_text out '# # T R E A T'
-expect_text out 'The least familiar word is rated 70. No fill has a higher lowest rating.'
+expect_text out 'The least familiar word is rated 70. No fill is more familiar.'
+
+# Each of these themes forces one word that's rated 40, and no other is let in.
+for word in TRUST BRAIN; do
+  echo "6A $word" > theme
+  expect_exit 0 "$PROGRAM" "$sample/grid.txt" "$sample/words.txt" --theme theme --no-table
+  expect_text out 'The least familiar word is rated 40. No fill is more familiar.'
+  count=$(grep -oE '[A-Z]+ +40' out | wc -l)
+  [ "$count" -eq 1 ] || { echo "6A $word has $count words rated 40: $(cat out)"; exit 1; }
+done
