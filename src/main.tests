@@ -274,3 +274,176 @@ test "a fill is only called the best for its lowest rating until refining has fi
       """)
   })
 }
+
+// Runs the command on these files, and expects a fill.
+fn expect_fill(grid: Str, theme: Str, list: Str, options: Str, expected: Str) {
+  with_tool(() => {
+    write_file("grid", grid)
+    write_file("theme", theme)
+    write_file("list", list)
+    expect run_command("grid list --theme theme {options}") == CommandResult { stdout: expected }
+  })
+}
+
+test "one obscure word doesn't let the others in" with scenarios {
+  list = """
+    ANOA;40 ASSET;90 DELAY;90 EASE;90 ENS;40 ESTER;40 FAT;90 FIR;90 INRO;40 LEMON;90 NOD;90
+    NODE;70 OARS;80 ONSET;70 RED;90 REDO;70 ROUND;90 SATIN;70 TARE;40 TARN;40 TELAE;40
+    TIMER;90 USUAL;90 YES;90 YET;90 YOU;90
+    """
+  expected = """
+    Y O U # # # #
+    E A S E # # #
+    T R U S T # #
+    # S A T I N #
+    # # L E M O N
+    # # # R E D O
+    # # # # R E D
+
+        Across  Rating        Down   Rating
+     1  YOU         90     1  YET        90
+     4  EASE        90     2  OARS       80
+     6  TRUST    theme     3  USUAL      90
+     8  SATIN       70     5  ESTER      40
+    10  LEMON       90     7  TIMER      90
+    12  REDO        70     9  NODE       70
+    13  RED         90    11  NOD        90
+
+    The least familiar word is rated 40. No fill is more familiar.
+
+    """
+  expect_fill(
+    "...####\n....###\n.....##\n#.....#\n##.....\n###....\n####...",
+    "6A TRUST",
+    list.words().list().join("\n"),
+    "--no-table",
+    expected,
+  )
+}
+
+test "the second weakest word decides when the weakest is forced" with scenarios {
+  expected = """
+    C A T
+    O # O
+    B O Y
+
+       Across  Rating       Down  Rating
+    1  CAT      theme    1  COB       30
+    3  BOY         60    2  TOY       60
+
+    The least familiar word is rated 30. No fill is more familiar.
+
+    """
+  expect_fill(
+    "...\n.#.\n...",
+    "1A CAT",
+    "COB;30\nTEN;95\nBEN;35\nTOY;60\nBOY;60",
+    "--no-table",
+    expected,
+  )
+}
+
+test "the third weakest word decides when the two weakest tie" with scenarios {
+  expected = """
+    C A T
+    O # O
+    B O Y
+
+       Across  Rating       Down  Rating
+    1  CAT      theme    1  COB       30
+    3  BOY         90    2  TOY       50
+
+    The least familiar word is rated 30. No fill is more familiar.
+
+    """
+  expect_fill(
+    "...\n.#.\n...",
+    "1A CAT",
+    "COB;30\nTEN;80\nBIN;50\nTOY;50\nBOY;90",
+    "--no-table",
+    expected,
+  )
+}
+
+test "one point on the weakest word outweighs all the others" with scenarios {
+  expected = """
+    C A T
+    O # O
+    W A Y
+
+       Across  Rating       Down  Rating
+    1  CAT      theme    1  COW       50
+    3  WAY         50    2  TOY       50
+
+    The least familiar word is rated 50. No fill is more familiar.
+
+    """
+  expect_fill(
+    "...\n.#.\n...",
+    "1A CAT",
+    "COB;49\nTEN;100\nBIN;100\nCOW;50\nTOY;50\nWAY;50",
+    "--no-table",
+    expected,
+  )
+}
+
+test "a word isn't repeated to make a fill more familiar" with scenarios {
+  expected = """
+    T O T
+    A # E
+    P E N
+
+       Across  Rating       Down  Rating
+    1  TOT      theme    1  TAP       40
+    3  PEN         80    2  TEN       90
+
+    The least familiar word is rated 40. No fill is more familiar.
+
+    """
+  expect_fill(
+    "...\n.#.\n...",
+    "1A TOT",
+    "TEN;90\nNUN;90\nTAP;40\nNAP;70\nPEN;80",
+    "--no-table",
+    expected,
+  )
+}
+
+test "the polished fill is printed when another only ties with it" with scenarios {
+  expected = """
+    C A T
+    O # E
+    B I N
+
+       Across  Rating       Down  Rating
+    1  CAT      theme    1  COB       30
+    3  BIN         50    2  TEN       80
+
+    The least familiar word is rated 30. No fill is more familiar.
+
+    """
+  expect_fill(
+    "...\n.#.\n...",
+    "1A CAT",
+    "COB;30\nTEN;80\nBIN;50\nTOY;50\nBOY;80",
+    "--no-table",
+    expected,
+  )
+}
+
+test "a grid that's all theme has a Refining row, but no line about its ratings" with scenarios {
+  expected = """
+    C A T
+
+       Across  Rating      Down  Rating
+    1  CAT      theme
+
+    Search               Result  Lowest  Average  Words tried  Seconds
+    Old: reading order   filled       -        -            0    0.000
+    New: tightest first  filled       -        -            0    0.000
+    Polishing            filled       -        -            0    0.000
+    Refining             filled       -        -            0    0.000
+
+    """
+  expect_fill("...", "1A CAT", "DOG;90", "", expected)
+}
