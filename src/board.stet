@@ -123,6 +123,23 @@ pub fn Board.drop_first(
   @propagate(puzzle, list, [index])
 }
 
+// Takes away the candidates that are rated below both `floor` and their slot's ceiling, and narrows
+// the board. Returns false if that leaves a slot with no word.
+pub fn Board.drop_obscure(edit self, puzzle: Puzzle, list: [RatedWord], floor: Rating) -> Bool {
+  var stale = List<Size>()
+  for index in 0..@slots.size {
+    :open(candidates) = @slots[index] else continue
+    ids = candidates.value
+    least = min(floor, list[ids[0]].rating)
+    if list[ids[ids.size - 1]].rating >= least { continue }
+
+    @slots[index] = :open(Frozen.of(ids.filter(id => list[id].rating >= least)))
+    stale.push(index)
+  }
+
+  @propagate(puzzle, list, stale)
+}
+
 // Returns the highest rating that the slot could still have, or none if it's a theme slot. The word
 // list has the most familiar words first, and so do a slot's candidates.
 pub fn SlotState.ceiling(self, list: [RatedWord]) -> Rating? {

@@ -67,3 +67,10 @@ test "dropping a slot's first words narrows the others, and lowers its ceiling" 
   expect board.slots.filter_map(state => state.ceiling(list)) == [80, 60, 40, 20]
   expect not board.drop_first(ring(), list, 0, 1)
 }
+
+test "obscure words are dropped, except where a slot has nothing better" {
+  list = words.parse_list("cat;90\ncow;80\nten;70\ntan;60\ntin;59\nwin;30\nwon;30\nwen;29")
+  var board = Board.start(ring(), list, [[0], [1], [2, 3, 4], [5, 6, 7]]) else panic("no board")
+  expect board.drop_obscure(ring(), list, 60)
+  expect describe(board, list) == "CAT, COW, TEN TAN, WIN WON"
+}

@@ -55,7 +55,20 @@ fn Refining.explore(
   if left.any((_, words) => words.is_empty()) { return }
 
   hoped = ratings(sample, Map.of(left.keys(), place => (place, left[place][0])))
-  if not model.beats(hoped, ratings(sample, @best)) { return }
+  to_beat = ratings(sample, @best)
+  if not model.beats(hoped, to_beat) { return }
+
+  // No place may fall from its best word to one below the first rating that would be beaten.
+  var tied = 0
+  while hoped[tied] == to_beat[tied] { tied += 1 }
+  var affordable = copy left
+  for place, words in left {
+    if written.has(place) { continue }
+    floor = min(to_beat[tied], sample.ratings[words[0]])
+    affordable[place].retain(word => sample.ratings[word] >= floor)
+  }
+
+  if affordable != left { return @explore(sample, written, affordable, budget) }
 
   used = written.values()
   open = left.keys().filter(place => not written.has(place))

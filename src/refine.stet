@@ -45,7 +45,13 @@ fn improve(
 ) -> Bool {
   loop {
     hoped = highest_profile(board, list)
-    if hoped <= best.profile() { return true }
+    to_beat = best.profile()
+    if hoped <= to_beat { return true }
+
+    // The board's best words only tie with the ratings below this one, so it can't afford another.
+    floor = to_beat[hoped.common_prefix(to_beat).size]
+    if not board.drop_obscure(puzzle, list, floor) { return true }
+    if highest_profile(board, list) != hoped { continue }
 
     index = board.tightest_slot() else {
       best =

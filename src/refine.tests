@@ -92,3 +92,10 @@ test "a word that the old lookup misses can't make a fill look the most familiar
   _ = tasks.isolated(() => refine_ring("CATO#EBEN", one_forced, 100)) catch _ {}
   expect runtime.last_stop()?.message == "the old module's lookup is wrong"
 }
+
+test "words that are too obscure for a better fill don't cost tries" {
+  // TAX and BIN look better than TOY and BOY, but each needs a partner that's rated below them.
+  listed = "cob;30\ntoy;60\nboy;60\ntax;99\nbox;50\nten;50\nbin;99"
+  refined = refine_ring("CATO#OBOY", listed, 0)
+  expect refined.is_best and refined.tries == 0
+}
