@@ -1,5 +1,5 @@
 // Runs the old filler and the new search on one puzzle, and decides what to tell the editor.
-import ./fill { Fill, obeys_rules }
+import ./fill { Fill, lowest_decides_first, obeys_rules }
 import ./old_module { Answer, Lexicon, OldModule }
 import ./polish { Polished, is_unbeaten, polish }
 import ./puzzle { Puzzle }
@@ -24,9 +24,10 @@ pub data Comparison { reading_order: Run, tightest_first: Run, verdict: Verdict 
 
 spec fn is_no_worse(verdict: Verdict, outcome: Outcome) -> Bool {
   if outcome is :filled(first) {
-    verdict is :filled(finished)
-      and finished.polished.fill.is_as_familiar_as(first)
-      and finished.refined.fill.is_as_familiar_as(first)
+    verdict is :filled(Finished { polished, refined, .. })
+      and polished.fill.is_no_more_obscure_than(first)
+      and refined.fill.is_no_more_obscure_than(first)
+      and not first.is_more_familiar_than(refined.fill)
   }
 }
 
@@ -59,7 +60,16 @@ pub fn compare(puzzle: Puzzle, list: [RatedWord], budget: Size) -> Comparison {
     polished.tries == budget
   }
 
-  // A fill that either search found is never lost, and the one that's printed is no more obscure.
+  // Refining's budget is a tenth, rounded up, and it only gives up when that's all spent.
+  claim if result.verdict is :filled(Finished { refined, .. }) {
+    10 * refined.tries < budget + 10 and (refined.is_best or 10 * refined.tries >= budget)
+  }
+
+  claim if result.verdict is :filled(Finished { polished, refined, .. }) {
+    refined.fill == polished.fill or refined.fill.is_more_familiar_than(polished.fill)
+  }
+
+  // A fill that either search found is never lost, and the one that's printed is no less familiar.
   claim is_no_worse(result.verdict, result.reading_order.outcome)
   claim is_no_worse(result.verdict, result.tightest_first.outcome)
 
@@ -79,6 +89,11 @@ pub fn compare(puzzle: Puzzle, list: [RatedWord], budget: Size) -> Comparison {
   lexicon = Lexicon.index(list.map(listed => listed.word))
   reading_order = timed(() => run_old_filler(puzzle, list, lexicon, budget))
   tightest_first = timed(() => search.fill_tightest_first(puzzle, list, lexicon, 0, budget))
+
+  proof if (reading_order.outcome, tightest_first.outcome) is (:filled(a), :filled(b)) {
+    lowest_decides_first(a, b, puzzle, list)
+    lowest_decides_first(b, a, puzzle, list)
+  }
 
   verdict: Verdict = match judge(reading_order.outcome, tightest_first.outcome) {
     :filled(first) => :filled(finish(first, puzzle, list, lexicon, budget))
@@ -100,6 +115,7 @@ fn finish(
   polished = polish(first, puzzle, list, lexicon, budget)
   between = Clock.monotonic()
   refined = refine(polished.fill, puzzle, list, lexicon, budget.ceil_div(10))
+  proof lowest_decides_first(refined.fill, polished.fill, puzzle, list)
   Finished {
     polished,
     polishing_time: between - start,

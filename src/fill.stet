@@ -1,4 +1,6 @@
 // A finished crossword, and the rules that it has to obey whichever search made it.
+part proofs/fill
+
 import ./layout
 import ./puzzle { Direction, Puzzle, Slot, blank, spells }
 import ./words { RatedWord, Rating, Word }
@@ -44,10 +46,19 @@ pub spec fn Fill.is_rated_at_least(self, floor: Int) -> Bool {
 }
 
 // Whatever rating the other fill's words all reach, this fill's words reach too.
-pub spec fn Fill.is_as_familiar_as(self, other: Fill) -> Bool {
+pub spec fn Fill.is_no_more_obscure_than(self, other: Fill) -> Bool {
   every floor: Rating {
     if other.is_rated_at_least(floor) { @is_rated_at_least(floor) }
   }
+}
+
+pub spec fn Fill.sorted_ratings(self) -> [Rating] {
+  @entries.filter_map(entry => entry.rating).sorted()
+}
+
+// The first place where the sorted ratings differ decides, and the higher rating wins.
+pub spec fn Fill.is_more_familiar_than(self, other: Fill) -> Bool {
+  @sorted_ratings() > other.sorted_ratings()
 }
 
 // The rules speak of slots, but a solver sees only the finished grid. Whichever run of letters she
@@ -105,7 +116,11 @@ pub fn Fill.ratings(self) -> List<Rating> { @entries.filter_map(entry => entry.r
 // greater profile, since lists are compared at the first place where they differ.
 pub type Profile = List<Rating>
 
-pub fn Fill.profile(self) -> Profile { @ratings().sorted() }
+pub fn Fill.profile(self) -> Profile {
+  claim result == @sorted_ratings()
+
+  @ratings().sorted()
+}
 
 // Returns the rating of the least familiar filler, or none if every entry is a theme word.
 pub fn Fill.lowest_rating(self) -> Rating? {

@@ -1,6 +1,6 @@
 // A first fill often has one obscure word, where the search was cornered. Polishing searches again
 // without any word that's rated so low, for as long as that succeeds.
-import ./fill { Fill, obeys_rules }
+import ./fill { Fill, lowest_decides_first, obeys_rules }
 import ./old_module { Lexicon }
 import ./puzzle { Puzzle }
 import ./search
@@ -30,16 +30,24 @@ pub fn polish(
 ) -> Polished {
   claim if obeys_rules(first, puzzle, list) { obeys_rules(result.fill, puzzle, list) }
   claim if result.is_best { is_unbeaten(result.fill, puzzle, list) }
-  claim result.fill.is_as_familiar_as(first)
+  claim result.fill.is_no_more_obscure_than(first)
+  claim if obeys_rules(first, puzzle, list) { not first.is_more_familiar_than(result.fill) }
   claim result.tries <= budget
   claim result.is_best or result.tries == budget
 
   var fill = first, tries: Size = 0
   while next_floor(fill) is some(floor) {
+    invariant if obeys_rules(first, puzzle, list) {
+      obeys_rules(fill, puzzle, list) and not first.is_more_familiar_than(fill)
+    }
+
     attempt = search.fill_tightest_first(puzzle, list, lexicon, floor, budget - tries)
     tries += attempt.tries
     match attempt.outcome {
-      :filled(better) => fill = better
+      :filled(better) => {
+        proof lowest_decides_first(fill, better, puzzle, list)
+        fill = better
+      }
       :impossible => break
       :out_of_budget => return Polished { fill, is_best: false, tries }
     }

@@ -3,7 +3,7 @@
 // up on a board as soon as its most familiar words couldn't beat the best fill so far.
 import ./board { Board }
 import ./candidates
-import ./fill { Fill, Profile }
+import ./fill { Fill, Profile, obeys_rules }
 import ./old_module { Lexicon }
 import ./puzzle { Puzzle }
 import ./words { RatedWord }
@@ -19,6 +19,11 @@ pub fn refine(
   lexicon: Lexicon,
   budget: Size,
 ) -> Refined {
+  claim if obeys_rules(polished, puzzle, list) { obeys_rules(result.fill, puzzle, list) }
+  claim result.fill == polished or result.fill.is_more_familiar_than(polished)
+  claim result.tries <= budget
+  claim result.is_best or result.tries == budget
+
   floor = polished.lowest_rating() else return Refined { fill: polished, is_best: true, tries: 0 }
   matches = candidates.look_up(puzzle, lexicon)
   usable = candidates.usable(matches, puzzle, list, floor)
@@ -43,7 +48,15 @@ fn improve(
   edit best: Fill,
   edit tries_left: Size,
 ) -> Bool {
+  claim tries_left <= old tries_left
+  claim result or tries_left == 0
+  claim best == old best
+    or (obeys_rules(best, puzzle, list) and best.is_more_familiar_than(old best))
+
   loop {
+    invariant best == old best
+      or (obeys_rules(best, puzzle, list) and best.is_more_familiar_than(old best))
+
     hoped = highest_profile(board, list)
     to_beat = best.profile()
     if hoped <= to_beat { return true }
