@@ -1,6 +1,6 @@
 // A fill in progress: the words that each slot could still take, and the letters that each square
 // could still hold. Each narrows the other.
-import ./fill { Fill, obeys_rules }
+import ./fill { Entry, Fill, obeys_rules }
 import ./letters { Letters, all_letters, no_letters }
 import ./puzzle { Puzzle, Slot, blank, spells }
 import ./words { RatedWord, Rating, Word }
@@ -20,27 +20,40 @@ pub spec fn Board.admits(self, fill: Fill, puzzle: Puzzle, list: [RatedWord]) ->
   obeys_rules(fill, puzzle, list)
     and allows_grid(@allowed, fill.grid)
     and @slots.size == fill.entries.size
-    and every index, state in @slots { state.allows(fill.entries[index].word, list) }
+    and every index, state in @slots { state.allows(fill.entries[index], list) }
 }
 
 pub spec fn allows_grid(allowed: [Letters], grid: [u8]) -> Bool {
   allowed.size == grid.size and every square, letters in allowed { letters.has(grid[square]) }
 }
 
-pub spec fn SlotState.allows(self, word: Word, list: [RatedWord]) -> Bool {
+pub spec fn SlotState.allows(self, entry: Entry, list: [RatedWord]) -> Bool {
   match self {
-    :theme => true
-    :open(candidates) => has_word(candidates.value, word, list)
-    :placed(id) => is_word(id, word, list)
+    :theme => entry.rating is none
+    :open(candidates) => has_entry(candidates.value, entry, list)
+    :placed(id) => is_entry(id, entry, list)
   }
 }
 
-pub spec fn is_word(id: WordId, word: Word, list: [RatedWord]) -> Bool {
-  id < list.size and list[id].word == word
+pub spec fn is_entry(id: WordId, entry: Entry, list: [RatedWord]) -> Bool {
+  id < list.size and list[id].word == entry.word and entry.rating == list[id].rating
 }
 
-pub spec fn has_word(ids: [WordId], word: Word, list: [RatedWord]) -> Bool {
-  any id in ids { is_word(id, word, list) }
+pub spec fn has_entry(ids: [WordId], entry: Entry, list: [RatedWord]) -> Bool {
+  any id in ids { is_entry(id, entry, list) }
+}
+
+pub spec fn is_rising(ids: [WordId]) -> Bool {
+  every i in 0..ids.size {
+    every j in 0..i { ids[j] < ids[i] }
+  }
+}
+
+// Each open slot has its candidates in the word list's order.
+pub spec fn Board.is_in_order(self) -> Bool {
+  every state in @slots {
+    if state is :open(candidates) { is_rising(candidates.value) }
+  }
 }
 
 // Each filler word of the fill is among its slot's candidates.
@@ -53,7 +66,7 @@ pub spec fn covers(
   candidates.size == puzzle.slots.size
     and fill.entries.size == puzzle.slots.size
     and every index, slot in puzzle.slots {
-      if slot.theme is none { has_word(candidates[index], fill.entries[index].word, list) }
+      if slot.theme is none { has_entry(candidates[index], fill.entries[index], list) }
     }
 }
 
@@ -64,6 +77,10 @@ pub fn Board.start(puzzle: Puzzle, list: [RatedWord], candidates: [List<WordId>]
     if obeys_rules(fill, puzzle, list) and covers(candidates, fill, puzzle, list) {
       result is some(board) and board.admits(fill, puzzle, list)
     }
+  }
+
+  claim if result is some(board) and every ids in candidates { is_rising(ids) } {
+    board.is_in_order()
   }
 
   var board = Board {
@@ -98,10 +115,12 @@ pub fn Board.after_placing(
   id: WordId,
 ) -> Board? {
   claim every fill: Fill {
-    if @admits(fill, puzzle, list) and is_word(id, fill.entries[index].word, list) {
+    if @admits(fill, puzzle, list) and is_entry(id, fill.entries[index], list) {
       result is some(board) and board.admits(fill, puzzle, list)
     }
   }
+
+  claim if @is_in_order() and result is some(board) { board.is_in_order() }
 
   var board = copy self, stale = List<Size>()
   board.slots[index] = :placed(id)
@@ -118,16 +137,61 @@ pub fn Board.drop_first(
   index: Size,
   count: Size,
 ) -> Bool {
+  claim if (old self).is_in_order() { @is_in_order() }
+  claim every fill: Fill {
+    if (old self).admits(fill, puzzle, list)
+        and (old @slots)[index] is :open(before)
+        and not has_entry(before.value[..count], fill.entries[index], list) {
+      result and @admits(fill, puzzle, list)
+    }
+  }
+
   :open(candidates) = @slots[index] else panic("only an open slot has candidates")
   @slots[index] = :open(Frozen.of(copy candidates.value[count..]))
   @propagate(puzzle, list, [index])
 }
 
+// The rating of a slot's first candidate, or of the word that's been placed in it.
+pub spec fn SlotState.first_rating(self, list: [RatedWord]) -> Rating? {
+  id = match self {
+    :theme => return none
+    :open(candidates) => try candidates.value.first()
+    :placed(placed) => placed
+  }
+
+  list.get(id)?.rating
+}
+
+// Each of the fill's words reaches either `floor` or its slot's ceiling.
+pub spec fn Board.is_met_by(self, fill: Fill, list: [RatedWord], floor: Rating) -> Bool {
+  @slots.size == fill.entries.size and every index, state in @slots {
+    if fill.entries[index].rating is some(rating) and state.first_rating(list) is some(ceiling) {
+      rating >= min(floor, ceiling)
+    }
+  }
+}
+
 // Takes away the candidates that are rated below both `floor` and their slot's ceiling, and narrows
 // the board. Returns false if that leaves a slot with no word.
 pub fn Board.drop_obscure(edit self, puzzle: Puzzle, list: [RatedWord], floor: Rating) -> Bool {
+  claim if (old self).is_in_order() { @is_in_order() }
+  claim every fill: Fill {
+    if (old self).admits(fill, puzzle, list) and (old self).is_met_by(fill, list, floor) {
+      result and @admits(fill, puzzle, list)
+    }
+  }
+
   var stale = List<Size>()
   for index in 0..@slots.size {
+    invariant @slots.size == (old @slots).size
+      and every later in index..@slots.size { identical(@slots[later], (old @slots)[later]) }
+    invariant if (old self).is_in_order() { @is_in_order() }
+    invariant every fill: Fill {
+      if (old self).admits(fill, puzzle, list) and (old self).is_met_by(fill, list, floor) {
+        @admits(fill, puzzle, list)
+      }
+    }
+
     :open(candidates) = @slots[index] else continue
     ids = candidates.value
     least = min(floor, list[ids[0]].rating)
@@ -143,6 +207,8 @@ pub fn Board.drop_obscure(edit self, puzzle: Puzzle, list: [RatedWord], floor: R
 // Returns the highest rating that the slot could still have, or none if it's a theme slot. The word
 // list has the most familiar words first, and so do a slot's candidates.
 pub fn SlotState.ceiling(self, list: [RatedWord]) -> Rating? {
+  claim result == @first_rating(list)
+
   match self {
     :theme => none
     :open(candidates) => list[candidates.value[0]].rating
@@ -200,11 +266,15 @@ fn Board.propagate(edit self, puzzle: Puzzle, list: [RatedWord], take stale: Lis
     if (old self).admits(fill, puzzle, list) { result and @admits(fill, puzzle, list) }
   }
 
+  claim if (old self).is_in_order() { @is_in_order() }
+
   // The shortest lists go first. They're the cheapest to read, and the likeliest to run out.
   while stale.find_min_by(index => @slots[index].candidate_count()) is some(next) {
     invariant every fill: Fill {
       if (old self).admits(fill, puzzle, list) { @admits(fill, puzzle, list) }
     }
+
+    invariant if (old self).is_in_order() { @is_in_order() }
 
     index = stale.swap_remove(next)
     :open(candidates) = @slots[index] else continue
@@ -242,7 +312,7 @@ fn Board.narrow_squares(
 ) {
   claim identical(@slots, old @slots)
   claim every fill: Fill {
-    if (old self).admits(fill, puzzle, list) and has_word(ids, fill.entries[index].word, list) {
+    if (old self).admits(fill, puzzle, list) and has_entry(ids, fill.entries[index], list) {
       allows_grid(@allowed, fill.grid)
     }
   }

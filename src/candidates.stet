@@ -1,5 +1,5 @@
 // The words that each slot starts with, which come from the old module's lookup.
-import ./board { WordId, covers, has_word }
+import ./board { WordId, covers, is_rising }
 import ./fill { Fill, obeys_rules }
 import ./old_module { Lexicon }
 import ./puzzle { Puzzle, Slot, blank }
@@ -24,6 +24,10 @@ pub fn usable(
         and has_every_match(matches, puzzle, list) {
       covers(result, fill, puzzle, list)
     }
+  }
+
+  claim if every ids in matches { is_rising(ids) } {
+    every ids in result { is_rising(ids) }
   }
 
   theme_words = puzzle.slots.filter_map(slot => slot.theme)
@@ -52,7 +56,9 @@ spec fn suits(word: Word, slot: Slot, puzzle: Puzzle) -> Bool {
 // Nothing is proved about the C code, and one word that it missed could make a grid look
 // impossible. So before that's reported, this reads the whole list to see that it missed none.
 pub fn is_complete(matches: [List<WordId>], puzzle: Puzzle, list: [RatedWord]) -> Bool {
-  claim if result { has_every_match(matches, puzzle, list) }
+  claim if result {
+    has_every_match(matches, puzzle, list) and every ids in matches { is_rising(ids) }
+  }
 
   if matches.size != puzzle.slots.size { return false }
   for index, slot in puzzle.slots {
@@ -63,6 +69,7 @@ pub fn is_complete(matches: [List<WordId>], puzzle: Puzzle, list: [RatedWord]) -
 }
 
 fn scan(slot: Slot, puzzle: Puzzle, list: [RatedWord]) -> List<WordId> {
+  claim is_rising(result)
   claim every id, listed in list {
     if suits(listed.word, slot, puzzle) {
       any found in result { found == id }

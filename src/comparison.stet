@@ -3,9 +3,9 @@ import ./fill { Fill, lowest_decides_first, obeys_rules }
 import ./old_module { Answer, Lexicon, OldModule }
 import ./polish { Polished, is_unbeaten, polish }
 import ./puzzle { Puzzle }
-import ./refine { Refined, refine }
+import ./refine { Refined, is_most_familiar, refine }
 import ./search { Attempt, Outcome }
-import ./words { RatedWord }
+import ./words { RatedWord, is_ranked }
 
 pub data Run { outcome: Outcome, tries: Size, time: Duration }
 
@@ -42,6 +42,7 @@ spec fn is_as_answered(run: Run, answer: Answer) -> Bool {
 // Both searches get the same words in the same order. Each gets the whole budget, and so does the
 // polishing of the better fill. Refining gets a tenth, so that it adds little to the wait.
 pub fn compare(puzzle: Puzzle, list: [RatedWord], budget: Size) -> Comparison {
+  proved require is_ranked(list)
   claim if result.verdict is :filled(Finished { polished, refined, .. }) {
     obeys_rules(polished.fill, puzzle, list)
       and obeys_rules(refined.fill, puzzle, list)
@@ -50,6 +51,10 @@ pub fn compare(puzzle: Puzzle, list: [RatedWord], budget: Size) -> Comparison {
 
   claim if result.verdict is :filled(Finished { polished, refined, .. }) and polished.is_best {
     is_unbeaten(polished.fill, puzzle, list) and is_unbeaten(refined.fill, puzzle, list)
+  }
+
+  claim if result.verdict is :filled(Finished { refined, .. }) and refined.is_best {
+    is_most_familiar(refined.fill, puzzle, list)
   }
 
   claim if result.verdict is :impossible {
@@ -111,6 +116,8 @@ fn finish(
   lexicon: Lexicon,
   budget: Size,
 ) -> Finished {
+  proved require obeys_rules(first, puzzle, list) and is_ranked(list)
+
   start = Clock.monotonic()
   polished = polish(first, puzzle, list, lexicon, budget)
   between = Clock.monotonic()

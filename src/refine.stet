@@ -1,15 +1,23 @@
 // One obscure word that can't be avoided is no reason to let others in. Refining looks for the most
 // familiar fill of all. It searches as the new search does, but goes on after each fill, and gives
 // up on a board as soon as its most familiar words couldn't beat the best fill so far.
-import ./board { Board }
+part proofs/refine
+
+import ./board { Board, SlotState }
 import ./candidates
-import ./fill { Fill, Profile, obeys_rules }
+import ./fill { Entry, Fill, Profile, lowest_decides_first, obeys_rules }
 import ./old_module { Lexicon }
 import ./puzzle { Puzzle }
-import ./words { RatedWord }
+import ./words { RatedWord, Rating, is_ranked }
 
 // `is_best` says that no fill is more familiar. It's false if the budget ran out first.
 pub data Refined { fill: Fill, is_best: Bool, tries: Size }
+
+pub spec fn is_most_familiar(fill: Fill, puzzle: Puzzle, list: [RatedWord]) -> Bool {
+  every other: Fill {
+    if obeys_rules(other, puzzle, list) { not other.is_more_familiar_than(fill) }
+  }
+}
 
 // Returns `polished` unless it finds a more familiar fill. `lexicon` is the index of `list`.
 pub fn refine(
@@ -19,7 +27,9 @@ pub fn refine(
   lexicon: Lexicon,
   budget: Size,
 ) -> Refined {
-  claim if obeys_rules(polished, puzzle, list) { obeys_rules(result.fill, puzzle, list) }
+  proved require obeys_rules(polished, puzzle, list) and is_ranked(list)
+  claim obeys_rules(result.fill, puzzle, list)
+  claim if result.is_best { is_most_familiar(result.fill, puzzle, list) }
   claim result.fill == polished or result.fill.is_more_familiar_than(polished)
   claim result.tries <= budget
   claim result.is_best or result.tries == budget
@@ -35,6 +45,15 @@ pub fn refine(
 
   if is_best and not candidates.is_complete(matches, puzzle, list) {
     panic("the old module's lookup is wrong")
+  }
+
+  // The words below `floor` weren't missed.
+  prove every other: Fill {
+    if obeys_rules(other, puzzle, list) and other.is_more_familiar_than(polished) {
+      other.is_rated_at_least(floor)
+    }
+  } by {
+    lowest_decides_first(other, polished, puzzle, list)
   }
 
   Refined { fill: best, is_best, tries: budget - tries_left }
@@ -53,19 +72,36 @@ fn improve(
   claim best == old best
     or (obeys_rules(best, puzzle, list) and best.is_more_familiar_than(old best))
 
+  claim if result and is_ranked(list) and (old board).is_in_order() {
+    every fill: Fill {
+      if (old board).admits(fill, puzzle, list) { not fill.is_more_familiar_than(best) }
+    }
+  }
+
   loop {
+    invariant if is_ranked(list) and (old board).is_in_order() {
+      board.is_in_order() and every fill: Fill {
+        if (old board).admits(fill, puzzle, list) and fill.is_more_familiar_than(best) {
+          board.admits(fill, puzzle, list)
+        }
+      }
+    }
+
     invariant best == old best
       or (obeys_rules(best, puzzle, list) and best.is_more_familiar_than(old best))
 
     hoped = highest_profile(board, list)
     to_beat = best.profile()
+    proof none_beats_highest(board, puzzle, list)
     if hoped <= to_beat { return true }
 
     // The board's best words only tie with the ratings below this one, so it can't afford another.
     floor = to_beat[hoped.common_prefix(to_beat).size]
+    proof better_fills_meet(board, puzzle, list, to_beat, hoped.common_prefix(to_beat).size)
     if not board.drop_obscure(puzzle, list, floor) { return true }
     if highest_profile(board, list) != hoped { continue }
 
+    proof none_beats_highest(board, puzzle, list)
     index = board.tightest_slot() else {
       best =
         Fill.check(board.grid(puzzle, list), puzzle, list) else panic("the search broke a rule")
@@ -89,5 +125,7 @@ fn improve(
 
 // No fill of the board has a greater profile than this.
 fn highest_profile(board: Board, list: [RatedWord]) -> Profile {
+  claim result == sorted_ceilings(board, list)
+
   board.slots.filter_map(state => state.ceiling(list)).sorted()
 }

@@ -1,6 +1,6 @@
 // The new search. It starts from the old module's lookup, always fills the tightest slot next, and
 // narrows the others after each choice.
-import ./board { Board, has_word }
+import ./board { Board, has_entry }
 import ./candidates
 import ./fill { Fill, obeys_rules }
 import ./old_module { Lexicon }
@@ -70,7 +70,7 @@ fn descend(board: Board, puzzle: Puzzle, list: [RatedWord], edit tries_left: Siz
   for at, id in ids.value {
     invariant every fill: Fill {
       if board.admits(fill, puzzle, list) {
-        not has_word(ids.value[..at], fill.entries[index].word, list)
+        not has_entry(ids.value[..at], fill.entries[index], list)
       }
     }
 

@@ -61,6 +61,7 @@ pub fn parse_list(text: Str, min_rating: Rating = 0) -> List<RatedWord> {
   // Both searches tell words apart by their positions, so one that was here twice could be
   // repeated.
   claim if succeeds { has_each_word_once(result) }
+  claim if succeeds { is_ranked(result) }
 
   var ratings = Map<Word, Rating>()
   lines = content_lines(text)
@@ -90,8 +91,15 @@ spec fn has_each_word_once(list: [RatedWord]) -> Bool {
   }
 }
 
+// The most familiar words come first.
+pub spec fn is_ranked(list: [RatedWord]) -> Bool {
+  every i in 0..list.size {
+    every j in 0..i { list[j].rating >= list[i].rating }
+  }
+}
+
 fn rank(ratings: Map<Word, Rating>, min_rating: Rating) -> List<RatedWord> {
-  claim has_each_word_once(result)
+  claim has_each_word_once(result) and is_ranked(result)
   claim every listed in result {
     ratings.get(listed.word) == listed.rating and listed.rating >= min_rating
   }
