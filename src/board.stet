@@ -183,9 +183,6 @@ pub fn Board.drop_obscure(edit self, puzzle: Puzzle, list: [RatedWord], floor: R
 
   var stale = List<Size>()
   for index in 0..@slots.size {
-    invariant @slots.size == (old @slots).size
-      and every later in index..@slots.size { identical(@slots[later], (old @slots)[later]) }
-    invariant if (old self).is_in_order() { @is_in_order() }
     invariant every fill: Fill {
       if (old self).admits(fill, puzzle, list) and (old self).is_met_by(fill, list, floor) {
         @admits(fill, puzzle, list)
@@ -273,8 +270,6 @@ fn Board.propagate(edit self, puzzle: Puzzle, list: [RatedWord], take stale: Lis
     invariant every fill: Fill {
       if (old self).admits(fill, puzzle, list) { @admits(fill, puzzle, list) }
     }
-
-    invariant if (old self).is_in_order() { @is_in_order() }
 
     index = stale.swap_remove(next)
     :open(candidates) = @slots[index] else continue

@@ -3,7 +3,7 @@
 // up on a board as soon as its most familiar words couldn't beat the best fill so far.
 part proofs/refine
 
-import ./board { Board, SlotState }
+import ./board { Board, SlotState, is_entry }
 import ./candidates
 import ./fill { Entry, Fill, Profile, lowest_decides_first, obeys_rules }
 import ./old_module { Lexicon }
@@ -110,6 +110,16 @@ fn improve(
     }
 
     :open(ids) = board.slots[index] else panic("the tightest slot is an open one")
+
+    // No fill has a word here that's been placed elsewhere.
+    prove every fill: Fill {
+      if board.admits(fill, puzzle, list) {
+        every id in ids.value {
+          not (board.has_placed(id) and is_entry(id, fill.entries[index], list))
+        }
+      }
+    }
+
     at = ids.value.find_where(id => not board.has_placed(id)) else return true
     if tries_left == 0 { return false }
 

@@ -6,6 +6,7 @@ pub proof fn lowest_decides_first(fill: Fill, other: Fill, puzzle: Puzzle, list:
     other.is_more_familiar_than(fill) or fill.is_no_more_obscure_than(other)
   }
 
+  // Each fill's sorted ratings begin with its lowest, so those are compared first.
   lowest_comes_first(fill)
   lowest_comes_first(other)
 }

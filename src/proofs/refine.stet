@@ -98,8 +98,8 @@ proof fn is_below_ceilings(fill: Fill, board: Board, puzzle: Puzzle, list: [Rate
 
   claim ratings.size == ceilings.size and every at, ceiling in ceilings { ratings[at] <= ceiling }
 
-  compare_counts(fill, board, puzzle, list, 100)
-  prove ratings.size == ceilings.size
+  // Every rating is within this limit, so the two lists are as long as each other.
+  compare_counts(fill, board, puzzle, list, words.top_rating)
   prove every at, ceiling in ceilings { ratings[at] <= ceiling } by {
     compare_counts(fill, board, puzzle, list, ceiling)
     count_finds_place(ratings, at, ceiling)
@@ -131,11 +131,9 @@ proof fn compare_counts(fill: Fill, board: Board, puzzle: Puzzle, list: [RatedWo
     is_up_to(fill.entries[index].rating, limit) and not is_up_to(state.first_rating(list), limit)
   }
 
-  prove every index, state in board.slots {
-    if is_up_to(state.first_rating(list), limit) { is_up_to(fill.entries[index].rating, limit) }
-  }
-
   compare_unsorted(fill.entries, board.slots, list, limit)
+
+  // Sorting changes neither count.
   sorting_keeps_count(fill.entries.filter_map(entry => entry.rating), limit)
   sorting_keeps_count(board.slots.filter_map(state => state.first_rating(list)), limit)
 }
