@@ -13,6 +13,10 @@ import ./words { RatedWord, Rating, is_ranked }
 // `is_best` says that no fill is more familiar. It's false if the budget ran out first.
 pub data Refined { fill: Fill, is_best: Bool, tries: Size }
 
+// The most familiar fill so far. Checking a fill reads the word list for each entry, and a large
+// grid is improved many times over, so only the last one is checked.
+data Best { grid: List<u8>, profile: Profile }
+
 pub spec fn is_most_familiar(fill: Fill, puzzle: Puzzle, list: [RatedWord]) -> Bool {
   every other: Fill {
     if obeys_rules(other, puzzle, list) { not other.is_more_familiar_than(fill) }
@@ -37,7 +41,7 @@ pub fn refine(
   floor = polished.lowest_rating() else return Refined { fill: polished, is_best: true, tries: 0 }
   matches = candidates.look_up(puzzle, lexicon)
   usable = candidates.usable(matches, puzzle, list, floor)
-  var best = polished, tries_left = budget
+  var best = Best { grid: polished.grid, profile: polished.profile() }, tries_left = budget
   is_best = match Board.start(puzzle, list, usable) {
     some(board) => improve(board, puzzle, list, edit best, edit tries_left)
     none => true
@@ -46,6 +50,14 @@ pub fn refine(
   if is_best and not candidates.is_complete(matches, puzzle, list) {
     panic("the old module's lookup is wrong")
   }
+
+  fill = if best.profile > polished.profile() {
+    Fill.check(best.grid, puzzle, list) else panic("the search broke a rule")
+  } else {
+    polished
+  }
+
+  if fill.profile() != best.profile { panic("the search misjudged a fill's ratings") }
 
   // The words below `floor` weren't missed.
   prove every other: Fill {
@@ -56,7 +68,7 @@ pub fn refine(
     lowest_decides_first(other, polished, puzzle, list)
   }
 
-  Refined { fill: best, is_best, tries: budget - tries_left }
+  Refined { fill, is_best, tries: budget - tries_left }
 }
 
 // Replaces `best` with each fill of the board that beats it. Returns false if the budget ran out.
@@ -64,48 +76,44 @@ fn improve(
   take board: Board,
   puzzle: Puzzle,
   list: [RatedWord],
-  edit best: Fill,
+  edit best: Best,
   edit tries_left: Size,
 ) -> Bool {
   claim tries_left <= old tries_left
   claim result or tries_left == 0
-  claim best == old best
-    or (obeys_rules(best, puzzle, list) and best.is_more_familiar_than(old best))
-
+  claim best.profile >= old best.profile
   claim if result and is_ranked(list) and (old board).is_in_order() {
     every fill: Fill {
-      if (old board).admits(fill, puzzle, list) { not fill.is_more_familiar_than(best) }
+      if (old board).admits(fill, puzzle, list) { fill.sorted_ratings() <= best.profile }
     }
   }
 
   loop {
     invariant if is_ranked(list) and (old board).is_in_order() {
       board.is_in_order() and every fill: Fill {
-        if (old board).admits(fill, puzzle, list) and fill.is_more_familiar_than(best) {
+        if (old board).admits(fill, puzzle, list) and fill.sorted_ratings() > best.profile {
           board.admits(fill, puzzle, list)
         }
       }
     }
 
-    invariant best == old best
-      or (obeys_rules(best, puzzle, list) and best.is_more_familiar_than(old best))
+    invariant best.profile >= old best.profile
 
     hoped = highest_profile(board, list)
-    to_beat = best.profile()
     proof none_beats_highest(board, puzzle, list)
-    if hoped <= to_beat { return true }
+    if hoped <= best.profile { return true }
 
-    // The board's best words only tie with the ratings below this one, so it can't afford another.
-    floor = to_beat[hoped.common_prefix(to_beat).size]
-    proof better_fills_meet(board, puzzle, list, to_beat, hoped.common_prefix(to_beat).size)
+    // At its best, the board only ties with the first few ratings. So it can't afford one more word
+    // that's below the next.
+    tied = hoped.common_prefix(best.profile).size
+    floor = best.profile[tied]
+    proof better_fills_meet(board, puzzle, list, best.profile, tied)
     if not board.drop_obscure(puzzle, list, floor) { return true }
     if highest_profile(board, list) != hoped { continue }
 
     proof none_beats_highest(board, puzzle, list)
     index = board.tightest_slot() else {
-      best =
-        Fill.check(board.grid(puzzle, list), puzzle, list) else panic("the search broke a rule")
-      if best.profile() != hoped { panic("the search misjudged a fill's ratings") }
+      best = Best { grid: board.grid(puzzle, list), profile: hoped }
       return true
     }
 
