@@ -27,6 +27,10 @@ NEWSPAPER = """
 TALL = [".....", "#####"] * 500
 
 
+# Only one word has two letters, and it's the most obscure, so polishing can do nothing.
+CORNERED = NEWSPAPER + ["#" * 15, ".." + "#" * 13]
+
+
 def make_ratings():
     """Returns made-up words with roughly English letter frequencies, rated at random."""
     rng = random.Random(1)
@@ -34,7 +38,7 @@ def make_ratings():
     ratings = {}
     while len(ratings) < 500_000:
         ratings["".join(rng.choices(letters, k=rng.randint(3, 15)))] = rng.randint(0, 100)
-    return ratings
+    return ratings | {"QZ": 0}
 
 
 def check(grid, theme, ratings):
@@ -60,12 +64,21 @@ def check(grid, theme, ratings):
     expected = [(word, str(ratings[word]) if word in filler else "theme") for word in entries]
     assert sorted(listed) == sorted(expected)
 
+    printed = [ratings[word] for word in filler]
+    polishing, refining = [line.split() for line in output.splitlines()[-2:]]
+    assert refining[:3] == ["Refining", "filled", str(min(printed))]
+    assert abs(float(refining[3]) - sum(printed) / len(printed)) < 0.051
+    assert int(refining[4]) <= 500 and int(polishing[2]) <= min(printed)
+    if "A larger --budget" in output:
+        assert refining[4] == "500"
+
 
 def main():
     ratings = make_ratings()
     with open("list", "w") as file:
         file.writelines(f"{word};{rating}\n" for word, rating in ratings.items())
     check(NEWSPAPER, {"20A": (3, "LARGEPRINTBOOKS")}, ratings)
+    check(CORNERED, {"20A": (3, "LARGEPRINTBOOKS")}, ratings)
     check(TALL, {}, ratings)
 
 
