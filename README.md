@@ -5,6 +5,9 @@ The editor's old C module, in old/, looks up words by letter pattern and fills s
 order. This command keeps its lookup, but narrows the crossing slots after each choice and fills
 the tightest one next. It runs both searches, takes the better fill, and *polishes* it: it searches
 again without the least familiar words, until the lowest rating can't rise or the budget is spent.
+Last it *refines* it, by searching for the most familiar fill of all, so that one obscure word that
+can't be avoided doesn't let others in. Fills are compared by their ratings from the lowest up, so
+30, 60, 60 is more familiar than 30, 35, 95.
 
 ## Running it
 It needs a C compiler. Keep the folder out/crossfill.foreign beside the program.
@@ -30,15 +33,18 @@ S W E E T # #
 12  NAME        90     9  FAME       90
 13  DEN         90    11  TEN        90
 
-The least familiar word is rated 70. No fill has a higher lowest rating.
+The least familiar word is rated 70. No fill is more familiar.
 
 Search               Result  Lowest  Average  Words tried  Seconds
 Old: reading order   filled      70     87.5        3,292    0.000
 New: tightest first  filled      70     87.5           12    0.000
 Polishing            filled      70     87.5            0    0.000
+Refining             filled      70     87.5            0    0.000
 ```
 Lowest and Average are the ratings of each search's fill, without the theme. A word is *tried* each
 time it's written into a slot. The new search does more work for each, so the time is shown too.
+The `Refining` row has the printed fill. If refining runs out of budget, the line below the fill says
+whether its lowest rating is settled, and suggests a larger one.
 
 | Input | Form |
 |-|-|
@@ -46,7 +52,7 @@ time it's written into a slot. The new search does more work for each, so the ti
 | The word list | Lines such as `APPLE;90`, rated from 0 (obscure) to 100 (known to all) |
 | `--theme FILE` | Lines such as `6A sweet` or `3D ice cream`, by the grid's usual clue numbers |
 | `--min-rating N` | Use no listed word that's rated below N. The default is 0 |
-| `--budget N` | How many words each of the three searches may try. The default is 1,000,000 |
+| `--budget N` | How many words each search may try. Refining gets a tenth, rounded up. The default is 1,000,000 |
 | `--no-table` | Leave out the table of searches, whose seconds vary, so that reports can be compared |
 
 | Exit code | Meaning |
@@ -59,7 +65,8 @@ time it's written into a slot. The new search does more work for each, so the ti
 
 The sample takes a few milliseconds. The budget limits tries and not time, and a try costs more with
 a longer list. With test/large.py's 500,000 made-up words and the default budget, its 15 by 15 grid
-took 75 seconds, and a 7 by 7 with no black squares took 50.
+took 55 seconds, 6 of them refining, and a 7 by 7 with no black squares took 45. On a grid as large
+as the first, refining seldom finishes, so obscure words that could be avoided may be left.
 
 ## What you can rely on
 The proofs are about runs that end normally. If a check below fails, the program stops with exit
@@ -77,11 +84,13 @@ code 101 and prints no report.
   compared with a plain scan of the list before that verdict is given.
 - The report begins "The search budget ran out", or the exit code is 3, only when neither search
   found a fill and the new one spent all of its budget.
-- If either search found a fill, the report begins with the final fill's grid, square for square,
+- If either search found a fill, the report begins with the refined fill's grid, square for square,
   and the exit code is 0, unless the output couldn't be written. Only that and `--help` exit with 0.
-- The sentence below a fill gives its lowest rating. It ends "No fill has a higher lowest rating"
-  only when that's so, and suggests a larger budget only when polishing spent all of it.
-- The new search and the polishing never count more tries than the budget.
+- The sentence below a fill gives its lowest rating. It says "No fill is more familiar" or "No fill
+  has a higher lowest rating" only when that's so, and suggests a larger budget only when refining
+  spent all of its own. Neither trusts the C code's lookups.
+- The new search and the polishing never count more tries than the budget, nor refining more than a
+  tenth of it, rounded up.
 
 **Checked on every run**
 
@@ -89,8 +98,10 @@ It's proved that these checks ensure what they say and that nothing skips them, 
 searches always pass them.
 - Every entry is its slot's theme word or comes from the list, none appears twice, and theme letters
   and black squares are where they were.
-- Each round of polishing uses no word below the rating that it asked for. From that it's proved
-  that the printed fill's lowest rating is at least that of both first fills.
+- Each round of polishing uses no word below the rating that it asked for, and refining's fill has
+  the ratings that it counted on. From those it's proved that the printed fill is at least as
+  familiar as the polished fill and both first fills, and that it's the polished fill unless it
+  beats it.
 - The old filler reports no more tries than the budget, and all of it if it says that it ran out.
 
 **Only tested**
@@ -98,16 +109,19 @@ searches always pass them.
   word, a rating or a slot's name out of one line. What's proved about the files rests on these.
 - That good files are accepted, and the messages for bad ones.
 - The two tables in the report. Each entry's number, word and rating are proved to be in the cells
-  that are made for the first. In those for the second, it's proved that each search has "no fill"
-  or "out of budget" just when it ended that way. The figures there and the layout are only tested.
+  that are made for the first. In those for the second, it's proved that each of the first two
+  searches has "no fill" or "out of budget" just when it ended that way. The other rows, the figures,
+  the layout and `--no-table` are only tested.
 - That the search finds a fill when there is one and the budget allows, that it takes the tightest
   slot and the most familiar word first, and that it counts every try.
+- That refining counts every try, and prints the most familiar fill that it found if its budget
+  runs out. That the new search's first fill wins a tie with the old one's.
 - All of the C code, including a "no fill" in its row of the table. It runs in a sandbox.
   test/memory.sh runs it and its glue under AddressSanitizer, UBSan and Valgrind, and makes each
   allocation of a small job fail in turn.
 
-The tests compare both searches, the polishing and the whole output with a model, on grids of up to
-12 white squares and up to three theme entries, which may go down or cross. The model tries every
-lettering of the grid, and has a plain version of each search. Puzzles of up to 7 by 7, with all 26
-letters and a planted fill, have to be filled. test/large.py checks the printed grid and entries of
-larger ones.
+The tests compare all four searches and the whole output with a model, on grids of up to 12 white
+squares and up to three theme entries, which may go down or cross. The model tries every lettering
+of the grid, and has a plain version of each search. Puzzles of up to 7 by 7, with all 26 letters
+and a planted fill, have to be filled. test/large.py checks the printed grid and entries of larger
+ones.
