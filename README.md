@@ -43,8 +43,8 @@ Refining             filled      70     87.5            0    0.000
 ```
 Lowest and Average are the ratings of each search's fill, without the theme. A word is *tried* each
 time it's written into a slot. The new search does more work for each, so the time is shown too.
-The `Refining` row has the printed fill. If refining runs out of budget, the line below the fill says
-whether its lowest rating is settled, and suggests a larger one.
+The `Refining` row has the printed fill. If refining runs out of tries, the line below the fill
+suggests a larger budget, and says so if the lowest rating is already settled.
 
 | Input | Form |
 |-|-|
@@ -88,7 +88,7 @@ code 101 and prints no report.
   and the exit code is 0, unless the output couldn't be written. Only that and `--help` exit with 0.
 - The sentence below a fill gives its lowest rating. It says "No fill is more familiar" or "No fill
   has a higher lowest rating" only when that's so, and suggests a larger budget only when refining
-  spent all of its own. Neither trusts the C code's lookups.
+  spent all of its own. The C code's lookups are compared with a plain scan before either is said.
 - The new search and the polishing never count more tries than the budget, nor refining more than a
   tenth of it, rounded up.
 
@@ -100,8 +100,8 @@ searches always pass them.
   and black squares are where they were.
 - Each round of polishing uses no word below the rating that it asked for, and refining's fill has
   the ratings that it counted on. From those it's proved that the printed fill is at least as
-  familiar as the polished fill and both first fills, and that it's the polished fill unless it
-  beats it.
+  familiar as the polished fill and both first fills, and that the polished fill is only replaced by
+  a more familiar one.
 - The old filler reports no more tries than the budget, and all of it if it says that it ran out.
 
 **Only tested**
@@ -110,8 +110,8 @@ searches always pass them.
 - That good files are accepted, and the messages for bad ones.
 - The two tables in the report. Each entry's number, word and rating are proved to be in the cells
   that are made for the first. In those for the second, it's proved that each of the first two
-  searches has "no fill" or "out of budget" just when it ended that way. The other rows, the figures,
-  the layout and `--no-table` are only tested.
+  searches has "no fill" or "out of budget" just when it ended that way. The other rows, the
+  figures, the layout and `--no-table` are only tested.
 - That the search finds a fill when there is one and the budget allows, that it takes the tightest
   slot and the most familiar word first, and that it counts every try.
 - That refining counts every try, and prints the most familiar fill that it found if its budget
