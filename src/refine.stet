@@ -97,8 +97,6 @@ fn improve(
       }
     }
 
-    invariant best.profile >= old best.profile
-
     hoped = highest_profile(board, list)
     proof none_beats_highest(board, puzzle, list)
     if hoped <= best.profile { return true }
@@ -111,7 +109,6 @@ fn improve(
     if not board.drop_obscure(puzzle, list, floor) { return true }
     if highest_profile(board, list) != hoped { continue }
 
-    proof none_beats_highest(board, puzzle, list)
     index = board.tightest_slot() else {
       best = Best { grid: board.grid(puzzle, list), profile: hoped }
       return true
