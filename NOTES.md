@@ -6,14 +6,17 @@ None.
 ## Rules that must always hold
 1. Every entry is a theme word or comes from the word list.
 2. No entry appears twice.
-3. Theme letters and black squares never move.
-4. "This grid cannot be filled" is said only when no fill exists. Running out of budget is never
-   reported that way.
-5. No search tries more words than its own budget, and none blames the budget until it's all spent.
-   A larger budget is suggested only when one of them has spent all of its own.
+3. Theme entries that name a slot never move, and nor do black squares.
+4. "This grid cannot be filled" is said only when no placement has a fill. Running out of budget is
+   never reported that way.
+5. No search tries more words than its own budget, however many placements there are, and none
+   blames the budget until it's all spent. A larger budget is suggested only when one of them has
+   spent all of its own.
 6. A fill that any search finds is never lost. The printed fill is at least as familiar as the fill
    of every row in the table, so its lowest rating is at least as high.
-7. "No fill is more familiar" is said only when no legal fill is.
+7. "No fill is more familiar" and "No fill has a higher lowest rating" are said only when that's
+   true of every fill of every placement.
+8. Exactly as many loose words are placed as were asked for.
 
 ## Other rules
 - An entry is any run of two or more white squares. A square may be in just one entry, but a square
@@ -22,6 +25,15 @@ None.
 - A theme entry stays in the slot that it names, even if the grid cannot be filled that way.
 - A theme entry that's repeated, has the wrong length or clashes with another is an input error,
   not an impossible grid.
+- A theme line that doesn't begin with a digit is one *loose* word. A *placement* puts `--pick` of
+  them, or all of them without it, into slots that no line names. Each is then a theme entry.
+- A loose word that isn't placed may be filler if the list allows. It then has its rating, and isn't
+  said to be left out.
+- A loose word that repeats another theme word is an input error, and so is asking for more than
+  can have slots, going by lengths alone. A slot isn't free if any line names it, even a later one.
+- Loose words that clash in every placement make an impossible grid, not an input error.
+- Without loose words, `--pick 0` changes nothing, and any other `--pick` is an input error.
+- Writing a loose word into a slot is a try. Placements that begin alike share those tries.
 - A word that theme entries spell by crossing it still has to be in the list.
 - Words are read without regard to case, spaces, hyphens or apostrophes, even no-break or curly
   ones. Any other character outside A to Z is an error. Two entries are the same only if they're
