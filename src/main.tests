@@ -447,3 +447,29 @@ test "a grid that's all theme has a Refining row, but no line about its ratings"
     """
   expect_fill("...", "1A CAT", "DOG;90", "", expected)
 }
+
+const frame = "....\n.##.\n...."
+
+test "loose words that aren't entries are listed in the file's order" with scenarios {
+  expected = """
+    S A L T
+    U # # E
+    N O V A
+
+       Across  Rating       Down  Rating
+    1  SALT        90    1  SUN       90
+    3  NOVA        70    2  TEA       80
+
+    Left out: JAM, ICECREAM.
+
+    The least familiar word is rated 70. No fill is more familiar.
+
+    """
+  expect_fill(
+    frame,
+    "jam\ntea\nice cream",
+    "SALT;90\nSUN;90\nNOVA;70\nTEA;80",
+    "--no-table",
+    expected,
+  )
+}

@@ -29,12 +29,14 @@ pub spec fn spells(grid: [u8], slot: Slot, word: Word) -> Bool {
 
 // `squares` has the rows one after another. Each square is black, blank or a theme letter. The
 // slots are in reading order: by number, and across before down. `slots_at` has, for each square,
-// the positions in `slots` of those that pass through it.
+// the positions in `slots` of those that pass through it. `loose` has the theme words that name no
+// slot, in the file's order.
 pub type Puzzle {
   pub readonly width: Size,
   pub readonly squares: List<u8>,
   pub readonly slots: List<Slot>,
   pub readonly slots_at: List<List<Size>>,
+  pub readonly loose: List<Word> = [],
 }
   claim are_the_runs(@slots, @squares, @width)
   claim are_numbered(@slots)
@@ -176,7 +178,8 @@ fn white_neighbor(
   if (try squares.get(neighbor)) == black { none } else { neighbor }
 }
 
-// Places the entries of a theme file, whose lines look like "12A ice cream".
+// Reads a theme file. A line such as "12A ice cream" is written into its slot, and one such as
+// "ice cream" is kept as a loose word.
 pub fn Puzzle.add_theme(edit self, text: Str) {
   claim @width == old @width and layout.same_blacks(@squares, old @squares)
   claim if succeeds {
@@ -195,6 +198,16 @@ pub fn Puzzle.add_theme(edit self, text: Str) {
   }
 
   for (number, line) in words.content_lines(text) {
+    if not names_slot(line) {
+      word = parse_loose_line(number, line)
+      if @has_in_theme(word) {
+        fail BadLine { number, problem: "{word} is already in the theme" }
+      }
+
+      @loose.push(word)
+      continue
+    }
+
     (name, word) = parse_theme_line(number, line)
     index = @slots.find_where(slot => slot.name().equals_no_case_ascii(name))
       else fail BadLine { number, problem: "the grid has no slot named {name}" }
@@ -202,6 +215,17 @@ pub fn Puzzle.add_theme(edit self, text: Str) {
 
     @place(index, word)
   }
+}
+
+fn names_slot(line: Str) -> Bool { line.get(0) is some(first) and first.is_digit() }
+
+fn Puzzle.has_in_theme(self, word: Word) -> Bool {
+  @loose.has(word) or @slots.any(slot => slot.theme == word)
+}
+
+fn parse_loose_line(number: Int, line: Str) -> Word {
+  words.to_word(line)
+    else fail BadLine { number, problem: "a word must be made of the letters A to Z" }
 }
 
 // Returns the slot's name and its word.
@@ -246,7 +270,7 @@ fn Puzzle.objection(self, slot: Slot, word: Word) -> Text? {
   claim if result is none { @has_room(slot, word) }
 
   if slot.theme is some(other) { return "{slot.name()} already holds {other}" }
-  if @slots.any(other => other.theme == word) { return "{word} is already in the theme" }
+  if @has_in_theme(word) { return "{word} is already in the theme" }
   if word.size != slot.squares.size {
     return "{slot.name()} has {slot.squares.size} squares, but {word} has {word.size.with_noun("letter", "letters")}"
   }

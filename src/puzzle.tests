@@ -111,3 +111,25 @@ test "a theme is refused at its first entry that repeats a word or clashes with 
 
   expect accepted > 100 and refused > 100
 }
+
+test "a line that doesn't begin with a digit is a loose word" {
+  var puzzle = Puzzle.parse("...\n.#.\n...")
+  puzzle.add_theme("tea\n1A cat\n# Sweet\n  Ice cream\n")
+  expect puzzle.loose.join(" ") == "TEA ICECREAM" and puzzle.squares == "CAT.#....".bytes
+}
+
+test "a loose word is spelled by the usual rules" {
+  var puzzle = Puzzle.parse("...")
+  expect puzzle.add_theme(each("A1 cat", "café", "-")) fails BadLine {
+    number: 1,
+    problem: "a word must be made of the letters A to Z",
+  }
+}
+
+test "a repeated theme word is refused at the later line, whichever of them is loose" {
+  var puzzle = Puzzle.parse("...\n.#.\n...")
+  expect puzzle.add_theme(each("cat\n\nC-at", "1A cat\n\ncat", "cat\n\n1A cat")) fails BadLine {
+    number: 3,
+    problem: "CAT is already in the theme",
+  }
+}

@@ -4,7 +4,7 @@ import ./comparison { Comparison, Finished, Run }
 import ./fill { Entry, Fill }
 import ./layout
 import ./puzzle { Direction, Puzzle, Slot }
-import ./words { Rating }
+import ./words { Rating, Word }
 
 // `min_rating` is the one that the word list was read with.
 pub fn report(comparison: Comparison, puzzle: Puzzle, min_rating: Rating, has_table: Bool) -> Text {
@@ -52,7 +52,7 @@ fn describe_fill(finished: Finished, puzzle: Puzzle) -> Text {
   }
 
   fill = finished.refined.fill
-  shown = "{draw_grid(fill, puzzle)}\n{list_entries(fill, puzzle)}"
+  shown = "{draw_grid(fill, puzzle)}\n{list_entries(fill, puzzle)}{list_left_out(fill, puzzle)}"
   lowest = fill.lowest_rating() else return shown
   prospects = if finished.refined.is_best {
     "No fill is more familiar."
@@ -129,6 +129,16 @@ fn entry_cells(fill: Fill, puzzle: Puzzle, direction: Direction) -> List<List<Te
   }
 
   rows
+}
+
+fn list_left_out(fill: Fill, puzzle: Puzzle) -> Text {
+  absent = left_out(fill, puzzle)
+  if absent.is_empty() { "" } else { "\nLeft out: {absent.join(", ")}.\n" }
+}
+
+// A loose word that's in the grid as filler wasn't placed, but it isn't left out either.
+fn left_out(fill: Fill, puzzle: Puzzle) -> List<Word> {
+  puzzle.loose.filter(word => not fill.entries.any(entry => entry.word == word))
 }
 
 spec fn shows_run(cells: [Text], name: Str, run: Run) -> Bool {
