@@ -141,7 +141,7 @@ fn run_old_filler(puzzle: Puzzle, list: [RatedWord], lexicon: Lexicon, budget: S
   answer = old_module.fill_in_reading_order(lexicon, puzzle, budget)
   outcome: Outcome = match answer.ending {
     :filled =>
-      :filled(Fill.check(answer.grid, puzzle, list) else panic("the old filler broke a rule"))
+      :filled(Fill.check(answer.grid, [], puzzle, list) else panic("the old filler broke a rule"))
     :exhausted => :impossible
     :out_of_budget => :out_of_budget
   }

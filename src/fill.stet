@@ -15,8 +15,20 @@ pub spec fn obeys_rules(fill: Fill, puzzle: Puzzle, list: [RatedWord]) -> Bool {
   keeps_givens(fill.grid, puzzle)
     and fill.entries.size == puzzle.slots.size
     and (every i, slot in puzzle.slots { spells(fill.grid, slot, fill.entries[i].word) })
-    and (every i, slot in puzzle.slots { is_theme_or_listed(fill.entries[i], slot, list) })
+    and (every i, slot in puzzle.slots {
+      is_theme_or_listed(fill.entries[i], slot, puzzle.loose, list)
+    })
     and has_no_repeat(fill.entries)
+    and fill.theme_count(puzzle.loose) == puzzle.pick
+}
+
+pub spec fn Fill.has_as_theme(self, word: Word) -> Bool {
+  any entry in @entries { entry.word == word and entry.rating is none }
+}
+
+// How many of these words are theme entries.
+pub spec fn Fill.theme_count(self, loose: [Word]) -> Int {
+  loose.count(word => @has_as_theme(word))
 }
 
 // Theme letters and black squares are where they were, and every other square has a letter.
@@ -26,9 +38,10 @@ pub spec fn keeps_givens(grid: [u8], puzzle: Puzzle) -> Bool {
   }
 }
 
-pub spec fn is_theme_or_listed(entry: Entry, slot: Slot, list: [RatedWord]) -> Bool {
+pub spec fn is_theme_or_listed(entry: Entry, slot: Slot, loose: [Word], list: [RatedWord]) -> Bool {
   match slot.theme {
     some(word) => entry.word == word and entry.rating is none
+    none if entry.rating is none => loose.has(entry.word)
     none => any listed in list { listed.word == entry.word and entry.rating == listed.rating }
   }
 }
@@ -79,8 +92,9 @@ pub proof fn every_run_is_an_entry(
   layout.run_has_slot(puzzle.slots, puzzle.squares, fill.grid, puzzle.width, direction, run)
 }
 
-// Reads the entries out of a grid that a search has filled. Returns none if it breaks a rule.
-pub fn Fill.check(grid: [u8], puzzle: Puzzle, list: [RatedWord]) -> Fill? {
+// Reads the entries out of a grid that a search has filled, having placed loose words in
+// `loose_slots`. Returns none if it breaks a rule.
+pub fn Fill.check(grid: [u8], loose_slots: [Size], puzzle: Puzzle, list: [RatedWord]) -> Fill? {
   claim if result is some(fill) { fill.grid == grid and obeys_rules(fill, puzzle, list) }
 
   if grid.size != puzzle.squares.size { return none }
@@ -90,13 +104,27 @@ pub fn Fill.check(grid: [u8], puzzle: Puzzle, list: [RatedWord]) -> Fill? {
   }
 
   var entries = List<Entry>()
-  for slot in puzzle.slots {
-    entry = try read_entry(grid, slot, list)
+  for index, slot in puzzle.slots {
+    entry = if loose_slots.has(index) {
+      try read_loose_entry(grid, slot, puzzle.loose)
+    } else {
+      try read_entry(grid, slot, list)
+    }
+
     if entries.any(earlier => earlier.word == entry.word) { return none }
     entries.push(entry)
   }
 
-  Fill { grid, entries }
+  placed =
+    puzzle.loose.count(word => entries.any(entry => entry.word == word and entry.rating is none))
+  if placed == puzzle.pick { Fill { grid, entries } } else { none }
+}
+
+fn read_loose_entry(grid: [u8], slot: Slot, loose: [Word]) -> Entry? {
+  if slot.theme is not none { return none }
+
+  letters = slot.read(grid)
+  Entry { word: try loose.first_where(word => word.bytes == letters), rating: none }
 }
 
 fn read_entry(grid: [u8], slot: Slot, list: [RatedWord]) -> Entry? {

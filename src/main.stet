@@ -61,7 +61,7 @@ spec fn was_asked_for(puzzle: Puzzle, options: Options) -> Bool {
   any Puzzle.parse(grid) returned empty {
     was_read(grid, options.grid) and match options.theme {
       none => puzzle == empty
-      some(file) => any Puzzle.add_theme(themed, theme) returned _ {
+      some(file) => any Puzzle.add_theme(themed, theme, _) returned _ {
         themed == puzzle and was_read(theme, file)
       }
     }
@@ -70,7 +70,7 @@ spec fn was_asked_for(puzzle: Puzzle, options: Options) -> Bool {
 
 fn run(options: Options) -> (Text, u8) {
   claim comparison.compare.calls.size <= 1 and Puzzle.parse.calls.size <= 1
-  claim before Puzzle.add_theme(empty, _) { Puzzle.parse returned empty }
+  claim before Puzzle.add_theme(empty, _, _) { Puzzle.parse returned empty }
   claim if succeeds {
     any comparison.compare(puzzle, list, budget) returned compared {
       budget == options.budget
@@ -88,7 +88,7 @@ fn run(options: Options) -> (Text, u8) {
   }
 
   var puzzle = load(options.grid, text => Puzzle.parse(text))
-  if options.theme is some(file) { load(file, text => puzzle.add_theme(text)) }
+  if options.theme is some(file) { load(file, text => puzzle.add_theme(text, pick: 0)) }
   list = load(options.list, text => words.parse_list(text, options.min_rating))
 
   compared = comparison.compare(puzzle, list, options.budget)

@@ -30,13 +30,14 @@ pub spec fn spells(grid: [u8], slot: Slot, word: Word) -> Bool {
 // `squares` has the rows one after another. Each square is black, blank or a theme letter. The
 // slots are in reading order: by number, and across before down. `slots_at` has, for each square,
 // the positions in `slots` of those that pass through it. `loose` has the theme words that name no
-// slot, in the file's order.
+// slot, in the file's order, and a fill has to place `pick` of them.
 pub type Puzzle {
   pub readonly width: Size,
   pub readonly squares: List<u8>,
   pub readonly slots: List<Slot>,
   pub readonly slots_at: List<List<Size>>,
   pub readonly loose: List<Word> = [],
+  pub readonly pick: Size = 0,
 }
   claim are_the_runs(@slots, @squares, @width)
   claim are_numbered(@slots)
@@ -179,8 +180,8 @@ fn white_neighbor(
 }
 
 // Reads a theme file. A line such as "12A ice cream" is written into its slot, and one such as
-// "ice cream" is kept as a loose word.
-pub fn Puzzle.add_theme(edit self, text: Str) {
+// "ice cream" is kept as a loose word. Without `pick`, all of those are to be placed.
+pub fn Puzzle.add_theme(edit self, text: Str, pick: Size? = none) {
   claim @width == old @width and layout.same_blacks(@squares, old @squares)
   claim if succeeds {
     @slots.count(slot => slot.theme is not none)
@@ -215,6 +216,8 @@ pub fn Puzzle.add_theme(edit self, text: Str) {
 
     @place(index, word)
   }
+
+  @pick = pick else @loose.size
 }
 
 fn names_slot(line: Str) -> Bool { line.get(0) is some(first) and first.is_digit() }

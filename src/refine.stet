@@ -52,7 +52,7 @@ pub fn refine(
   }
 
   fill = if best.profile > polished.profile() {
-    Fill.check(best.grid, puzzle, list) else panic("the search broke a rule")
+    Fill.check(best.grid, [], puzzle, list) else panic("the search broke a rule")
   } else {
     polished
   }

@@ -9,7 +9,7 @@ fn refine_from(start: Str, grid: Str, theme: Str, listed: Str, budget: Size) -> 
   var puzzle = Puzzle.parse(grid)
   puzzle.add_theme(theme)
   list = words.parse_list(listed)
-  fill = Fill.check(start.bytes, puzzle, list) else panic("the fill is legal")
+  fill = Fill.check(start.bytes, [], puzzle, list) else panic("the fill is legal")
   refine(fill, puzzle, list, Lexicon.index(list.map(rated => rated.word)), budget)
 }
 

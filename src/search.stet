@@ -63,7 +63,7 @@ fn descend(board: Board, puzzle: Puzzle, list: [RatedWord], edit tries_left: Siz
 
   index = board.tightest_slot() else {
     grid = board.grid(puzzle, list)
-    return :filled(Fill.check(grid, puzzle, list) else panic("the search broke a rule"))
+    return :filled(Fill.check(grid, [], puzzle, list) else panic("the search broke a rule"))
   }
 
   :open(ids) = board.slots[index] else panic("the tightest slot is an open one")
