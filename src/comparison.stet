@@ -1,6 +1,7 @@
 // Runs the old filler and the new search on one puzzle, and decides what to tell the editor.
 import ./fill { Fill, lowest_decides_first, obeys_rules }
 import ./old_module { Answer, Lexicon, OldModule }
+import ./old_search { run_old_filler }
 import ./polish { Polished, is_unbeaten, polish }
 import ./puzzle { Puzzle }
 import ./refine { Refined, is_most_familiar, refine }
@@ -85,10 +86,17 @@ pub fn compare(puzzle: Puzzle, list: [RatedWord], budget: Size) -> Comparison {
   claim if result.reading_order.outcome is :out_of_budget { result.reading_order.tries == budget }
   claim result.reading_order.tries <= budget and result.tightest_first.tries <= budget
 
-  // The comparison is fair: the old filler gets every word, and its run is what it reported.
+  // The comparison is fair: the old filler gets every word. If there's nothing to place, its run is
+  // just what it reported.
   claim before OldModule.index(words) { words == list.map(listed => listed.word) }
-  claim any old_module.fill_in_reading_order(_, given, allowed) returned answer {
-    given == puzzle and allowed == budget and is_as_answered(result.reading_order, answer)
+  claim if puzzle.pick == 0 {
+    any old_module.fill_in_reading_order(_, given, grid, loose_slots, allowed) returned answer {
+      given == puzzle
+        and grid == puzzle.squares
+        and loose_slots.is_empty()
+        and allowed == budget
+        and is_as_answered(result.reading_order, answer)
+    }
   }
 
   lexicon = Lexicon.index(list.map(listed => listed.word))
@@ -135,18 +143,6 @@ fn timed(attempt: fn() -> Attempt) -> Run {
   start = Clock.monotonic()
   Attempt { outcome, tries } = attempt()
   Run { outcome, tries, time: Clock.monotonic() - start }
-}
-
-fn run_old_filler(puzzle: Puzzle, list: [RatedWord], lexicon: Lexicon, budget: Size) -> Attempt {
-  answer = old_module.fill_in_reading_order(lexicon, puzzle, budget)
-  outcome: Outcome = match answer.ending {
-    :filled =>
-      :filled(Fill.check(answer.grid, [], puzzle, list) else panic("the old filler broke a rule"))
-    :exhausted => :impossible
-    :out_of_budget => :out_of_budget
-  }
-
-  Attempt { outcome, tries: answer.tries }
 }
 
 // A fill from either search will do, since it has been checked. But the C code's word that there's

@@ -18,12 +18,19 @@ pub fn Place.crosses(self, other: Place) -> Bool {
   self != other and @squares.any(square => other.squares.has(square))
 }
 
-// `theme` has the word for some of the places, in no special order.
-pub data Sample { rows: List<Text>, theme: Map<Place, Text>, ratings: Map<Text, Int> }
+// `theme` has the word for some of the places, in no special order. `pick` of the `loose` words are
+// still to be given places.
+pub data Sample {
+  rows: List<Text>,
+  theme: Map<Place, Text>,
+  ratings: Map<Text, Int>,
+  loose: List<Text> = [],
+  pick: Size = 0,
+}
 
-pub fn Sample.from_seed(seed: u64) -> Sample {
+pub fn Sample.from_seed(seed: u64, max_white: Int = max_white_squares) -> Sample {
   var rng = random.new(seed)
-  rows = random_grid(edit rng, 5, max_white_squares)
+  rows = random_grid(edit rng, 5, max_white)
   var ratings = Map<Text, Int>()
   for length in 2..=5 {
     for word in spellings(length) {
@@ -33,6 +40,54 @@ pub fn Sample.from_seed(seed: u64) -> Sample {
 
   lettering = lettered(rows, random_word(edit rng, max_white_squares))
   Sample { rows, theme: random_theme(edit rng, lettering), ratings }
+}
+
+// Returns a puzzle with up to five loose words, some of which may be listed or fit nowhere. Going
+// by lengths alone, `pick` of them have places. It's smaller, since each placement is lettered
+// anew.
+pub fn Sample.with_loose_words(seed: u64) -> Sample {
+  var sample = Sample.from_seed(seed, max_white: 9), rng = random.new(~seed)
+  lengths = places(sample.rows).map(place => place.squares.size) + [1 + rng.below(6)]
+  for _ in 0..1 + rng.below(5) {
+    word = random_word(edit rng, lengths[rng.below(lengths.size)])
+    if not sample.theme.values().has(word) { sample.loose.push_unique(word) }
+  }
+
+  sample.pick = min(if rng.below(10) == 0 { 0 } else { 1 + rng.below(3) }, sample.room())
+  sample
+}
+
+pub fn Sample.free_places(self, length: Int) -> List<Place> {
+  places(@rows).filter(place => place.squares.size == length and not @theme.has(place))
+}
+
+// How many of the loose words can have a place, going by lengths alone.
+pub fn Sample.room(self) -> Int {
+  Set.of(@loose.map(word => word.size)).keys().sum(length => {
+    min(@loose.count(word => word.size == length), @free_places(length).size)
+  })
+}
+
+// Returns a puzzle for each placement, which has the placed words in its theme.
+pub fn Sample.placements(self) -> List<Sample> {
+  word = @loose.first() else return if @pick == 0 { [self] } else { [] }
+  without = Sample { ..self, loose: copy @loose[1..] }
+  var found = without.placements()
+  for place in @free_places(word.size) {
+    if @pick > 0 and @theme.all((other, held) => agree(place, word, other, held)) {
+      var placed = Sample { ..without, pick: @pick - 1 }
+      placed.theme[place] = word
+      found.append(placed.placements())
+    }
+  }
+
+  found
+}
+
+pub fn agree(place: Place, word: Str, other: Place, other_word: Str) -> Bool {
+  every position, square in place.squares {
+    if other.squares.find(square) is some(there) { word[position] == other_word[there] }
+  }
 }
 
 // Returns a puzzle of up to 7 by 7 with any of the 26 letters, which is too much for `all_fills`.
@@ -92,7 +147,8 @@ pub fn random_word(edit rng: random.Rng, length: Int) -> Text {
 pub fn Sample.grid_file(self) -> Text { @rows.join("\n") }
 
 pub fn Sample.theme_file(self) -> Text {
-  @theme.map((place, word) => "{place.name()} {word}\n").join("")
+  named = @theme.map((place, word) => "{place.name()} {word}\n")
+  (@loose.map(word => "{word}\n") + named).join("")
 }
 
 pub fn Sample.list_file(self) -> Text {

@@ -1,6 +1,6 @@
 // Plain versions of the searches, which say which fill each finds and how many words it tries.
 // Like the model that they run on, they call none of the program's code.
-import ./model { Place, Sample }
+import ./model { Place, Sample, agree }
 
 pub type Method = reading_order | tightest_first
 
@@ -144,10 +144,4 @@ fn narrowed(choices: Choices) -> Choices {
   })
 
   if fewer == choices { fewer } else { narrowed(fewer) }
-}
-
-fn agree(place: Place, word: Str, other: Place, other_word: Str) -> Bool {
-  every position, square in place.squares {
-    if other.squares.find(square) is some(there) { word[position] == other_word[there] }
-  }
 }

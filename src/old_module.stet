@@ -27,17 +27,25 @@ pub port OldModule {
     guarded claim if result.ending is :out_of_budget { result.tries == budget }
 }
 
-// Runs the old filler.
-pub fn fill_in_reading_order(lexicon: Lexicon, puzzle: Puzzle, budget: Size) -> Answer {
+// Runs the old filler on a grid that has the puzzle's letters, and loose words in `loose_slots`.
+pub fn fill_in_reading_order(
+  lexicon: Lexicon,
+  puzzle: Puzzle,
+  grid: [u8],
+  loose_slots: [Size],
+  budget: Size,
+) -> Answer {
   claim result.tries <= budget
   claim if result.ending is :out_of_budget { result.tries == budget }
 
-  spans = puzzle.slots.map(slot => Span {
+  var spans = puzzle.slots.map(slot => Span {
     start: slot.squares[0],
     step: slot.squares[1] - slot.squares[0],
     length: slot.squares.size,
     is_theme: slot.theme is not none,
   })
 
-  lexicon.fill(puzzle.squares, spans, budget)
+  for index in loose_slots { spans[index].is_theme = true }
+
+  lexicon.fill(grid, spans, budget)
 }

@@ -34,7 +34,7 @@ test "a lookup agrees with a plain scan" (spellings: List<List<Letter>>, pattern
 fn fill(grid: Str, theme: Str, listed: [Word], budget: Size) -> Answer {
   var puzzle = Puzzle.parse(grid)
   puzzle.add_theme(theme)
-  fill_in_reading_order(Lexicon.index(listed), puzzle, budget)
+  fill_in_reading_order(Lexicon.index(listed), puzzle, puzzle.squares, [], budget)
 }
 
 const ring = "...\n.#.\n..."

@@ -87,7 +87,7 @@ test "the old filler agrees with the model too" (seed: u64) {
   var puzzle = Puzzle.parse(sample.grid_file())
   puzzle.add_theme(sample.theme_file())
   lexicon = Lexicon.index(sample.ratings.map((word, _) => Word(word)))
-  answer = old_module.fill_in_reading_order(lexicon, puzzle, 1_000_000)
+  answer = old_module.fill_in_reading_order(lexicon, puzzle, puzzle.squares, [], 1_000_000)
   fills = sample.all_fills()
   expect answer.ending == if fills.is_empty() { :exhausted } else { :filled }
   expect fills.is_empty() or fills.has(answer.grid.utf8_lossy())
@@ -124,7 +124,7 @@ test "the old filler makes the same choices as a plain one that goes in reading 
     puzzle.add_theme(sample.theme_file())
     lexicon = Lexicon.index(words.parse_list(sample.list_file()).map(listed => listed.word))
     expected = model_searches.search(sample, :reading_order, 0, 200)
-    answer = old_module.fill_in_reading_order(lexicon, puzzle, 200)
+    answer = old_module.fill_in_reading_order(lexicon, puzzle, puzzle.squares, [], 200)
     summary: Text = match answer.ending {
       :filled => puzzle.slots.map(slot => slot.read(answer.grid).utf8_lossy()).join(" ")
       :exhausted => "no fill"

@@ -1,0 +1,89 @@
+// The old filler knows nothing of loose words, so it's given one placement after another.
+import ./fill { Fill, obeys_rules }
+import ./old_module { Lexicon }
+import ./puzzle { Puzzle, Slot, blank }
+import ./search { Attempt, Outcome }
+import ./words { RatedWord, Word }
+
+// Placing and filling share the one budget. `lexicon` is the index of `list`.
+pub fn run_old_filler(
+  puzzle: Puzzle,
+  list: [RatedWord],
+  lexicon: Lexicon,
+  budget: Size,
+) -> Attempt {
+  var tries_left = budget
+  outcome = place_rest(puzzle.squares, [], puzzle.loose, puzzle, list, lexicon, edit tries_left)
+  Attempt { outcome, tries: budget - tries_left }
+}
+
+// `grid` has loose words in `loose_slots` so far, and the rest are to come from `waiting`. Words go
+// in the file's order, and slots in reading order.
+fn place_rest(
+  grid: [u8],
+  loose_slots: [Size],
+  waiting: [Word],
+  puzzle: Puzzle,
+  list: [RatedWord],
+  lexicon: Lexicon,
+  edit tries_left: Size,
+) -> Outcome {
+  claim tries_left <= old tries_left
+  claim if result is :out_of_budget { tries_left == 0 }
+  claim if result is :filled(fill) { obeys_rules(fill, puzzle, list) }
+
+  to_place = puzzle.pick - loose_slots.size
+  if to_place == 0 {
+    return fill_placement(grid, loose_slots, puzzle, list, lexicon, edit tries_left)
+  }
+
+  for at, word in waiting {
+    if waiting.size - at < to_place { break }
+
+    for index, slot in puzzle.slots {
+      if slot.theme is not none or loose_slots.has(index) { continue }
+      next = with_word(grid, slot, word) else continue
+      if tries_left == 0 { return :out_of_budget }
+
+      tries_left -= 1
+      later = waiting[at + 1..]
+      outcome =
+        place_rest(next, loose_slots + [index], later, puzzle, list, lexicon, edit tries_left)
+      if outcome is not :impossible { return outcome }
+    }
+  }
+
+  :impossible
+}
+
+// Returns the grid with a word written into a slot, or none if it doesn't fit.
+fn with_word(grid: [u8], slot: Slot, word: Word) -> List<u8>? {
+  if word.size != slot.squares.size { return none }
+
+  var written = copy grid
+  for position, square in slot.squares {
+    if grid[square] != blank and grid[square] != word[position] { return none }
+    written[square] = word[position]
+  }
+
+  written
+}
+
+fn fill_placement(
+  grid: [u8],
+  loose_slots: [Size],
+  puzzle: Puzzle,
+  list: [RatedWord],
+  lexicon: Lexicon,
+  edit tries_left: Size,
+) -> Outcome {
+  answer = old_module.fill_in_reading_order(lexicon, puzzle, grid, loose_slots, tries_left)
+  tries_left -= answer.tries
+  match answer.ending {
+    :filled => :filled(
+      Fill.check(answer.grid, loose_slots, puzzle, list) else panic("the old filler broke a rule")
+    )
+    :exhausted => :impossible
+    :out_of_budget => :out_of_budget
+  }
+}
