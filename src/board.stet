@@ -1,5 +1,6 @@
 // A fill in progress: the words that each slot could still take, and the letters that each square
-// could still hold. Each narrows the other.
+// could still hold. Each narrows the other. While loose words are waiting to be placed, an open
+// slot could also take any of those that fits it.
 import ./fill { Entry, Fill, obeys_rules }
 import ./letters { Letters, all_letters, no_letters }
 import ./puzzle { Puzzle, Slot, blank, spells }
@@ -9,10 +10,21 @@ import ./words { RatedWord, Rating, Word }
 pub type WordId = u32
 
 // An open slot's candidates are shared between copies of a board, so a copy is cheap, and the
-// search backtracks by dropping one.
-pub type SlotState = theme | open(Frozen<List<WordId>>) | placed(WordId)
+// search backtracks by dropping one. A loose word that could have been filler keeps its id, so that
+// it isn't used twice.
+pub type SlotState = theme | loose(WordId?) | open(Frozen<List<WordId>>) | placed(WordId)
 
-pub type Board { pub readonly allowed: List<Letters>, pub readonly slots: List<SlotState> }
+// A loose word and a slot for it, by their positions in the puzzle.
+pub data Spot { word: Size, slot: Size }
+
+// Loose words are placed in the file's order, so that no placement is reached twice. `spots` has
+// those that have been placed, and the rest are to come from `first_waiting` onward.
+pub type Board {
+  pub readonly allowed: List<Letters>,
+  pub readonly slots: List<SlotState>,
+  pub readonly spots: List<Spot>,
+  pub readonly first_waiting: Size,
+}
 
 // The fill is legal, and the board hasn't ruled it out. The claims below say that narrowing never
 // loses such a fill, which is why a search that finds nothing proves that there's none.
@@ -30,6 +42,8 @@ pub spec fn allows_grid(allowed: [Letters], grid: [u8]) -> Bool {
 pub spec fn SlotState.allows(self, entry: Entry, list: [RatedWord]) -> Bool {
   match self {
     :theme => entry.rating is none
+    :loose(listed) => entry.rating is none
+      and if listed is some(id) { id < list.size and list[id].word == entry.word }
     :open(candidates) => has_entry(candidates.value, entry, list)
     :placed(id) => is_entry(id, entry, list)
   }
@@ -96,6 +110,8 @@ pub fn Board.start(puzzle: Puzzle, list: [RatedWord], candidates: [List<WordId>]
         SlotState.theme
       }
     }),
+    spots: [],
+    first_waiting: if puzzle.pick == 0 { puzzle.loose.size } else { 0 },
   }
 
   if board.propagate(puzzle, list, List.filled_by(puzzle.slots.size, index => index)) {
@@ -103,6 +119,57 @@ pub fn Board.start(puzzle: Puzzle, list: [RatedWord], candidates: [List<WordId>]
   } else {
     none
   }
+}
+
+// How many more loose words have to be placed.
+pub fn Board.to_place(self, puzzle: Puzzle) -> Int { puzzle.pick - @spots.size }
+
+// Returns each way to place one more loose word that leaves enough words waiting after it.
+pub fn Board.next_spots(self, puzzle: Puzzle) -> List<Spot> {
+  waiting = puzzle.loose[@first_waiting..]
+  var spots = List<Spot>()
+  var placeable = waiting.count(word => not @slots_for(word, puzzle).is_empty())
+  for at, word in waiting {
+    if placeable < @to_place(puzzle) { break }
+
+    slots = @slots_for(word, puzzle)
+    for slot in slots { spots.push(Spot { word: @first_waiting + at, slot }) }
+    if not slots.is_empty() { placeable -= 1 }
+  }
+
+  spots
+}
+
+// Returns the open slots that a loose word fits. Those with the most candidates come first, which
+// spreads the theme out, since theme words that crowd each other can seldom be filled around.
+fn Board.slots_for(self, word: Word, puzzle: Puzzle) -> List<Size> {
+  var found = List<Size>()
+  for index, state in @slots {
+    if state is :open(_) and can_go_in(word, puzzle.slots[index], @allowed) { found.push(index) }
+  }
+
+  found.sort_by(index => -@slots[index].candidate_count())
+  found
+}
+
+// Returns the narrowed board with a loose word in a spot, or none if that leaves another slot with
+// no word. The words that were waiting ahead of it are left out.
+pub fn Board.after_placing_loose(self, puzzle: Puzzle, list: [RatedWord], spot: Spot) -> Board? {
+  word = puzzle.loose[spot.word]
+  :open(candidates) = @slots[spot.slot] else panic("a spot is in an open slot")
+  var board = copy self, stale = List<Size>()
+  board.slots[spot.slot] = :loose(candidates.value.first_where(id => list[id].word == word))
+  board.spots.push(spot)
+  board.first_waiting = if board.to_place(puzzle) == 0 { puzzle.loose.size } else { spot.word + 1 }
+  board.narrow_squares(puzzle, list, spot.slot, [], [word], edit stale)
+
+  // A slot may have been counting on a word that's no longer waiting.
+  gone = puzzle.loose[@first_waiting..board.first_waiting]
+  for index, slot in puzzle.slots {
+    if gone.any(other => can_go_in(other, slot, @allowed)) { stale.push_unique(index) }
+  }
+
+  if board.propagate(puzzle, list, stale) { board } else { none }
 }
 
 // Returns the narrowed board with a word in an open slot, or none if that leaves another slot with
@@ -124,7 +191,7 @@ pub fn Board.after_placing(
 
   var board = copy self, stale = List<Size>()
   board.slots[index] = :placed(id)
-  board.narrow_squares(puzzle, list, index, [id], edit stale)
+  board.narrow_squares(puzzle, list, index, [id], [], edit stale)
   if board.propagate(puzzle, list, stale) { board } else { none }
 }
 
@@ -154,7 +221,7 @@ pub fn Board.drop_first(
 // The rating of a slot's first candidate, or of the word that's been placed in it.
 pub spec fn SlotState.first_rating(self, list: [RatedWord]) -> Rating? {
   id = match self {
-    :theme => return none
+    :theme | :loose(_) => return none
     :open(candidates) => try candidates.value.first()
     :placed(placed) => placed
   }
@@ -207,7 +274,7 @@ pub fn SlotState.ceiling(self, list: [RatedWord]) -> Rating? {
   claim result == @first_rating(list)
 
   match self {
-    :theme => none
+    :theme | :loose(_) => none
     :open(candidates) => list[candidates.value[0]].rating
     :placed(id) => list[id].rating
   }
@@ -217,7 +284,7 @@ pub fn SlotState.ceiling(self, list: [RatedWord]) -> Rating? {
 // first in reading order among equals. Placed words are left in the other slots' lists, since
 // taking them out would copy those lists at every try.
 pub fn Board.tightest_slot(self) -> Size? {
-  placed = @slots.filter_map(state => if state is :placed(id) { some(id) } else { none })
+  placed = @slots.filter_map(state => state.used_id())
   var tightest: Size? = none, fewest = Int.max_value()
   for index, state in @slots {
     :open(candidates) = state else continue
@@ -237,9 +304,17 @@ fn has_id(rising: [WordId], id: WordId) -> Bool {
   rising.get(rising.partition_point(other => other < id)) == id
 }
 
-pub fn Board.has_placed(self, id: WordId) -> Bool {
-  @slots.any(state => state is :placed(placed) and placed == id)
+pub fn Board.has_placed(self, id: WordId) -> Bool { @slots.any(state => state.used_id() == id) }
+
+fn SlotState.used_id(self) -> WordId? {
+  match self {
+    :theme | :open(_) => none
+    :loose(listed) => listed
+    :placed(id) => id
+  }
 }
+
+pub fn Board.loose_slots(self) -> List<Size> { @spots.map(spot => spot.slot) }
 
 // Returns the grid with the placed words written in.
 pub fn Board.grid(self, puzzle: Puzzle, list: [RatedWord]) -> List<u8> {
@@ -247,6 +322,11 @@ pub fn Board.grid(self, puzzle: Puzzle, list: [RatedWord]) -> List<u8> {
   for index, state in @slots {
     :placed(id) = state else continue
     for position, square in puzzle.slots[index].squares { grid[square] = list[id].word[position] }
+  }
+
+  for spot in @spots {
+    word = puzzle.loose[spot.word]
+    for position, square in puzzle.slots[spot.slot].squares { grid[square] = word[position] }
   }
 
   grid
@@ -274,13 +354,19 @@ fn Board.propagate(edit self, puzzle: Puzzle, list: [RatedWord], take stale: Lis
     index = stale.swap_remove(next)
     :open(candidates) = @slots[index] else continue
     kept = candidates.value.filter(id => fits(list[id].word, puzzle.slots[index], @allowed))
-    if kept.is_empty() { return false }
+    loose =
+      puzzle.loose[@first_waiting..].filter(word => can_go_in(word, puzzle.slots[index], @allowed))
+    if kept.is_empty() and loose.is_empty() { return false }
 
-    @narrow_squares(puzzle, list, index, kept, edit stale)
+    @narrow_squares(puzzle, list, index, kept, loose, edit stale)
     @slots[index] = :open(Frozen.of(kept))
   }
 
   true
+}
+
+fn can_go_in(word: Word, slot: Slot, allowed: [Letters]) -> Bool {
+  word.size == slot.squares.size and fits(word, slot, allowed)
 }
 
 fn fits(word: Word, slot: Slot, allowed: [Letters]) -> Bool {
@@ -295,14 +381,15 @@ fn fits(word: Word, slot: Slot, allowed: [Letters]) -> Bool {
   true
 }
 
-// Limits a slot's squares to the letters that these words put there. A slot that crosses a square
-// which changed becomes stale.
+// Limits a slot's squares to the letters that these listed and loose words put there. A slot that
+// crosses a square which changed becomes stale.
 fn Board.narrow_squares(
   edit self,
   puzzle: Puzzle,
   list: [RatedWord],
   index: Size,
   ids: [WordId],
+  loose: [Word],
   edit stale: List<Size>,
 ) {
   claim identical(@slots, old @slots)
@@ -313,7 +400,8 @@ fn Board.narrow_squares(
   }
 
   for position, square in puzzle.slots[index].squares {
-    supported = letters_at(position, ids, list, @allowed[square])
+    var supported = letters_at(position, ids, list, @allowed[square])
+    for word in loose { supported = supported.plus(word[position]) }
     if supported == @allowed[square] { continue }
 
     @allowed[square] = supported

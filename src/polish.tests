@@ -42,3 +42,10 @@ test "polishing reaches the model's best lowest rating" {
   // Some first fills have to be beaten for this test to mean anything.
   expect improved > 10
 }
+
+test "polishing may move a loose word" {
+  // TEA goes down the left at first, where it needs TARN.
+  listed = "tarn;40\nalso;90\nneo;40\nsalt;90\nsun;90\nnova;70"
+  polished = polish_first("....\n.##.\n....", "tea", listed, 100) else panic("there's a fill")
+  expect polished.fill.grid == "SALTU##ENOVA".bytes and polished.is_best and polished.tries == 4
+}

@@ -1,5 +1,5 @@
-// The new search. It starts from the old module's lookup, always fills the tightest slot next, and
-// narrows the others after each choice.
+// The new search. It starts from the old module's lookup, places the loose words, and then always
+// fills the tightest slot next. It narrows the other slots after each choice.
 import ./board { Board, has_entry }
 import ./candidates
 import ./fill { Fill, obeys_rules }
@@ -37,7 +37,7 @@ pub fn fill_tightest_first(
   usable = candidates.usable(matches, puzzle, list, floor)
   var tries_left = budget
   outcome: Outcome = match Board.start(puzzle, list, usable) {
-    some(board) => descend(board, puzzle, list, edit tries_left)
+    some(board) => place_rest(board, puzzle, list, edit tries_left)
     none => :impossible
   }
 
@@ -53,6 +53,29 @@ pub fn fill_tightest_first(
   Attempt { outcome, tries: budget - tries_left }
 }
 
+// Goes through the placements that begin with the board's, until one of them fills.
+fn place_rest(board: Board, puzzle: Puzzle, list: [RatedWord], edit tries_left: Size) -> Outcome {
+  claim tries_left <= old tries_left
+  claim if result is :out_of_budget { tries_left == 0 }
+  claim if result is :filled(fill) { obeys_rules(fill, puzzle, list) }
+  claim if result is :impossible {
+    every fill: Fill { not board.admits(fill, puzzle, list) }
+  }
+
+  if board.to_place(puzzle) == 0 { return descend(board, puzzle, list, edit tries_left) }
+
+  for spot in board.next_spots(puzzle) {
+    if tries_left == 0 { return :out_of_budget }
+
+    tries_left -= 1
+    next = board.after_placing_loose(puzzle, list, spot) else continue
+    outcome = place_rest(next, puzzle, list, edit tries_left)
+    if outcome is not :impossible { return outcome }
+  }
+
+  :impossible
+}
+
 fn descend(board: Board, puzzle: Puzzle, list: [RatedWord], edit tries_left: Size) -> Outcome {
   claim tries_left <= old tries_left
   claim if result is :out_of_budget { tries_left == 0 }
@@ -63,7 +86,9 @@ fn descend(board: Board, puzzle: Puzzle, list: [RatedWord], edit tries_left: Siz
 
   index = board.tightest_slot() else {
     grid = board.grid(puzzle, list)
-    return :filled(Fill.check(grid, [], puzzle, list) else panic("the search broke a rule"))
+    return :filled(
+      Fill.check(grid, board.loose_slots(), puzzle, list) else panic("the search broke a rule")
+    )
   }
 
   :open(ids) = board.slots[index] else panic("the tightest slot is an open one")

@@ -3,15 +3,22 @@ import ./model_searches { Search }
 import ./old_module
 import ./words { Word }
 
-fn attempt(grid: Str, theme: Str, listed: Str, floor: Rating, budget: Size) -> Attempt {
+fn attempt(
+  grid: Str,
+  theme: Str,
+  listed: Str,
+  floor: Rating,
+  budget: Size,
+  pick: Size? = none,
+) -> Attempt {
   var puzzle = Puzzle.parse(grid)
-  puzzle.add_theme(theme)
+  puzzle.add_theme(theme, pick)
   list = words.parse_list(listed)
   fill_tightest_first(puzzle, list, Lexicon.index(list.map(rated => rated.word)), floor, budget)
 }
 
 fn Sample.attempt(self, floor: Rating, budget: Size) -> Attempt {
-  attempt(@grid_file(), @theme_file(), @list_file(), floor, budget)
+  attempt(@grid_file(), @theme_file(), @list_file(), floor, budget, @pick)
 }
 
 fn has_crossing(places: [Place]) -> Bool {
@@ -74,7 +81,7 @@ test "a fill is found exactly when the model has one" {
 test "a budget that's too small is reported as that, and one that's just enough will do" (
   seed: u64,
 ) {
-  sample = Sample.from_seed(seed)
+  sample = each(Sample.from_seed(seed), Sample.with_loose_words(seed))
   full = sample.attempt(0, 1_000_000)
   expect sample.attempt(0, full.tries) == full
   for budget in 0..min(full.tries, 20) {
@@ -132,5 +139,46 @@ test "the old filler makes the same choices as a plain one that goes in reading 
     }
 
     expect (summary, answer.tries) == (expected.summary(sample), expected.tries)
+  }
+}
+
+test "a loose word that's listed isn't used again as filler" {
+  expect attempt("...#...", "tea", "tea;90", 0, 9).outcome is :impossible
+  expect attempt("...#...", "tea", "tea;90\njam;5", 0, 9).outcome is :filled(fill)
+    and fill.grid == "TEA#JAM".bytes
+}
+
+test "loose words may cross where no listed word would fit" {
+  expect attempt(ring, "win\nten\ncow\ncat", "", 0, 4).outcome is :filled(_)
+}
+
+test "a loose word that fits nowhere is noticed before the others are tried" {
+  expect attempt("..#..#..#...\n#########.##", "at\nby\nof\ntea\n4D go", "gas;90", 0, 0).outcome
+    is :impossible
+}
+
+test "a fill is found exactly when one of the model's placements has one" {
+  var filled = List<Sample>(), refuted = List<Sample>()
+  for seed in 0..400 {
+    sample = Sample.with_loose_words(u64(seed))
+    fills = sample.placements().flat_map(placed => placed.all_fills().entry_list())
+    for floor in [0, 41] {
+      found = sample.attempt(floor, 1_000_000)
+      grids = fills.filter(fill => fill.value >= floor).map(fill => fill.key)
+      if grids.is_empty() {
+        expect found.outcome is :impossible
+        if found.tries > 0 { refuted.push(sample) }
+      } else {
+        expect found.outcome is :filled(fill) and grids.has(fill.grid.utf8_lossy())
+        filled.push(sample)
+      }
+    }
+  }
+
+  // Each kind of theme has to reach both answers for this test to mean anything.
+  for samples in [filled, refuted] {
+    expect samples.count(sample => 1 < sample.pick < sample.loose.size) > 10
+    expect samples.count(sample => 1 < sample.pick and sample.pick == sample.loose.size) > 10
+    expect samples.count(sample => sample.pick > 0 and sample.theme.size > 0) > 10
   }
 }
