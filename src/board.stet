@@ -268,14 +268,14 @@ pub fn Board.drop_obscure(edit self, puzzle: Puzzle, list: [RatedWord], floor: R
   @propagate(puzzle, list, stale)
 }
 
-// Returns the highest rating that the slot could still have, or none if it's a theme slot. The word
-// list has the most familiar words first, and so do a slot's candidates.
+// Returns the highest rating that the slot could still have, or none if it can only hold a theme
+// word. The word list has the most familiar words first, and so do a slot's candidates.
 pub fn SlotState.ceiling(self, list: [RatedWord]) -> Rating? {
   claim result == @first_rating(list)
 
   match self {
     :theme | :loose(_) => none
-    :open(candidates) => list[candidates.value[0]].rating
+    :open(candidates) => list[try candidates.value.first()].rating
     :placed(id) => list[id].rating
   }
 }

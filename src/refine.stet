@@ -3,7 +3,7 @@
 // up on a board as soon as its most familiar words couldn't beat the best fill so far.
 part proofs/refine
 
-import ./board { Board, SlotState, is_entry }
+import ./board { Board, SlotState, Spot, is_entry }
 import ./candidates
 import ./fill { Entry, Fill, Profile, lowest_decides_first, obeys_rules }
 import ./old_module { Lexicon }
@@ -15,7 +15,7 @@ pub data Refined { fill: Fill, is_best: Bool, tries: Size }
 
 // The most familiar fill so far. Checking a fill reads the word list for each entry, and a large
 // grid is improved many times over, so only the last one is checked.
-data Best { grid: List<u8>, profile: Profile }
+data Best { grid: List<u8>, loose_slots: List<Size> = [], profile: Profile }
 
 pub spec fn is_most_familiar(fill: Fill, puzzle: Puzzle, list: [RatedWord]) -> Bool {
   every other: Fill {
@@ -43,7 +43,7 @@ pub fn refine(
   usable = candidates.usable(matches, puzzle, list, floor)
   var best = Best { grid: polished.grid, profile: polished.profile() }, tries_left = budget
   is_best = match Board.start(puzzle, list, usable) {
-    some(board) => improve(board, puzzle, list, edit best, edit tries_left)
+    some(board) => improve_placements(board, polished, puzzle, list, edit best, edit tries_left)
     none => true
   }
 
@@ -52,7 +52,7 @@ pub fn refine(
   }
 
   fill = if best.profile > polished.profile() {
-    Fill.check(best.grid, [], puzzle, list) else panic("the search broke a rule")
+    Fill.check(best.grid, best.loose_slots, puzzle, list) else panic("the search broke a rule")
   } else {
     polished
   }
@@ -69,6 +69,53 @@ pub fn refine(
   }
 
   Refined { fill, is_best, tries: budget - tries_left }
+}
+
+// Runs `improve` on each placement that begins with the board's. Returns false if the budget ran
+// out.
+fn improve_placements(
+  board: Board,
+  polished: Fill,
+  puzzle: Puzzle,
+  list: [RatedWord],
+  edit best: Best,
+  edit tries_left: Size,
+) -> Bool {
+  claim tries_left <= old tries_left
+  claim result or tries_left == 0
+  claim best.profile >= old best.profile
+  claim if result and is_ranked(list) and board.is_in_order() {
+    every fill: Fill {
+      if board.admits(fill, puzzle, list) { fill.sorted_ratings() <= best.profile }
+    }
+  }
+
+  if board.to_place(puzzle) == 0 {
+    return improve(board, puzzle, list, edit best, edit tries_left)
+  }
+
+  // At best, the loose words that are still to come take the slots with the lowest ceilings.
+  hoped = copy highest_profile(board, list).last_items(polished.ratings().size)
+
+  // On a large grid, one placement can use up the budget. So the polished fill's goes first.
+  var spots = board.next_spots(puzzle)
+  spots.sort_by(spot => not has_spot(polished, spot, puzzle))
+  for spot in spots {
+    if hoped <= best.profile { return true }
+    if tries_left == 0 { return false }
+
+    tries_left -= 1
+    next = board.after_placing_loose(puzzle, list, spot) else continue
+    if not improve_placements(next, polished, puzzle, list, edit best, edit tries_left) {
+      return false
+    }
+  }
+
+  true
+}
+
+fn has_spot(fill: Fill, spot: Spot, puzzle: Puzzle) -> Bool {
+  fill.entries[spot.slot] == Entry { word: puzzle.loose[spot.word], rating: none }
 }
 
 // Replaces `best` with each fill of the board that beats it. Returns false if the budget ran out.
@@ -110,7 +157,12 @@ fn improve(
     if highest_profile(board, list) != hoped { continue }
 
     index = board.tightest_slot() else {
-      best = Best { grid: board.grid(puzzle, list), profile: hoped }
+      best = Best {
+        grid: board.grid(puzzle, list),
+        loose_slots: board.loose_slots(),
+        profile: hoped,
+      }
+
       return true
     }
 

@@ -2,6 +2,7 @@ import runtime
 import sim
 import tasks
 import ./model { Sample, beats }
+import ./search
 import ./words
 
 // Refines a fill, which is given as its rows joined together.
@@ -97,5 +98,49 @@ test "words that are too obscure for a better fill don't cost tries" {
   // TAX and BIN look better than TOY and BOY, but each needs a partner that's rated below them.
   listed = "cob;30\ntoy;60\nboy;60\ntax;99\nbox;50\nten;50\nbin;99"
   refined = refine_ring("CATO#OBOY", listed, 0)
+  expect refined.is_best and refined.tries == 0
+}
+
+// Returns the first fill that the search finds, if there is one, and what refining makes of it.
+fn refine_first(grid: Str, theme: Str, pick: Size, listed: Str, budget: Size) -> (Fill, Refined)? {
+  var puzzle = Puzzle.parse(grid)
+  puzzle.add_theme(theme, pick)
+  list = words.parse_list(listed)
+  lexicon = Lexicon.index(list.map(rated => rated.word))
+  :filled(first) =
+    search.fill_tightest_first(puzzle, list, lexicon, 0, 1_000_000).outcome else return none
+  (first, refine(first, puzzle, list, lexicon, budget))
+}
+
+test "refining finds the most familiar fill of all the model's placements" {
+  var moved = 0
+  for seed in 0..500 {
+    sample = Sample.with_loose_words(u64(seed))
+    (first, refined) = refine_first(
+      sample.grid_file(),
+      sample.theme_file(),
+      sample.pick,
+      sample.list_file(),
+      1_000_000,
+    ) else continue
+    profiles = sample.placements()
+      .flat_map(placed => placed.all_fills().map((fill, _) => placed.sorted_ratings(fill)))
+    found = refined.fill.profile().map(rating => Int(rating))
+    expect refined.is_best
+      and profiles.has(found)
+      and not profiles.any(other => beats(other, found))
+    if first.entries.map(entry => entry.rating is none)
+        != refined.fill.entries.map(entry => entry.rating is none) {
+      moved += 1
+    }
+  }
+
+  // Some loose words have to move for this test to mean anything.
+  expect moved > 20
+}
+
+test "placements aren't gone through when no slot has a word that could do better" {
+  (_, refined) = refine_first("...#...#...", "tea\njam\negg", 2, "cat;90\ndog;40", 0)
+    else panic("there's a fill")
   expect refined.is_best and refined.tries == 0
 }
