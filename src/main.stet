@@ -1,4 +1,4 @@
-// crossfill GRID WORDS [--theme FILE] [--min-rating N] [--budget N] [--no-table]
+// crossfill GRID WORDS [--theme FILE] [--pick N] [--min-rating N] [--budget N] [--no-table]
 import cli
 import io
 import system
@@ -11,7 +11,8 @@ import ./words { Rating }
 data Options {
   grid: cli.File,            // a row on each line, with . for white and # for black
   list: cli.File,            // rated words, on lines such as APPLE;90
-  theme: cli.File?,          // theme entries, on lines such as 1A APPLE
+  theme: cli.File?,          // theme entries, on lines such as 1A APPLE, or just APPLE for any slot
+  pick: Size?,               // place just this many of the theme words that name no slot
   min_rating: Rating = 0,    // use no word that's rated lower
   budget: Size = 1_000_000,  // how many words each search may try (refining gets a tenth)
   no_table: Bool,            // leave out the table of searches
@@ -88,7 +89,12 @@ fn run(options: Options) -> (Text, u8) {
   }
 
   var puzzle = load(options.grid, text => Puzzle.parse(text))
-  if options.theme is some(file) { load(file, text => puzzle.add_theme(text, pick: 0)) }
+  if options.theme is some(file) { load(file, text => puzzle.add_theme(text, options.pick)) }
+  if options.pick is some(pick) and pick > puzzle.max_pick() {
+    placeable = puzzle.max_pick().with_noun("loose word", "loose words")
+    fail BadInput { message: "--pick is {pick}, but only {placeable} can have a slot" }
+  }
+
   list = load(options.list, text => words.parse_list(text, options.min_rating))
 
   compared = comparison.compare(puzzle, list, options.budget)

@@ -275,14 +275,18 @@ test "a fill is only called the best for its lowest rating until refining has fi
   })
 }
 
-// Runs the command on these files, and expects a fill.
-fn expect_fill(grid: Str, theme: Str, list: Str, options: Str, expected: Str) {
+fn expect_result(grid: Str, theme: Str, list: Str, options: Str, expected: CommandResult) {
   with_tool(() => {
     write_file("grid", grid)
     write_file("theme", theme)
     write_file("list", list)
-    expect run_command("grid list --theme theme {options}") == CommandResult { stdout: expected }
+    expect run_command("grid list --theme theme {options}") == expected
   })
+}
+
+// Runs the command on these files, and expects a fill.
+fn expect_fill(grid: Str, theme: Str, list: Str, options: Str, expected: Str) {
+  expect_result(grid, theme, list, options, CommandResult { stdout: expected })
 }
 
 test "one obscure word doesn't let the others in" with scenarios {
@@ -469,7 +473,161 @@ test "loose words that aren't entries are listed in the file's order" with scena
     frame,
     "jam\ntea\nice cream",
     "SALT;90\nSUN;90\nNOVA;70\nTEA;80",
+    "--pick 0 --no-table",
+    expected,
+  )
+}
+
+test "a loose word goes where the fill is most familiar" with scenarios {
+  expected = """
+    S A L T
+    U # # E
+    N O V A
+
+       Across  Rating       Down  Rating
+    1  SALT        90    1  SUN       90
+    3  NOVA        70    2  TEA    theme
+
+    The least familiar word is rated 70. No fill is more familiar.
+
+    """
+  expect_fill(
+    frame,
+    "tea",
+    "TARN;40\nALSO;90\nNEO;40\nSALT;90\nSUN;90\nNOVA;70\nSOS;60\nSODA;90",
     "--no-table",
     expected,
   )
+}
+
+test "a loose word may be mixed with named ones, and needn't meet --min-rating" with scenarios {
+  expected = """
+    S U E T
+    U # # E
+    N O V A
+
+       Across  Rating       Down  Rating
+    1  SUET     theme    1  SUN       90
+    3  NOVA        70    2  TEA    theme
+
+    The least familiar word is rated 70. No fill is more familiar.
+
+    """
+  expect_fill(
+    frame,
+    "tea\n1A suet",
+    "SALT;90\nTEA;30\nSUN;90\nSOS;60\nSODA;90\nNOVA;70\nSTY;40\nYOGA;90",
+    "--min-rating 50 --no-table",
+    expected,
+  )
+}
+
+test "--pick leaves out the words that don't work or fit nowhere" with scenarios {
+  expected = """
+    S A L T
+    U # # E
+    N O V A
+
+       Across  Rating       Down  Rating
+    1  SALT        90    1  SUN       90
+    3  NOVA        70    2  TEA    theme
+
+    Left out: JAM, ICECREAM.
+
+    The least familiar word is rated 70. No fill is more familiar.
+
+    """
+  expect_fill(
+    frame,
+    "jam\nice cream\ntea",
+    "SALT;90\nSUN;90\nNOVA;70\nJOBS;80\nMAPS;90\nSOS;60",
+    "--pick 1 --no-table",
+    expected,
+  )
+}
+
+test "a loose word that isn't picked may be filler" with scenarios {
+  expected = """
+    S A L T
+    U # # E
+    N O V A
+
+       Across  Rating       Down  Rating
+    1  SALT        90    1  SUN       90
+    3  NOVA        70    2  TEA    theme
+
+    Left out: EGG.
+
+    The least familiar word is rated 70. No fill is more familiar.
+
+    """
+  expect_fill(
+    frame,
+    "salt\ntea\negg",
+    "SALT;90\nSUN;90\nNOVA;70\nTEA;80",
+    "--pick 1 --no-table",
+    expected,
+  )
+}
+
+test "an impossible grid suggests a smaller --pick" with scenarios {
+  expected = """
+    This grid cannot be filled from this word list.
+    No placement of the theme works. A smaller --pick may help.
+
+    """
+  expect_result(
+    frame,
+    "milk\ntea",
+    "SALT;90\nSUN;90\nNOVA;70\nTEA;80",
+    "--no-table",
+    CommandResult { exit_code: 1, stdout: expected },
+  )
+}
+
+test "placing a loose word is a try" with scenarios {
+  expected = """
+    The search budget ran out. A fill may still exist, so try a larger --budget.
+
+    """
+  expect_result("...\n###\n...", "tea\njam", "DOG;90", "--budget 1 --no-table", CommandResult {
+    exit_code: 3,
+    stdout: expected,
+  })
+}
+
+test "a loose word that's left without a slot is refused" with scenarios {
+  expected = refusal("theme, line 2: there's no free slot of 3 squares left for JAM")
+  expect_result(frame, "tea\njam\n1D sun", "SALT;90\nNOVA;70", "--no-table", expected)
+}
+
+test "--pick can't ask for more words than can have slots" with scenarios {
+  expected = refusal("--pick is 3, but only 2 loose words can have a slot")
+  expect_result(frame, "tea\njam\negg\ntoast", "SALT;90\nNOVA;70", "--pick 3 --no-table", expected)
+}
+
+test "without a theme, only --pick 0 is accepted" with scenarios {
+  with_tool(() => {
+    expect run_command("ring list --pick 0") == run_command("ring list")
+    expect run_command("ring list --pick 1")
+      == refusal("--pick is 1, but only 0 loose words can have a slot")
+    expect run_command("ring list --pick=-1").exit_code == 2
+  })
+}
+
+test "words that clash in every placement make an impossible grid, not an input error"
+    with scenarios {
+  expected = """
+    This grid cannot be filled from the words rated 5 or higher.
+    No placement of the theme works. A smaller --pick may help.
+
+    Search               Result   Lowest  Average  Words tried  Seconds
+    Old: reading order   no fill       -        -            2    0.000
+    New: tightest first  no fill       -        -            2    0.000
+
+    """
+  expect_result("...\n.##\n.##", "tea\njam", "TEN;90", "--min-rating 5", CommandResult {
+    exit_code: 1,
+    stdout: expected,
+  })
 }

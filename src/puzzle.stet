@@ -198,6 +198,7 @@ pub fn Puzzle.add_theme(edit self, text: Str, pick: Size? = none) {
     }
   }
 
+  var loose_lines = Map<Word, Int>()
   for (number, line) in words.content_lines(text) {
     if not names_slot(line) {
       word = parse_loose_line(number, line)
@@ -206,6 +207,7 @@ pub fn Puzzle.add_theme(edit self, text: Str, pick: Size? = none) {
       }
 
       @loose.push(word)
+      loose_lines[word] = number
       continue
     }
 
@@ -217,7 +219,29 @@ pub fn Puzzle.add_theme(edit self, text: Str, pick: Size? = none) {
     @place(index, word)
   }
 
+  if pick is none and @surplus().first() is some(word) {
+    problem = "there's no free slot of {word.size.with_noun("square", "squares")} left for {word}"
+    fail BadLine { number: loose_lines[word], problem }
+  }
+
   @pick = pick else @loose.size
+}
+
+// Returns how many of the loose words can have a slot, going by lengths alone.
+pub fn Puzzle.max_pick(self) -> Int { @loose.size - @surplus().size }
+
+// Gives each loose word in turn a free slot of its length, and returns those that get none.
+fn Puzzle.surplus(self) -> List<Word> {
+  var free_lengths = @slots.filter(slot => slot.theme is none).map(slot => slot.squares.size)
+  var surplus = List<Word>()
+  for word in @loose {
+    match free_lengths.find(word.size) {
+      some(at) => _ = free_lengths.swap_remove(at)
+      none => surplus.push(word)
+    }
+  }
+
+  surplus
 }
 
 fn names_slot(line: Str) -> Bool { line.get(0) is some(first) and first.is_digit() }

@@ -114,7 +114,7 @@ test "a theme is refused at its first entry that repeats a word or clashes with 
 
 test "a line that doesn't begin with a digit is a loose word" {
   var puzzle = Puzzle.parse("...\n.#.\n...")
-  puzzle.add_theme("tea\n1A cat\n# Sweet\n  Ice cream\n")
+  puzzle.add_theme("tea\n1A cat\n# Sweet\n  Ice cream\n", pick: 1)
   expect puzzle.loose.join(" ") == "TEA ICECREAM" and puzzle.squares == "CAT.#....".bytes
 }
 
@@ -132,4 +132,19 @@ test "a repeated theme word is refused at the later line, whichever of them is l
     number: 3,
     problem: "CAT is already in the theme",
   }
+}
+
+test "without a pick, the first loose word that's left without a slot is refused" {
+  var puzzle = Puzzle.parse("....\n.##.\n....")
+  expect puzzle.add_theme("milk\ntea\n\njam\ntoast\n1D sun") fails BadLine {
+    number: 4,
+    problem: "there's no free slot of 3 squares left for JAM",
+  }
+}
+
+test "as many loose words can be picked as the model has room for" (seed: u64) {
+  sample = Sample.with_loose_words(seed)
+  var puzzle = Puzzle.parse(sample.grid_file())
+  puzzle.add_theme(sample.theme_file(), pick: 0)
+  expect puzzle.max_pick() == sample.room()
 }

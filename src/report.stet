@@ -16,9 +16,8 @@ pub fn report(comparison: Comparison, puzzle: Puzzle, min_rating: Rating, has_ta
 
   verdict = match comparison.verdict {
     :filled(finished) => describe_fill(finished, puzzle)
-    :impossible if min_rating > 0 =>
-      "This grid cannot be filled from the words rated {min_rating} or higher.\n"
-    :impossible => "This grid cannot be filled from this word list.\n"
+    :impossible if min_rating > 0 => "This grid cannot be filled from the words rated {min_rating} or higher.\n{pick_advice(puzzle)}"
+    :impossible => "This grid cannot be filled from this word list.\n{pick_advice(puzzle)}"
     :out_of_budget =>
       "The search budget ran out. A fill may still exist, so try a larger --budget.\n"
   }
@@ -33,6 +32,14 @@ pub fn report(comparison: Comparison, puzzle: Puzzle, min_rating: Rating, has_ta
   }
 
   text
+}
+
+fn pick_advice(puzzle: Puzzle) -> Str {
+  if puzzle.pick > 0 {
+    "No placement of the theme works. A smaller --pick may help.\n"
+  } else {
+    ""
+  }
 }
 
 fn describe_fill(finished: Finished, puzzle: Puzzle) -> Text {
