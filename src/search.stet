@@ -1,11 +1,15 @@
 // The new search. It starts from the old module's lookup, places the loose words, and then always
 // fills the tightest slot next. It narrows the other slots after each choice.
-import ./board { Board, has_entry }
+import ./board { Board, Spot, has_entry }
 import ./candidates
 import ./fill { Fill, obeys_rules }
 import ./old_module { Lexicon }
 import ./puzzle { Puzzle }
 import ./words { RatedWord, Rating }
+
+// An easy placement fills in a try or two for each slot.
+const first_turn_per_slot = 10
+const turn_growth = 10
 
 // :impossible means that every possibility was ruled out. :out_of_budget says nothing either way.
 pub type Outcome = filled(Fill) | impossible | out_of_budget
@@ -64,13 +68,35 @@ fn place_rest(board: Board, puzzle: Puzzle, list: [RatedWord], edit tries_left: 
 
   if board.to_place(puzzle) == 0 { return descend(board, puzzle, list, edit tries_left) }
 
-  for spot in board.next_spots(puzzle) {
-    if tries_left == 0 { return :out_of_budget }
+  // One bad place for the first word could use up the whole budget. So its spots take turns, and
+  // those that aren't settled start again with longer ones.
+  var turn: Size = if board.spots.is_empty() {
+    first_turn_per_slot * puzzle.slots.size
+  } else {
+    tries_left
+  }
 
-    tries_left -= 1
-    next = board.after_placing_loose(puzzle, list, spot) else continue
-    outcome = place_rest(next, puzzle, list, edit tries_left)
-    if outcome is not :impossible { return outcome }
+  var spots = board.next_spots(puzzle)
+  while not spots.is_empty() {
+    var unsettled = List<Spot>()
+    for spot in spots {
+      if tries_left == 0 { return :out_of_budget }
+
+      tries_left -= 1
+      next = board.after_placing_loose(puzzle, list, spot) else continue
+      var turn_left: Size = min(turn, tries_left)
+      held_back = tries_left - turn_left
+      outcome = place_rest(next, puzzle, list, edit turn_left)
+      tries_left = held_back + turn_left
+      match outcome {
+        :filled(_) => return outcome
+        :impossible => {}
+        :out_of_budget => unsettled.push(spot)
+      }
+    }
+
+    spots = unsettled
+    turn = min(turn_growth * turn, tries_left)
   }
 
   :impossible

@@ -182,3 +182,13 @@ test "a fill is found exactly when one of the model's placements has one" {
     expect samples.count(sample => sample.pick > 0 and sample.theme.size > 0) > 10
   }
 }
+
+test "one hopeless placement doesn't use up the budget" {
+  // Eight slots have just seven listed words, so TEA has to be picked. But AT comes first, and it
+  // takes thousands of tries to rule that out.
+  listed = "of;1\nant;1\nbee;1\ncat;1\ndog;1\neel;1\nfox;1\ngnu;1"
+  expect attempt("..{"#...".repeat(8)}", "at\ntea", listed, 0, 200, pick: 1).outcome is :filled(_)
+
+  // A longer turn still settles it.
+  expect attempt("..{"#...".repeat(8)}", "at", listed, 0, 100_000).outcome is :impossible
+}
