@@ -10,9 +10,8 @@ import ./words { RatedWord, Rating, Word }
 pub type WordId = u32
 
 // An open slot's candidates are shared between copies of a board, so a copy is cheap, and the
-// search backtracks by dropping one. A loose word that could have been filler keeps its id, so that
-// it isn't used twice.
-pub type SlotState = theme | loose(WordId?) | open(Frozen<List<WordId>>) | placed(WordId)
+// search backtracks by dropping one.
+pub type SlotState = theme | open(Frozen<List<WordId>>) | placed(WordId)
 
 // A loose word and a slot for it, by their positions in the puzzle.
 pub data Spot { word: Size, slot: Size }
@@ -42,8 +41,6 @@ pub spec fn allows_grid(allowed: [Letters], grid: [u8]) -> Bool {
 pub spec fn SlotState.allows(self, entry: Entry, list: [RatedWord]) -> Bool {
   match self {
     :theme => entry.rating is none
-    :loose(listed) => entry.rating is none
-      and if listed is some(id) { id < list.size and list[id].word == entry.word }
     :open(candidates) => has_entry(candidates.value, entry, list)
     :placed(id) => is_entry(id, entry, list)
   }
@@ -157,16 +154,27 @@ fn Board.slots_for(self, word: Word, puzzle: Puzzle) -> List<Size> {
 pub fn Board.after_placing_loose(self, puzzle: Puzzle, list: [RatedWord], spot: Spot) -> Board? {
   word = puzzle.loose[spot.word]
   :open(candidates) = @slots[spot.slot] else panic("a spot is in an open slot")
+  as_filler: WordId? = candidates.value.first_where(id => list[id].word == word)
   var board = copy self, stale = List<Size>()
-  board.slots[spot.slot] = :loose(candidates.value.first_where(id => list[id].word == word))
+  board.slots[spot.slot] = :theme
   board.spots.push(spot)
   board.first_waiting = if board.to_place(puzzle) == 0 { puzzle.loose.size } else { spot.word + 1 }
   board.narrow_squares(puzzle, list, spot.slot, [], [word], edit stale)
 
-  // A slot may have been counting on a word that's no longer waiting.
+  // The word can't be filler now, and a slot may have been counting on one that's no longer
+  // waiting.
   gone = puzzle.loose[@first_waiting..board.first_waiting]
   for index, slot in puzzle.slots {
-    if gone.any(other => can_go_in(other, slot, @allowed)) { stale.push_unique(index) }
+    :open(ids) = board.slots[index] else continue
+    if not gone.any(other => can_go_in(other, slot, @allowed)) { continue }
+
+    // Unless a slot is stale, its candidates all fit still, and needn't be read again.
+    kept = ids.value.filter(id => id != as_filler)
+    if stale.has(index) {
+      board.slots[index] = :open(Frozen.of(kept))
+    } else if not board.narrow_slot(puzzle, list, index, kept, edit stale) {
+      return none
+    }
   }
 
   if board.propagate(puzzle, list, stale) { board } else { none }
@@ -221,7 +229,7 @@ pub fn Board.drop_first(
 // The rating of a slot's first candidate, or of the word that's been placed in it.
 pub spec fn SlotState.first_rating(self, list: [RatedWord]) -> Rating? {
   id = match self {
-    :theme | :loose(_) => return none
+    :theme => return none
     :open(candidates) => try candidates.value.first()
     :placed(placed) => placed
   }
@@ -274,7 +282,7 @@ pub fn SlotState.ceiling(self, list: [RatedWord]) -> Rating? {
   claim result == @first_rating(list)
 
   match self {
-    :theme | :loose(_) => none
+    :theme => none
     :open(candidates) => list[try candidates.value.first()].rating
     :placed(id) => list[id].rating
   }
@@ -284,7 +292,7 @@ pub fn SlotState.ceiling(self, list: [RatedWord]) -> Rating? {
 // first in reading order among equals. Placed words are left in the other slots' lists, since
 // taking them out would copy those lists at every try.
 pub fn Board.tightest_slot(self) -> Size? {
-  placed = @slots.filter_map(state => state.used_id())
+  placed = @slots.filter_map(state => if state is :placed(id) { some(id) } else { none })
   var tightest: Size? = none, fewest = Int.max_value()
   for index, state in @slots {
     :open(candidates) = state else continue
@@ -304,14 +312,8 @@ fn has_id(rising: [WordId], id: WordId) -> Bool {
   rising.get(rising.partition_point(other => other < id)) == id
 }
 
-pub fn Board.has_placed(self, id: WordId) -> Bool { @slots.any(state => state.used_id() == id) }
-
-fn SlotState.used_id(self) -> WordId? {
-  match self {
-    :theme | :open(_) => none
-    :loose(listed) => listed
-    :placed(id) => id
-  }
+pub fn Board.has_placed(self, id: WordId) -> Bool {
+  @slots.any(state => state is :placed(placed) and placed == id)
 }
 
 pub fn Board.loose_slots(self) -> List<Size> { @spots.map(spot => spot.slot) }
@@ -354,14 +356,28 @@ fn Board.propagate(edit self, puzzle: Puzzle, list: [RatedWord], take stale: Lis
     index = stale.swap_remove(next)
     :open(candidates) = @slots[index] else continue
     kept = candidates.value.filter(id => fits(list[id].word, puzzle.slots[index], @allowed))
-    loose =
-      puzzle.loose[@first_waiting..].filter(word => can_go_in(word, puzzle.slots[index], @allowed))
-    if kept.is_empty() and loose.is_empty() { return false }
-
-    @narrow_squares(puzzle, list, index, kept, loose, edit stale)
-    @slots[index] = :open(Frozen.of(kept))
+    if not @narrow_slot(puzzle, list, index, kept, edit stale) { return false }
   }
 
+  true
+}
+
+// Leaves an open slot with these candidates, which all fit it, and narrows its squares. Returns
+// false if it has no word left, listed or loose.
+fn Board.narrow_slot(
+  edit self,
+  puzzle: Puzzle,
+  list: [RatedWord],
+  index: Size,
+  take kept: List<WordId>,
+  edit stale: List<Size>,
+) -> Bool {
+  loose =
+    puzzle.loose[@first_waiting..].filter(word => can_go_in(word, puzzle.slots[index], @allowed))
+  if kept.is_empty() and loose.is_empty() { return false }
+
+  @narrow_squares(puzzle, list, index, kept, loose, edit stale)
+  @slots[index] = :open(Frozen.of(kept))
   true
 }
 

@@ -19,7 +19,7 @@ fn start(choices: [Str]) -> (List<RatedWord>, Board?) {
 fn describe(board: Board, list: [RatedWord]) -> Text {
   board.slots
     .map(state => match state {
-      :theme | :loose(_) => Text("theme")
+      :theme => Text("theme")
       :open(candidates) => candidates.value.map(id => list[id].word).join(" ")
       :placed(id) => "[{list[id].word}]"
     })
