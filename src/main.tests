@@ -90,31 +90,39 @@ test "an impossible grid is reported with the words that it was tried with" with
   })
 }
 
+data Legal { grid: Text, lowest: Int, ratings: List<Int> }
+
 // Runs the command on one of the model's puzzles, and expects all that the model says it prints.
 // What it says about the grid is also compared with the fills that were found by trying them all.
 fn run_against_model(sample: Sample, min_rating: Int, budget: Int) -> Text {
   write_file("grid", sample.grid_file())
   write_file("theme", sample.theme_file())
   write_file("list", sample.list_file())
-  command = "grid list --theme theme --min-rating {min_rating} --budget {budget}"
+  var command = "grid list --theme theme --min-rating {min_rating} --budget {budget}"
+  if sample.pick < sample.loose.size { command.add(" --pick {sample.pick}") }
   ran = run_command(command)
   expected = expected_report(sample, min_rating, budget)
   expect ran == CommandResult { stdout: expected.stdout, exit_code: expected.exit_code }
   expect run_command("{command} --no-table") == CommandResult { ..ran, stdout: expected.verdict }
 
-  var fills = sample.all_fills()
-  fills.retain((_, lowest) => lowest >= min_rating)
+  // One grid can be a fill of several placements, with different ratings.
+  var fills = sample.placements().flat_map(placed => {
+    placed.all_fills()
+      .map((grid, lowest) => Legal { grid, lowest, ratings: placed.sorted_ratings(grid) })
+  })
+
+  fills.retain(fill => fill.lowest >= min_rating)
   if ran.exit_code == 1 { expect fills.is_empty() }
   if ran.exit_code == 0 {
-    printed = ran.stdout.lines()[..sample.rows.size].join("").replace(" ", "")
+    grid = ran.stdout.lines()[..sample.rows.size].join("").replace(" ", "")
+    printed = Legal { grid, lowest: expected.ratings.min() else 100, ratings: expected.ratings }
     expect fills.has(printed)
     if ran.stdout.contains("No fill has a higher lowest rating") {
-      expect fills[printed] == fills.values().max()
+      expect printed.lowest == fills.map(fill => fill.lowest).max()
     }
 
     if ran.stdout.contains("No fill is more familiar") {
-      best = sample.sorted_ratings(printed)
-      expect not fills.any((other, _) => model.beats(sample.sorted_ratings(other), best))
+      expect not fills.any(other => model.beats(other.ratings, printed.ratings))
     }
   }
 
@@ -152,6 +160,26 @@ test "the output and the exit code are the model's, whatever the verdict" with s
   })
 }
 
+test "the output is the model's with loose words too, whatever the verdict" with scenarios {
+  set_time_limit(120s)
+  with_tool(() => {
+    var outputs = List<Text>()
+    for seed in 0..300 {
+      sample = Sample.with_loose_words(u64(seed))
+      just_enough = model_searches.search(sample, :tightest_first, 0, 1_000_000).tries
+      for budget in [1_000_000, 50, just_enough, max(just_enough - 1, 0)] {
+        outputs.push(run_against_model(sample, 0, budget))
+      }
+
+      outputs.push(run_against_model(sample, 40, 1_000_000))
+    }
+
+    for text in Sighting.all.map(sighting => sighting.text) + ["Left out: ", "A smaller --pick"] {
+      expect outputs.count(output => output.contains(text)) >= 5
+    }
+  })
+}
+
 test "the output is the model's for any puzzle, rating and budget" (
   seed: u64,
   min_rating: Rating,
@@ -159,6 +187,7 @@ test "the output is the model's for any puzzle, rating and budget" (
 ) with scenarios {
   with_tool(() => {
     _ = run_against_model(Sample.from_seed(seed), min_rating, budget)
+    _ = run_against_model(Sample.with_loose_words(seed), min_rating, budget)
   })
 }
 

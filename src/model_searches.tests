@@ -4,8 +4,12 @@ import ./model { Place, Sample, agree }
 
 pub type Method = reading_order | tightest_first
 
-// A fill has the word for every place.
-pub type Ending = filled(Map<Place, Text>) | no_fill | out_of_budget
+// A fill has the word for every place. `placed` is the puzzle with the loose words in its theme.
+pub data Fill { placed: Sample, words: Map<Place, Text> }
+
+pub fn Fill.ratings(self) -> List<Int> { ratings(@placed, @words) }
+
+pub type Ending = filled(Fill) | no_fill | out_of_budget
 
 pub data Search { ending: Ending, tries: Int }
 
@@ -15,8 +19,84 @@ type Choices = Map<Place, List<Text>>
 // Searches among the words that are rated `floor` or higher.
 pub fn search(sample: Sample, method: Method, floor: Int, budget: Int) -> Search {
   var tries = 0
-  ending = extend(sample.theme, first_choices(sample, floor), method, budget, edit tries)
+  turn = if method is :tightest_first { 10 * model.places(sample.rows).size } else { budget }
+  ending = place_and_extend(sample, method, floor, turn, budget, edit tries)
   Search { ending, tries }
+}
+
+// Each way to place the next loose word gets `turn` tries, and ten times more in each later round.
+fn place_and_extend(
+  sample: Sample,
+  method: Method,
+  floor: Int,
+  take turn: Int,
+  budget: Int,
+  edit tries: Int,
+) -> Ending {
+  if sample.pick == 0 {
+    return extend(sample, sample.theme, first_choices(sample, floor), method, budget, edit tries)
+  }
+
+  var steps = next_steps(sample, method, floor)
+  while not steps.is_empty() {
+    for step in replace(edit steps, []) {
+      if tries == budget { return :out_of_budget }
+
+      tries += 1
+      ending = place_and_extend(step, method, floor, budget, min(budget, tries + turn), edit tries)
+      if ending is :filled(_) { return ending }
+      if ending is :out_of_budget { steps.push(step) }
+    }
+
+    turn *= 10
+  }
+
+  :no_fill
+}
+
+// Returns a puzzle for each way to place one more loose word, leaving out those before it.
+fn next_steps(sample: Sample, method: Method, floor: Int) -> List<Sample> {
+  (left, filler) = choices_while_placing(sample, floor)
+  homes = sample.loose.map(word => {
+    free = sample.free_places(word.size)
+    match method {
+      :reading_order =>
+        free.filter(place => sample.theme.all((other, held) => agree(place, word, other, held)))
+      :tightest_first =>
+        free.filter(place => left[place].has(word)).sorted_by(place => -filler[place].size)
+    }
+  })
+
+  var steps = List<Sample>()
+  if method is :tightest_first and left.any((_, words) => words.is_empty()) { return steps }
+  for at, word in sample.loose {
+    // The old filler doesn't look ahead to see whether the later words fit.
+    if homes[at..].count(places => method is :reading_order or not places.is_empty())
+        < sample.pick {
+      break
+    }
+
+    for place in homes[at] {
+      var step = Sample { ..sample, loose: copy sample.loose[at + 1..], pick: sample.pick - 1 }
+      step.theme[place] = word
+      steps.push(step)
+    }
+  }
+
+  steps
+}
+
+// Returns the listed and loose words that each place could take, and then just the listed ones.
+fn choices_while_placing(sample: Sample, floor: Int) -> (Choices, Choices) {
+  listed = first_choices(sample, floor)
+  both = Map.of(listed.keys(), place => {
+    (place, listed[place] + sample.loose.filter(word => word.size == place.squares.size))
+  })
+
+  left = narrowed(matching(both, sample.theme))
+  filler =
+    Map.of(listed.keys(), place => (place, listed[place].filter(word => left[place].has(word))))
+  (left, filler)
 }
 
 fn first_choices(sample: Sample, floor: Int) -> Choices {
@@ -29,18 +109,43 @@ fn first_choices(sample: Sample, floor: Int) -> Choices {
 }
 
 // Returns a fill's ratings, without the theme and from the lowest up.
-pub fn ratings(sample: Sample, fill: Map<Place, Text>) -> List<Int> {
+fn ratings(sample: Sample, fill: Map<Place, Text>) -> List<Int> {
   filler = fill.keys().filter(place => not sample.theme.has(place))
   filler.map(place => sample.ratings[fill[place]]).sorted()
 }
 
-pub data Refining { best: Map<Place, Text>, tries: Int = 0, ran_out: Bool = false }
+pub data Refining { best: Fill, tries: Int = 0, ran_out: Bool = false }
 
-pub fn refine(sample: Sample, polished: Map<Place, Text>, budget: Int) -> Refining {
+pub fn refine(sample: Sample, polished: Fill, budget: Int) -> Refining {
   var refining = Refining { best: polished }
-  choices = first_choices(sample, ratings(sample, polished).min() else 0)
-  refining.explore(sample, sample.theme, choices, budget)
+  refining.place_and_explore(sample, polished, budget)
   refining
+}
+
+fn Refining.place_and_explore(edit self, sample: Sample, polished: Fill, budget: Int) {
+  floor = polished.ratings().min() else 0
+  if sample.pick == 0 {
+    return @explore(sample, sample.theme, first_choices(sample, floor), budget)
+  }
+
+  (_, filler) = choices_while_placing(sample, floor)
+  fillable = filler.keys().filter(place => not filler[place].is_empty())
+  highest = ratings(sample, Map.of(fillable, place => (place, filler[place][0])))
+  var steps = next_steps(sample, :tightest_first, floor)
+  steps.sort_by(step => not step.theme.all((place, word) => {
+    sample.theme.has(place) or polished.placed.theme.get(place) == word
+  }))
+
+  for step in steps {
+    if not model.beats(highest.last_items(@best.ratings().size), @best.ratings()) { return }
+    if @tries == budget {
+      @ran_out = true
+      return
+    }
+
+    @tries += 1
+    @place_and_explore(step, polished, budget)
+  }
 }
 
 // Looks at the fills that have the tightest place's first word, and then at those that don't.
@@ -55,7 +160,7 @@ fn Refining.explore(
   if left.any((_, words) => words.is_empty()) { return }
 
   hoped = ratings(sample, Map.of(left.keys(), place => (place, left[place][0])))
-  to_beat = ratings(sample, @best)
+  to_beat = @best.ratings()
   if not model.beats(hoped, to_beat) { return }
 
   // No place may fall from its best word to one below the first rating that would be beaten.
@@ -73,7 +178,7 @@ fn Refining.explore(
   used = written.values()
   open = left.keys().filter(place => not written.has(place))
   place = open.min_by(each_place => left[each_place].count(word => not used.has(word))) else {
-    @best = written
+    @best = Fill { placed: sample, words: written }
     return
   }
 
@@ -92,6 +197,7 @@ fn Refining.explore(
 }
 
 fn extend(
+  sample: Sample,
   written: Map<Place, Text>,
   choices: Choices,
   method: Method,
@@ -99,7 +205,7 @@ fn extend(
   edit tries: Int,
 ) -> Ending {
   open = choices.keys().filter(place => not written.has(place))
-  if open.is_empty() { return :filled(written) }
+  if open.is_empty() { return :filled(Fill { placed: sample, words: written }) }
 
   var left = matching(choices, written)
   if method is :tightest_first { left = narrowed(left) }
@@ -118,7 +224,7 @@ fn extend(
     tries += 1
     var longer = written
     longer[place] = word
-    ending = extend(longer, choices, method, budget, edit tries)
+    ending = extend(sample, longer, choices, method, budget, edit tries)
     if ending is not :no_fill { return ending }
   }
 

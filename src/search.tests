@@ -103,7 +103,7 @@ test "the old filler agrees with the model too" (seed: u64) {
 // Returns a search's fill as its words in reading order, or else why it has none.
 fn Search.summary(self, sample: Sample) -> Text {
   match @ending {
-    :filled(fill) => model.places(sample.rows).map(place => fill[place]).join(" ")
+    :filled(fill) => model.places(sample.rows).map(place => fill.words[place]).join(" ")
     :no_fill => "no fill"
     :out_of_budget => "out of budget"
   }
@@ -191,4 +191,21 @@ test "one hopeless placement doesn't use up the budget" {
 
   // A longer turn still settles it.
   expect attempt("..{"#...".repeat(8)}", "at", listed, 0, 100_000).outcome is :impossible
+}
+
+test "the search takes turns as the plain one does" {
+  listed: List<Text> = ["OF", "ANT", "BEE", "CAT", "DOG", "EEL"]
+  sample = Sample {
+    rows: ["..{"#...".repeat(6)}"],
+    theme: Map(),
+    ratings: Map.of(listed, word => (word, 1)),
+    loose: ["AT", each("BY", "TEA")],
+    pick: 1,
+  }
+
+  budget = each(71, 72, 200, 1_000)
+  expected = model_searches.search(sample, :tightest_first, 0, budget)
+  found = sample.attempt(0, budget)
+  expect found.tries == expected.tries
+  expect (found.outcome is :out_of_budget) == (expected.ending is :out_of_budget)
 }
