@@ -1,6 +1,8 @@
 // A fill in progress: the words that each slot could still take, and the letters that each square
 // could still hold. Each narrows the other. While loose words are waiting to be placed, an open
 // slot could also take any of those that fits it.
+part proofs/board
+
 import ./fill { Entry, Fill, obeys_rules }
 import ./letters { Letters, all_letters, no_letters }
 import ./puzzle { Puzzle, Slot, blank, spells }
@@ -31,19 +33,47 @@ pub spec fn Board.admits(self, fill: Fill, puzzle: Puzzle, list: [RatedWord]) ->
   obeys_rules(fill, puzzle, list)
     and allows_grid(@allowed, fill.grid)
     and @slots.size == fill.entries.size
-    and every index, state in @slots { state.allows(fill.entries[index], list) }
+    and (every index, state in @slots { state.allows(fill.entries[index], list, @waiting(puzzle)) })
+    and fill.theme_count(@waiting(puzzle)) == puzzle.pick - @spots.size
+}
+
+pub spec fn Board.waiting(self, puzzle: Puzzle) -> [Word] {
+  puzzle.loose[min(@first_waiting, puzzle.loose.size)..]
+}
+
+// The same loose words have been placed, and the same ones are waiting.
+pub spec fn Board.has_placement_of(self, other: Board) -> Bool {
+  @spots == other.spots and @first_waiting == other.first_waiting
+}
+
+// Of the waiting words that the fill places, the first is this spot's, and it's in this spot's
+// slot.
+pub spec fn Board.is_next(self, spot: Spot, fill: Fill, puzzle: Puzzle) -> Bool {
+  @first_waiting <= spot.word < puzzle.loose.size
+    and spot.slot < fill.entries.size
+    and fill.entries[spot.slot].word == puzzle.loose[spot.word]
+    and fill.entries[spot.slot].rating is none
+    and every earlier in @first_waiting..spot.word { not fill.has_as_theme(puzzle.loose[earlier]) }
+}
+
+pub spec fn Board.has_next(self, spots: [Spot], fill: Fill, puzzle: Puzzle) -> Bool {
+  any spot in spots { @is_next(spot, fill, puzzle) }
 }
 
 pub spec fn allows_grid(allowed: [Letters], grid: [u8]) -> Bool {
   allowed.size == grid.size and every square, letters in allowed { letters.has(grid[square]) }
 }
 
-pub spec fn SlotState.allows(self, entry: Entry, list: [RatedWord]) -> Bool {
+pub spec fn SlotState.allows(self, entry: Entry, list: [RatedWord], waiting: [Word]) -> Bool {
   match self {
-    :theme => entry.rating is none
-    :open(candidates) => has_entry(candidates.value, entry, list)
+    :theme => entry.rating is none and not waiting.has(entry.word)
+    :open(candidates) => has_entry(candidates.value, entry, list) or is_loose(entry, waiting)
     :placed(id) => is_entry(id, entry, list)
   }
+}
+
+pub spec fn is_loose(entry: Entry, loose: [Word]) -> Bool {
+  entry.rating is none and loose.has(entry.word)
 }
 
 pub spec fn is_entry(id: WordId, entry: Entry, list: [RatedWord]) -> Bool {
@@ -77,7 +107,9 @@ pub spec fn covers(
   candidates.size == puzzle.slots.size
     and fill.entries.size == puzzle.slots.size
     and every index, slot in puzzle.slots {
-      if slot.theme is none { has_entry(candidates[index], fill.entries[index], list) }
+      if slot.theme is none and fill.entries[index].rating is not none {
+        has_entry(candidates[index], fill.entries[index], list)
+      }
     }
 }
 
@@ -123,25 +155,86 @@ pub fn Board.to_place(self, puzzle: Puzzle) -> Int { puzzle.pick - @spots.size }
 
 // Returns each way to place one more loose word that leaves enough words waiting after it.
 pub fn Board.next_spots(self, puzzle: Puzzle) -> List<Spot> {
-  waiting = puzzle.loose[@first_waiting..]
-  var spots = List<Spot>()
-  var placeable = waiting.count(word => not @slots_for(word, puzzle).is_empty())
-  for at, word in waiting {
-    if placeable < @to_place(puzzle) { break }
+  claim every fill: Fill {
+    every list: List<RatedWord> {
+      if @admits(fill, puzzle, list) and @spots.size != puzzle.pick {
+        @has_next(result, fill, puzzle)
+      }
+    }
+  }
 
-    slots = @slots_for(word, puzzle)
-    for slot in slots { spots.push(Spot { word: @first_waiting + at, slot }) }
+  waiting = puzzle.loose[@first_waiting..]
+  var spots = List<Spot>(), done: Size = 0
+  var placeable = waiting.count(word => not @slots_for(word, puzzle).is_empty())
+  while done < waiting.size and placeable >= @to_place(puzzle) {
+    invariant done <= waiting.size and placeable == @placeable_count(waiting[done..], puzzle)
+    invariant @lists_spots(spots, done, puzzle)
+
+    slots = @slots_for(waiting[done], puzzle)
+    spots.append(slots.map(slot => Spot { word: @first_waiting + done, slot }))
     if not slots.is_empty() { placeable -= 1 }
+    done += 1
+  }
+
+  prove every fill: Fill {
+    every list: List<RatedWord> {
+      if @admits(fill, puzzle, list) and @spots.size != puzzle.pick {
+        @has_next(spots, fill, puzzle)
+      }
+    }
+  } by {
+    next_is_among(spots, done, fill, self, puzzle, list)
   }
 
   spots
 }
 
+// Every slot that has room for one of the first `done` waiting words is there with it.
+spec fn Board.lists_spots(self, spots: [Spot], done: Int, puzzle: Puzzle) -> Bool {
+  every at, word in @waiting(puzzle) {
+    every index in 0..@slots.size {
+      if at < done and @has_room(word, index, puzzle) {
+        any spot in spots { spot.word == @first_waiting + at and spot.slot == index }
+      }
+    }
+  }
+}
+
+spec fn Board.is_placeable(self, word: Word, puzzle: Puzzle) -> Bool {
+  any index in 0..@slots.size { @has_room(word, index, puzzle) }
+}
+
+spec fn Board.has_room(self, word: Word, index: Int, puzzle: Puzzle) -> Bool {
+  0 <= index < min(@slots.size, puzzle.slots.size)
+    and @slots[index] is :open(_)
+    and allows_word(@allowed, puzzle.slots[index], word)
+}
+
+spec fn allows_word(allowed: [Letters], slot: Slot, word: Word) -> Bool {
+  word.size == slot.squares.size and every position, square in slot.squares {
+    square < allowed.size and allowed[square].has(word[position])
+  }
+}
+
 // Returns the open slots that a loose word fits. Those with the most candidates come first, which
 // spreads the theme out, since theme words that crowd each other can seldom be filled around.
 fn Board.slots_for(self, word: Word, puzzle: Puzzle) -> List<Size> {
+  claim every index in 0..@slots.size {
+    if @has_room(word, index, puzzle) {
+      any found in result { found == index }
+    }
+  }
+
+  claim every found in result { @has_room(word, found, puzzle) }
+
   var found = List<Size>()
   for index, state in @slots {
+    invariant every done in 0..index {
+      if @has_room(word, done, puzzle) {
+        any kept in found { kept == done }
+      }
+    }
+
     if state is :open(_) and can_go_in(word, puzzle.slots[index], @allowed) { found.push(index) }
   }
 
@@ -152,6 +245,14 @@ fn Board.slots_for(self, word: Word, puzzle: Puzzle) -> List<Size> {
 // Returns the narrowed board with a loose word in a spot, or none if that leaves another slot with
 // no word. The words that were waiting ahead of it are left out.
 pub fn Board.after_placing_loose(self, puzzle: Puzzle, list: [RatedWord], spot: Spot) -> Board? {
+  claim every fill: Fill {
+    if @admits(fill, puzzle, list) and @is_next(spot, fill, puzzle) {
+      result is some(board) and board.admits(fill, puzzle, list)
+    }
+  }
+
+  claim if @is_in_order() and result is some(board) { board.is_in_order() }
+
   word = puzzle.loose[spot.word]
   :open(candidates) = @slots[spot.slot] else panic("a spot is in an open slot")
   as_filler: WordId? = candidates.value.first_where(id => list[id].word == word)
@@ -160,24 +261,63 @@ pub fn Board.after_placing_loose(self, puzzle: Puzzle, list: [RatedWord], spot: 
   board.spots.push(spot)
   board.first_waiting = if board.to_place(puzzle) == 0 { puzzle.loose.size } else { spot.word + 1 }
   board.narrow_squares(puzzle, list, spot.slot, [], [word], edit stale)
+  prove every fill: Fill {
+    if @admits(fill, puzzle, list) and @is_next(spot, fill, puzzle) {
+      board.admits(fill, puzzle, list) and is_not_filler(as_filler, fill, list)
+    }
+  } by {
+    prove is_loose(fill.entries[spot.slot], [word])
+    placing_keeps_fill(spot, fill, self, board, puzzle, list)
+  }
 
-  // The word can't be filler now, and a slot may have been counting on one that's no longer
-  // waiting.
   gone = puzzle.loose[@first_waiting..board.first_waiting]
-  for index, slot in puzzle.slots {
-    :open(ids) = board.slots[index] else continue
-    if not gone.any(other => can_go_in(other, slot, @allowed)) { continue }
+  if board.withdraw(puzzle, list, gone, as_filler, stale) { board } else { none }
+}
 
-    // Unless a slot is stale, its candidates all fit still, and needn't be read again.
-    kept = ids.value.filter(id => id != as_filler)
-    if stale.has(index) {
-      board.slots[index] = :open(Frozen.of(kept))
-    } else if not board.narrow_slot(puzzle, list, index, kept, edit stale) {
-      return none
+// Narrows the slots that may have been counting on a loose word that's no longer waiting, and takes
+// the one that was placed out of their candidates. Returns false if that leaves a slot with no
+// word.
+fn Board.withdraw(
+  edit self,
+  puzzle: Puzzle,
+  list: [RatedWord],
+  gone: [Word],
+  placed: WordId?,
+  take stale: List<Size>,
+) -> Bool {
+  claim if (old self).is_in_order() { @is_in_order() }
+  claim every fill: Fill {
+    if (old self).admits(fill, puzzle, list) and is_not_filler(placed, fill, list) {
+      result and @admits(fill, puzzle, list)
     }
   }
 
-  if board.propagate(puzzle, list, stale) { board } else { none }
+  for index, slot in puzzle.slots {
+    invariant every fill: Fill {
+      if (old self).admits(fill, puzzle, list) and is_not_filler(placed, fill, list) {
+        @admits(fill, puzzle, list)
+      }
+    }
+
+    :open(candidates) = @slots[index] else continue
+    if not gone.any(word => can_go_in(word, slot, @allowed)) { continue }
+
+    // Unless a slot is stale, its candidates all fit still, and needn't be read again.
+    kept = candidates.value.filter(id => id != placed)
+    if stale.has(index) {
+      @slots[index] = :open(Frozen.of(kept))
+    } else if not @narrow_slot(puzzle, list, index, kept, edit stale) {
+      return false
+    }
+  }
+
+  @propagate(puzzle, list, stale)
+}
+
+spec fn is_not_filler(id: WordId?, fill: Fill, list: [RatedWord]) -> Bool {
+  if id is some(listed) {
+    every entry in fill.entries { not is_entry(listed, entry, list) }
+  }
 }
 
 // Returns the narrowed board with a word in an open slot, or none if that leaves another slot with
@@ -196,6 +336,7 @@ pub fn Board.after_placing(
   }
 
   claim if @is_in_order() and result is some(board) { board.is_in_order() }
+  claim if result is some(board) { board.has_placement_of(self) }
 
   var board = copy self, stale = List<Size>()
   board.slots[index] = :placed(id)
@@ -212,6 +353,7 @@ pub fn Board.drop_first(
   index: Size,
   count: Size,
 ) -> Bool {
+  claim @has_placement_of(old self)
   claim if (old self).is_in_order() { @is_in_order() }
   claim every fill: Fill {
     if (old self).admits(fill, puzzle, list)
@@ -249,6 +391,7 @@ pub spec fn Board.is_met_by(self, fill: Fill, list: [RatedWord], floor: Rating) 
 // Takes away the candidates that are rated below both `floor` and their slot's ceiling, and narrows
 // the board. Returns false if that leaves a slot with no word.
 pub fn Board.drop_obscure(edit self, puzzle: Puzzle, list: [RatedWord], floor: Rating) -> Bool {
+  claim @has_placement_of(old self)
   claim if (old self).is_in_order() { @is_in_order() }
   claim every fill: Fill {
     if (old self).admits(fill, puzzle, list) and (old self).is_met_by(fill, list, floor) {
@@ -346,6 +489,7 @@ fn Board.propagate(edit self, puzzle: Puzzle, list: [RatedWord], take stale: Lis
   }
 
   claim if (old self).is_in_order() { @is_in_order() }
+  claim @has_placement_of(old self)
 
   // The shortest lists go first. They're the cheapest to read, and the likeliest to run out.
   while stale.find_min_by(index => @slots[index].candidate_count()) is some(next) {
@@ -372,6 +516,17 @@ fn Board.narrow_slot(
   take kept: List<WordId>,
   edit stale: List<Size>,
 ) -> Bool {
+  claim @has_placement_of(old self)
+  claim if (old self).is_in_order() and is_rising(old kept) { @is_in_order() }
+  claim every fill: Fill {
+    if (old self).admits(fill, puzzle, list)
+        and index < fill.entries.size
+        and (has_entry(old kept, fill.entries[index], list)
+          or is_loose(fill.entries[index], (old self).waiting(puzzle))) {
+      result and @admits(fill, puzzle, list)
+    }
+  }
+
   loose =
     puzzle.loose[@first_waiting..].filter(word => can_go_in(word, puzzle.slots[index], @allowed))
   if kept.is_empty() and loose.is_empty() { return false }
@@ -382,6 +537,8 @@ fn Board.narrow_slot(
 }
 
 fn can_go_in(word: Word, slot: Slot, allowed: [Letters]) -> Bool {
+  claim result == allows_word(allowed, slot, word)
+
   word.size == slot.squares.size and fits(word, slot, allowed)
 }
 
@@ -408,16 +565,17 @@ fn Board.narrow_squares(
   loose: [Word],
   edit stale: List<Size>,
 ) {
-  claim identical(@slots, old @slots)
+  claim identical(@slots, old @slots) and @has_placement_of(old self)
   claim every fill: Fill {
-    if (old self).admits(fill, puzzle, list) and has_entry(ids, fill.entries[index], list) {
+    if obeys_rules(fill, puzzle, list)
+        and allows_grid(old @allowed, fill.grid)
+        and (has_entry(ids, fill.entries[index], list) or is_loose(fill.entries[index], loose)) {
       allows_grid(@allowed, fill.grid)
     }
   }
 
   for position, square in puzzle.slots[index].squares {
-    var supported = letters_at(position, ids, list, @allowed[square])
-    for word in loose { supported = supported.plus(word[position]) }
+    supported = with_loose(letters_at(position, ids, list, @allowed[square]), position, loose)
     if supported == @allowed[square] { continue }
 
     @allowed[square] = supported
@@ -440,5 +598,16 @@ fn letters_at(position: Size, ids: [WordId], list: [RatedWord], allowed: Letters
     if seen == allowed { break }
   }
 
+  seen
+}
+
+fn with_loose(listed: Letters, position: Size, loose: [Word]) -> Letters {
+  claim every word in loose { result.has(word[position]) }
+  claim every letter: u8 {
+    if listed.has(letter) { result.has(letter) }
+  }
+
+  var seen = listed
+  for word in loose { seen = seen.plus(word[position]) }
   seen
 }

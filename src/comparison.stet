@@ -1,7 +1,7 @@
 // Runs the old filler and the new search on one puzzle, and decides what to tell the editor.
 import ./fill { Fill, lowest_decides_first, obeys_rules }
-import ./old_module { Answer, Lexicon, OldModule }
-import ./old_search { run_old_filler }
+import ./old_module { Lexicon, OldModule }
+import ./old_search { is_as_answered, run_old_filler }
 import ./polish { Polished, is_unbeaten, polish }
 import ./puzzle { Puzzle }
 import ./refine { Refined, is_most_familiar, refine }
@@ -29,14 +29,6 @@ spec fn is_no_worse(verdict: Verdict, outcome: Outcome) -> Bool {
       and polished.fill.is_no_more_obscure_than(first)
       and refined.fill.is_no_more_obscure_than(first)
       and not first.is_more_familiar_than(refined.fill)
-  }
-}
-
-spec fn is_as_answered(run: Run, answer: Answer) -> Bool {
-  run.tries == answer.tries and match run.outcome {
-    :filled(fill) => answer.ending is :filled and fill.grid == answer.grid
-    :impossible => answer.ending is :exhausted
-    :out_of_budget => answer.ending is :out_of_budget
   }
 }
 
@@ -95,7 +87,8 @@ pub fn compare(puzzle: Puzzle, list: [RatedWord], budget: Size) -> Comparison {
         and grid == puzzle.squares
         and loose_slots.is_empty()
         and allowed == budget
-        and is_as_answered(result.reading_order, answer)
+        and result.reading_order.tries == answer.tries
+        and is_as_answered(result.reading_order.outcome, answer)
     }
   }
 

@@ -78,7 +78,7 @@ test "the program stops if the old filler's answer is wrong" {
   expect reason_to_stop() is none
 
   lie = each(Lie.all)
-  OldModule.fill.answer_next(Answer {
+  OldModule.fill.answer_next(old_module.Answer {
     ending: lie.ending,
     grid: copy lie.grid.bytes,
     tries: lie.tries,
@@ -88,7 +88,7 @@ test "the program stops if the old filler's answer is wrong" {
 }
 
 test "a word that the old lookup misses can't make a grid look impossible" {
-  OldModule.fill.answer_next(Answer { ending: :exhausted, grid: [], tries: 0 })
+  OldModule.fill.answer_next(old_module.Answer { ending: :exhausted, grid: [], tries: 0 })
   OldModule.lookup.answer_next([])
   OldModule.lookup.answer_next([])
   expect reason_to_stop() == "the old module's lookup is wrong"

@@ -2,7 +2,7 @@
 part proofs/fill
 
 import ./layout
-import ./puzzle { Direction, Puzzle, Slot, blank, spells }
+import ./puzzle { Direction, Puzzle, Slot, are_distinct, blank, spells }
 import ./words { RatedWord, Rating, Word }
 
 // A theme entry has no rating.

@@ -76,6 +76,7 @@ fn run(options: Options) -> (Text, u8) {
     any comparison.compare(puzzle, list, budget) returned compared {
       budget == options.budget
         and was_asked_for(puzzle, options)
+        and puzzle.pick == (options.pick else puzzle.loose.size)
         and (any words.parse_list(text, floor) returned parsed {
           parsed == list and floor == options.min_rating and was_read(text, options.list)
         })

@@ -1,9 +1,17 @@
 // The old filler knows nothing of loose words, so it's given one placement after another.
 import ./fill { Fill, obeys_rules }
-import ./old_module { Lexicon }
+import ./old_module { Answer, Lexicon }
 import ./puzzle { Puzzle, Slot, blank }
 import ./search { Attempt, Outcome }
 import ./words { RatedWord, Word }
+
+pub spec fn is_as_answered(outcome: Outcome, answer: Answer) -> Bool {
+  match outcome {
+    :filled(fill) => answer.ending is :filled and fill.grid == answer.grid
+    :impossible => answer.ending is :exhausted
+    :out_of_budget => answer.ending is :out_of_budget
+  }
+}
 
 // Placing and filling share the one budget. `lexicon` is the index of `list`.
 pub fn run_old_filler(
@@ -31,6 +39,16 @@ fn place_rest(
   claim tries_left <= old tries_left
   claim if result is :out_of_budget { tries_left == 0 }
   claim if result is :filled(fill) { obeys_rules(fill, puzzle, list) }
+  claim if loose_slots.size == puzzle.pick {
+    any old_module.fill_in_reading_order(_, given, squares, themed, allowed) returned answer {
+      given == puzzle
+        and squares == grid
+        and themed == loose_slots
+        and allowed == old tries_left
+        and answer.tries == allowed - tries_left
+        and is_as_answered(result, answer)
+    }
+  }
 
   to_place = puzzle.pick - loose_slots.size
   if to_place == 0 {

@@ -42,6 +42,16 @@ pub type Puzzle {
   claim are_the_runs(@slots, @squares, @width)
   claim are_numbered(@slots)
   claim shows_theme(@squares, @slots)
+  claim are_distinct(@loose)
+  claim every slot in @slots {
+    if slot.theme is some(word) { not @loose.has(word) }
+  }
+
+pub spec fn are_distinct(loose: [Word]) -> Bool {
+  every i in 0..loose.size {
+    every j in 0..i { loose[i] != loose[j] }
+  }
+}
 
 // Each theme word is spelled out in its slot, and the grid has no other letters.
 pub spec fn shows_theme(grid: [u8], slots: [Slot]) -> Bool {
@@ -61,6 +71,8 @@ pub fn Puzzle.parse(text: Str) -> Puzzle {
   claim if succeeds {
     result.squares == text.trim_end().lines().flat_map(line => line.trim().bytes)
       and (every line in text.trim_end().lines() { line.trim().size == result.width })
+      and result.loose.is_empty()
+      and result.pick == 0
       and every slot in result.slots { slot.theme is none }
   }
 
@@ -184,13 +196,22 @@ fn white_neighbor(
 pub fn Puzzle.add_theme(edit self, text: Str, pick: Size? = none) {
   claim @width == old @width and layout.same_blacks(@squares, old @squares)
   claim if succeeds {
-    @slots.count(slot => slot.theme is not none)
-      == (old @slots).count(slot => slot.theme is not none) + words.content_lines(text).size
+    @slots.count(slot => slot.theme is not none) + @loose.size
+      == (old @slots).count(slot => slot.theme is not none)
+        + (old @loose).size
+        + words.content_lines(text).size
+  }
+
+  claim if succeeds { @pick == (pick else @loose.size) }
+  claim if succeeds {
+    every (number, line) in words.content_lines(text) {
+      if not names_slot(line) and parse_loose_line(number, line) returns word { @loose.has(word) }
+    }
   }
 
   claim if succeeds {
     every (number, line) in words.content_lines(text) {
-      if parse_theme_line(number, line) returns entry {
+      if names_slot(line) and parse_theme_line(number, line) returns entry {
         any slot in @slots {
           slot.name().equals_no_case_ascii(entry.0) and slot.theme == entry.1
         }
@@ -267,7 +288,8 @@ fn parse_theme_line(number: Int, line: Str) -> (Str, Word) {
 }
 
 fn Puzzle.place(edit self, index: Size, word: Word) {
-  proved require index < @slots.size and @has_room(@slots[index], word)
+  proved require index < @slots.size and @has_room(@slots[index], word) and not @loose.has(word)
+  claim @loose == old @loose
   claim @slots == (old @slots).with_item_at(index, Slot { ..(old @slots)[index], theme: word })
   claim @width == old @width and layout.same_blacks(@squares, old @squares)
 
@@ -294,7 +316,7 @@ spec fn Puzzle.has_room(self, slot: Slot, word: Word) -> Bool {
 
 // Says why a theme word can't go in a slot, or returns none if it can.
 fn Puzzle.objection(self, slot: Slot, word: Word) -> Text? {
-  claim if result is none { @has_room(slot, word) }
+  claim if result is none { @has_room(slot, word) and not @loose.has(word) }
 
   if slot.theme is some(other) { return "{slot.name()} already holds {other}" }
   if @has_in_theme(word) { return "{word} is already in the theme" }

@@ -5,7 +5,7 @@ part proofs/refine
 
 import ./board { Board, SlotState, Spot, is_entry }
 import ./candidates
-import ./fill { Entry, Fill, Profile, lowest_decides_first, obeys_rules }
+import ./fill { Entry, Fill, Profile, filler_count_is_fixed, lowest_decides_first, obeys_rules }
 import ./old_module { Lexicon }
 import ./puzzle { Puzzle }
 import ./words { RatedWord, Rating, is_ranked }
@@ -37,6 +37,14 @@ pub fn refine(
   claim result.fill == polished or result.fill.is_more_familiar_than(polished)
   claim result.tries <= budget
   claim result.is_best or result.tries == budget
+
+  prove every other: Fill {
+    if obeys_rules(other, puzzle, list) {
+      other.sorted_ratings().size == polished.sorted_ratings().size
+    }
+  } by {
+    filler_count_is_fixed(other, polished, puzzle, list)
+  }
 
   floor = polished.lowest_rating() else return Refined { fill: polished, is_best: true, tries: 0 }
   matches = candidates.look_up(puzzle, lexicon)
@@ -81,6 +89,7 @@ fn improve_placements(
   edit best: Best,
   edit tries_left: Size,
 ) -> Bool {
+  proved require obeys_rules(polished, puzzle, list)
   claim tries_left <= old tries_left
   claim result or tries_left == 0
   claim best.profile >= old best.profile
@@ -96,11 +105,20 @@ fn improve_placements(
 
   // At best, the loose words that are still to come take the slots with the lowest ceilings.
   hoped = copy highest_profile(board, list).last_items(polished.ratings().size)
+  proof none_beats_last_ceilings(board, polished, puzzle, list, hoped)
 
   // On a large grid, one placement can use up the budget. So the polished fill's goes first.
   var spots = board.next_spots(puzzle)
   spots.sort_by(spot => not has_spot(polished, spot, puzzle))
-  for spot in spots {
+  for at, spot in spots {
+    invariant if is_ranked(list) and board.is_in_order() {
+      every fill: Fill {
+        if board.admits(fill, puzzle, list) and board.has_next(spots[..at], fill, puzzle) {
+          fill.sorted_ratings() <= best.profile
+        }
+      }
+    }
+
     if hoped <= best.profile { return true }
     if tries_left == 0 { return false }
 
@@ -126,6 +144,7 @@ fn improve(
   edit best: Best,
   edit tries_left: Size,
 ) -> Bool {
+  proved require board.spots.size == puzzle.pick
   claim tries_left <= old tries_left
   claim result or tries_left == 0
   claim best.profile >= old best.profile

@@ -145,6 +145,11 @@ fn list_left_out(fill: Fill, puzzle: Puzzle) -> Text {
 
 // A loose word that's in the grid as filler wasn't placed, but it isn't left out either.
 fn left_out(fill: Fill, puzzle: Puzzle) -> List<Word> {
+  claim every word: Word {
+    result.has(word)
+      == (puzzle.loose.has(word) and every entry in fill.entries { entry.word != word })
+  }
+
   puzzle.loose.filter(word => not fill.entries.any(entry => entry.word == word))
 }
 

@@ -78,8 +78,18 @@ fn place_rest(board: Board, puzzle: Puzzle, list: [RatedWord], edit tries_left: 
 
   var spots = board.next_spots(puzzle)
   while not spots.is_empty() {
+    invariant every fill: Fill {
+      if board.admits(fill, puzzle, list) { board.has_next(spots, fill, puzzle) }
+    }
+
     var unsettled = List<Spot>()
-    for spot in spots {
+    for at, spot in spots {
+      invariant every fill: Fill {
+        if board.admits(fill, puzzle, list) and board.has_next(spots[..at], fill, puzzle) {
+          board.has_next(unsettled, fill, puzzle)
+        }
+      }
+
       if tries_left == 0 { return :out_of_budget }
 
       tries_left -= 1
@@ -103,6 +113,7 @@ fn place_rest(board: Board, puzzle: Puzzle, list: [RatedWord], edit tries_left: 
 }
 
 fn descend(board: Board, puzzle: Puzzle, list: [RatedWord], edit tries_left: Size) -> Outcome {
+  proved require board.spots.size == puzzle.pick
   claim tries_left <= old tries_left
   claim if result is :out_of_budget { tries_left == 0 }
   claim if result is :filled(fill) { obeys_rules(fill, puzzle, list) }

@@ -9,6 +9,7 @@ pub proof fn lowest_decides_first(fill: Fill, other: Fill, puzzle: Puzzle, list:
   // Each fill's sorted ratings begin with its lowest, so those are compared first.
   lowest_comes_first(fill)
   lowest_comes_first(other)
+  filler_count_is_fixed(fill, other, puzzle, list)
 }
 
 proof fn lowest_comes_first(fill: Fill) {
@@ -16,4 +17,59 @@ proof fn lowest_comes_first(fill: Fill) {
   claim if fill.sorted_ratings().first() is some(lowest) {
     fill.is_rated_at_least(lowest) and any entry in fill.entries { entry.rating == lowest }
   }
+}
+
+// Every placement leaves the same number of slots for filler.
+pub proof fn filler_count_is_fixed(fill: Fill, other: Fill, puzzle: Puzzle, list: [RatedWord]) {
+  claim if obeys_rules(fill, puzzle, list) and obeys_rules(other, puzzle, list) {
+    fill.sorted_ratings().size == other.sorted_ratings().size
+  } by {
+    count_filler(fill, puzzle, list)
+    count_filler(other, puzzle, list)
+  }
+}
+
+spec fn loose_entry_count(entries: [Entry], loose: [Word]) -> Int {
+  entries.count(entry => entry.rating is none and loose.has(entry.word))
+}
+
+proof fn count_filler(fill: Fill, puzzle: Puzzle, list: [RatedWord]) {
+  require obeys_rules(fill, puzzle, list)
+  claim fill.sorted_ratings().size + puzzle.pick == puzzle.slots.count(slot => slot.theme is none)
+
+  each_word_has_one_entry(fill, puzzle.loose)
+  split_free_slots(fill.entries, puzzle.slots, puzzle.loose)
+}
+
+// A free slot has either filler or a loose word.
+proof fn split_free_slots(entries: [Entry], slots: [Slot], loose: [Word]) {
+  require entries.size == slots.size and every i, slot in slots {
+    (slot.theme is none) == (entries[i].rating is not none or loose.has(entries[i].word))
+  }
+
+  claim entries.filter_map(entry => entry.rating).size + loose_entry_count(entries, loose)
+    == slots.count(slot => slot.theme is none)
+
+  if slots.size > 0 {
+    split_free_slots(entries[..slots.size - 1], slots[..slots.size - 1], loose)
+  }
+}
+
+proof fn each_word_has_one_entry(fill: Fill, loose: [Word]) {
+  require has_no_repeat(fill.entries) and are_distinct(loose)
+  claim loose_entry_count(fill.entries, loose) == fill.theme_count(loose)
+
+  if loose.size > 0 {
+    each_word_has_one_entry(fill, loose[..loose.size - 1])
+    count_last_word(fill.entries, loose)
+  }
+}
+
+proof fn count_last_word(entries: [Entry], loose: [Word]) {
+  require has_no_repeat(entries) and are_distinct(loose) and loose.size > 0
+  claim loose_entry_count(entries, loose)
+    == loose_entry_count(entries, loose[..loose.size - 1])
+      + Int(any entry in entries { entry.word == loose[loose.size - 1] and entry.rating is none })
+
+  if entries.size > 0 { count_last_word(entries[..entries.size - 1], loose) }
 }

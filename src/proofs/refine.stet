@@ -6,6 +6,7 @@ spec fn sorted_ceilings(board: Board, list: [RatedWord]) -> [Rating] {
 
 // No fill of the board is more familiar than its slots' ceilings.
 proof fn none_beats_highest(board: Board, puzzle: Puzzle, list: [RatedWord]) {
+  require board.spots.size == puzzle.pick
   claim if is_ranked(list) and board.is_in_order() {
     every fill: Fill {
       if board.admits(fill, puzzle, list) { fill.sorted_ratings() <= sorted_ceilings(board, list) }
@@ -32,6 +33,8 @@ proof fn better_fills_meet(
 
   require 0 <= tied < min(hoped.size, to_beat.size) and hoped[tied] > to_beat[tied]
   require every at in 0..tied { hoped[at] == to_beat[at] }
+
+  require board.spots.size == puzzle.pick
 
   claim if is_ranked(list) and board.is_in_order() {
     every fill: Fill {
@@ -68,6 +71,7 @@ proof fn slot_meets(
 ) {
   spec hoped = sorted_ceilings(board, list)
 
+  require board.spots.size == puzzle.pick
   require is_ranked(list) and board.is_in_order() and board.admits(fill, puzzle, list)
   require 0 <= tied < min(hoped.size, to_beat.size) and hoped[tied] > to_beat[tied]
   require every at in 0..tied { hoped[at] == to_beat[at] }
@@ -94,6 +98,7 @@ proof fn is_below_ceilings(fill: Fill, board: Board, puzzle: Puzzle, list: [Rate
   spec ratings = fill.sorted_ratings()
   spec ceilings = sorted_ceilings(board, list)
 
+  require board.spots.size == puzzle.pick
   require is_ranked(list) and board.is_in_order() and board.admits(fill, puzzle, list)
 
   claim ratings.size == ceilings.size and every at, ceiling in ceilings { ratings[at] <= ceiling }
@@ -124,6 +129,7 @@ proof fn compare_counts(fill: Fill, board: Board, puzzle: Puzzle, list: [RatedWo
   spec in_fill = count_up_to(fill.sorted_ratings(), limit)
   spec in_ceilings = count_up_to(sorted_ceilings(board, list), limit)
 
+  require board.spots.size == puzzle.pick
   require is_ranked(list) and board.is_in_order() and board.admits(fill, puzzle, list)
 
   claim in_fill >= in_ceilings
@@ -157,5 +163,96 @@ proof fn compare_unsorted(entries: [Entry], slots: [SlotState], list: [RatedWord
 
   if slots.size > 0 {
     compare_unsorted(entries[..slots.size - 1], slots[..slots.size - 1], list, limit)
+  }
+}
+
+// While loose words are waiting, a fill has fewer ratings than the board has ceilings. It still
+// can't beat the highest of those.
+proof fn none_beats_last_ceilings(
+  board: Board,
+  polished: Fill,
+  puzzle: Puzzle,
+  list: [RatedWord],
+  hoped: [Rating],
+) {
+  spec ceilings = sorted_ceilings(board, list)
+
+  require obeys_rules(polished, puzzle, list)
+  require hoped == ceilings[max(ceilings.size - polished.sorted_ratings().size, 0)..]
+
+  claim if is_ranked(list) and board.is_in_order() {
+    every fill: Fill {
+      if board.admits(fill, puzzle, list) { fill.sorted_ratings() <= hoped }
+    }
+  } by {
+    prove every fill: Fill {
+      if board.admits(fill, puzzle, list) { fill.sorted_ratings() <= hoped }
+    } by {
+      filler_count_is_fixed(fill, polished, puzzle, list)
+      is_below_last_ceilings(fill, board, puzzle, list, hoped)
+    }
+  }
+}
+
+proof fn is_below_last_ceilings(
+  fill: Fill,
+  board: Board,
+  puzzle: Puzzle,
+  list: [RatedWord],
+  hoped: [Rating],
+) {
+  spec ratings = fill.sorted_ratings()
+  spec ceilings = sorted_ceilings(board, list)
+
+  require is_ranked(list) and board.is_in_order() and board.admits(fill, puzzle, list)
+  require hoped == ceilings[max(ceilings.size - ratings.size, 0)..]
+
+  claim ratings.size == hoped.size and every at, ceiling in hoped { ratings[at] <= ceiling }
+
+  compare_counts_above(fill, board, puzzle, list, -1)
+  prove every at, ceiling in hoped { ratings[at] <= ceiling } by {
+    compare_counts_above(fill, board, puzzle, list, ceiling)
+    count_finds_place(ratings, at, ceiling)
+    count_finds_place(ceilings, ceilings.size - ratings.size + at, ceiling)
+  }
+}
+
+spec fn count_above(ratings: [Rating], limit: Int) -> Int {
+  ratings.size - count_up_to(ratings, limit)
+}
+
+proof fn compare_counts_above(
+  fill: Fill,
+  board: Board,
+  puzzle: Puzzle,
+  list: [RatedWord],
+  limit: Int,
+) {
+  require is_ranked(list) and board.is_in_order() and board.admits(fill, puzzle, list)
+  claim count_above(fill.sorted_ratings(), limit)
+    <= count_above(sorted_ceilings(board, list), limit)
+
+  compare_unsorted_above(fill.entries, board.slots, list, limit)
+  sorting_keeps_count(fill.entries.filter_map(entry => entry.rating), limit)
+  sorting_keeps_count(board.slots.filter_map(state => state.first_rating(list)), limit)
+}
+
+proof fn compare_unsorted_above(
+  entries: [Entry],
+  slots: [SlotState],
+  list: [RatedWord],
+  limit: Int,
+) {
+  require entries.size == slots.size and every index, state in slots {
+    if entries[index].rating is some(rating) {
+      state.first_rating(list) is some(ceiling) and rating <= ceiling
+    }
+  }
+
+  claim count_above(entries.filter_map(entry => entry.rating), limit)
+    <= count_above(slots.filter_map(state => state.first_rating(list)), limit)
+
+  if slots.size > 0 {
+    compare_unsorted_above(entries[..slots.size - 1], slots[..slots.size - 1], list, limit)
   }
 }

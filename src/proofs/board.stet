@@ -1,0 +1,90 @@
+part of board
+
+spec fn Board.placeable_count(self, loose: [Word], puzzle: Puzzle) -> Int {
+  loose.count(word => @is_placeable(word, puzzle))
+}
+
+// The first waiting word that a fill places is among the spots, if those cover the first `done`
+// words, and too few of the others could be placed.
+proof fn next_is_among(
+  spots: [Spot],
+  done: Int,
+  fill: Fill,
+  board: Board,
+  puzzle: Puzzle,
+  list: [RatedWord],
+) {
+  spec waiting = board.waiting(puzzle)
+
+  require board.admits(fill, puzzle, list) and board.spots.size != puzzle.pick
+  require 0 <= done <= waiting.size and board.lists_spots(spots, done, puzzle)
+  require done == waiting.size
+    or board.placeable_count(waiting[done..], puzzle) < puzzle.pick - board.spots.size
+
+  claim board.has_next(spots, fill, puzzle)
+
+  if waiting.find_where(word => fill.has_as_theme(word)) is some(first) {
+    count_skips_unplaced(fill, waiting, min(first, done))
+    placed_words_are_placeable(waiting[done..], fill, board, puzzle, list)
+    prove first < done
+    if fill.entries.find_where(entry => entry.word == waiting[first] and entry.rating is none)
+        is some(index) {
+      prove board.has_room(waiting[first], index, puzzle)
+    }
+  }
+}
+
+proof fn placed_words_are_placeable(
+  loose: [Word],
+  fill: Fill,
+  board: Board,
+  puzzle: Puzzle,
+  list: [RatedWord],
+) {
+  require board.admits(fill, puzzle, list)
+    and every word in loose { board.waiting(puzzle).has(word) }
+  claim fill.theme_count(loose) <= board.placeable_count(loose, puzzle)
+
+  prove every index, entry in fill.entries {
+    if is_loose(entry, loose) { board.has_room(entry.word, index, puzzle) }
+  }
+
+  prove every word in loose {
+    if fill.has_as_theme(word) { board.is_placeable(word, puzzle) }
+  }
+}
+
+proof fn count_skips_unplaced(fill: Fill, loose: [Word], skipped: Int) {
+  require 0 <= skipped <= loose.size and every at in 0..skipped { not fill.has_as_theme(loose[at]) }
+  claim fill.theme_count(loose[skipped..]) == fill.theme_count(loose)
+}
+
+// Placing a fill's next loose word, and leaving out those before it, doesn't rule the fill out.
+proof fn placing_keeps_fill(
+  spot: Spot,
+  fill: Fill,
+  before: Board,
+  after: Board,
+  puzzle: Puzzle,
+  list: [RatedWord],
+) {
+  require before.admits(fill, puzzle, list) and before.is_next(spot, fill, puzzle)
+  require allows_grid(after.allowed, fill.grid)
+  require identical(after.slots, before.slots.with_item_at(spot.slot, :theme))
+  require after.spots.size == before.spots.size + 1
+  require after.first_waiting
+    == if after.spots.size == puzzle.pick { puzzle.loose.size } else { spot.word + 1 }
+  claim after.admits(fill, puzzle, list)
+
+  spec later = puzzle.loose[spot.word + 1..]
+  count_skips_unplaced(fill, before.waiting(puzzle), spot.word - before.first_waiting)
+  prove fill.has_as_theme(puzzle.loose[spot.word])
+  prove fill.theme_count(later) == puzzle.pick - after.spots.size
+  prove every index, entry in fill.entries {
+    is_loose(entry, after.waiting(puzzle))
+      == (index != spot.slot and is_loose(entry, before.waiting(puzzle)))
+  } by {
+    prove if entry.rating is none { fill.has_as_theme(entry.word) }
+    prove is_loose(entry, later) == (index != spot.slot and is_loose(entry, before.waiting(puzzle)))
+  }
+}
