@@ -93,3 +93,13 @@ test "a word that the old lookup misses can't make a grid look impossible" {
   OldModule.lookup.answer_next([])
   expect reason_to_stop() == "the old module's lookup is wrong"
 }
+
+test "both searches stop at their budgets when there are far too many placements, and none fills" {
+  // The two short slots have just one word between them.
+  var puzzle = Puzzle.parse("..#..{"#...".repeat(20)}")
+  loose = List.filled_by(40, n => "A{Char('A' + u8(n / 20))}{Char('A' + u8(n % 20))}")
+  puzzle.add_theme(loose.join("\n"), pick: 6)
+  comparison = compare(puzzle, words.parse_list("{loose.join(";50\n")};50\nOF;50"), 5_000)
+  expect comparison.verdict is :out_of_budget
+  expect comparison.reading_order.tries == 5_000 and comparison.tightest_first.tries == 5_000
+}

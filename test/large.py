@@ -30,6 +30,28 @@ TALL = [".....", "#####"] * 500
 # Only one word has two letters, and it's the most obscure, so polishing can do nothing.
 CORNERED = NEWSPAPER + ["#" * 15, ".." + "#" * 13]
 
+THIRTEEN = """
+....#...#....
+....#...#....
+........#....
+###...#......
+...#....#.###
+.....#.......
+....#...#....
+.......#.....
+###.#....#...
+......#...###
+....#........
+....#...#....
+....#...#....
+""".split()
+
+BREAKFAST = """
+TOAST EGG JAM TEA MILK BACON HONEY OATS ROLL HAM JUICE CREAM BAGEL BRAN BUN CHAI COCOA CREPE CUP DISH
+FIG FORK FRUIT GRITS HASH JELLY KIWI LATTE LOX MELON MUG PEAR PLATE RYE SCONE SPOON SUGAR SYRUP TRAY
+YOLK
+""".split()
+
 
 def make_ratings():
     """Returns made-up words with roughly English letter frequencies, rated at random."""
@@ -41,13 +63,16 @@ def make_ratings():
     return ratings | {"QZ": 0}
 
 
-def check(grid, theme, ratings):
+def check(grid, theme, ratings, loose=(), pick=0):
     """`theme` maps a slot's name to its row and its word, which fills that row."""
     with open("grid", "w") as file:
         file.write("\n".join(grid))
     with open("theme", "w") as file:
         file.writelines(f"{name} {word}\n" for name, (_, word) in theme.items())
+        file.writelines(f"{word}\n" for word in loose)
     command = [os.environ["PROGRAM"], "grid", "list", "--theme", "theme", "--budget", "5000"]
+    if loose:
+        command += ["--pick", str(pick)]
     output = subprocess.run(command, capture_output=True, text=True, check=True).stdout
 
     rows = [line.replace(" ", "") for line in output.splitlines()[: len(grid)]]
@@ -56,7 +81,11 @@ def check(grid, theme, ratings):
     lines = rows + ["".join(column) for column in zip(*rows)]
     entries = [entry for line in lines for entry in re.findall("[A-Z]{2,}", line)]
     assert len(set(entries)) == len(entries)
-    filler = set(entries) - {word for _, word in theme.values()}
+    placed = set(re.findall("([A-Z]+) +theme", output)) & set(loose)
+    assert len(placed) == pick
+    if loose:
+        assert f"Left out: {', '.join(word for word in loose if word not in entries)}." in output
+    filler = set(entries) - placed - {word for _, word in theme.values()}
     assert f"least familiar word is rated {min(ratings[word] for word in filler)}." in output
 
     table = output.split("\n\n")[1]
@@ -80,6 +109,8 @@ def main():
     check(NEWSPAPER, {"20A": (3, "LARGEPRINTBOOKS")}, ratings)
     check(CORNERED, {"20A": (3, "LARGEPRINTBOOKS")}, ratings)
     check(TALL, {}, ratings)
+    check(THIRTEEN, {}, ratings, BREAKFAST, 6)
+    check(NEWSPAPER, {"20A": (3, "LARGEPRINTBOOKS")}, ratings, BREAKFAST, 6)
 
 
 main()

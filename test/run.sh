@@ -52,3 +52,15 @@ for word in TRUST BRAIN; do
   count=$(grep -oE '[A-Z]+ +40' out | wc -l)
   [ "$count" -eq 1 ] || { echo "6A $word has $count words rated 40: $(cat out)"; exit 1; }
 done
+
+# A dozen loose words. Only 16 of the 6,734 ways to place three of them can be filled.
+printf '%s\n' TOAST EGG JAM TEA MILK BACON HONEY OATS ROLL HAM JUICE CREAM > theme
+expect_pick() {
+  expect_exit 0 "$PROGRAM" "$sample/grid.txt" "$sample/words.txt" --theme theme --pick "$1"
+  expect_text out "The least familiar word is rated $2. No fill is more familiar."
+  count=$(grep -oE '[A-Z]+ +theme' out | wc -l)
+  [ "$count" -eq "$1" ] || { echo "--pick $1 placed $count words: $(cat out)"; exit 1; }
+}
+
+expect_pick 2 70
+expect_pick 3 40
