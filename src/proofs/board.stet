@@ -26,6 +26,8 @@ proof fn next_is_among(
   if waiting.find_where(word => fill.has_as_theme(word)) is some(first) {
     count_skips_unplaced(fill, waiting, min(first, done))
     placed_words_are_placeable(waiting[done..], fill, board, puzzle, list)
+
+    // Otherwise every word that the fill places would be among those that are too few.
     prove first < done
     if fill.entries.find_where(entry => entry.word == waiting[first] and entry.rating is none)
         is some(index) {
@@ -47,10 +49,6 @@ proof fn placed_words_are_placeable(
 
   prove every index, entry in fill.entries {
     if is_loose(entry, loose) { board.has_room(entry.word, index, puzzle) }
-  }
-
-  prove every word in loose {
-    if fill.has_as_theme(word) { board.is_placeable(word, puzzle) }
   }
 }
 
@@ -80,11 +78,4 @@ proof fn placing_keeps_fill(
   count_skips_unplaced(fill, before.waiting(puzzle), spot.word - before.first_waiting)
   prove fill.has_as_theme(puzzle.loose[spot.word])
   prove fill.theme_count(later) == puzzle.pick - after.spots.size
-  prove every index, entry in fill.entries {
-    is_loose(entry, after.waiting(puzzle))
-      == (index != spot.slot and is_loose(entry, before.waiting(puzzle)))
-  } by {
-    prove if entry.rating is none { fill.has_as_theme(entry.word) }
-    prove is_loose(entry, later) == (index != spot.slot and is_loose(entry, before.waiting(puzzle)))
-  }
 }

@@ -8,6 +8,8 @@ pub proof fn lowest_decides_first(fill: Fill, other: Fill, puzzle: Puzzle, list:
 
   // Each fill's sorted ratings begin with its lowest, so those are compared first.
   lowest_comes_first(fill)
+
+  // The other's do too, and it has just as many.
   lowest_comes_first(other)
   filler_count_is_fixed(fill, other, puzzle, list)
 }
@@ -25,6 +27,8 @@ pub proof fn filler_count_is_fixed(fill: Fill, other: Fill, puzzle: Puzzle, list
     fill.sorted_ratings().size == other.sorted_ratings().size
   } by {
     count_filler(fill, puzzle, list)
+
+    // The count depends only on the puzzle.
     count_filler(other, puzzle, list)
   }
 }
@@ -59,17 +63,5 @@ proof fn each_word_has_one_entry(fill: Fill, loose: [Word]) {
   require has_no_repeat(fill.entries) and are_distinct(loose)
   claim loose_entry_count(fill.entries, loose) == fill.theme_count(loose)
 
-  if loose.size > 0 {
-    each_word_has_one_entry(fill, loose[..loose.size - 1])
-    count_last_word(fill.entries, loose)
-  }
-}
-
-proof fn count_last_word(entries: [Entry], loose: [Word]) {
-  require has_no_repeat(entries) and are_distinct(loose) and loose.size > 0
-  claim loose_entry_count(entries, loose)
-    == loose_entry_count(entries, loose[..loose.size - 1])
-      + Int(any entry in entries { entry.word == loose[loose.size - 1] and entry.rating is none })
-
-  if entries.size > 0 { count_last_word(entries[..entries.size - 1], loose) }
+  if loose.size > 0 { each_word_has_one_entry(fill, loose[..loose.size - 1]) }
 }
