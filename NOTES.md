@@ -23,7 +23,7 @@ None.
   in none is an error, and so is a grid with no white squares. Symmetry isn't required.
 - A grid can't hold letters. A theme entry fills its whole slot, and needn't be in the list.
 - A theme entry stays in the slot that it names, even if the grid cannot be filled that way.
-- A theme entry that's repeated, has the wrong length or clashes with another is an input error,
+- A named entry that's repeated, has the wrong length or clashes with another is an input error,
   not an impossible grid.
 - A theme line that doesn't begin with a digit is one *loose* word. A *placement* puts `--pick` of
   them, or all of them without it, into slots that no line names. Each is then a theme entry.
@@ -34,6 +34,11 @@ None.
 - Loose words that clash in every placement make an impossible grid, not an input error.
 - Without loose words, `--pick 0` changes nothing, and any other `--pick` is an input error.
 - Writing a loose word into a slot is a try. Placements that begin alike share those tries.
+- Loose words are placed before any filler, in the file's order. The old filler gets their slots in
+  reading order, and the other searches take the slot with the most words that fit first.
+- In the new search and polishing, the ways to place the first loose word take turns, of ten tries
+  for each slot of the grid. Those that aren't settled start again, with ten times as many.
+- Refining starts with the polished fill's placement.
 - A word that theme entries spell by crossing it still has to be in the list.
 - Words are read without regard to case, spaces, hyphens or apostrophes, even no-break or curly
   ones. Any other character outside A to Z is an error. Two entries are the same only if they're
@@ -43,7 +48,7 @@ None.
 - Files are UTF-8. A line may end in LF, CR LF, CR or any other of Unicode's line breaks.
 - An option that's given twice is an error, so a second `--theme` can't replace the first.
 - A word that's listed twice takes its last rating, so corrections can be added at the end.
-- All the searches try words from the most familiar down, and alphabetically among equals. The same
+- All the searches try filler from the most familiar down, and alphabetically among equals. The same
   input always gives the same fill.
 - The tightest slot has the fewest words that fit and aren't in the grid yet. Reading order breaks
   a tie.

@@ -50,7 +50,8 @@ suggests a larger budget, and says so if the lowest rating is already settled.
 |-|-|
 | The grid | A line for each row, with `.` for a white square and `#` for a black one |
 | The word list | Lines such as `APPLE;90`, rated from 0 (obscure) to 100 (known to all) |
-| `--theme FILE` | Lines such as `6A sweet` or `3D ice cream`, by the grid's usual clue numbers |
+| `--theme FILE` | Lines such as `6A sweet` or `3D ice cream`, by the grid's usual clue numbers, or loose words such as `toast` |
+| `--pick N` | Place exactly N of the loose words. The default is all of them |
 | `--min-rating N` | Use no listed word that's rated below N. The default is 0 |
 | `--budget N` | How many words each search may try. Refining gets a tenth, rounded up. The default is 1,000,000 |
 | `--no-table` | Leave out the table of searches, whose seconds vary, so that reports can be compared |
@@ -68,6 +69,25 @@ a longer list. With test/large.py's 500,000 made-up words and the default budget
 took 55 seconds, 6 of them refining, and a 7 by 7 with no black squares took 45. On a grid as large
 as the first, refining seldom finishes, so obscure words that could be avoided may be left.
 
+## Loose words
+A theme line that doesn't begin with a digit is a *loose* word, and the program finds a slot for it.
+With `--pick`, it also chooses which ones to use. A placed word is a theme entry like any other, and
+one that isn't placed may still be filler. Those that aren't in the grid are listed below the
+entries, as in `Left out: JAM, ICECREAM.`
+
+    printf '%s\n' toast egg jam tea milk bacon honey oats roll ham juice cream > breakfast.txt
+    out/crossfill sample/grid.txt sample/words.txt --theme breakfast.txt --pick 3
+
+Polishing and refining may move the loose words and pick others, and what's said about a fill or an
+impossible grid is true of every placement. Each search has one budget for all the placements, and
+writing a loose word into a slot is a try. The old filler is given one placement after another.
+
+That example takes a fraction of a second. Picking 6 of 40 words for a 13 by 13 took 11 seconds with
+the sample's list, and on another grid 85 seconds and 82 MB with 500,000 words. With a list that
+long, placing a loose word can take a few milliseconds. So if placement after placement fails at
+once, the default budget can last half an hour, and it's best to try the grid with `--pick 0` first.
+Memory doesn't grow with the number of placements, but placing hundreds of words takes gigabytes.
+
 ## What you can rely on
 The proofs are about runs that end normally. If a check below fails, the program stops with exit
 code 101 and prints no report.
@@ -75,39 +95,47 @@ code 101 and prints no report.
 **Proved**
 - The slots are exactly the grid's runs of two or more white squares, numbered in reading order. So
   every run of letters in a finished grid is one of the entries that are checked.
-- Each theme line's word is spelled out in the slot that it names. The grid has no other letters,
-  and its black squares are those of the grid file.
+- Each theme line that names a slot has its word spelled out there. The grid has no other letters,
+  and its black squares are those of the grid file. The other lines' words are the loose ones, none
+  repeats a theme word, and the number to place is `--pick`, or else all of them.
 - The searches are given the puzzle from those two files, and just the words of the list file whose
   last rating meets `--min-rating`, each of them once.
-- The report begins "This grid cannot be filled", or the exit code is 1, only when no legal fill
-  exists. So a spent budget can't be taken for that. This doesn't trust the C code: its lookups are
-  compared with a plain scan of the list before that verdict is given.
+- The report begins "This grid cannot be filled", or the exit code is 1, only when no placement has a
+  legal fill. So a spent budget can't be taken for that. This doesn't trust the C code: its lookups
+  are compared with a plain scan of the list before that verdict is given.
 - The report begins "The search budget ran out", or the exit code is 3, only when neither search
   found a fill and the new one spent all of its budget.
 - If either search found a fill, the report begins with the refined fill's grid, square for square,
   and the exit code is 0, unless the output couldn't be written. Only that and `--help` exit with 0.
 - The sentence below a fill gives its lowest rating. It says "No fill is more familiar" or "No fill
-  has a higher lowest rating" only when that's so, and suggests a larger budget only when refining
-  spent all of its own. The C code's lookups are compared with a plain scan before either is said.
+  has a higher lowest rating" only when that's so of every placement, and suggests a larger budget
+  only when refining spent all of its own. The C code's lookups are compared with a plain scan
+  before either is said.
 - The new search and the polishing never count more tries than the budget, nor refining more than a
-  tenth of it, rounded up.
+  tenth of it, rounded up, however many placements there are.
 
 **Checked on every run**
 
 It's proved that these checks ensure what they say and that nothing skips them, but not that the
 searches always pass them.
-- Every entry is its slot's theme word or comes from the list, none appears twice, and theme letters
-  and black squares are where they were.
+- Every entry is its slot's named word, a loose word or one from the list, and none appears twice.
+  Exactly as many loose words are placed as were asked for, and named entries and black squares are
+  where they were.
 - Each round of polishing uses no word below the rating that it asked for, and refining's fill has
   the ratings that it counted on. From those it's proved that the printed fill is at least as
   familiar as the polished fill and both first fills, and that the polished fill is only replaced by
   a more familiar one.
-- The old filler reports no more tries than the budget, and all of it if it says that it ran out.
+- The old filler reports no more tries than what's left of its budget, and all of that if it says
+  that it ran out.
 
 **Only tested**
-- Reading the options, splitting a file into lines, telling comments from content, and making a
-  word, a rating or a slot's name out of one line. What's proved about the files rests on these.
-- That good files are accepted, and the messages for bad ones.
+- Reading the options, splitting a file into lines, telling comments from content and loose words
+  from named ones, and making a word, a rating or a slot's name out of one line. What's proved about
+  the files rests on these.
+- That good files are accepted, that too many loose words or too large a `--pick` are refused, and
+  the messages for bad input.
+- The line that suggests a smaller `--pick`, and the `Left out` line. The words that are chosen for
+  that are proved to be just the loose ones that aren't entries.
 - The two tables in the report. Each entry's number, word and rating are proved to be in the cells
   that are made for the first. In those for the second, it's proved that each of the first two
   searches has "no fill" or "out of budget" just when it ended that way. The other rows, the
@@ -116,12 +144,13 @@ searches always pass them.
   slot and the most familiar word first, and that it counts every try.
 - That refining counts every try, and prints the most familiar fill that it found if its budget
   runs out. That the new search's first fill wins a tie with the old one's.
+- That the old filler is given every placement in turn, and that its row adds up their tries.
 - All of the C code, including a "no fill" in its row of the table. It runs in a sandbox.
   test/memory.sh runs it and its glue under AddressSanitizer, UBSan and Valgrind, and makes each
   allocation of a small job fail in turn.
 
 The tests compare all four searches and the whole output with a model, on grids of up to 12 white
-squares and up to three theme entries, which may go down or cross. The model tries every lettering
-of the grid, and has a plain version of each search. Puzzles of up to 7 by 7, with all 26 letters
-and a planted fill, have to be filled. test/large.py checks the printed grid and entries of larger
-ones.
+squares and up to three theme entries, which may go down or cross. Grids of up to 9 also get up to
+five loose words. The model tries every placement and every lettering of the grid, and has a plain
+version of each search. Puzzles of up to 7 by 7, with all 26 letters and a planted fill, have to be
+filled. test/large.py checks the printed grid and entries of larger ones.
