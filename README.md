@@ -96,13 +96,13 @@ code 101 and prints no report.
 - The slots are exactly the grid's runs of two or more white squares, numbered in reading order. So
   every run of letters in a finished grid is one of the entries that are checked.
 - Each theme line that names a slot has its word spelled out there. The grid has no other letters,
-  and its black squares are those of the grid file. The other lines' words are the loose ones, none
+  and its black squares are those of the grid file. Every other line's word is a loose one, none
   repeats a theme word, and the number to place is `--pick`, or else all of them.
 - The searches are given the puzzle from those two files, and just the words of the list file whose
   last rating meets `--min-rating`, each of them once.
-- The report begins "This grid cannot be filled", or the exit code is 1, only when no placement has a
-  legal fill. So a spent budget can't be taken for that. This doesn't trust the C code: its lookups
-  are compared with a plain scan of the list before that verdict is given.
+- The report begins "This grid cannot be filled", or the exit code is 1, only when no placement has
+  a legal fill. So a spent budget can't be taken for that. This doesn't trust the C code: its
+  lookups are compared with a plain scan of the list before that verdict is given.
 - The report begins "The search budget ran out", or the exit code is 3, only when neither search
   found a fill and the new one spent all of its budget.
 - If either search found a fill, the report begins with the refined fill's grid, square for square,

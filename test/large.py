@@ -47,9 +47,9 @@ THIRTEEN = """
 """.split()
 
 BREAKFAST = """
-TOAST EGG JAM TEA MILK BACON HONEY OATS ROLL HAM JUICE CREAM BAGEL BRAN BUN CHAI COCOA CREPE CUP DISH
-FIG FORK FRUIT GRITS HASH JELLY KIWI LATTE LOX MELON MUG PEAR PLATE RYE SCONE SPOON SUGAR SYRUP TRAY
-YOLK
+TOAST EGG JAM TEA MILK BACON HONEY OATS ROLL HAM JUICE CREAM BAGEL BRAN BUN CHAI COCOA CREPE CUP
+DISH FIG FORK FRUIT GRITS HASH JELLY KIWI LATTE LOX MELON MUG PEAR PLATE RYE SCONE SPOON SUGAR SYRUP
+TRAY YOLK
 """.split()
 
 
