@@ -1,7 +1,9 @@
 # Notes
 
 ## Open questions
-None.
+- What should happen when a theme line that names a slot has a used word? The word can't stay
+  (rule 9), and it can't be moved or dropped (rule 3). For now it's an input error that names the
+  theme file's line, which keeps both rules. The editor then changes the theme or the used file.
 
 ## Rules that must always hold
 1. Every entry is a theme word or comes from the word list.
@@ -16,21 +18,28 @@ None.
    of every row in the table, so its lowest rating is at least as high.
 7. "No fill is more familiar" and "No fill has a higher lowest rating" are said only when that's
    true of every fill of every placement.
-8. Exactly as many loose words are placed as were asked for.
+8. Exactly as many loose words are placed as were asked for: `--pick` of them, or without it all
+   that the book hasn't used.
+9. No entry is a *used* word, which is one in the `--used` file. Rules 4 and 7 speak of the fills
+   that do without those words.
 
 ## Other rules
 - An entry is any run of two or more white squares. A square may be in just one entry, but a square
   in none is an error, and so is a grid with no white squares. Symmetry isn't required.
 - A grid can't hold letters. A theme entry fills its whole slot, and needn't be in the list.
 - A theme entry stays in the slot that it names, even if the grid cannot be filled that way.
-- A named entry that's repeated, has the wrong length or clashes with another is an input error,
-  not an impossible grid.
+- A named entry that's repeated, is a used word, has the wrong length or clashes with another is an
+  input error, not an impossible grid.
 - A theme line that doesn't begin with a digit is one *loose* word. A *placement* puts `--pick` of
-  them, or all of them without it, into slots that no line names. Each is then a theme entry.
+  the unused ones, or all of those without it, into slots that no line names. Each is then a theme
+  entry.
 - A loose word that isn't placed may be filler if the list allows. It then has its rating, and isn't
   said to be left out.
 - A loose word that repeats another theme word is an input error, and so is asking for more than
   can have slots, going by lengths alone. A slot isn't free if any line names it, even a later one.
+- A used loose word is passed over. It needs no slot, costs no try and doesn't count toward what
+  `--pick` may ask for, but it still can't repeat another theme word. It's on the `Left out` line,
+  in the theme file's order.
 - Loose words that clash in every placement make an impossible grid, not an input error.
 - Without loose words, `--pick 0` changes nothing, and any other `--pick` is an input error.
 - Writing a loose word into a slot is a try. Placements that begin alike share those tries.
@@ -44,7 +53,13 @@ None.
   ones. Any other character outside A to Z is an error. Two entries are the same only if they're
   spelled the same, so TEN and TENS may both appear.
 - There's no default cutoff for obscure words. `--min-rating` is the editor's to set.
-- In the word list and the theme file, blank lines and lines that start with # are skipped.
+- In the word list, the theme file and the used file, blank lines and lines that start with # are
+  skipped.
+- Each other line of the used file is one word or phrase, or else it's an input error. The file may
+  be empty, repeat a word or have words that aren't in the list. It's never written.
+- Every search runs as if the used words weren't in the list, whatever their ratings.
+- With `--used`, an impossible grid "cannot be filled from the unused words", even if the file is
+  empty. A smaller `--pick` is suggested only if there was a word to place.
 - Files are UTF-8. A line may end in LF, CR LF, CR or any other of Unicode's line breaks.
 - An option that's given twice is an error, so a second `--theme` can't replace the first.
 - A word that's listed twice takes its last rating, so corrections can be added at the end.
