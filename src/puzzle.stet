@@ -205,7 +205,7 @@ pub fn Puzzle.add_theme(edit self, text: Str, pick: Size? = none) {
   claim if succeeds { @pick == (pick else @loose.size) }
   claim if succeeds {
     every (number, line) in words.content_lines(text) {
-      if not names_slot(line) and parse_loose_line(number, line) returns word { @loose.has(word) }
+      if not names_slot(line) and words.parse_word(number, line) returns word { @loose.has(word) }
     }
   }
 
@@ -222,7 +222,7 @@ pub fn Puzzle.add_theme(edit self, text: Str, pick: Size? = none) {
   var loose_lines = Map<Word, Int>()
   for (number, line) in words.content_lines(text) {
     if not names_slot(line) {
-      word = parse_loose_line(number, line)
+      word = words.parse_word(number, line)
       if @has_in_theme(word) {
         fail BadLine { number, problem: "{word} is already in the theme" }
       }
@@ -269,11 +269,6 @@ fn names_slot(line: Str) -> Bool { line.get(0) is some(first) and first.is_digit
 
 fn Puzzle.has_in_theme(self, word: Word) -> Bool {
   @loose.has(word) or @slots.any(slot => slot.theme == word)
-}
-
-fn parse_loose_line(number: Int, line: Str) -> Word {
-  words.to_word(line)
-    else fail BadLine { number, problem: "a word must be made of the letters A to Z" }
 }
 
 // Returns the slot's name and its word.

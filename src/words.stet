@@ -1,4 +1,4 @@
-// Words, and the editor's rated list of them.
+// Words, the editor's rated list of them, and those that her book has used.
 
 pub const top_rating = 100
 
@@ -23,13 +23,17 @@ pub fn to_word(phrase: Str) -> Word? {
   Word.of(letters.upper_ascii())
 }
 
+// Reads a line that's just a word or a phrase.
+pub fn parse_word(number: Int, line: Str) -> Word {
+  to_word(line) else fail BadLine { number, problem: "a word must be made of the letters A to Z" }
+}
+
 // Spaces, hyphens and apostrophes, as a keyboard types them and as a word processor sets them.
 fn is_punctuation(typed: Char) -> Bool {
   typed is ' ' | '\u{a0}' | '-' | '\u{2010}' | '\u{2011}' | '\'' | '‘' | '’'
 }
 
-// Returns the lines of a theme file or a word list that aren't blank or comments, with their
-// line numbers.
+// Returns the lines of a file that aren't blank or comments, with their line numbers.
 pub fn content_lines(text: Str) -> List<(Int, Str)> {
   var lines = List<(Int, Str)>()
   for index, line in text.lines() {
@@ -40,10 +44,27 @@ pub fn content_lines(text: Str) -> List<(Int, Str)> {
   lines
 }
 
-// Reads lines such as "apple;90", and leaves out the words that are rated below `min_rating`. The
-// words come in the order that the searches try them: the most familiar first, and alphabetically
-// among equals.
-pub fn parse_list(text: Str, min_rating: Rating = 0) -> List<RatedWord> {
+// Reads the words that the book has used, of which there's one on each line.
+pub fn parse_used(text: Str) -> Set<Word> {
+  claim if succeeds {
+    every word: Word {
+      result.has(word) == any (_, line) in content_lines(text) { to_word(line) == word }
+    }
+  }
+
+  var used = Set<Word>()
+  for (number, line) in content_lines(text) { used.put(parse_word(number, line)) }
+  used
+}
+
+// Reads lines such as "apple;90", and leaves out the words that are used or are rated below
+// `min_rating`. The words come in the order that the searches try them: the most familiar first,
+// and alphabetically among equals.
+pub fn parse_list(text: Str, min_rating: Rating = 0, used: Set<Word> = Set()) -> List<RatedWord> {
+  claim if succeeds {
+    every listed in result { not used.has(listed.word) }
+  }
+
   claim if succeeds {
     every listed in result {
       listed.rating >= min_rating and last_rating(content_lines(text), listed.word) == listed.rating
@@ -52,7 +73,9 @@ pub fn parse_list(text: Str, min_rating: Rating = 0) -> List<RatedWord> {
 
   claim if succeeds {
     every word: Word {
-      if last_rating(content_lines(text), word) is some(rating) and rating >= min_rating {
+      if last_rating(content_lines(text), word) is some(rating)
+          and rating >= min_rating
+          and not used.has(word) {
         any listed in result { listed.word == word }
       }
     }
@@ -72,7 +95,7 @@ pub fn parse_list(text: Str, min_rating: Rating = 0) -> List<RatedWord> {
     ratings[word] = rating
   }
 
-  rank(ratings, min_rating)
+  rank(ratings, min_rating, used)
 }
 
 // The rating on the last line that has the word, if any has.
@@ -98,20 +121,22 @@ pub spec fn is_ranked(list: [RatedWord]) -> Bool {
   }
 }
 
-fn rank(ratings: Map<Word, Rating>, min_rating: Rating) -> List<RatedWord> {
+fn rank(ratings: Map<Word, Rating>, min_rating: Rating, used: Set<Word>) -> List<RatedWord> {
   claim has_each_word_once(result) and is_ranked(result)
   claim every listed in result {
-    ratings.get(listed.word) == listed.rating and listed.rating >= min_rating
+    ratings.get(listed.word) == listed.rating
+      and listed.rating >= min_rating
+      and not used.has(listed.word)
   }
 
   claim every word, rating in ratings {
-    if rating >= min_rating {
+    if rating >= min_rating and not used.has(word) {
       any listed in result { listed.word == word }
     }
   }
 
   var list = ratings.map((word, rating) => RatedWord { word, rating })
-  list.retain(listed => listed.rating >= min_rating)
+  list.retain(listed => listed.rating >= min_rating and not used.has(listed.word))
   list.sort_by(listed => (-listed.rating, listed.word[..]))
   list
 }
@@ -119,8 +144,7 @@ fn rank(ratings: Map<Word, Rating>, min_rating: Rating) -> List<RatedWord> {
 fn parse_line(number: Int, line: Str) -> (Word, Rating) {
   (phrase, some(digits)) = line.cut(';')
     else fail BadLine { number, problem: "expected a word and a rating, as in APPLE;90" }
-  word = to_word(phrase.trim())
-    else fail BadLine { number, problem: "a word must be made of the letters A to Z" }
+  word = parse_word(number, phrase.trim())
   rating = parse_rating(digits.trim())
     else fail BadLine { number, problem: "a rating must be a whole number from 0 to {top_rating}" }
   (word, rating)

@@ -47,3 +47,26 @@ test "any character in a phrase is a letter, is skipped as punctuation, or is re
     }
   }
 }
+
+test "the used file may have comments, blank lines, phrases and repeats, or nothing at all" {
+  used = parse_used("# Puzzle 1\n\ns-p y\n ice cream \n# sun\nSpy\n")
+  expect used.keys().join(" ") == "SPY ICECREAM"
+  expect parse_used("").is_empty()
+}
+
+test "a used line that isn't a word is reported by its number" {
+  line = each("CAT;80", "1A cat", "café", "-", "cat, dog", "cat # a pet")
+  expect parse_used("dog\n\n{line}") fails BadLine {
+    number: 3,
+    problem: "a word must be made of the letters A to Z",
+  }
+}
+
+test "a used word is left out whatever its rating, but only in the same spelling" {
+  list = "ten;100\ntens;60\nspy;20\nso;40\nsod;30\nspy;95"
+  expect describe(parse_list(list, used: parse_used("ten\nspy\nsod\nemu"))) == "TENS=60 SO=40"
+}
+
+test "a used word's line in the list still has to be right" {
+  expect parse_list("cat;101", used: parse_used("cat")) fails BadLine { number: 1, .. }
+}
