@@ -29,22 +29,25 @@ pub spec fn spells(grid: [u8], slot: Slot, word: Word) -> Bool {
 
 // `squares` has the rows one after another. Each square is black, blank or a theme letter. The
 // slots are in reading order: by number, and across before down. `slots_at` has, for each square,
-// the positions in `slots` of those that pass through it. `loose` has the theme words that name no
-// slot, in the file's order, and a fill has to place `pick` of them.
+// the positions in `slots` of those that pass through it. `offered` has the theme words that name
+// no slot, in the file's order. `loose` has those that the book hasn't used, and a fill has to
+// place `pick` of them.
 pub type Puzzle {
   pub readonly width: Size,
   pub readonly squares: List<u8>,
   pub readonly slots: List<Slot>,
   pub readonly slots_at: List<List<Size>>,
+  pub readonly offered: List<Word> = [],
   pub readonly loose: List<Word> = [],
   pub readonly pick: Size = 0,
 }
   claim are_the_runs(@slots, @squares, @width)
   claim are_numbered(@slots)
   claim shows_theme(@squares, @slots)
-  claim are_distinct(@loose)
+  claim are_distinct(@offered) and are_distinct(@loose)
+  claim every word in @loose { @offered.has(word) }
   claim every slot in @slots {
-    if slot.theme is some(word) { not @loose.has(word) }
+    if slot.theme is some(word) { not @offered.has(word) }
   }
 
 pub spec fn are_distinct(loose: [Word]) -> Bool {
@@ -71,6 +74,7 @@ pub fn Puzzle.parse(text: Str) -> Puzzle {
   claim if succeeds {
     result.squares == text.trim_end().lines().flat_map(line => line.trim().bytes)
       and (every line in text.trim_end().lines() { line.trim().size == result.width })
+      and result.offered.is_empty()
       and result.loose.is_empty()
       and result.pick == 0
       and every slot in result.slots { slot.theme is none }
@@ -192,20 +196,21 @@ fn white_neighbor(
 }
 
 // Reads a theme file. A line such as "12A ice cream" is written into its slot, and one such as
-// "ice cream" is kept as a loose word. Without `pick`, all of those are to be placed.
-pub fn Puzzle.add_theme(edit self, text: Str, pick: Size? = none) {
+// "ice cream" is kept as a loose word, unless it's used. Without `pick`, all of those are to be
+// placed.
+pub fn Puzzle.add_theme(edit self, text: Str, pick: Size? = none, used: Set<Word> = Set()) {
   claim @width == old @width and layout.same_blacks(@squares, old @squares)
   claim if succeeds {
-    @slots.count(slot => slot.theme is not none) + @loose.size
+    @slots.count(slot => slot.theme is not none) + @offered.size
       == (old @slots).count(slot => slot.theme is not none)
-        + (old @loose).size
+        + (old @offered).size
         + words.content_lines(text).size
   }
 
   claim if succeeds { @pick == (pick else @loose.size) }
   claim if succeeds {
     every (number, line) in words.content_lines(text) {
-      if not names_slot(line) and words.parse_word(number, line) returns word { @loose.has(word) }
+      if not names_slot(line) and words.parse_word(number, line) returns word { @offered.has(word) }
     }
   }
 
@@ -227,7 +232,8 @@ pub fn Puzzle.add_theme(edit self, text: Str, pick: Size? = none) {
         fail BadLine { number, problem: "{word} is already in the theme" }
       }
 
-      @loose.push(word)
+      @offered.push(word)
+      if not used.has(word) { @loose.push(word) }
       loose_lines[word] = number
       continue
     }
@@ -236,6 +242,11 @@ pub fn Puzzle.add_theme(edit self, text: Str, pick: Size? = none) {
     index = @slots.find_where(slot => slot.name().equals_no_case_ascii(name))
       else fail BadLine { number, problem: "the grid has no slot named {name}" }
     if @objection(@slots[index], word) is some(problem) { fail BadLine { number, problem } }
+
+    // A named entry can't be passed over as a loose word is, since it has to stay in its slot.
+    if used.has(word) {
+      fail BadLine { number, problem: "the book has already used {word}" }
+    }
 
     @place(index, word)
   }
@@ -268,7 +279,7 @@ fn Puzzle.surplus(self) -> List<Word> {
 fn names_slot(line: Str) -> Bool { line.get(0) is some(first) and first.is_digit() }
 
 fn Puzzle.has_in_theme(self, word: Word) -> Bool {
-  @loose.has(word) or @slots.any(slot => slot.theme == word)
+  @offered.has(word) or @slots.any(slot => slot.theme == word)
 }
 
 // Returns the slot's name and its word.
@@ -283,8 +294,8 @@ fn parse_theme_line(number: Int, line: Str) -> (Str, Word) {
 }
 
 fn Puzzle.place(edit self, index: Size, word: Word) {
-  proved require index < @slots.size and @has_room(@slots[index], word) and not @loose.has(word)
-  claim @loose == old @loose
+  proved require index < @slots.size and @has_room(@slots[index], word) and not @offered.has(word)
+  claim @offered == old @offered and @loose == old @loose
   claim @slots == (old @slots).with_item_at(index, Slot { ..(old @slots)[index], theme: word })
   claim @width == old @width and layout.same_blacks(@squares, old @squares)
 
@@ -311,7 +322,7 @@ spec fn Puzzle.has_room(self, slot: Slot, word: Word) -> Bool {
 
 // Says why a theme word can't go in a slot, or returns none if it can.
 fn Puzzle.objection(self, slot: Slot, word: Word) -> Text? {
-  claim if result is none { @has_room(slot, word) and not @loose.has(word) }
+  claim if result is none { @has_room(slot, word) and not @offered.has(word) }
 
   if slot.theme is some(other) { return "{slot.name()} already holds {other}" }
   if @has_in_theme(word) { return "{word} is already in the theme" }

@@ -148,3 +148,26 @@ test "as many loose words can be picked as the model has room for" (seed: u64) {
   puzzle.add_theme(sample.theme_file(), pick: 0)
   expect puzzle.max_pick() == sample.room()
 }
+
+test "a used loose word is passed over, and needs no slot" {
+  var puzzle = Puzzle.parse("....\n.##.\n....")
+  puzzle.add_theme("egg\ntea\ntoast\njam", used: words.parse_used("Toast\negg\nteas"))
+  expect puzzle.offered.join(" ") == "EGG TEA TOAST JAM" and puzzle.loose.join(" ") == "TEA JAM"
+  expect puzzle.pick == 2 and puzzle.max_pick() == 2
+}
+
+test "a used loose word still can't be repeated" {
+  var puzzle = Puzzle.parse("...\n.#.\n...")
+  expect puzzle.add_theme(
+    each("cat\nC-at", "cat\n1A cat"),
+    used: words.parse_used("cat"),
+  ) fails BadLine { number: 2, problem: "CAT is already in the theme" }
+}
+
+test "a named entry that's used is refused" {
+  var puzzle = Puzzle.parse("...\n.#.\n...")
+  expect puzzle.add_theme("1A cat\n\n1D c-ow", used: words.parse_used("cats\nCow")) fails BadLine {
+    number: 3,
+    problem: "the book has already used COW",
+  }
+}
