@@ -1,24 +1,28 @@
-// crossfill GRID WORDS [--theme FILE] [--pick N] [--min-rating N] [--budget N] [--no-table]
+// crossfill GRID WORDS [--theme FILE] [--used FILE] [--pick N] [--min-rating N] [--budget N]
+//   [--no-table]
 import cli
 import io
 import system
 import ./comparison { Verdict }
 import ./puzzle { Puzzle }
 import ./report { report }
-import ./words { Rating }
+import ./words { Rating, Word }
 
 // Fills a crossword grid with familiar words, and compares the new search with the old one.
 data Options {
   grid: cli.File,            // a row on each line, with . for white and # for black
   list: cli.File,            // rated words, on lines such as APPLE;90
   theme: cli.File?,          // theme entries, on lines such as 1A APPLE, or just APPLE for any slot
+  used: cli.File?,           // words to keep out because the book has used them, one on each line
   pick: Size?,               // place just this many of the theme words that name no slot
   min_rating: Rating = 0,    // use no word that's rated lower
   budget: Size = 1_000_000,  // how many words each search may try (refining gets a tenth)
   no_table: Bool,            // leave out the table of searches
 }
 
-Options is cli.Cli { grid as "GRID", list as "WORDS", theme as "--theme FILE" }
+Options is cli.Cli {
+  grid as "GRID", list as "WORDS", theme as "--theme FILE", used as "--used FILE"
+}
 
 type BadInput { message: Text }
 
@@ -62,7 +66,7 @@ spec fn was_asked_for(puzzle: Puzzle, options: Options) -> Bool {
   any Puzzle.parse(grid) returned empty {
     was_read(grid, options.grid) and match options.theme {
       none => puzzle == empty
-      some(file) => any Puzzle.add_theme(themed, theme, _) returned _ {
+      some(file) => any Puzzle.add_theme(themed, theme, _, _) returned _ {
         themed == puzzle and was_read(theme, file)
       }
     }
@@ -71,16 +75,22 @@ spec fn was_asked_for(puzzle: Puzzle, options: Options) -> Bool {
 
 fn run(options: Options) -> (Text, u8) {
   claim comparison.compare.calls.size <= 1 and Puzzle.parse.calls.size <= 1
-  claim before Puzzle.add_theme(empty, _, _) { Puzzle.parse returned empty }
+  claim before Puzzle.add_theme(empty, _, _, _) { Puzzle.parse returned empty }
   claim if succeeds {
     any comparison.compare(puzzle, list, budget) returned compared {
       budget == options.budget
         and was_asked_for(puzzle, options)
         and puzzle.pick == (options.pick else puzzle.loose.size)
-        and (any words.parse_list(text, floor) returned parsed {
+        and (any words.parse_list(text, floor, _) returned parsed {
           parsed == list and floor == options.min_rating and was_read(text, options.list)
         })
-        and result.0 == report(compared, puzzle, options.min_rating, not options.no_table)
+        and result.0 == report(
+          compared,
+          puzzle,
+          options.min_rating,
+          options.used is not none,
+          not options.no_table,
+        )
         and match compared.verdict {
           :filled(_) => result.1 == 0
           :impossible => result.1 == 1
@@ -90,16 +100,29 @@ fn run(options: Options) -> (Text, u8) {
   }
 
   var puzzle = load(options.grid, text => Puzzle.parse(text))
-  if options.theme is some(file) { load(file, text => puzzle.add_theme(text, options.pick)) }
-  if options.pick is some(pick) and pick > puzzle.max_pick() {
-    placeable = puzzle.max_pick().with_noun("loose word", "loose words")
-    fail BadInput { message: "--pick is {pick}, but only {placeable} can have a slot" }
+  used = if options.used is some(file) {
+    load(file, text => words.parse_used(text))
+  } else {
+    Set<Word>()
   }
 
-  list = load(options.list, text => words.parse_list(text, options.min_rating))
+  if options.theme is some(file) {
+    load(file, text => puzzle.add_theme(text, options.pick, used))
+  }
+
+  if options.pick is some(pick) and pick > puzzle.max_pick() {
+    placeable = puzzle.max_pick().with_noun("loose word", "loose words")
+    passed_over = puzzle.offered.filter(word => used.has(word)).join(", ")
+    reason = if passed_over.is_empty() { "" } else { " (the book has already used {passed_over})" }
+    fail BadInput { message: "--pick is {pick}, but only {placeable} can have a slot{reason}" }
+  }
+
+  list = load(options.list, text => words.parse_list(text, options.min_rating, used))
 
   compared = comparison.compare(puzzle, list, options.budget)
-  (report(compared, puzzle, options.min_rating, not options.no_table), exit_code(compared.verdict))
+  output =
+    report(compared, puzzle, options.min_rating, options.used is not none, not options.no_table)
+  (output, exit_code(compared.verdict))
 }
 
 fn main() -> u8 {

@@ -1,6 +1,6 @@
 // These tests run the real main, and the real C code, on a simulated machine.
 import random
-import server/scenarios { CommandResult, run_command, start_command, write_file }
+import server/scenarios { CommandResult, read_file, run_command, start_command, write_file }
 import ./model { Sample }
 import ./model_report { expected_report }
 import ./model_searches
@@ -656,6 +656,229 @@ test "words that clash in every placement make an impossible grid, not an input 
 
     """
   expect_result("...\n.##\n.##", "tea\njam", "TEN;90", "--min-rating 5", CommandResult {
+    exit_code: 1,
+    stdout: expected,
+  })
+}
+
+// Runs the command with a used file, and with a theme file if there's a theme.
+fn expect_with_used(
+  grid: Str,
+  theme: Str?,
+  list: Str,
+  used: Str,
+  options: Str,
+  expected: CommandResult,
+) {
+  with_tool(() => {
+    write_file("grid", grid)
+    write_file("list", list)
+    write_file("used", used)
+    var command = "grid list --used used {options}"
+    if theme is some(lines) {
+      write_file("theme", lines)
+      command.add(" --theme theme")
+    }
+
+    expect run_command(command) == expected
+    expect read_file("used") == used
+  })
+}
+
+test "a used word stays out of the grid" with scenarios {
+  expected = """
+    C A T
+    O # E
+    B E N
+
+       Across  Rating       Down  Rating
+    1  CAT      theme    1  COB       30
+    3  BEN         35    2  TEN       95
+
+    The least familiar word is rated 30. No fill is more familiar.
+
+    """
+  expect_with_used(
+    "...\n.#.\n...",
+    "1A CAT\n",
+    "COB;30\nTEN;95\nBEN;35\nTOY;60\nBOY;60\n",
+    "TOY\n",
+    "--no-table",
+    CommandResult { stdout: expected },
+  )
+}
+
+test "the used file is spelled by the usual rules, and only the same spelling counts"
+    with scenarios {
+  expected = """
+    S U E T
+    U # # E
+    N O V A
+
+       Across  Rating       Down  Rating
+    1  SUET     theme    1  SUN       90
+    3  NOVA        70    2  TEA       80
+
+    The least familiar word is rated 70. No fill is more familiar.
+
+    """
+  expect_with_used(
+    frame,
+    "1A suet\n",
+    "SALT;90\nSUN;90\nNOVA;70\nTEA;80\nSPY;20\nYOGA;90\nSOS;60\nSODA;90\nSPY;95\n",
+    "# Puzzle 1\n\ns-p y\nice cream\nteas\n# sun\nSpy\nsod\n",
+    "--no-table",
+    CommandResult { stdout: expected },
+  )
+}
+
+test "a used loose word is left out, in the theme file's order" with scenarios {
+  expected = """
+    S A L T
+    O # # W
+    S O L O
+
+       Across  Rating       Down  Rating
+    1  SALT        90    1  SOS       60
+    3  SOLO        80    2  TWO    theme
+
+    Left out: EGG, TEA, JAM.
+
+    The least familiar word is rated 60. No fill is more familiar.
+
+    """
+  expect_with_used(
+    frame,
+    "egg\ntea\njam\ntwo\n",
+    "SALT;90\nSUN;90\nNOVA;70\nSOS;60\nSODA;90\nTEA;90\nTWO;50\nSOLO;80\n",
+    "tea\n",
+    "--pick 1 --no-table",
+    CommandResult { stdout: expected },
+  )
+}
+
+test "an empty used file keeps nothing out" with scenarios {
+  expected = """
+    C A T
+    O # O
+    B O Y
+
+       Across  Rating       Down  Rating
+    1  CAT      theme    1  COB       30
+    3  BOY         60    2  TOY       60
+
+    The least familiar word is rated 30. No fill is more familiar.
+
+    """
+  expect_with_used(
+    "...\n.#.\n...",
+    "1A CAT\n",
+    "COB;30\nTEN;95\nBEN;35\nTOY;60\nBOY;60\n",
+    "",
+    "--no-table",
+    CommandResult { stdout: expected },
+  )
+}
+
+test "an impossible grid is reported with the unused words" with scenarios {
+  expected = """
+    This grid cannot be filled from the unused words.
+
+    """
+  expect_with_used(
+    "...\n.#.\n...",
+    "1A CAT\n",
+    "COB;30\nTEN;95\nBEN;35\nTOY;60\nBOY;60\n",
+    "ten\nboy\n",
+    "--no-table",
+    CommandResult { exit_code: 1, stdout: expected },
+  )
+}
+
+test "the unused words are reported with --min-rating and the advice about --pick" with scenarios {
+  expected = """
+    This grid cannot be filled from the unused words rated 50 or higher.
+    No placement of the theme works. A smaller --pick may help.
+
+    """
+  expect_with_used(
+    frame,
+    "tea\n",
+    "SALT;90\nSUN;90\nNOVA;70\nSOS;40\nSODA;90\n",
+    "nova\n",
+    "--min-rating 50 --no-table",
+    CommandResult { exit_code: 1, stdout: expected },
+  )
+}
+
+test "a used word stays out of a grid that has no theme" with scenarios {
+  expected = """
+    C A T
+
+       Across  Rating      Down  Rating
+    1  CAT         80
+
+    The least familiar word is rated 80. No fill is more familiar.
+
+    """
+  expect_with_used("...", none, "DOG;90\nCAT;80\nEMU;40\n", "dog\n", "--no-table", CommandResult {
+    stdout: expected,
+  })
+}
+
+test "a used line that isn't a word is reported with its file and line" with scenarios {
+  expected = refusal("used, line 3: a word must be made of the letters A to Z")
+  used = "# Puzzle 1\ndog\nCAT;80\n".replace("\n", each(line_ends))
+  expect_with_used("...", none, "DOG;90\nCAT;80\n", used, "--no-table", expected)
+}
+
+test "a used file has to be readable, and can't be replaced by a second" with scenarios {
+  with_tool(() => {
+    write_file("latin", [u8('a'), 0xe9])
+    expect run_command("ring list --used absent") == refusal("absent: no such file or folder")
+    expect run_command("ring list --used latin") == refusal("latin: it isn't UTF-8 text")
+    expect run_command("ring list --used absent --used latin")
+      == refusal("--used was given twice (see --help)")
+  })
+}
+
+test "a named entry that's used is an input error" with scenarios {
+  expected = refusal("theme, line 2: the book has already used CAT")
+  expect_with_used("...", "# Pets\n1A cat", "DOG;90", "Cat", "--no-table", expected)
+}
+
+test "without --pick, just the unused loose words are placed" with scenarios {
+  expected = """
+    E M U
+
+       Across  Rating      Down  Rating
+    1  EMU      theme
+
+    Left out: CAT, HORSE.
+
+    """
+  expect_with_used("...", "cat\nemu\nhorse", "CAT;90", "horse\ncat", "--no-table", CommandResult {
+    stdout: expected,
+  })
+}
+
+test "--pick can't ask for a used word" with scenarios {
+  expected = refusal(
+    "--pick is 2, but only 1 loose word can have a slot (the book has already used TEA, MILK)"
+  )
+  expect_with_used(frame, "tea\njam\nmilk", "SALT;90", "milk\ntea\nsalt", "--pick 2", expected)
+}
+
+test "a smaller --pick isn't suggested when every word is used" with scenarios {
+  expected = """
+    This grid cannot be filled from the unused words.
+
+    Search               Result   Lowest  Average  Words tried  Seconds
+    Old: reading order   no fill       -        -            0    0.000
+    New: tightest first  no fill       -        -            0    0.000
+
+    """
+  expect_with_used("...", "cat", "CAT;90\nDOG;90", "cat\ndog", "", CommandResult {
     exit_code: 1,
     stdout: expected,
   })

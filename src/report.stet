@@ -6,8 +6,14 @@ import ./layout
 import ./puzzle { Direction, Puzzle, Slot }
 import ./words { Rating, Word }
 
-// `min_rating` is the one that the word list was read with.
-pub fn report(comparison: Comparison, puzzle: Puzzle, min_rating: Rating, has_table: Bool) -> Text {
+// `min_rating` and `has_used_file` say how the word list was read.
+pub fn report(
+  comparison: Comparison,
+  puzzle: Puzzle,
+  min_rating: Rating,
+  has_used_file: Bool,
+  has_table: Bool,
+) -> Text {
   claim result.starts_with("This grid cannot be filled") == (comparison.verdict is :impossible)
   claim result.starts_with("The search budget ran out.") == (comparison.verdict is :out_of_budget)
   claim if comparison.verdict is :filled(finished) {
@@ -16,8 +22,7 @@ pub fn report(comparison: Comparison, puzzle: Puzzle, min_rating: Rating, has_ta
 
   verdict = match comparison.verdict {
     :filled(finished) => describe_fill(finished, puzzle)
-    :impossible if min_rating > 0 => "This grid cannot be filled from the words rated {min_rating} or higher.\n{pick_advice(puzzle)}"
-    :impossible => "This grid cannot be filled from this word list.\n{pick_advice(puzzle)}"
+    :impossible => "This grid cannot be filled from {describe_list(min_rating, has_used_file)}.\n{pick_advice(puzzle)}"
     :out_of_budget =>
       "The search budget ran out. A fill may still exist, so try a larger --budget.\n"
   }
@@ -32,6 +37,15 @@ pub fn report(comparison: Comparison, puzzle: Puzzle, min_rating: Rating, has_ta
   }
 
   text
+}
+
+fn describe_list(min_rating: Rating, has_used_file: Bool) -> Text {
+  match (has_used_file, min_rating) {
+    (false, 0) => "this word list"
+    (false, _) => "the words rated {min_rating} or higher"
+    (true, 0) => "the unused words"
+    (true, _) => "the unused words rated {min_rating} or higher"
+  }
 }
 
 fn pick_advice(puzzle: Puzzle) -> Str {

@@ -36,6 +36,7 @@ expect_text err 'no such file or folder'
 
 expect_exit 0 "$PROGRAM" --help
 expect_text out usage
+expect_text out '--used FILE'
 
 # The example in README.md.
 sample=$(dirname "$0")/../sample
