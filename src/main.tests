@@ -99,14 +99,19 @@ fn run_against_model(sample: Sample, min_rating: Int, budget: Int) -> Text {
   write_file("theme", sample.theme_file())
   write_file("list", sample.list_file())
   var command = "grid list --theme theme --min-rating {min_rating} --budget {budget}"
-  if sample.pick < sample.loose.size { command.add(" --pick {sample.pick}") }
+  if sample.pick < sample.unused().loose.size { command.add(" --pick {sample.pick}") }
+  if sample.used is some(used) {
+    write_file("used", used.join("\n"))
+    command.add(" --used used")
+  }
+
   ran = run_command(command)
   expected = expected_report(sample, min_rating, budget)
   expect ran == CommandResult { stdout: expected.stdout, exit_code: expected.exit_code }
   expect run_command("{command} --no-table") == CommandResult { ..ran, stdout: expected.verdict }
 
   // One grid can be a fill of several placements, with different ratings.
-  var fills = sample.placements().flat_map(placed => {
+  var fills = sample.unused().placements().flat_map(placed => {
     placed.all_fills()
       .map((grid, lowest) => Legal { grid, lowest, ratings: placed.sorted_ratings(grid) })
   })
@@ -117,6 +122,9 @@ fn run_against_model(sample: Sample, min_rating: Int, budget: Int) -> Text {
     grid = ran.stdout.lines()[..sample.rows.size].join("").replace(" ", "")
     printed = Legal { grid, lowest: expected.ratings.min() else 100, ratings: expected.ratings }
     expect fills.has(printed)
+
+    rows = ran.stdout.lines()[..sample.rows.size].map(row => row.replace(" ", ""))
+    expect not model.places(rows).any(place => sample.is_used(place.read(rows)))
     if ran.stdout.contains("No fill has a higher lowest rating") {
       expect printed.lowest == fills.map(fill => fill.lowest).max()
     }
@@ -180,6 +188,45 @@ test "the output is the model's with loose words too, whatever the verdict" with
   })
 }
 
+test "the output is the model's with used words too, whatever the verdict" with scenarios {
+  set_time_limit(120s)
+  with_tool(() => {
+    var outputs = List<Text>(), changed = 0, passed_over = 0
+    for seed in 0..400 {
+      sample = Sample.with_used_words(u64(seed))
+      just_enough = model_searches.search(sample.unused(), :tightest_first, 0, 1_000_000).tries
+      for budget in [just_enough, max(just_enough - 1, 0)] {
+        outputs.push(run_against_model(sample, 0, budget))
+      }
+
+      outputs.push(run_against_model(sample, 40, 1_000_000))
+      output = run_against_model(sample, 0, 1_000_000)
+      outputs.push(output)
+      if not output.contains("least familiar") { continue }
+
+      if output != expected_report(Sample { ..sample, used: none }, 0, 1_000_000).stdout {
+        changed += 1
+      }
+
+      if sample.loose.any(word => sample.is_used(word)) { passed_over += 1 }
+    }
+
+    // The used words have to make a difference for this test to mean anything.
+    expect changed >= 30 and passed_over >= 30
+    for text in [
+      Sighting.best_fill.text,
+      Sighting.best_lowest.text,
+      Sighting.unfinished_fill.text,
+      Sighting.out_of_budget.text,
+      "from the unused words.\n",
+      "from the unused words rated 40 or higher.\n",
+      "A smaller --pick",
+    ] {
+      expect outputs.count(output => output.contains(text)) >= 5
+    }
+  })
+}
+
 test "the output is the model's for any puzzle, rating and budget" (
   seed: u64,
   min_rating: Rating,
@@ -188,6 +235,7 @@ test "the output is the model's for any puzzle, rating and budget" (
   with_tool(() => {
     _ = run_against_model(Sample.from_seed(seed), min_rating, budget)
     _ = run_against_model(Sample.with_loose_words(seed), min_rating, budget)
+    _ = run_against_model(Sample.with_used_words(seed), min_rating, budget)
   })
 }
 

@@ -19,13 +19,14 @@ pub fn Place.crosses(self, other: Place) -> Bool {
 }
 
 // `theme` has the word for some of the places, in no special order. `pick` of the `loose` words are
-// still to be given places.
+// still to be given places. `used` has the words of the used file, if there is one.
 pub data Sample {
   rows: List<Text>,
   theme: Map<Place, Text>,
   ratings: Map<Text, Int>,
   loose: List<Text> = [],
   pick: Size = 0,
+  used: List<Text>? = none,
 }
 
 pub fn Sample.from_seed(seed: u64, max_white: Int = max_white_squares) -> Sample {
@@ -55,6 +56,29 @@ pub fn Sample.with_loose_words(seed: u64) -> Sample {
 
   sample.pick = min(if rng.below(10) == 0 { 0 } else { 1 + rng.below(3) }, sample.room())
   sample
+}
+
+// Returns a puzzle with a used file, which has some of the listed and loose words, and a few that
+// may be repeats or in neither file. It has no named entry.
+pub fn Sample.with_used_words(seed: u64) -> Sample {
+  var sample = Sample.with_loose_words(seed), rng = random.new(seed +% 1)
+  var used = (sample.ratings.keys() + sample.loose).filter(_ => rng.below(5) == 0)
+  for _ in 0..rng.below(3) { used.push(random_word(edit rng, 1 + rng.below(6))) }
+  used.retain(word => not sample.theme.values().has(word))
+  rng.shuffle(edit used)
+  sample.used = used
+  sample.pick = min(sample.pick, sample.unused().room())
+  sample
+}
+
+pub fn Sample.is_used(self, word: Text) -> Bool { @used is some(used) and used.has(word) }
+
+// Returns the puzzle that the editor would get by cutting the used words out of her files.
+pub fn Sample.unused(self) -> Sample {
+  var cut = Sample { ..self, used: none }
+  cut.ratings.retain((word, _) => not @is_used(word))
+  cut.loose.retain(word => not @is_used(word))
+  cut
 }
 
 pub fn Sample.free_places(self, length: Int) -> List<Place> {

@@ -6,7 +6,8 @@ import ./model_searches { Ending, Fill, Search, refine, search }
 // `verdict` is all that's printed with --no-table, and `ratings` are the printed fill's.
 pub data Report { verdict: Text, stdout: Text, exit_code: u8, ratings: List<Int> }
 
-pub fn expected_report(sample: Sample, min_rating: Int, budget: Int) -> Report {
+pub fn expected_report(given: Sample, min_rating: Int, budget: Int) -> Report {
+  sample = given.unused()
   from_old = search(sample, :reading_order, min_rating, budget)
   from_new = search(sample, :tightest_first, min_rating, budget)
   var rows: List<List<Text>> = [
@@ -29,14 +30,12 @@ pub fn expected_report(sample: Sample, min_rating: Int, budget: Int) -> Report {
     refining = refine(sample, fill, (budget + 9) / 10)
     refined = Search { ending: :filled(refining.best), tries: refining.tries }
     rows.push(search_row("Refining", refined))
-    (verdict, exit_code) = (describe(sample, refining.best, not refining.ran_out, is_best), 0)
+    (verdict, exit_code) = (describe(given, refining.best, not refining.ran_out, is_best), 0)
     ratings = refining.best.ratings()
   } else if from_new.ending is :no_fill {
-    source = if min_rating == 0 {
-      "this word list"
-    } else {
-      "the words rated {min_rating} or higher"
-    }
+    var source = if given.used is none { "the words" } else { "the unused words" }
+    if min_rating > 0 { source.add(" rated {min_rating} or higher") }
+    if source == "the words" { source = "this word list" }
 
     (verdict, exit_code) = ("This grid cannot be filled from {source}.\n", 1)
     if sample.pick > 0 {
