@@ -63,8 +63,8 @@ def make_ratings():
     return ratings | {"QZ": 0}
 
 
-def check(grid, theme, ratings, loose=(), pick=0):
-    """`theme` maps a slot's name to its row and its word, which fills that row."""
+def check(grid, theme, ratings, loose=(), pick=0, used=frozenset()):
+    """Returns the entries. `theme` maps a slot's name to its row and its word, which fills it."""
     with open("grid", "w") as file:
         file.write("\n".join(grid))
     with open("theme", "w") as file:
@@ -73,6 +73,10 @@ def check(grid, theme, ratings, loose=(), pick=0):
     command = [os.environ["PROGRAM"], "grid", "list", "--theme", "theme", "--budget", "5000"]
     if loose:
         command += ["--pick", str(pick)]
+    if used:
+        with open("used", "w") as file:
+            file.writelines(f"{word.lower()}\n" for word in sorted(used))
+        command += ["--used", "used"]
     output = subprocess.run(command, capture_output=True, text=True, check=True).stdout
 
     rows = [line.replace(" ", "") for line in output.splitlines()[: len(grid)]]
@@ -81,6 +85,7 @@ def check(grid, theme, ratings, loose=(), pick=0):
     lines = rows + ["".join(column) for column in zip(*rows)]
     entries = [entry for line in lines for entry in re.findall("[A-Z]{2,}", line)]
     assert len(set(entries)) == len(entries)
+    assert used.isdisjoint(entries)
     placed = set(re.findall("([A-Z]+) +theme", output)) & set(loose)
     assert len(placed) == pick
     if loose:
@@ -100,6 +105,7 @@ def check(grid, theme, ratings, loose=(), pick=0):
     assert int(refining[4]) <= 500 and int(polishing[2]) <= min(printed)
     if "A larger --budget" in output:
         assert refining[4] == "500"
+    return set(entries)
 
 
 def main():
@@ -109,8 +115,12 @@ def main():
     check(NEWSPAPER, {"20A": (3, "LARGEPRINTBOOKS")}, ratings)
     check(CORNERED, {"20A": (3, "LARGEPRINTBOOKS")}, ratings)
     check(TALL, {}, ratings)
-    check(THIRTEEN, {}, ratings, BREAKFAST, 6)
+    first = check(THIRTEEN, {}, ratings, BREAKFAST, 6)
     check(NEWSPAPER, {"20A": (3, "LARGEPRINTBOOKS")}, ratings, BREAKFAST, 6)
+
+    # The book has used the first puzzle's entries, a tenth of the list and many unlisted words.
+    used = first | set(list(ratings)[::10]) | {f"{word}FW" for word in ratings}
+    check(THIRTEEN, {}, ratings, BREAKFAST, 6, used)
 
 
 main()

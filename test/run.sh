@@ -65,3 +65,12 @@ expect_pick() {
 
 expect_pick 2 70
 expect_pick 3 40
+
+# A book of five puzzles, each of which does without the entries of those before it.
+: > used
+for _ in 1 2 3 4 5; do
+  expect_exit 0 "$PROGRAM" "$sample/grid.txt" "$sample/words.txt" --used used --no-table
+  grep -oE '[A-Z]{2,}' out >> used
+done
+count=$(sort -u used | wc -l)
+[ "$count" -eq 70 ] || { echo "five puzzles have $count different words: $(cat used)"; exit 1; }
