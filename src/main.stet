@@ -61,6 +61,16 @@ spec fn was_read(text: Str, file: cli.File) -> Bool {
   }
 }
 
+// The words are the used file's, or there are none if there's no such file.
+spec fn were_used(used: Set<Word>, options: Options) -> Bool {
+  match options.used {
+    none => used.is_empty()
+    some(file) => any words.parse_used(text) returned parsed {
+      identical(parsed, used) and was_read(text, file)
+    }
+  }
+}
+
 // The puzzle is the grid file's, with the theme file's entries if there is one.
 spec fn was_asked_for(puzzle: Puzzle, options: Options) -> Bool {
   any Puzzle.parse(grid) returned empty {
@@ -73,6 +83,35 @@ spec fn was_asked_for(puzzle: Puzzle, options: Options) -> Bool {
   }
 }
 
+fn load_used(options: Options) -> Set<Word> {
+  claim if succeeds { were_used(result, options) }
+
+  file = options.used else return Set()
+  load(file, text => words.parse_used(text))
+}
+
+fn load_puzzle(options: Options, used: Set<Word>) -> Puzzle {
+  claim if succeeds {
+    was_asked_for(result, options)
+      and result.pick == (options.pick else result.loose.size)
+      and result.does_without(used)
+  }
+
+  var puzzle = load(options.grid, text => Puzzle.parse(text))
+  if options.theme is some(file) {
+    load(file, text => puzzle.add_theme(text, options.pick, used))
+  }
+
+  if options.pick is some(pick) and pick > puzzle.max_pick() {
+    placeable = puzzle.max_pick().with_noun("loose word", "loose words")
+    passed_over = puzzle.offered.filter(word => used.has(word)).join(", ")
+    reason = if passed_over.is_empty() { "" } else { " (the book has already used {passed_over})" }
+    fail BadInput { message: "--pick is {pick}, but only {placeable} can have a slot{reason}" }
+  }
+
+  puzzle
+}
+
 fn run(options: Options) -> (Text, u8) {
   claim comparison.compare.calls.size <= 1 and Puzzle.parse.calls.size <= 1
   claim before Puzzle.add_theme(empty, _, _, _) { Puzzle.parse returned empty }
@@ -81,8 +120,12 @@ fn run(options: Options) -> (Text, u8) {
       budget == options.budget
         and was_asked_for(puzzle, options)
         and puzzle.pick == (options.pick else puzzle.loose.size)
-        and (any words.parse_list(text, floor, _) returned parsed {
-          parsed == list and floor == options.min_rating and was_read(text, options.list)
+        and (any words.parse_list(text, floor, used) returned parsed {
+          parsed == list
+            and floor == options.min_rating
+            and was_read(text, options.list)
+            and were_used(used, options)
+            and puzzle.does_without(used)
         })
         and result.0 == report(
           compared,
@@ -99,24 +142,18 @@ fn run(options: Options) -> (Text, u8) {
     }
   }
 
-  var puzzle = load(options.grid, text => Puzzle.parse(text))
-  used = if options.used is some(file) {
-    load(file, text => words.parse_used(text))
-  } else {
-    Set<Word>()
+  // No entry of the printed fill is in the used file, whether it's filler or part of the theme.
+  claim words.parse_used.calls.size <= 1
+  claim every comparison.compare(_, _, _) returned compared {
+    every words.parse_used(_) returned used {
+      if compared.verdict is :filled(finished) {
+        every entry in finished.refined.fill.entries { not used.has(entry.word) }
+      }
+    }
   }
 
-  if options.theme is some(file) {
-    load(file, text => puzzle.add_theme(text, options.pick, used))
-  }
-
-  if options.pick is some(pick) and pick > puzzle.max_pick() {
-    placeable = puzzle.max_pick().with_noun("loose word", "loose words")
-    passed_over = puzzle.offered.filter(word => used.has(word)).join(", ")
-    reason = if passed_over.is_empty() { "" } else { " (the book has already used {passed_over})" }
-    fail BadInput { message: "--pick is {pick}, but only {placeable} can have a slot{reason}" }
-  }
-
+  used = load_used(options)
+  puzzle = load_puzzle(options, used)
   list = load(options.list, text => words.parse_list(text, options.min_rating, used))
 
   compared = comparison.compare(puzzle, list, options.budget)

@@ -69,6 +69,16 @@ pub spec fn shows_theme(grid: [u8], slots: [Slot]) -> Bool {
     }
 }
 
+// No named entry is used, and the loose words are just the offered ones that aren't.
+pub spec fn Puzzle.does_without(self, used: Set<Word>) -> Bool {
+  (every slot in @slots {
+    if slot.theme is some(word) { not used.has(word) }
+  })
+    and every word: Word {
+      @loose.has(word) == (@offered.has(word) and not used.has(word))
+    }
+}
+
 // Reads a grid, which has a line for each row.
 pub fn Puzzle.parse(text: Str) -> Puzzle {
   claim if succeeds {
@@ -208,6 +218,7 @@ pub fn Puzzle.add_theme(edit self, text: Str, pick: Size? = none, used: Set<Word
   }
 
   claim if succeeds { @pick == (pick else @loose.size) }
+  claim if succeeds and (old self).does_without(used) { @does_without(used) }
   claim if succeeds {
     every (number, line) in words.content_lines(text) {
       if not names_slot(line) and words.parse_word(number, line) returns word { @offered.has(word) }
