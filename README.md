@@ -51,7 +51,8 @@ suggests a larger budget, and says so if the lowest rating is already settled.
 | The grid | A line for each row, with `.` for a white square and `#` for a black one |
 | The word list | Lines such as `APPLE;90`, rated from 0 (obscure) to 100 (known to all) |
 | `--theme FILE` | Lines such as `6A sweet` or `3D ice cream`, by the grid's usual clue numbers, or loose words such as `toast` |
-| `--pick N` | Place exactly N of the loose words. The default is all of them |
+| `--used FILE` | The words that the book has already used, one on each line. They stay out of the grid |
+| `--pick N` | Place exactly N of the loose words. The default is all of them that aren't used |
 | `--min-rating N` | Use no listed word that's rated below N. The default is 0 |
 | `--budget N` | How many words each search may try. Refining gets a tenth, rounded up. The default is 1,000,000 |
 | `--no-table` | Leave out the table of searches, whose seconds vary, so that reports can be compared |
@@ -88,6 +89,21 @@ long, placing a loose word can take a few milliseconds. So if placement after pl
 once, the default budget can last half an hour, and it's best to try the grid with `--pick 0` first.
 Memory doesn't grow with the number of placements, but placing hundreds of words takes gigabytes.
 
+## Used words
+To keep a book from repeating itself, add each finished puzzle's entries to a file, one word or
+phrase on each line, and give that file as `--used`. The program never writes to it. Blank lines and
+lines that start with # are skipped, and the file may be empty, repeat a word or have unlisted ones.
+
+    printf '%s\n' '# Puzzle 1' elect dream 'ice cream' > used.txt
+    out/crossfill sample/grid.txt sample/words.txt --theme sample/theme.txt --used used.txt
+
+A used word stays out of the grid whatever its rating, but only in the same spelling, so TEN doesn't
+keep out TENS. All the searches do without the used words, and so do the fills that the line below a
+fill speaks of. If there's none, the report says `This grid cannot be filled from the unused words.`
+
+A loose word that's used is passed over, and is listed as left out. `--pick` chooses among the
+others. A used word on a theme line that names its slot, such as `6A sweet`, is an input error.
+
 ## What you can rely on
 The proofs are about runs that end normally. If a check below fails, the program stops with exit
 code 101 and prints no report.
@@ -97,9 +113,12 @@ code 101 and prints no report.
   every run of letters in a finished grid is one of the entries that are checked.
 - Each theme line that names a slot has its word spelled out there. The grid has no other letters,
   and its black squares are those of the grid file. Every other line's word is a loose one, none
-  repeats a theme word, and the number to place is `--pick`, or else all of them.
-- The searches are given the puzzle from those two files, and just the words of the list file whose
-  last rating meets `--min-rating`, each of them once.
+  repeats a theme word, and the number to place is `--pick`, or else all that aren't used.
+- The used words are just those on the lines of the `--used` file, and there are none without it.
+  No named entry is one of them, and the loose words that may be placed are just those that aren't.
+- The searches are given the puzzle from those files, and just the words of the list file that
+  aren't used and whose last rating meets `--min-rating`, each of them once. What's said below about
+  fills and placements is about those that do without the used words.
 - The report begins "This grid cannot be filled", or the exit code is 1, only when no placement has
   a legal fill. So a spent budget can't be taken for that. This doesn't trust the C code: its
   lookups are compared with a plain scan of the list before that verdict is given.
@@ -120,7 +139,7 @@ It's proved that these checks ensure what they say and that nothing skips them, 
 searches always pass them.
 - Every entry is its slot's named word, a loose word or one from the list, and none appears twice.
   Exactly as many loose words are placed as were asked for, and named entries and black squares are
-  where they were.
+  where they were. From that it's proved that no entry is a used word.
 - Each round of polishing uses no word below the rating that it asked for, and refining's fill has
   the ratings that it counted on. From those it's proved that the printed fill is at least as
   familiar as the polished fill and both first fills, and that the polished fill is only replaced by
@@ -134,8 +153,9 @@ searches always pass them.
   the files rests on these.
 - That good files are accepted, that too many loose words or too large a `--pick` are refused, and
   the messages for bad input.
-- The line that suggests a smaller `--pick`, and the `Left out` line. The words that are chosen for
-  that are proved to be just the loose ones that aren't entries.
+- How an impossible grid's verdict names the words that it was tried with, the line that suggests a
+  smaller `--pick`, and the `Left out` line. The words that are chosen for that are proved to be
+  just the loose ones, used or not, that aren't entries.
 - The two tables in the report. Each entry's number, word and rating are proved to be in the cells
   that are made for the first. In those for the second, it's proved that each of the first two
   searches has "no fill" or "out of budget" just when it ended that way. The other rows, the
@@ -151,6 +171,7 @@ searches always pass them.
 
 The tests compare all four searches and the whole output with a model, on grids of up to 12 white
 squares and up to three theme entries, which may go down or cross. Grids of up to 9 also get up to
-five loose words. The model tries every placement and every lettering of the grid, and has a plain
-version of each search. Puzzles of up to 7 by 7, with all 26 letters and a planted fill, have to be
-filled. test/large.py checks the printed grid and entries of larger ones.
+five loose words, with and without a used file. The model tries every placement and every lettering
+of the grid, and has a plain version of each search. Puzzles of up to 7 by 7, with all 26 letters
+and a planted fill, have to be filled. test/large.py checks the printed grid and entries of larger
+ones.
