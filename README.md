@@ -105,65 +105,61 @@ A loose word that's used is passed over, and is listed as left out. `--pick` cho
 others. A used word on a theme line that names its slot, such as `6A sweet`, is an input error.
 
 ## What you can rely on
-The proofs are about runs that end normally. If a check below fails, the program stops with exit
-code 101 and prints no report.
+Here a *placement* is one way to choose the loose words and give them slots. A fill has to do
+without the used words and the listed words below `--min-rating`.
 
 **Proved**
+
+These hold for runs that end normally. They start from the lines of your files: reading a single
+line is only tested. Those about budgets go by each search's own count of its tries, and the
+counting is only tested too.
 - The slots are exactly the grid's runs of two or more white squares, numbered in reading order. So
-  every run of letters in a finished grid is one of the entries that are checked.
-- Each theme line that names a slot has its word spelled out there. The grid has no other letters,
-  and its black squares are those of the grid file. Every other line's word is a loose one, none
-  repeats a theme word, and the number to place is `--pick`, or else all that aren't used.
-- The used words are just those on the lines of the `--used` file, and there are none without it.
-  No named entry is one of them, and the loose words that may be placed are just those that aren't.
-- The searches are given the puzzle from those files, and just the words of the list file that
-  aren't used and whose last rating meets `--min-rating`, each of them once. What's said below about
-  fills and placements is about those that do without the used words.
-- The report begins "This grid cannot be filled", or the exit code is 1, only when no placement has
-  a legal fill. So a spent budget can't be taken for that. This doesn't trust the C code: its
-  lookups are compared with a plain scan of the list before that verdict is given.
-- The report begins "The search budget ran out", or the exit code is 3, only when neither search
-  found a fill and the new one spent all of its budget.
+  every run of letters in a finished grid is checked as an entry.
+- The searches start from your grid, with each named theme word in its slot and no other letters.
+- Every other theme line is a loose word, and none of those repeats a theme word. A loose word may
+  be placed unless it's used. The number to place is `--pick`, or else all that aren't used.
+- The used words are just those in the `--used` file, one word or phrase to a line.
+- The searches get every listed word that isn't used and meets `--min-rating`, and no other. A word
+  that's listed twice has its last rating.
+- "This grid cannot be filled" and exit code 1 come only when no placement has a fill, and never
+  just because the budget ran out.
+- "The search budget ran out" and exit code 3 come only when neither search found a fill, and the
+  new one spent all of its budget.
 - If either search found a fill, the report begins with the refined fill's grid, square for square,
-  and the exit code is 0, unless the output couldn't be written. Only that and `--help` exit with 0.
-- The sentence below a fill gives its lowest rating. It says "No fill is more familiar" or "No fill
-  has a higher lowest rating" only when that's so of every placement, and suggests a larger budget
-  only when refining spent all of its own. The C code's lookups are compared with a plain scan
-  before either is said.
-- The new search and the polishing never count more tries than the budget, nor refining more than a
-  tenth of it, rounded up, however many placements there are.
+  and the exit code is 0 or 4. Only a printed fill and `--help` exit with 0.
+- The line below a fill gives its lowest rating. It says "No fill is more familiar" or "No fill has
+  a higher lowest rating" only when that's so of every placement. It suggests a larger budget only
+  when refining spent all of its own.
+- None of those verdicts trusts the C code. Before the report rules out a fill, or a better one, the
+  C lookups that it rests on are compared with a plain scan of the list.
+- The new search and polishing each keep within the budget, and refining within a tenth of it,
+  rounded up, however many placements there are.
 
 **Checked on every run**
 
-It's proved that these checks ensure what they say and that nothing skips them, but not that the
-searches always pass them.
-- Every entry is its slot's named word, a loose word or one from the list, and none appears twice.
-  Exactly as many loose words are placed as were asked for, and named entries and black squares are
-  where they were. From that it's proved that no entry is a used word.
-- Each round of polishing uses no word below the rating that it asked for, and refining's fill has
-  the ratings that it counted on. From those it's proved that the printed fill is at least as
-  familiar as the polished fill and both first fills, and that the polished fill is only replaced by
-  a more familiar one.
-- The old filler reports no more tries than what's left of its budget, and all of that if it says
-  that it ran out.
+If one of these checks fails, the program stops with exit code 101 and prints no report. It's proved
+that no report breaks these rules, but not that the searches always pass the checks.
+- Every entry is a theme word or comes from the list, and none appears twice.
+- No entry is a used word.
+- Named theme words and black squares are where you put them, and exactly as many loose words are
+  placed as you asked for.
+- The printed fill is at least as familiar as the fill in any row of the table. Refining replaces
+  the polished fill only with a more familiar one.
+- The old filler reports no more tries than its budget, and all of it if it says that it ran out.
 
 **Only tested**
-- Reading the options, splitting a file into lines, telling comments from content and loose words
-  from named ones, and making a word, a rating or a slot's name out of one line. What's proved about
-  the files rests on these.
-- That good files are accepted, that too many loose words or too large a `--pick` are refused, and
-  the messages for bad input.
-- How an impossible grid's verdict names the words that it was tried with, the line that suggests a
-  smaller `--pick`, and the `Left out` line. The words that are chosen for that are proved to be
-  just the loose ones, used or not, that aren't entries.
-- The two tables in the report. Each entry's number, word and rating are proved to be in the cells
-  that are made for the first. In those for the second, it's proved that each of the first two
-  searches has "no fill" or "out of budget" just when it ended that way. The other rows, the
-  figures, the layout and `--no-table` are only tested.
-- That the search finds a fill when there is one and the budget allows, that it takes the tightest
-  slot and the most familiar word first, and that it counts every try.
-- That refining counts every try, and prints the most familiar fill that it found if its budget
-  runs out. That the new search's first fill wins a tie with the old one's.
+- Reading the options, splitting a file into lines, and reading each line: whether it's a comment,
+  which word and rating it has, and which slot it names.
+- That good input is accepted, that too many loose words or too large a `--pick` are refused, and
+  the messages for bad input. That exit code 4 comes only when the output couldn't be written.
+- The words that follow "This grid cannot be filled", and the advice about a smaller `--pick`.
+- Printing the list of entries and the `Left out` line. The right numbers, words and ratings are
+  proved to be gathered for them.
+- The table of searches, and `--no-table`. It's only proved that its first two rows are given "no
+  fill" or "out of budget" just when that search ended that way.
+- That the new search finds a fill when there is one and the budget allows, and that it takes the
+  tightest slot and the most familiar word first. That its fill wins a tie with the old filler's.
+- That refining prints the most familiar fill that it found, if its budget runs out.
 - That the old filler is given every placement in turn, and that its row adds up their tries.
 - All of the C code, including a "no fill" in its row of the table. It runs in a sandbox.
   test/memory.sh runs it and its glue under AddressSanitizer, UBSan and Valgrind, and makes each
