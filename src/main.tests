@@ -931,3 +931,29 @@ test "a smaller --pick isn't suggested when every word is used" with scenarios {
     stdout: expected,
   })
 }
+
+test "files that begin with byte-order marks may be joined" with scenarios {
+  expected = """
+    E M U
+
+       Across  Rating      Down  Rating
+    1  EMU         40
+
+    The least familiar word is rated 40. No fill is more familiar.
+
+    """
+  expect_with_used(
+    "...\n",
+    none,
+    "\u{feff}DOG;90\nCAT;80\n\u{feff}EMU;40\nYAK;30\n",
+    "\u{feff}# Puzzle 1\ndog\n\u{feff}# Puzzle 2\n\u{feff}\u{feff}cat\n",
+    "--no-table",
+    CommandResult { stdout: expected },
+  )
+}
+
+test "a byte-order mark in the middle of a word is an input error" with scenarios {
+  expected = refusal("used, line 2: a word must be made of the letters A to Z")
+  used = "\u{feff}# Puzzle 1\ndog\u{feff}cat\n"
+  expect_with_used("...\n", none, "DOG;90\nCAT;80\nEMU;40\n", used, "--no-table", expected)
+}
