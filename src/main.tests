@@ -294,20 +294,27 @@ fn with_comments(file: Str, edit rng: random.Rng) -> Text {
 
 // Returns a file that looks the same on the editor's screen.
 fn resaved(file: Str, edit rng: random.Rng) -> Text {
-  "\u{feff}".repeat(rng.below(2))
-    + file.lines().map(line => "{line}{line_ends[rng.below(line_ends.size)]}").join("")
+  lines = file.lines().map(line => "{line}{line_ends[rng.below(line_ends.size)]}") + [""]
+  lines.map(line => "{"\u{feff}".repeat(rng.below(3))}{line}").join("")
 }
 
-test "the output is the model's, whatever the files' comments and line ends" (seed: u64)
-    with scenarios {
+test "the output is the model's, whatever the files' comments, line ends and byte-order marks" (
+  seed: u64,
+) with scenarios {
   with_tool(() => {
     var rng = random.new(seed)
-    sample = Sample.from_seed(seed)
+    sample = each(Sample.from_seed(seed), Sample.with_used_words(seed))
     write_file("grid", resaved(sample.grid_file(), edit rng))
     write_file("theme", resaved(with_comments(sample.theme_file(), edit rng), edit rng))
     write_file("list", resaved(with_comments(sample.list_file(), edit rng), edit rng))
+    var command = "grid list --theme theme --budget 200 --pick {sample.pick}"
+    if sample.used is some(used) {
+      write_file("used", resaved(with_comments(used.join("\n"), edit rng), edit rng))
+      command.add(" --used used")
+    }
+
     expected = expected_report(sample, 0, 200)
-    expect run_command("grid list --theme theme --budget 200")
+    expect run_command(command)
       == CommandResult { stdout: expected.stdout, exit_code: expected.exit_code }
   })
 }
