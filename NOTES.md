@@ -61,6 +61,8 @@
 - With `--used`, an impossible grid "cannot be filled from the unused words", even if the file is
   empty. A smaller `--pick` is suggested only if there was a word to place.
 - Files are UTF-8. A line may end in LF, CR LF, CR or any other of Unicode's line breaks.
+- Byte-order marks at the start of any line are skipped, so files may be joined end to end. One in
+  the middle of a word is an input error.
 - An option that's given twice is an error, so a second `--theme` can't replace the first.
 - A word that's listed twice takes its last rating, so corrections can be added at the end.
 - All the searches try filler from the most familiar down, and alphabetically among equals. The same

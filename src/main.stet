@@ -35,15 +35,22 @@ table exit_code(verdict: Verdict) -> u8 {
   :out_of_budget => 3
 }
 
-// Drops a byte-order mark, and ends each line with LF. `lines` doesn't know the other line ends
-// that a Mac or a word processor may save, so a comment would run on past them.
+// Ends each line with LF, and drops any byte-order marks that begin one. `lines` doesn't know the
+// other line ends that a Mac or a word processor may save, so a comment would run on past them.
 fn plain_text(saved: Str) -> Text {
-  var text = saved.trim_prefix("\u{feff}").replace("\r\n", "\n")
+  var text = saved.replace("\r\n", "\n")
   for line_end in ["\r", "\u{b}", "\u{c}", "\u{85}", "\u{2028}", "\u{2029}"] {
     text = text.replace(line_end, "\n")
   }
 
-  text
+  text.split('\n').map(line => without_marks(line)).join("\n")
+}
+
+// Files that have been joined end to end may each have begun with a mark.
+fn without_marks(line: Str) -> Str {
+  var rest = line
+  while rest.strip_prefix("\u{feff}") is some(after) { rest = after }
+  rest
 }
 
 // Reads a file and parses it, and names the file in any failure.
