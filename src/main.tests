@@ -964,3 +964,46 @@ test "a byte-order mark in the middle of a word is an input error" with scenario
   used = "\u{feff}# Puzzle 1\ndog\u{feff}cat\n"
   expect_with_used("...\n", none, "DOG;90\nCAT;80\nEMU;40\n", used, "--no-table", expected)
 }
+
+// Only --pick 2 fills these two slots, since the list has no word for either.
+const two_slots = "...\n###\n...\n"
+
+test "a smaller --pick isn't suggested when a larger one might work" with scenarios {
+  expected = """
+    This grid cannot be filled from this word list.
+    No placement of the theme works. Another --pick may help.
+
+    """
+  expect_result(two_slots, "tea\njam\n", "SALT;90\n", "--pick 1 --no-table", CommandResult {
+    exit_code: 1,
+    stdout: expected,
+  })
+}
+
+test "another --pick is suggested when the grid can't be filled without its theme" with scenarios {
+  expected = """
+    This grid cannot be filled from this word list.
+    Another --pick may help.
+
+    """
+  expect_result(two_slots, "tea\njam\n", "SALT;90\n", "--pick 0 --no-table", CommandResult {
+    exit_code: 1,
+    stdout: expected,
+  })
+}
+
+test "a smaller --pick is suggested when the other words are used or have no slot" with scenarios {
+  expected = """
+    This grid cannot be filled from the unused words.
+    No placement of the theme works. A smaller --pick may help.
+
+    """
+  expect_with_used(
+    two_slots,
+    "tea\njam\ntoast\n",
+    "SALT;90\n",
+    "jam\n",
+    "--pick 1 --no-table",
+    CommandResult { exit_code: 1, stdout: expected },
+  )
+}
