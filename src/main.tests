@@ -1007,3 +1007,41 @@ test "a smaller --pick is suggested when the other words are used or have no slo
     CommandResult { exit_code: 1, stdout: expected },
   )
 }
+
+test "the advice on --pick never leads away from a pick that fills" with scenarios {
+  set_time_limit(120s)
+  with_tool(() => {
+    var needs_larger = 0, needs_smaller = 0
+    for seed in 0..300 {
+      sample = Sample.with_used_words(u64(seed))
+      write_file("grid", sample.grid_file())
+      write_file("theme", sample.theme_file())
+      write_file("list", sample.list_file())
+      write_file("used", (sample.used else []).join("\n"))
+      runs = List.filled_by(sample.loose.size + 1, pick => {
+        run_command("grid list --theme theme --used used --min-rating 40 --pick {pick}")
+      })
+
+      for pick, ran in runs {
+        if ran.exit_code != 1 { continue }
+
+        suggests_any = ran.stdout.contains("Another --pick may help.")
+        if runs[pick..].any(other => other.exit_code == 0) {
+          expect suggests_any
+          needs_larger += 1
+        }
+
+        if runs[..pick].any(other => other.exit_code == 0) {
+          expect suggests_any or ran.stdout.contains("A smaller --pick may help.")
+          needs_smaller += 1
+        }
+
+        // Nor does it lead to one that's refused.
+        if suggests_any { expect runs[pick + 1].exit_code != 2 }
+      }
+    }
+
+    // Both directions have to be needed for this test to mean anything.
+    expect needs_larger >= 10 and needs_smaller >= 10
+  })
+}
