@@ -59,7 +59,10 @@
   be empty, repeat a word or have words that aren't in the list. It's never written.
 - Every search runs as if the used words weren't in the list, whatever their ratings.
 - With `--used`, an impossible grid "cannot be filled from the unused words", even if the file is
-  empty. A smaller `--pick` is suggested only if there was a word to place.
+  empty.
+- If a grid cannot be filled and a larger `--pick` would be accepted, the advice is "Another --pick
+  may help." Otherwise a smaller one is suggested, if there was a word to place. Either follows "No
+  placement of the theme works.", unless the pick is 0.
 - Files are UTF-8. A line may end in LF, CR LF, CR or any other of Unicode's line breaks.
 - Byte-order marks at the start of any line are skipped, so files may be joined end to end. One in
   the middle of a word is an input error.

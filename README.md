@@ -87,7 +87,9 @@ That example takes a fraction of a second. Picking 6 of 40 words for a 13 by 13 
 the sample's list, and on another grid 85 seconds and 82 MB with 500,000 words. With a list that
 long, placing a loose word can take a few milliseconds. So if placement after placement fails at
 once, the default budget can last half an hour, and it's best to try the grid with `--pick 0` first.
-Memory doesn't grow with the number of placements, but placing hundreds of words takes gigabytes.
+A grid that fails that way may still fill with its theme, since a loose word can go where no listed
+word fits. Memory doesn't grow with the number of placements, but placing hundreds of words takes
+gigabytes.
 
 ## Used words
 To keep a book from repeating itself, add each finished puzzle's entries to a file, one word or
@@ -152,7 +154,7 @@ that no report breaks these rules, but not that the searches always pass the che
   which word and rating it has, and which slot it names.
 - That good input is accepted, that too many loose words or too large a `--pick` are refused, and
   the messages for bad input. That exit code 4 comes only when the output couldn't be written.
-- The words that follow "This grid cannot be filled", and the advice about a smaller `--pick`.
+- The words that follow "This grid cannot be filled", and the advice about `--pick`.
 - Printing the list of entries and the `Left out` line. The right numbers, words and ratings are
   proved to be gathered for them.
 - The table of searches, and `--no-table`. It's only proved that its first two rows are given "no

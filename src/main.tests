@@ -182,7 +182,8 @@ test "the output is the model's with loose words too, whatever the verdict" with
       outputs.push(run_against_model(sample, 40, 1_000_000))
     }
 
-    for text in Sighting.all.map(sighting => sighting.text) + ["Left out: ", "A smaller --pick"] {
+    others = ["Left out: ", "A smaller --pick", "works. Another --pick", "\nAnother --pick"]
+    for text in Sighting.all.map(sighting => sighting.text) + others {
       expect outputs.count(output => output.contains(text)) >= 5
     }
   })

@@ -38,8 +38,11 @@ pub fn expected_report(given: Sample, min_rating: Int, budget: Int) -> Report {
     if source == "the words" { source = "this word list" }
 
     (verdict, exit_code) = ("This grid cannot be filled from {source}.\n", 1)
-    if sample.pick > 0 {
-      verdict.add("No placement of the theme works. A smaller --pick may help.\n")
+    if sample.pick > 0 { verdict.add("No placement of the theme works. ") }
+    if sample.pick < sample.room() {
+      verdict.add("Another --pick may help.\n")
+    } else if sample.pick > 0 {
+      verdict.add("A smaller --pick may help.\n")
     }
   }
 

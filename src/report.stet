@@ -48,11 +48,13 @@ fn describe_list(min_rating: Rating, has_used_file: Bool) -> Text {
   }
 }
 
+// A larger pick can help too, since a loose word may fill a slot that no listed word can.
 fn pick_advice(puzzle: Puzzle) -> Str {
-  if puzzle.pick > 0 {
-    "No placement of the theme works. A smaller --pick may help.\n"
-  } else {
-    ""
+  match (puzzle.pick, puzzle.pick < puzzle.max_pick()) {
+    (0, false) => ""
+    (0, true) => "Another --pick may help.\n"
+    (_, false) => "No placement of the theme works. A smaller --pick may help.\n"
+    (_, true) => "No placement of the theme works. Another --pick may help.\n"
   }
 }
 
