@@ -1,13 +1,32 @@
 #!/usr/bin/env python3
 """Runs the built program on puzzles of the size that a book has, with the sample's word list."""
 import os
+import random
 import re
 import subprocess
 import tempfile
 from collections import namedtuple
+from concurrent.futures import ThreadPoolExecutor
 
 with open(os.path.join(os.path.dirname(__file__), "../sample/words.txt")) as sample:
     SAMPLE = {word: int(rating) for word, rating in re.findall(r"(?m)^(\w+);(\d+)", sample.read())}
+
+# The top rows of symmetric grids, down to the middle. Spaces separate the rows.
+TOP_HALVES = [
+    "...###... ...#..... ...#..... #.....### #...#...#",
+    "...###... ...##.... ...#..... #.....### ##.....##",
+    "...###... .....#... .....#... ###.....# #...#...#",
+    "...###.... ...###.... ...##..... #.....#... ###.....##",
+    "...##....# ...##..... ....#..... #....##... ###.....##",
+    "#...##.... ....##.... .....#.... ...#...### ...#...###",
+    "#...###... ....##.... .....#.... ...#...### ##.....###",
+    "....#..... ....#..... ....#..... #....#.... ###...#...",
+    "##...#.... .....#.... .....#.... ....#..... ###...#...",
+    "###...##... ###...#.... ##....#.... ....#...### ...###..... .....#.....",
+    "...##...### ....#.....# ....#.....# #.....##... ###....#... .....#.....",
+    "###....#... ##.....#... ##.....#... ...##.....# ...##...### ....###....",
+    "###...##... ###...##... #.....#.... ...#....### ....#....## .....#.....",
+]
 
 # `ratings` are the filler's, from the lowest up.
 Ran = namedtuple("Ran", "code output ratings")
@@ -38,6 +57,46 @@ def run(grid, theme, options="", listed=SAMPLE):
     return Ran(0, done.stdout, sorted(listed[word] for word in entries if word not in themed))
 
 
+def turned(rows, rng):
+    """Returns the grid, which may have been mirrored or had its rows and columns swapped."""
+    if rng.randrange(2):
+        rows = rows[::-1]
+    return ["".join(column) for column in zip(*rows)] if rng.randrange(2) else rows
+
+
+def across_slots(rows):
+    """Returns the name and the length of each across slot. Every white square is in a down slot."""
+    slots, number = [], 0
+    for y, row in enumerate(rows):
+        for x, square in enumerate(row):
+            starts_across = x == 0 or row[x - 1] == "#"
+            if square == "." and (starts_across or y == 0 or rows[y - 1][x] == "#"):
+                number += 1
+                if starts_across:
+                    slots.append((f"{number}A", len(row[x:].split("#")[0])))
+    return slots
+
+
+def draw_puzzle(seed):
+    """Returns a grid of 9 to 11 squares a side, and a theme of two named words."""
+    rng = random.Random(seed)
+    top = rng.choice(TOP_HALVES).split()
+    rows = turned(top + [row[::-1] for row in reversed(top[: len(top[0]) // 2])], rng)
+    words = rng.sample(list(SAMPLE), 100)
+    theme = []
+    for name, length in rng.sample(across_slots(rows), 2):
+        word = next(word for word in words if len(word) == length)
+        words.remove(word)
+        theme.append(f"{name} {word}")
+    return " ".join(rows), theme
+
+
+def run_drawn(count, options=""):
+    """Returns the runs of the puzzles that the first few seeds give, in order."""
+    with ThreadPoolExecutor(4) as pool:
+        return list(pool.map(lambda seed: run(*draw_puzzle(seed), options), range(count)))
+
+
 def test_an_easy_grid_with_named_words_is_filled():
     grid = """
     ###...##... ###...##... #.....#.... ...#....### ....#....## .....#.....
@@ -64,6 +123,19 @@ def test_an_impossible_grid_is_called_impossible():
     """
     ran = run(grid, ["25A SPAR", "32A KING"], "--no-table")
     assert (ran.code, ran.output) == (1, "This grid cannot be filled from this word list.\n"), ran
+
+
+def test_drawn_puzzles_are_settled_with_a_hundredth_of_the_budget():
+    runs = run_drawn(1000, "--budget 10000")
+    unsettled = [
+        seed
+        for seed, ran in enumerate(runs)
+        if ran.code not in (0, 1) or "A larger --budget may do better" in ran.output
+    ]
+    assert not unsettled, f"no verdict, or no best lowest rating, for the seeds {unsettled}"
+
+    # Both verdicts have to be common for this test to mean anything.
+    assert 250 < sum(ran.code == 0 for ran in runs) < 750
 
 
 def main():
