@@ -70,8 +70,9 @@
 - A word that's listed twice takes its last rating, so corrections can be added at the end.
 - All the searches try filler from the most familiar down, and alphabetically among equals. The same
   input always gives the same fill.
-- The tightest slot has the fewest words that fit and aren't in the grid yet. Reading order breaks
-  a tie.
+- The tightest slot has the fewest words that fit and aren't in the grid yet, divided by one more
+  than its *setbacks*. Those are the words that this search has taken back from it, in any
+  placement. Reading order breaks a tie. After each setback, the tightest slot is chosen anew.
 - To tell which of two fills is *more familiar*, sort each one's ratings, without the theme, from
   the lowest up. The higher rating wins at the first place where they differ.
 - Of two first fills, the better is the more familiar, and the new search's wins a tie.

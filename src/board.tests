@@ -39,7 +39,7 @@ test "a choice narrows the slots that it crosses, and those that they cross" {
   expect describe(next, list) == "[CAT], COW, TEN, WIN"
   expect next.has_placed(0) and not next.has_placed(1)
   expect next.grid(ring(), list) == "CAT.#....".bytes
-  expect next.tightest_slot() == 1
+  expect next.tightest_slot(no_setbacks(ring())) == 1
 }
 
 test "a choice that leaves a distant slot with no word is refused at once" {
@@ -54,7 +54,17 @@ test "there's no board if a slot has no word from the start" {
 test "the tightest slot has the fewest candidates" {
   (_, some(board)) =
     start(["CAT COT CUT", "COW CAW CHW", "TEN TAN", "WIN WON"]) else panic("no board")
-  expect board.tightest_slot() == 2
+  expect board.tightest_slot(no_setbacks(ring())) == 2
+}
+
+test "a slot's candidates are divided by one more than its setbacks" {
+  (_, some(board)) =
+    start(["CAT COT CUT", "COW CAW CHW", "TEN TAN", "WIN WON"]) else panic("no board")
+  expect board.tightest_slot([0, 1, 0, 0]) == 1
+  expect board.tightest_slot([0, 1, 0, 1]) == 3
+
+  // Reading order breaks a tie.
+  expect board.tightest_slot([0, 2, 0, 1]) == 1
 }
 
 test "dropping a slot's first words narrows the others, and lowers its ceiling" {

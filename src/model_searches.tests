@@ -16,11 +16,29 @@ pub data Search { ending: Ending, tries: Int }
 // The words that each place could still take, the most familiar first.
 type Choices = Map<Place, List<Text>>
 
+// How many words a search has taken back from each place, if it's taken any.
+type Setbacks = Map<Place, Int>
+
+// Returns the place with the fewest unused words for its setbacks, or none if all are written.
+fn tightest(written: Map<Place, Text>, left: Choices, setbacks: Setbacks) -> Place? {
+  used = written.values()
+  var found: Place? = none, fewest = 0, found_weight = 0
+  for place, words in left {
+    unused = words.count(word => not used.has(word))
+    weight = 1 + (setbacks.get(place) else 0)
+    if not written.has(place) and (found is none or unused * found_weight < fewest * weight) {
+      (found, fewest, found_weight) = (place, unused, weight)
+    }
+  }
+
+  found
+}
+
 // Searches among the words that are rated `floor` or higher.
 pub fn search(sample: Sample, method: Method, floor: Int, budget: Int) -> Search {
-  var tries = 0
+  var setbacks: Setbacks = Map(), tries = 0
   turn = if method is :tightest_first { 10 * model.places(sample.rows).size } else { budget }
-  ending = place_and_extend(sample, method, floor, turn, budget, edit tries)
+  ending = place_and_extend(sample, method, floor, turn, budget, edit setbacks, edit tries)
   Search { ending, tries }
 }
 
@@ -31,10 +49,16 @@ fn place_and_extend(
   floor: Int,
   take turn: Int,
   budget: Int,
+  edit setbacks: Setbacks,
   edit tries: Int,
 ) -> Ending {
   if sample.pick == 0 {
-    return extend(sample, sample.theme, first_choices(sample, floor), method, budget, edit tries)
+    choices = first_choices(sample, floor)
+    return match method {
+      :reading_order => extend_in_order(sample, sample.theme, choices, budget, edit tries)
+      :tightest_first =>
+        extend_tightest(sample, sample.theme, choices, budget, edit setbacks, edit tries)
+    }
   }
 
   var steps = next_steps(sample, method, floor)
@@ -43,7 +67,15 @@ fn place_and_extend(
       if tries == budget { return :out_of_budget }
 
       tries += 1
-      ending = place_and_extend(step, method, floor, budget, min(budget, tries + turn), edit tries)
+      ending = place_and_extend(
+        step,
+        method,
+        floor,
+        budget,
+        min(budget, tries + turn),
+        edit setbacks,
+        edit tries,
+      )
       if ending is :filled(_) { return ending }
       if ending is :out_of_budget { steps.push(step) }
     }
@@ -176,8 +208,7 @@ fn Refining.explore(
   if affordable != left { return @explore(sample, written, affordable, budget) }
 
   used = written.values()
-  open = left.keys().filter(place => not written.has(place))
-  place = open.min_by(each_place => left[each_place].count(word => not used.has(word))) else {
+  place = tightest(written, left, Map()) else {
     @best = Fill { placed: sample, words: written }
     return
   }
@@ -196,39 +227,54 @@ fn Refining.explore(
   @explore(sample, written, left, budget)
 }
 
-fn extend(
+fn extend_in_order(
   sample: Sample,
   written: Map<Place, Text>,
   choices: Choices,
-  method: Method,
   budget: Int,
   edit tries: Int,
 ) -> Ending {
-  open = choices.keys().filter(place => not written.has(place))
-  if open.is_empty() { return :filled(Fill { placed: sample, words: written }) }
-
-  var left = matching(choices, written)
-  if method is :tightest_first { left = narrowed(left) }
-  for each_place in open {
-    left[each_place].retain(word => not written.values().has(word))
-  }
-
-  place = match method {
-    :reading_order => open[0]
-    :tightest_first => open.sorted_by(each_place => left[each_place].size)[0]
-  }
-
-  for word in left[place] {
+  places = choices.keys()
+  place = places.first_where(each_place => not written.has(each_place))
+    else return :filled(Fill { placed: sample, words: written })
+  for word in matching(choices, written)[place] {
+    if written.values().has(word) { continue }
     if tries == budget { return :out_of_budget }
 
     tries += 1
     var longer = written
     longer[place] = word
-    ending = extend(sample, longer, choices, method, budget, edit tries)
+    ending = extend_in_order(sample, longer, choices, budget, edit tries)
     if ending is not :no_fill { return ending }
   }
 
   :no_fill
+}
+
+// Looks for a fill that has the tightest place's first word, and then for one that doesn't.
+fn extend_tightest(
+  sample: Sample,
+  written: Map<Place, Text>,
+  choices: Choices,
+  budget: Int,
+  edit setbacks: Setbacks,
+  edit tries: Int,
+) -> Ending {
+  var left = narrowed(matching(choices, written))
+  place =
+    tightest(written, left, setbacks) else return :filled(Fill { placed: sample, words: written })
+  at = left[place].find_where(word => not written.values().has(word)) else return :no_fill
+  if tries == budget { return :out_of_budget }
+
+  tries += 1
+  var longer = written
+  longer[place] = left[place][at]
+  ending = extend_tightest(sample, longer, left, budget, edit setbacks, edit tries)
+  if ending is not :no_fill { return ending }
+
+  setbacks.increment(place)
+  left[place].remove_range(0, at + 1)
+  extend_tightest(sample, written, left, budget, edit setbacks, edit tries)
 }
 
 // Keeps the words that agree with the letters that have been written.

@@ -3,7 +3,7 @@
 // up on a board as soon as its most familiar words couldn't beat the best fill so far.
 part proofs/refine
 
-import ./board { Board, SlotState, Spot, is_entry }
+import ./board { Board, SlotState, Spot, is_entry, no_setbacks }
 import ./candidates
 import ./fill { Entry, Fill, Profile, filler_count_is_fixed, lowest_decides_first, obeys_rules }
 import ./old_module { Lexicon }
@@ -175,7 +175,7 @@ fn improve(
     if not board.drop_obscure(puzzle, list, floor) { return true }
     if highest_profile(board, list) != hoped { continue }
 
-    index = board.tightest_slot() else {
+    index = board.tightest_slot(no_setbacks(puzzle)) else {
       best = Best {
         grid: board.grid(puzzle, list),
         loose_slots: board.loose_slots(),

@@ -1,6 +1,6 @@
 // The new search. It starts from the old module's lookup, places the loose words, and then always
 // fills the tightest slot next. It narrows the other slots after each choice.
-import ./board { Board, Spot, has_entry }
+import ./board { Board, Setbacks, Spot, is_entry, no_setbacks }
 import ./candidates
 import ./fill { Fill, obeys_rules }
 import ./old_module { Lexicon }
@@ -39,9 +39,9 @@ pub fn fill_tightest_first(
 
   matches = candidates.look_up(puzzle, lexicon)
   usable = candidates.usable(matches, puzzle, list, floor)
-  var tries_left = budget
+  var setbacks = no_setbacks(puzzle), tries_left = budget
   outcome: Outcome = match Board.start(puzzle, list, usable) {
-    some(board) => place_rest(board, puzzle, list, edit tries_left)
+    some(board) => place_rest(board, puzzle, list, edit setbacks, edit tries_left)
     none => :impossible
   }
 
@@ -58,7 +58,13 @@ pub fn fill_tightest_first(
 }
 
 // Goes through the placements that begin with the board's, until one of them fills.
-fn place_rest(board: Board, puzzle: Puzzle, list: [RatedWord], edit tries_left: Size) -> Outcome {
+fn place_rest(
+  board: Board,
+  puzzle: Puzzle,
+  list: [RatedWord],
+  edit setbacks: Setbacks,
+  edit tries_left: Size,
+) -> Outcome {
   claim tries_left <= old tries_left
   claim if result is :out_of_budget { tries_left == 0 }
   claim if result is :filled(fill) { obeys_rules(fill, puzzle, list) }
@@ -66,7 +72,9 @@ fn place_rest(board: Board, puzzle: Puzzle, list: [RatedWord], edit tries_left: 
     every fill: Fill { not board.admits(fill, puzzle, list) }
   }
 
-  if board.to_place(puzzle) == 0 { return descend(board, puzzle, list, edit tries_left) }
+  if board.to_place(puzzle) == 0 {
+    return descend(board, puzzle, list, edit setbacks, edit tries_left)
+  }
 
   // One bad place for the first word could use up the whole budget. So its spots take turns, and
   // those that aren't settled start again with longer ones.
@@ -96,7 +104,7 @@ fn place_rest(board: Board, puzzle: Puzzle, list: [RatedWord], edit tries_left: 
       next = board.after_placing_loose(puzzle, list, spot) else continue
       var turn_left: Size = min(turn, tries_left)
       held_back = tries_left - turn_left
-      outcome = place_rest(next, puzzle, list, edit turn_left)
+      outcome = place_rest(next, puzzle, list, edit setbacks, edit turn_left)
       tries_left = held_back + turn_left
       match outcome {
         :filled(_) => return outcome
@@ -112,38 +120,52 @@ fn place_rest(board: Board, puzzle: Puzzle, list: [RatedWord], edit tries_left: 
   :impossible
 }
 
-fn descend(board: Board, puzzle: Puzzle, list: [RatedWord], edit tries_left: Size) -> Outcome {
+// Tries the tightest slot's first word. If that leads nowhere, the slot loses the word and has a
+// setback, and another may then be the tightest.
+fn descend(
+  take board: Board,
+  puzzle: Puzzle,
+  list: [RatedWord],
+  edit setbacks: Setbacks,
+  edit tries_left: Size,
+) -> Outcome {
   proved require board.spots.size == puzzle.pick
   claim tries_left <= old tries_left
   claim if result is :out_of_budget { tries_left == 0 }
   claim if result is :filled(fill) { obeys_rules(fill, puzzle, list) }
   claim if result is :impossible {
-    every fill: Fill { not board.admits(fill, puzzle, list) }
+    every fill: Fill { not (old board).admits(fill, puzzle, list) }
   }
 
-  index = board.tightest_slot() else {
-    grid = board.grid(puzzle, list)
-    return :filled(
-      Fill.check(grid, board.loose_slots(), puzzle, list) else panic("the search broke a rule")
-    )
-  }
-
-  :open(ids) = board.slots[index] else panic("the tightest slot is an open one")
-  for at, id in ids.value {
+  while board.tightest_slot(setbacks) is some(index) {
     invariant every fill: Fill {
+      if (old board).admits(fill, puzzle, list) { board.admits(fill, puzzle, list) }
+    }
+
+    :open(ids) = board.slots[index] else panic("the tightest slot is an open one")
+
+    // No fill has a word here that's been placed elsewhere.
+    prove every fill: Fill {
       if board.admits(fill, puzzle, list) {
-        not has_entry(ids.value[..at], fill.entries[index], list)
+        every id in ids.value {
+          not (board.has_placed(id) and is_entry(id, fill.entries[index], list))
+        }
       }
     }
 
-    if board.has_placed(id) { continue }
+    at = ids.value.find_where(id => not board.has_placed(id)) else return :impossible
     if tries_left == 0 { return :out_of_budget }
 
     tries_left -= 1
-    next = board.after_placing(puzzle, list, index, id) else continue
-    outcome = descend(next, puzzle, list, edit tries_left)
-    if outcome is not :impossible { return outcome }
+    if board.after_placing(puzzle, list, index, ids.value[at]) is some(next) {
+      outcome = descend(next, puzzle, list, edit setbacks, edit tries_left)
+      if outcome is not :impossible { return outcome }
+    }
+
+    setbacks[index] += 1
+    if not board.drop_first(puzzle, list, index, at + 1) { return :impossible }
   }
 
-  :impossible
+  grid = board.grid(puzzle, list)
+  :filled(Fill.check(grid, board.loose_slots(), puzzle, list) else panic("the search broke a rule"))
 }

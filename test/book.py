@@ -138,6 +138,15 @@ def test_drawn_puzzles_are_settled_with_a_hundredth_of_the_budget():
     assert 250 < sum(ran.code == 0 for ran in runs) < 750
 
 
+def test_obscure_words_that_can_be_avoided_stay_out():
+    grid = """
+    ##...#.... .....#.... .....#.... ....#..... ###...#...
+    ...#...### .....#.... ....#..... ....#..... ....#...##
+    """
+    ran = run(grid, ["12A TRET", "33A ELSE"])
+    assert ran.code == 0 and sum(rating <= 40 for rating in ran.ratings) <= 2, ran.output
+
+
 def main():
     failures = []
     for name, test in globals().items():
