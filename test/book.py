@@ -147,6 +147,14 @@ def test_obscure_words_that_can_be_avoided_stay_out():
     assert ran.code == 0 and sum(rating <= 40 for rating in ran.ratings) <= 2, ran.output
 
 
+def test_nearly_every_drawn_puzzle_gets_its_most_familiar_fill():
+    # The program is proved to say this only when it's true, so no second solver is needed.
+    fills = [ran for ran in run_drawn(200) if ran.code == 0]
+    doubtful = [ran for ran in fills if "No fill is more familiar." not in ran.output]
+    assert len(fills) > 50
+    assert len(doubtful) <= len(fills) // 50, f"{len(doubtful)} of {len(fills)} may not be the best"
+
+
 def main():
     failures = []
     for name, test in globals().items():
