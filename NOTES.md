@@ -47,7 +47,9 @@
   reading order, and the other searches take the slot with the most words that fit first.
 - In the new search and polishing, the ways to place the first loose word take turns, of ten tries
   for each slot of the grid. Those that aren't settled start again, with ten times as many.
-- Refining starts with the polished fill's placement.
+- Refining starts with the polished fill's placement. It searches each placement in rounds, of twenty
+  tries for each slot of the grid and then twice as many each time. Each round starts again, but
+  keeps the best fill and the setbacks.
 - A word that theme entries spell by crossing it still has to be in the list.
 - Words are read without regard to case, spaces, hyphens or apostrophes, even no-break or curly
   ones. Any other character outside A to Z is an error. Two entries are the same only if they're

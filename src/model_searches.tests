@@ -146,7 +146,7 @@ fn ratings(sample: Sample, fill: Map<Place, Text>) -> List<Int> {
   filler.map(place => sample.ratings[fill[place]]).sorted()
 }
 
-pub data Refining { best: Fill, tries: Int = 0, ran_out: Bool = false }
+pub data Refining { best: Fill, setbacks: Setbacks = Map(), tries: Int = 0, ran_out: Bool = false }
 
 pub fn refine(sample: Sample, polished: Fill, budget: Int) -> Refining {
   var refining = Refining { best: polished }
@@ -157,7 +157,14 @@ pub fn refine(sample: Sample, polished: Fill, budget: Int) -> Refining {
 fn Refining.place_and_explore(edit self, sample: Sample, polished: Fill, budget: Int) {
   floor = polished.ratings().min() else 0
   if sample.pick == 0 {
-    return @explore(sample, sample.theme, first_choices(sample, floor), budget)
+    // A search that isn't done after its round's tries starts again, with twice as many.
+    var round = 20 * model.places(sample.rows).size
+    loop {
+      @ran_out = false
+      @explore(sample, sample.theme, first_choices(sample, floor), min(budget, @tries + round))
+      if not @ran_out or @tries == budget { return }
+      round *= 2
+    }
   }
 
   (_, filler) = choices_while_placing(sample, floor)
@@ -177,6 +184,7 @@ fn Refining.place_and_explore(edit self, sample: Sample, polished: Fill, budget:
 
     @tries += 1
     @place_and_explore(step, polished, budget)
+    if @ran_out { return }
   }
 }
 
@@ -208,7 +216,7 @@ fn Refining.explore(
   if affordable != left { return @explore(sample, written, affordable, budget) }
 
   used = written.values()
-  place = tightest(written, left, Map()) else {
+  place = tightest(written, left, @setbacks) else {
     @best = Fill { placed: sample, words: written }
     return
   }
@@ -223,6 +231,9 @@ fn Refining.explore(
   var longer = written
   longer[place] = left[place][at]
   @explore(sample, longer, left, budget)
+  if @ran_out { return }
+
+  @setbacks.increment(place)
   left[place].remove_range(0, at + 1)
   @explore(sample, written, left, budget)
 }

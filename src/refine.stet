@@ -3,12 +3,15 @@
 // up on a board as soon as its most familiar words couldn't beat the best fill so far.
 part proofs/refine
 
-import ./board { Board, SlotState, Spot, is_entry, no_setbacks }
+import ./board { Board, Setbacks, SlotState, Spot, is_entry, no_setbacks }
 import ./candidates
 import ./fill { Entry, Fill, Profile, filler_count_is_fixed, lowest_decides_first, obeys_rules }
 import ./old_module { Lexicon }
 import ./puzzle { Puzzle }
 import ./words { RatedWord, Rating, is_ranked }
+
+// The first round has enough tries for an easy grid, and each later one has twice as many.
+const first_round_per_slot = 20
 
 // `is_best` says that no fill is more familiar. It's false if the budget ran out first.
 pub data Refined { fill: Fill, is_best: Bool, tries: Size }
@@ -49,9 +52,11 @@ pub fn refine(
   floor = polished.lowest_rating() else return Refined { fill: polished, is_best: true, tries: 0 }
   matches = candidates.look_up(puzzle, lexicon)
   usable = candidates.usable(matches, puzzle, list, floor)
-  var best = Best { grid: polished.grid, profile: polished.profile() }, tries_left = budget
+  var best = Best { grid: polished.grid, profile: polished.profile() }
+  var setbacks = no_setbacks(puzzle), tries_left = budget
   is_best = match Board.start(puzzle, list, usable) {
-    some(board) => improve_placements(board, polished, puzzle, list, edit best, edit tries_left)
+    some(board) =>
+      improve_placements(board, polished, puzzle, list, edit best, edit setbacks, edit tries_left)
     none => true
   }
 
@@ -87,6 +92,7 @@ fn improve_placements(
   puzzle: Puzzle,
   list: [RatedWord],
   edit best: Best,
+  edit setbacks: Setbacks,
   edit tries_left: Size,
 ) -> Bool {
   proved require obeys_rules(polished, puzzle, list)
@@ -100,7 +106,7 @@ fn improve_placements(
   }
 
   if board.to_place(puzzle) == 0 {
-    return improve(board, puzzle, list, edit best, edit tries_left)
+    return improve_in_rounds(board, puzzle, list, edit best, edit setbacks, edit tries_left)
   }
 
   // At best, the loose words that are still to come take the slots with the lowest ceilings.
@@ -124,7 +130,15 @@ fn improve_placements(
 
     tries_left -= 1
     next = board.after_placing_loose(puzzle, list, spot) else continue
-    if not improve_placements(next, polished, puzzle, list, edit best, edit tries_left) {
+    if not improve_placements(
+      next,
+      polished,
+      puzzle,
+      list,
+      edit best,
+      edit setbacks,
+      edit tries_left,
+    ) {
       return false
     }
   }
@@ -136,12 +150,45 @@ fn has_spot(fill: Fill, spot: Spot, puzzle: Puzzle) -> Bool {
   fill.entries[spot.slot] == Entry { word: puzzle.loose[spot.word], rating: none }
 }
 
+// One search would spend its budget on the slots that it filled last, and never undo an obscure
+// word that it chose early. So it starts again in rounds, and the setbacks put the hard slots
+// first. Returns false if the budget ran out.
+fn improve_in_rounds(
+  board: Board,
+  puzzle: Puzzle,
+  list: [RatedWord],
+  edit best: Best,
+  edit setbacks: Setbacks,
+  edit tries_left: Size,
+) -> Bool {
+  proved require board.spots.size == puzzle.pick
+  claim tries_left <= old tries_left
+  claim result or tries_left == 0
+  claim best.profile >= old best.profile
+  claim if result and is_ranked(list) and board.is_in_order() {
+    every fill: Fill {
+      if board.admits(fill, puzzle, list) { fill.sorted_ratings() <= best.profile }
+    }
+  }
+
+  var round: Size = min(first_round_per_slot * puzzle.slots.size, tries_left)
+  loop {
+    var round_left = round
+    is_settled = improve(board, puzzle, list, edit best, edit setbacks, edit round_left)
+    tries_left -= round - round_left
+    if is_settled or tries_left == 0 { return is_settled }
+
+    round = min(2 * round, tries_left)
+  }
+}
+
 // Replaces `best` with each fill of the board that beats it. Returns false if the budget ran out.
 fn improve(
   take board: Board,
   puzzle: Puzzle,
   list: [RatedWord],
   edit best: Best,
+  edit setbacks: Setbacks,
   edit tries_left: Size,
 ) -> Bool {
   proved require board.spots.size == puzzle.pick
@@ -175,7 +222,7 @@ fn improve(
     if not board.drop_obscure(puzzle, list, floor) { return true }
     if highest_profile(board, list) != hoped { continue }
 
-    index = board.tightest_slot(no_setbacks(puzzle)) else {
+    index = board.tightest_slot(setbacks) else {
       best = Best {
         grid: board.grid(puzzle, list),
         loose_slots: board.loose_slots(),
@@ -201,10 +248,11 @@ fn improve(
 
     tries_left -= 1
     if board.after_placing(puzzle, list, index, ids.value[at]) is some(next) {
-      if not improve(next, puzzle, list, edit best, edit tries_left) { return false }
+      if not improve(next, puzzle, list, edit best, edit setbacks, edit tries_left) { return false }
     }
 
     // Taking a word out once it's been tried lowers what the rest of the board can hope for.
+    setbacks[index] += 1
     if not board.drop_first(puzzle, list, index, at + 1) { return true }
   }
 }

@@ -2,6 +2,7 @@ import runtime
 import sim
 import tasks
 import ./model { Sample, beats }
+import ./model_searches
 import ./search
 import ./words
 
@@ -143,4 +144,23 @@ test "placements aren't gone through when no slot has a word that could do bette
   (_, refined) = refine_first("...#...#...", "tea\njam\negg", 2, "cat;90\ndog;40", 0)
     else panic("there's a fill")
   expect refined.is_best and refined.tries == 0
+}
+
+test "refining goes in rounds as the plain one does" {
+  // Six slots have five familiar words, and it takes several rounds to see that one must do
+  // without.
+  listed: List<Text> = ["ANT", "BEE", "CAT", "DOG", "EEL", "GNU"]
+  sample = Sample {
+    rows: ["...{"#...".repeat(5)}"],
+    theme: Map(),
+    ratings: Map.of(listed, word => (word, if word == "GNU" { 10 } else { 90 })),
+  }
+
+  :filled(first) =
+    model_searches.search(sample, :tightest_first, 0, 6).ending else panic("it fills")
+  budget = each(120, 121, 360, 10_000)
+  expected = model_searches.refine(sample, first, budget)
+  refined = sample.refine(listed.join("#"), budget)
+  expect (refined.tries, refined.is_best) == (expected.tries, not expected.ran_out)
+  expect refined.is_best == (budget == 10_000)
 }
