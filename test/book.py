@@ -28,6 +28,60 @@ TOP_HALVES = [
     "###...##... ###...##... #.....#.... ...#....### ....#....## .....#.....",
 ]
 
+# Its four slots of seven squares need loose words, since no listed word is that long.
+LATTICE = """
+...#.#...#... .#.#.#.#.###. .......#..... .###.###.###. .#...#.....#. .#.###.###### ...#.....#...
+######.###.#. .#.....#...#. .###.###.###. .....#....... .###.#.#.#.#. ...#...#.#...
+"""
+
+BREAKFAST = """
+BACON BAGEL BISCUIT BRAN BUN CHAI COCOA CREAM CREPE CUP DISH EGG FIG FORK FRUIT GRANOLA GRITS HAM
+HASH HONEY JAM JELLY JUICE KIWI LATTE LOX MELON MILK MUFFINS MUG OATMEAL OATS PANCAKE PEAR PLATE
+ROLL RYE SAUSAGE SCONE SPOON SUGAR SYRUP TEA TOAST TOASTER TRAY WAFFLES YOLK
+""".split()
+
+ONLY_BEST_FILL = """\
+B U Y # G # H E R # N U T
+I # O # R # U # E # # # O
+S A U S A G E # A R R O W
+C # # # N # # # C # # # E
+U # B E D # W A T E R # L
+I # E # # # H # # # # # #
+T H E # S T O R M # M A P
+# # # # # # L # # # I # A
+P # A N G L E # T A X # N
+E # # # L # # # R # # # C
+A R E N A # G R A N O L A
+C # # # S # U # C # D # K
+H E M # S H Y # E # D U E
+
+    Across   Rating        Down     Rating
+ 1  BUY          90     1  BISCUIT   theme
+ 4  HER          90     2  YOU          90
+ 6  NUT          90     3  GRAND        90
+ 8  SAUSAGE   theme     4  HUE          90
+ 9  ARROW        90     5  REACT        90
+10  BED          90     7  TOWEL        90
+11  WATER        90    10  BEE          90
+12  THE          90    11  WHOLE        90
+13  STORM        90    14  MIX          90
+14  MAP          90    15  PANCAKE   theme
+17  ANGLE        90    16  PEACH        90
+19  TAX          90    18  GLASS        90
+20  ARENA        90    19  TRACE        90
+21  GRANOLA   theme    21  GUY          90
+23  HEM          90    22  ODD          90
+24  SHY          90
+25  DUE          90
+
+Left out: BACON, BAGEL, BRAN, BUN, CHAI, COCOA, CREAM, CREPE, CUP, DISH, EGG, FIG, FORK, FRUIT, \
+GRITS, HAM, HASH, HONEY, JAM, JELLY, JUICE, KIWI, LATTE, LOX, MELON, MILK, MUFFINS, MUG, OATMEAL, \
+OATS, PEAR, PLATE, ROLL, RYE, SCONE, SPOON, SUGAR, SYRUP, TEA, TOAST, TOASTER, TRAY, WAFFLES, \
+YOLK.
+
+The least familiar word is rated 90. No fill is more familiar.
+"""
+
 # `ratings` are the filler's, from the lowest up.
 Ran = namedtuple("Ran", "code output ratings")
 
@@ -153,6 +207,22 @@ def test_nearly_every_drawn_puzzle_gets_its_most_familiar_fill():
     doubtful = [ran for ran in fills if "No fill is more familiar." not in ran.output]
     assert len(fills) > 50
     assert len(doubtful) <= len(fills) // 50, f"{len(doubtful)} of {len(fills)} may not be the best"
+
+
+def test_loose_words_in_alphabetical_order_get_the_best_fill():
+    for pick in [4, 6]:
+        ran = run(LATTICE, BREAKFAST, f"--pick {pick}")
+        assert ran.code == 0 and ran.ratings == [90] * (32 - pick), ran.output
+
+
+def test_loose_words_go_where_the_only_best_fill_has_them():
+    familiar = """
+    ANGLE ARENA ARROW BED BEE BUY DUE GLASS GRAND GUY HEM HER HUE MAP MIX NUT ODD PEACH REACT SHY
+    STORM TAX THE TOWEL TRACE WATER WHOLE YOU
+    """.split()
+    listed = {word: 90 if word in familiar else min(rating, 80) for word, rating in SAMPLE.items()}
+    ran = run(LATTICE, BREAKFAST, "--pick 4 --no-table", listed)
+    assert (ran.code, ran.output) == (0, ONLY_BEST_FILL), ran.output
 
 
 def main():
