@@ -225,6 +225,25 @@ def test_loose_words_go_where_the_only_best_fill_has_them():
     assert (ran.code, ran.output) == (0, ONLY_BEST_FILL), ran.output
 
 
+def test_any_order_of_the_loose_words_gets_the_best_fill():
+    failed = []
+    for seed in range(60):
+        rng = random.Random(seed)
+        rows, theme = turned(LATTICE.split(), rng), list(BREAKFAST)
+
+        # Slots that need a loose word may be the shortest as well as the longest.
+        short = rng.randrange(4)
+        rows += ["#" * 13, ("..#" * short).ljust(13, "#")]
+        theme += ["OJ", "AM", "UP", "GO"]
+        pick = 4 + short + rng.randrange(5)
+        rng.shuffle(theme)
+        for order in [theme, sorted(theme, key=len), sorted(theme, key=len, reverse=True)]:
+            ran = run(" ".join(rows), order, f"--pick {pick} --budget 10000")
+            if ran.ratings != [90] * (32 + short - pick):
+                failed.append(seed)
+    assert not failed, f"{len(failed)} of 180 orders cost the best fill, as with seed {failed[0]}"
+
+
 def main():
     failures = []
     for name, test in globals().items():
