@@ -43,8 +43,12 @@
 - Loose words that clash in every placement make an impossible grid, not an input error.
 - Without loose words, `--pick 0` changes nothing, and any other `--pick` is an input error.
 - Writing a loose word into a slot is a try. Placements that begin alike share those tries.
-- Loose words are placed before any filler, in the file's order. The old filler gets their slots in
-  reading order, and the other searches take the slot with the most words that fit first.
+- Loose words are placed before any filler. The old filler gets them in the file's order, and their
+  slots in reading order.
+- The other searches ignore the file's order. They take the longest word first, and alphabetically
+  among equals, and give it the slot with the most words that fit first.
+- But a slot that no listed word fits gets a loose word before that, starting with the one that the
+  fewest fit. If there are more such slots than words still to place, the placement is given up.
 - In the new search and polishing, the ways to place the first loose word take turns, of ten tries
   for each slot of the grid. Those that aren't settled start again, with ten times as many.
 - Refining starts with the polished fill's placement. It searches each placement in rounds, of twenty

@@ -5,7 +5,7 @@ part proofs/board
 
 import ./fill { Entry, Fill, obeys_rules }
 import ./letters { Letters, all_letters, no_letters }
-import ./puzzle { Puzzle, Slot, blank, spells }
+import ./puzzle { Puzzle, Slot, are_distinct, blank, spells }
 import ./words { RatedWord, Rating, Word }
 
 // A word's position in the word list.
@@ -15,16 +15,18 @@ pub type WordId = u32
 // search backtracks by dropping one.
 pub type SlotState = theme | open(Frozen<List<WordId>>) | placed(WordId)
 
-// A loose word and a slot for it, by their positions in the puzzle.
-pub data Spot { word: Size, slot: Size }
+// A waiting word and a slot for it, by their positions. Taking the spot leaves out the first
+// `skipped` waiting words.
+pub data Spot { word: Size, slot: Size, skipped: Size }
 
-// Loose words are placed in the file's order, so that no placement is reached twice. `spots` has
-// those that have been placed, and the rest are to come from `first_waiting` onward.
+pub data PlacedWord { word: Word, slot: Size }
+
+// `placement` has the loose words that have been placed, and the rest are to come from `waiting`.
 pub type Board {
   pub readonly allowed: List<Letters>,
   pub readonly slots: List<SlotState>,
-  pub readonly spots: List<Spot>,
-  pub readonly first_waiting: Size,
+  pub readonly placement: List<PlacedWord>,
+  pub readonly waiting: List<Word>,
 }
 
 // The fill is legal, and the board hasn't ruled it out. The claims below say that narrowing never
@@ -33,31 +35,27 @@ pub spec fn Board.admits(self, fill: Fill, puzzle: Puzzle, list: [RatedWord]) ->
   obeys_rules(fill, puzzle, list)
     and allows_grid(@allowed, fill.grid)
     and @slots.size == fill.entries.size
-    and (every index, state in @slots { state.allows(fill.entries[index], list, @waiting(puzzle)) })
-    and fill.theme_count(@waiting(puzzle)) == puzzle.pick - @spots.size
-}
-
-pub spec fn Board.waiting(self, puzzle: Puzzle) -> [Word] {
-  puzzle.loose[min(@first_waiting, puzzle.loose.size)..]
+    and (every index, state in @slots { state.allows(fill.entries[index], list, @waiting) })
+    and are_distinct(@waiting)
+    and fill.theme_count(@waiting) == puzzle.pick - @placement.size
 }
 
 // The same loose words have been placed, and the same ones are waiting.
 pub spec fn Board.has_placement_of(self, other: Board) -> Bool {
-  @spots == other.spots and @first_waiting == other.first_waiting
+  @placement == other.placement and @waiting == other.waiting
 }
 
-// Of the waiting words that the fill places, the first is this spot's, and it's in this spot's
-// slot.
-pub spec fn Board.is_next(self, spot: Spot, fill: Fill, puzzle: Puzzle) -> Bool {
-  @first_waiting <= spot.word < puzzle.loose.size
+// The fill has this spot's word in this spot's slot, and places none of the words that it skips.
+pub spec fn Board.is_next(self, spot: Spot, fill: Fill) -> Bool {
+  spot.skipped <= spot.word < @waiting.size
     and spot.slot < fill.entries.size
-    and fill.entries[spot.slot].word == puzzle.loose[spot.word]
+    and fill.entries[spot.slot].word == @waiting[spot.word]
     and fill.entries[spot.slot].rating is none
-    and every earlier in @first_waiting..spot.word { not fill.has_as_theme(puzzle.loose[earlier]) }
+    and every earlier in 0..spot.skipped { not fill.has_as_theme(@waiting[earlier]) }
 }
 
-pub spec fn Board.has_next(self, spots: [Spot], fill: Fill, puzzle: Puzzle) -> Bool {
-  any spot in spots { @is_next(spot, fill, puzzle) }
+pub spec fn Board.has_next(self, spots: [Spot], fill: Fill) -> Bool {
+  any spot in spots { @is_next(spot, fill) }
 }
 
 pub spec fn allows_grid(allowed: [Letters], grid: [u8]) -> Bool {
@@ -139,8 +137,8 @@ pub fn Board.start(puzzle: Puzzle, list: [RatedWord], candidates: [List<WordId>]
         SlotState.theme
       }
     }),
-    spots: [],
-    first_waiting: if puzzle.pick == 0 { puzzle.loose.size } else { 0 },
+    placement: [],
+    waiting: if puzzle.pick == 0 { [] } else { in_placing_order(puzzle.loose) },
   }
 
   if board.propagate(puzzle, list, List.filled_by(puzzle.slots.size, index => index)) {
@@ -150,37 +148,76 @@ pub fn Board.start(puzzle: Puzzle, list: [RatedWord], candidates: [List<WordId>]
   }
 }
 
-// How many more loose words have to be placed.
-pub fn Board.to_place(self, puzzle: Puzzle) -> Int { puzzle.pick - @spots.size }
+// Long words go first, while there's still room for them. The file's order has no say, so it can't
+// cost a fill.
+fn in_placing_order(loose: [Word]) -> List<Word> { loose.sorted_by(word => (-word.size, word[..])) }
 
-// Returns each way to place one more loose word that leaves enough words waiting after it.
+// How many more loose words have to be placed.
+pub fn Board.to_place(self, puzzle: Puzzle) -> Int { puzzle.pick - @placement.size }
+
+// Returns ways to place one more loose word, such that each placement has just one of them. A slot
+// that has no listed word left needs a loose word, so the tightest of those comes first.
 pub fn Board.next_spots(self, puzzle: Puzzle) -> List<Spot> {
   claim every fill: Fill {
     every list: List<RatedWord> {
-      if @admits(fill, puzzle, list) and @spots.size != puzzle.pick {
-        @has_next(result, fill, puzzle)
-      }
+      if @admits(fill, puzzle, list) and @placement.size != puzzle.pick { @has_next(result, fill) }
     }
   }
 
-  waiting = puzzle.loose[@first_waiting..]
+  // There may be too few words that fit, or too few picks left for the slots that need one.
+  by_word = @spots_by_word(puzzle)
+  if by_word.is_empty() or @slots.count(state => state.needs_loose()) > @to_place(puzzle) {
+    return []
+  }
+
+  var fewest: List<Spot>? = none
+  for index, state in @slots {
+    if not state.needs_loose() { continue }
+    spots = @spots_in(index, puzzle)
+    if fewest is not some(others) or spots.size < others.size { fewest = spots }
+  }
+
+  fewest else by_word
+}
+
+fn SlotState.needs_loose(self) -> Bool { self is :open(candidates) and candidates.value.is_empty() }
+
+// Returns a spot for each waiting word that fits a slot.
+fn Board.spots_in(self, slot: Size, puzzle: Puzzle) -> List<Spot> {
+  var spots = List<Spot>()
+  for at, word in @waiting {
+    if can_go_in(word, puzzle.slots[slot], @allowed) {
+      spots.push(Spot { word: at, slot, skipped: 0 })
+    }
+  }
+
+  spots
+}
+
+// Returns the spots of each waiting word that leaves enough words after it. Each skips the words
+// before it, so that no placement is reached twice.
+fn Board.spots_by_word(self, puzzle: Puzzle) -> List<Spot> {
+  claim every fill: Fill {
+    every list: List<RatedWord> {
+      if @admits(fill, puzzle, list) and @placement.size != puzzle.pick { @has_next(result, fill) }
+    }
+  }
+
   var spots = List<Spot>(), done: Size = 0
-  var placeable = waiting.count(word => not @slots_for(word, puzzle).is_empty())
-  while done < waiting.size and placeable >= @to_place(puzzle) {
-    invariant done <= waiting.size and placeable == @placeable_count(waiting[done..], puzzle)
+  var placeable = @waiting.count(word => not @slots_for(word, puzzle).is_empty())
+  while done < @waiting.size and placeable >= @to_place(puzzle) {
+    invariant done <= @waiting.size and placeable == @placeable_count(@waiting[done..], puzzle)
     invariant @lists_spots(spots, done, puzzle)
 
-    slots = @slots_for(waiting[done], puzzle)
-    spots.append(slots.map(slot => Spot { word: @first_waiting + done, slot }))
+    slots = @slots_for(@waiting[done], puzzle)
+    spots.append(slots.map(slot => Spot { word: done, slot, skipped: done }))
     if not slots.is_empty() { placeable -= 1 }
     done += 1
   }
 
   prove every fill: Fill {
     every list: List<RatedWord> {
-      if @admits(fill, puzzle, list) and @spots.size != puzzle.pick {
-        @has_next(spots, fill, puzzle)
-      }
+      if @admits(fill, puzzle, list) and @placement.size != puzzle.pick { @has_next(spots, fill) }
     }
   } by {
     next_is_among(spots, done, fill, self, puzzle, list)
@@ -191,10 +228,12 @@ pub fn Board.next_spots(self, puzzle: Puzzle) -> List<Spot> {
 
 // Every slot that has room for one of the first `done` waiting words is there with it.
 spec fn Board.lists_spots(self, spots: [Spot], done: Int, puzzle: Puzzle) -> Bool {
-  every at, word in @waiting(puzzle) {
+  every at, word in @waiting {
     every index in 0..@slots.size {
       if at < done and @has_room(word, index, puzzle) {
-        any spot in spots { spot.word == @first_waiting + at and spot.slot == index }
+        any spot in spots {
+          spot.word == at and spot.slot == index and spot.skipped == at
+        }
       }
     }
   }
@@ -243,26 +282,29 @@ fn Board.slots_for(self, word: Word, puzzle: Puzzle) -> List<Size> {
 }
 
 // Returns the narrowed board with a loose word in a spot, or none if that leaves another slot with
-// no word. The words that were waiting ahead of it are left out.
+// no word. The words that it skips are left out.
 pub fn Board.after_placing_loose(self, puzzle: Puzzle, list: [RatedWord], spot: Spot) -> Board? {
   claim every fill: Fill {
-    if @admits(fill, puzzle, list) and @is_next(spot, fill, puzzle) {
+    if @admits(fill, puzzle, list) and @is_next(spot, fill) {
       result is some(board) and board.admits(fill, puzzle, list)
     }
   }
 
   claim if @is_in_order() and result is some(board) { board.is_in_order() }
 
-  word = puzzle.loose[spot.word]
+  word = @waiting[spot.word]
   :open(candidates) = @slots[spot.slot] else panic("a spot is in an open slot")
   as_filler: WordId? = candidates.value.first_where(id => list[id].word == word)
   var board = copy self, stale = List<Size>()
   board.slots[spot.slot] = :theme
-  board.spots.push(spot)
-  board.first_waiting = if board.to_place(puzzle) == 0 { puzzle.loose.size } else { spot.word + 1 }
+  board.placement.push(PlacedWord { word, slot: spot.slot })
+  _ = board.waiting.remove(spot.word)
+  left_out = if board.to_place(puzzle) == 0 { board.waiting.size } else { spot.skipped }
+  gone = board.waiting[..left_out] + [word]
+  board.waiting.remove_range(0, left_out)
   board.narrow_squares(puzzle, list, spot.slot, [], [word], edit stale)
   prove every fill: Fill {
-    if @admits(fill, puzzle, list) and @is_next(spot, fill, puzzle) {
+    if @admits(fill, puzzle, list) and @is_next(spot, fill) {
       board.admits(fill, puzzle, list) and is_not_filler(as_filler, fill, list)
     }
   } by {
@@ -270,7 +312,6 @@ pub fn Board.after_placing_loose(self, puzzle: Puzzle, list: [RatedWord], spot: 
     placing_keeps_fill(spot, fill, self, board, puzzle, list)
   }
 
-  gone = puzzle.loose[@first_waiting..board.first_waiting]
   if board.withdraw(puzzle, list, gone, as_filler, stale) { board } else { none }
 }
 
@@ -469,7 +510,7 @@ pub fn Board.has_placed(self, id: WordId) -> Bool {
   @slots.any(state => state is :placed(placed) and placed == id)
 }
 
-pub fn Board.loose_slots(self) -> List<Size> { @spots.map(spot => spot.slot) }
+pub fn Board.loose_slots(self) -> List<Size> { @placement.map(placed => placed.slot) }
 
 // Returns the grid with the placed words written in.
 pub fn Board.grid(self, puzzle: Puzzle, list: [RatedWord]) -> List<u8> {
@@ -479,9 +520,10 @@ pub fn Board.grid(self, puzzle: Puzzle, list: [RatedWord]) -> List<u8> {
     for position, square in puzzle.slots[index].squares { grid[square] = list[id].word[position] }
   }
 
-  for spot in @spots {
-    word = puzzle.loose[spot.word]
-    for position, square in puzzle.slots[spot.slot].squares { grid[square] = word[position] }
+  for placed in @placement {
+    for position, square in puzzle.slots[placed.slot].squares {
+      grid[square] = placed.word[position]
+    }
   }
 
   grid
@@ -532,13 +574,12 @@ fn Board.narrow_slot(
     if (old self).admits(fill, puzzle, list)
         and index < fill.entries.size
         and (has_entry(old kept, fill.entries[index], list)
-          or is_loose(fill.entries[index], (old self).waiting(puzzle))) {
+          or is_loose(fill.entries[index], (old self).waiting)) {
       result and @admits(fill, puzzle, list)
     }
   }
 
-  loose =
-    puzzle.loose[@first_waiting..].filter(word => can_go_in(word, puzzle.slots[index], @allowed))
+  loose = @waiting.filter(word => can_go_in(word, puzzle.slots[index], @allowed))
   if kept.is_empty() and loose.is_empty() { return false }
 
   @narrow_squares(puzzle, list, index, kept, loose, edit stale)

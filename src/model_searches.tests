@@ -86,8 +86,14 @@ fn place_and_extend(
   :no_fill
 }
 
-// Returns a puzzle for each way to place one more loose word, leaving out those before it.
-fn next_steps(sample: Sample, method: Method, floor: Int) -> List<Sample> {
+// Returns a puzzle for each way to place one more loose word. If no place needs one, that leaves
+// out the words before it.
+fn next_steps(take sample: Sample, method: Method, floor: Int) -> List<Sample> {
+  if method is :tightest_first {
+    sample.loose.sort()
+    sample.loose.sort_by(word => -word.size)
+  }
+
   (left, filler) = choices_while_placing(sample, floor)
   homes = sample.loose.map(word => {
     free = sample.free_places(word.size)
@@ -100,7 +106,22 @@ fn next_steps(sample: Sample, method: Method, floor: Int) -> List<Sample> {
   })
 
   var steps = List<Sample>()
-  if method is :tightest_first and left.any((_, words) => words.is_empty()) { return steps }
+  if method is :tightest_first {
+    needy = filler.keys().filter(place => not sample.theme.has(place) and filler[place].is_empty())
+    if left.any((_, words) => words.is_empty()) or needy.size > sample.pick { return steps }
+    if homes.count(places => not places.is_empty()) < sample.pick { return steps }
+    if needy.min_by(each_place => left[each_place].size) is some(place) {
+      for word in left[place] {
+        var step = Sample { ..sample, pick: sample.pick - 1 }
+        step.loose.retain(other => other != word)
+        step.theme[place] = word
+        steps.push(step)
+      }
+
+      return steps
+    }
+  }
+
   for at, word in sample.loose {
     // The old filler doesn't look ahead to see whether the later words fit.
     if homes[at..].count(places => method is :reading_order or not places.is_empty())

@@ -115,11 +115,11 @@ fn improve_placements(
 
   // On a large grid, one placement can use up the budget. So the polished fill's goes first.
   var spots = board.next_spots(puzzle)
-  spots.sort_by(spot => not has_spot(polished, spot, puzzle))
+  spots.sort_by(spot => not has_spot(polished, spot, board))
   for at, spot in spots {
     invariant if is_ranked(list) and board.is_in_order() {
       every fill: Fill {
-        if board.admits(fill, puzzle, list) and board.has_next(spots[..at], fill, puzzle) {
+        if board.admits(fill, puzzle, list) and board.has_next(spots[..at], fill) {
           fill.sorted_ratings() <= best.profile
         }
       }
@@ -146,8 +146,8 @@ fn improve_placements(
   true
 }
 
-fn has_spot(fill: Fill, spot: Spot, puzzle: Puzzle) -> Bool {
-  fill.entries[spot.slot] == Entry { word: puzzle.loose[spot.word], rating: none }
+fn has_spot(fill: Fill, spot: Spot, board: Board) -> Bool {
+  fill.entries[spot.slot] == Entry { word: board.waiting[spot.word], rating: none }
 }
 
 // One search would spend its budget on the slots that it filled last, and never undo an obscure
@@ -161,7 +161,7 @@ fn improve_in_rounds(
   edit setbacks: Setbacks,
   edit tries_left: Size,
 ) -> Bool {
-  proved require board.spots.size == puzzle.pick
+  proved require board.placement.size == puzzle.pick
   claim tries_left <= old tries_left
   claim result or tries_left == 0
   claim best.profile >= old best.profile
@@ -191,7 +191,7 @@ fn improve(
   edit setbacks: Setbacks,
   edit tries_left: Size,
 ) -> Bool {
-  proved require board.spots.size == puzzle.pick
+  proved require board.placement.size == puzzle.pick
   claim tries_left <= old tries_left
   claim result or tries_left == 0
   claim best.profile >= old best.profile

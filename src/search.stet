@@ -78,7 +78,7 @@ fn place_rest(
 
   // One bad place for the first word could use up the whole budget. So its spots take turns, and
   // those that aren't settled start again with longer ones.
-  var turn: Size = if board.spots.is_empty() {
+  var turn: Size = if board.placement.is_empty() {
     first_turn_per_slot * puzzle.slots.size
   } else {
     tries_left
@@ -87,14 +87,14 @@ fn place_rest(
   var spots = board.next_spots(puzzle)
   while not spots.is_empty() {
     invariant every fill: Fill {
-      if board.admits(fill, puzzle, list) { board.has_next(spots, fill, puzzle) }
+      if board.admits(fill, puzzle, list) { board.has_next(spots, fill) }
     }
 
     var unsettled = List<Spot>()
     for at, spot in spots {
       invariant every fill: Fill {
-        if board.admits(fill, puzzle, list) and board.has_next(spots[..at], fill, puzzle) {
-          board.has_next(unsettled, fill, puzzle)
+        if board.admits(fill, puzzle, list) and board.has_next(spots[..at], fill) {
+          board.has_next(unsettled, fill)
         }
       }
 
@@ -129,7 +129,7 @@ fn descend(
   edit setbacks: Setbacks,
   edit tries_left: Size,
 ) -> Outcome {
-  proved require board.spots.size == puzzle.pick
+  proved require board.placement.size == puzzle.pick
   claim tries_left <= old tries_left
   claim if result is :out_of_budget { tries_left == 0 }
   claim if result is :filled(fill) { obeys_rules(fill, puzzle, list) }

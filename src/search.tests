@@ -1,3 +1,4 @@
+import random
 import ./model { Place, Sample }
 import ./model_searches { Search }
 import ./old_module
@@ -159,7 +160,7 @@ test "a loose word that fits nowhere is noticed before the others are tried" {
 
 test "a fill is found exactly when one of the model's placements has one" {
   var filled = List<Sample>(), refuted = List<Sample>()
-  for seed in 0..400 {
+  for seed in 0..600 {
     sample = Sample.with_loose_words(u64(seed))
     fills = sample.placements().flat_map(placed => placed.all_fills().entry_list())
     for floor in [0, 41] {
@@ -184,22 +185,23 @@ test "a fill is found exactly when one of the model's placements has one" {
 }
 
 test "one hopeless placement doesn't use up the budget" {
-  // Eight slots have just seven listed words, so TEA has to be picked. But AT comes first, and it
+  // Eight slots have just seven listed words, so TEA has to be picked. But MILK comes first, and it
   // takes thousands of tries to rule that out.
-  listed = "of;1\nant;1\nbee;1\ncat;1\ndog;1\neel;1\nfox;1\ngnu;1"
-  expect attempt("..{"#...".repeat(8)}", "at\ntea", listed, 0, 200, pick: 1).outcome is :filled(_)
+  listed = "goat;1\nant;1\nbee;1\ncat;1\ndog;1\neel;1\nfox;1\ngnu;1"
+  expect attempt("....{"#...".repeat(8)}", "milk\ntea", listed, 0, 200, pick: 1).outcome
+    is :filled(_)
 
   // A longer turn still settles it.
-  expect attempt("..{"#...".repeat(8)}", "at", listed, 0, 100_000).outcome is :impossible
+  expect attempt("....{"#...".repeat(8)}", "milk", listed, 0, 100_000).outcome is :impossible
 }
 
 test "the search takes turns as the plain one does" {
-  listed: List<Text> = ["OF", "ANT", "BEE", "CAT", "DOG", "EEL"]
+  listed: List<Text> = ["GOAT", "ANT", "BEE", "CAT", "DOG", "EEL"]
   sample = Sample {
-    rows: ["..{"#...".repeat(6)}"],
+    rows: ["....{"#...".repeat(6)}"],
     theme: Map(),
     ratings: Map.of(listed, word => (word, 1)),
-    loose: ["AT", each("BY", "TEA")],
+    loose: ["MILK", each("OATS", "TEA")],
     pick: 1,
   }
 
@@ -208,4 +210,20 @@ test "the search takes turns as the plain one does" {
   found = sample.attempt(0, budget)
   expect found.tries == expected.tries
   expect (found.outcome is :out_of_budget) == (expected.ending is :out_of_budget)
+}
+
+test "a slot that no listed word fits gets its loose word first" {
+  expect attempt("....#..", "milk\noats\noj", "goat;1", 0, 2, pick: 1).outcome is :filled(fill)
+    and fill.grid == "GOAT#OJ".bytes
+}
+
+test "a grid is impossible at once if more slots need a loose word than are to be placed" {
+  expect attempt("...#...#...", "tea\njam\negg", "", 0, 0, pick: 2).outcome is :impossible
+}
+
+test "the order of the loose words changes neither the fill nor the tries" (seed: u64) {
+  sample = Sample.with_loose_words(seed)
+  var shuffled = copy sample, rng = random.new(seed)
+  rng.shuffle(edit shuffled.loose)
+  expect shuffled.attempt(0, 1_000_000) == sample.attempt(0, 1_000_000)
 }

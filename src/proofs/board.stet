@@ -14,14 +14,14 @@ proof fn next_is_among(
   puzzle: Puzzle,
   list: [RatedWord],
 ) {
-  spec waiting = board.waiting(puzzle)
+  spec waiting = board.waiting
 
-  require board.admits(fill, puzzle, list) and board.spots.size != puzzle.pick
+  require board.admits(fill, puzzle, list) and board.placement.size != puzzle.pick
   require 0 <= done <= waiting.size and board.lists_spots(spots, done, puzzle)
   require done == waiting.size
-    or board.placeable_count(waiting[done..], puzzle) < puzzle.pick - board.spots.size
+    or board.placeable_count(waiting[done..], puzzle) < puzzle.pick - board.placement.size
 
-  claim board.has_next(spots, fill, puzzle)
+  claim board.has_next(spots, fill)
 
   if waiting.find_where(word => fill.has_as_theme(word)) is some(first) {
     count_skips_unplaced(fill, waiting, min(first, done))
@@ -43,8 +43,7 @@ proof fn placed_words_are_placeable(
   puzzle: Puzzle,
   list: [RatedWord],
 ) {
-  require board.admits(fill, puzzle, list)
-    and every word in loose { board.waiting(puzzle).has(word) }
+  require board.admits(fill, puzzle, list) and every word in loose { board.waiting.has(word) }
   claim fill.theme_count(loose) <= board.placeable_count(loose, puzzle)
 
   prove every index, entry in fill.entries {
@@ -66,16 +65,17 @@ proof fn placing_keeps_fill(
   puzzle: Puzzle,
   list: [RatedWord],
 ) {
-  require before.admits(fill, puzzle, list) and before.is_next(spot, fill, puzzle)
+  spec others = before.waiting[spot.skipped..spot.word] + before.waiting[spot.word + 1..]
+
+  require before.admits(fill, puzzle, list) and before.is_next(spot, fill)
   require allows_grid(after.allowed, fill.grid)
   require identical(after.slots, before.slots.with_item_at(spot.slot, :theme))
-  require after.spots.size == before.spots.size + 1
-  require after.first_waiting
-    == if after.spots.size == puzzle.pick { puzzle.loose.size } else { spot.word + 1 }
+  require after.placement.size == before.placement.size + 1
+  require after.waiting == if after.placement.size == puzzle.pick { [] } else { others }
+
   claim after.admits(fill, puzzle, list)
 
-  spec later = puzzle.loose[spot.word + 1..]
-  count_skips_unplaced(fill, before.waiting(puzzle), spot.word - before.first_waiting)
-  prove fill.has_as_theme(puzzle.loose[spot.word])
-  prove fill.theme_count(later) == puzzle.pick - after.spots.size
+  count_skips_unplaced(fill, before.waiting, spot.skipped)
+  prove fill.has_as_theme(before.waiting[spot.word])
+  prove fill.theme_count(others) == puzzle.pick - after.placement.size
 }
