@@ -3,7 +3,7 @@
 // slot could also take any of those that fits it.
 part proofs/board
 
-import ./fill { Entry, Fill, obeys_rules }
+import ./fill { Entry, Fill, each_word_has_one_entry, loose_entry_count, obeys_rules }
 import ./letters { Letters, all_letters, no_letters }
 import ./puzzle { Puzzle, Slot, are_distinct, blank, spells }
 import ./words { RatedWord, Rating, Word }
@@ -166,12 +166,25 @@ pub fn Board.next_spots(self, puzzle: Puzzle) -> List<Spot> {
 
   // There may be too few words that fit, or too few picks left for the slots that need one.
   by_word = @spots_by_word(puzzle)
-  if by_word.is_empty() or @slots.count(state => state.needs_loose()) > @to_place(puzzle) {
-    return []
+  needed = @slots.count(state => state.needs_loose())
+  prove every fill: Fill {
+    every list: List<RatedWord> {
+      if @admits(fill, puzzle, list) { needed <= puzzle.pick - @placement.size }
+    }
+  } by {
+    each_need_takes_a_pick(fill, self, puzzle, list)
   }
+
+  if by_word.is_empty() or needed > @to_place(puzzle) { return [] }
 
   var fewest: List<Spot>? = none
   for index, state in @slots {
+    invariant every fill: Fill {
+      every list: List<RatedWord> {
+        if @admits(fill, puzzle, list) and fewest is some(kept) { @has_next(kept, fill) }
+      }
+    }
+
     if not state.needs_loose() { continue }
     spots = @spots_in(index, puzzle)
     if fewest is not some(others) or spots.size < others.size { fewest = spots }
@@ -184,8 +197,24 @@ fn SlotState.needs_loose(self) -> Bool { self is :open(candidates) and candidate
 
 // Returns a spot for each waiting word that fits a slot.
 fn Board.spots_in(self, slot: Size, puzzle: Puzzle) -> List<Spot> {
+  claim every fill: Fill {
+    every list: List<RatedWord> {
+      if @admits(fill, puzzle, list) and slot < @slots.size and @slots[slot].needs_loose() {
+        @has_next(result, fill)
+      }
+    }
+  }
+
   var spots = List<Spot>()
   for at, word in @waiting {
+    invariant every done in 0..at {
+      if allows_word(@allowed, puzzle.slots[slot], @waiting[done]) {
+        any spot in spots {
+          spot.word == done and spot.slot == slot and spot.skipped == 0
+        }
+      }
+    }
+
     if can_go_in(word, puzzle.slots[slot], @allowed) {
       spots.push(Spot { word: at, slot, skipped: 0 })
     }

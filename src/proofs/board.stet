@@ -79,3 +79,24 @@ proof fn placing_keeps_fill(
   prove fill.has_as_theme(before.waiting[spot.word])
   prove fill.theme_count(others) == puzzle.pick - after.placement.size
 }
+
+// Each slot that has no listed word left holds a waiting word, and no two hold the same one.
+proof fn each_need_takes_a_pick(fill: Fill, board: Board, puzzle: Puzzle, list: [RatedWord]) {
+  require board.admits(fill, puzzle, list)
+  claim board.slots.count(state => state.needs_loose()) <= puzzle.pick - board.placement.size
+
+  each_word_has_one_entry(fill, board.waiting)
+  count_needs(board.slots, fill.entries, board.waiting)
+}
+
+proof fn count_needs(slots: [SlotState], entries: [Entry], waiting: [Word]) {
+  require slots.size == entries.size and every index, state in slots {
+    if state.needs_loose() { is_loose(entries[index], waiting) }
+  }
+
+  claim slots.count(state => state.needs_loose()) <= loose_entry_count(entries, waiting)
+
+  if slots.size > 0 {
+    count_needs(slots[..slots.size - 1], entries[..slots.size - 1], waiting)
+  }
+}

@@ -33,7 +33,7 @@ pub proof fn filler_count_is_fixed(fill: Fill, other: Fill, puzzle: Puzzle, list
   }
 }
 
-spec fn loose_entry_count(entries: [Entry], loose: [Word]) -> Int {
+pub spec fn loose_entry_count(entries: [Entry], loose: [Word]) -> Int {
   entries.count(entry => entry.rating is none and loose.has(entry.word))
 }
 
@@ -59,7 +59,7 @@ proof fn split_free_slots(entries: [Entry], slots: [Slot], loose: [Word]) {
   }
 }
 
-proof fn each_word_has_one_entry(fill: Fill, loose: [Word]) {
+pub proof fn each_word_has_one_entry(fill: Fill, loose: [Word]) {
   require has_no_repeat(fill.entries) and are_distinct(loose)
   claim loose_entry_count(fill.entries, loose) == fill.theme_count(loose)
 
