@@ -55,6 +55,14 @@ fn place_rest(
     return fill_placement(grid, loose_slots, puzzle, list, lexicon, edit tries_left)
   }
 
+  // A call costs as much as a hundred tries, so the old filler is spared the placements that it
+  // would give up without one. Otherwise an unlucky order of the words would cost many seconds.
+  stuck_at: Size? = if to_place == 1 {
+    first_slot_if_stuck(grid, loose_slots, puzzle, lexicon)
+  } else {
+    none
+  }
+
   for at, word in waiting {
     if waiting.size - at < to_place { break }
 
@@ -64,6 +72,8 @@ fn place_rest(
       if tries_left == 0 { return :out_of_budget }
 
       tries_left -= 1
+      if stuck_at is some(first) and first != index { continue }
+
       later = waiting[at + 1..]
       outcome =
         place_rest(next, loose_slots + [index], later, puzzle, list, lexicon, edit tries_left)
@@ -72,6 +82,18 @@ fn place_rest(
   }
 
   :impossible
+}
+
+// Returns the slot that the old filler would start with, if no listed word matches it.
+fn first_slot_if_stuck(grid: [u8], loose_slots: [Size], puzzle: Puzzle, lexicon: Lexicon) -> Size? {
+  for index, slot in puzzle.slots {
+    if slot.theme is not none or loose_slots.has(index) { continue }
+
+    // allow(slow-guard): a pattern is a few bytes, and testing them keeps the C code in bounds.
+    return if lexicon.lookup(slot.read(grid)).is_empty() { index } else { none }
+  }
+
+  none
 }
 
 // Returns the grid with a word written into a slot, or none if it doesn't fit.

@@ -37,3 +37,10 @@ test "the old filler finds a fill exactly when one of the model's placements has
     expect found.outcome is :filled(fill) and fills.has(fill.grid.utf8_lossy())
   }
 }
+
+test "the old filler isn't called for a placement that it would give up without a try" {
+  // TEA and JAM each leave the two-square slot open, and OJ doesn't.
+  found = attempt("..#...", "tea\njam\noj", 1, "cat;90", 9)
+  expect found.tries == 4 and found.outcome is :filled(fill) and fill.grid == "OJ#CAT".bytes
+  expect old_module.OldModule.fill.calls.size == 1
+}
