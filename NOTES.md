@@ -1,9 +1,7 @@
 # Notes
 
 ## Open questions
-- What should happen when a theme line that names a slot has a used word? The word can't stay
-  (rule 9), and it can't be moved or dropped (rule 3). For now it's an input error that names the
-  theme file's line, which keeps both rules. The editor then changes the theme or the used file.
+None.
 
 ## Rules that must always hold
 1. Every entry is a theme word or comes from the word list.
@@ -51,9 +49,9 @@
   fewest fit. If there are more such slots than words still to place, the placement is given up.
 - In the new search and polishing, the ways to place the first loose word take turns, of ten tries
   for each slot of the grid. Those that aren't settled start again, with ten times as many.
-- Refining starts with the polished fill's placement. It searches each placement in rounds, of twenty
-  tries for each slot of the grid and then twice as many each time. Each round starts again, but
-  keeps the best fill and the setbacks.
+- Refining starts with the polished fill's placement. It searches each placement in rounds, of
+  twenty tries for each slot of the grid and then twice as many each time. Each round starts again,
+  but keeps the best fill and the setbacks.
 - A word that theme entries spell by crossing it still has to be in the list.
 - Words are read without regard to case, spaces, hyphens or apostrophes, even no-break or curly
   ones. Any other character outside A to Z is an error. Two entries are the same only if they're
@@ -73,7 +71,8 @@
 - Byte-order marks at the start of any line are skipped, so files may be joined end to end. One in
   the middle of a word is an input error.
 - An option that's given twice is an error, so a second `--theme` can't replace the first.
-- A word that's listed twice takes its last rating, so corrections can be added at the end.
+- A word that's listed twice takes its last rating, so corrections can be added at the end. That
+  holds even between SHELL and SHE'LL.
 - All the searches try filler from the most familiar down, and alphabetically among equals. The same
   input always gives the same fill.
 - The tightest slot has the fewest words that fit and aren't in the grid yet, divided by one more

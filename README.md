@@ -3,11 +3,14 @@ Fills small crossword grids with familiar words, for large-print puzzle books.
 
 The editor's old C module, in old/, looks up words by letter pattern and fills slots in reading
 order. This command keeps its lookup, but narrows the crossing slots after each choice and fills
-the tightest one next. It runs both searches, takes the better fill, and *polishes* it: it searches
-again without the least familiar words, until the lowest rating can't rise or the budget is spent.
-Last it *refines* it, by searching for the most familiar fill of all, so that one obscure word that
-can't be avoided doesn't let others in. Fills are compared by their ratings from the lowest up, so
-30, 60, 60 is more familiar than 30, 35, 95.
+the tightest one next. A slot counts as tighter each time a word has to be taken back from it, so a
+hard corner is settled before the rest is tried again.
+
+It runs both searches, takes the better fill, and *polishes* it: it searches again without the least
+familiar words, until the lowest rating can't rise or the budget is spent. Last it *refines* it, by
+searching for the most familiar fill of all, so that one obscure word that can't be avoided doesn't
+let others in. Fills are compared by their ratings from the lowest up, so 30, 60, 60 is more
+familiar than 30, 35, 95.
 
 ## Running it
 It needs a C compiler. Keep the folder out/crossfill.foreign beside the program.
@@ -65,10 +68,22 @@ suggests a larger budget, and says so if the lowest rating is already settled.
 | 3 | The budget ran out, and a fill may still exist |
 | 4 | The output couldn't be written |
 
-The sample takes a few milliseconds. The budget limits tries and not time, and a try costs more with
-a longer list. With test/large.py's 500,000 made-up words and the default budget, its 15 by 15 grid
-took 55 seconds, 6 of them refining, and a 7 by 7 with no black squares took 45. On a grid as large
-as the first, refining seldom finishes, so obscure words that could be avoided may be left.
+Words are read without their spaces, hyphens and apostrophes, and one that's listed twice takes its
+last rating. So `SHE'LL;40` after `SHELL;90` rates SHELL 40. Files may be joined end to end, even if
+each begins with a byte-order mark.
+
+## How far the searches get
+No search settles every puzzle. If the budget runs out, a fill may still exist, and unless the
+report says "No fill is more familiar", a better one may.
+
+The sample takes a few milliseconds. With its list, 2,150 random puzzles of 9 to 11 squares a side,
+most with two named words, all got a verdict within 2,000 tries. Half took under 0.2 seconds, and
+the slowest took 7. Refining ran out of budget on 8 of the 1,230 or so that could be filled.
+
+The budget limits tries and not time, and a try costs more with a longer list. With test/large.py's
+500,000 made-up words and the default budget, its 15 by 15 grid took 65 seconds, 10 of them
+refining, and a 7 by 7 with no black squares ran out of budget after 45. On a grid as large as the
+first, polishing and refining seldom finish, so obscure words that could be avoided may be left.
 
 ## Loose words
 A theme line that doesn't begin with a digit is a *loose* word, and the program finds a slot for it.
@@ -81,20 +96,25 @@ entries, as in `Left out: JAM, ICECREAM.`
 
 Polishing and refining may move the loose words and pick others, and what's said about a fill or an
 impossible grid is true of every placement. Each search has one budget for all the placements, and
-writing a loose word into a slot is a try. The old filler is given one placement after another.
+writing a loose word into a slot is a try. Slots that no listed word fits get their loose words
+first, and then the longest words are placed, whatever their order in the file. Only the old filler
+goes by that order, and it's given one placement after another.
 
-That example takes a fraction of a second. Picking 6 of 40 words for a 13 by 13 took 11 seconds with
-the sample's list, and on another grid 85 seconds and 82 MB with 500,000 words. With a list that
-long, placing a loose word can take a few milliseconds. So if placement after placement fails at
-once, the default budget can last half an hour, and it's best to try the grid with `--pick 0` first.
-A grid that fails that way may still fill with its theme, since a loose word can go where no listed
-word fits. Memory doesn't grow with the number of placements, but placing hundreds of words takes
-gigabytes.
+That example takes a fraction of a second, as do most themes for grids of up to 11 by 11. But with
+five or more words to place, there can be too many placements to go through. Of 60 random themes of
+up to 40 words, the slowest took half a minute, and refining ran out of budget on 5. Picking 6 of 40
+for a 13 by 13 took a minute with 500,000 words. With a list that long, placing a loose word can
+take a few milliseconds. So if placement after placement fails at once, the default budget can last
+more than an hour, and it's best to try the grid with `--pick 0` first. A grid that fails that way
+may still fill with its theme, since a loose word can go where no listed word fits.
+
+Memory doesn't grow with the number of placements, but placing hundreds of words takes gigabytes.
 
 ## Used words
 To keep a book from repeating itself, add each finished puzzle's entries to a file, one word or
 phrase on each line, and give that file as `--used`. The program never writes to it. Blank lines and
 lines that start with # are skipped, and the file may be empty, repeat a word or have unlisted ones.
+Several words on one line are one phrase, so `dog cat` keeps out DOGCAT, and neither DOG nor CAT.
 
     printf '%s\n' '# Puzzle 1' elect dream 'ice cream' > used.txt
     out/crossfill sample/grid.txt sample/words.txt --theme sample/theme.txt --used used.txt
@@ -150,8 +170,8 @@ that no report breaks these rules, but not that the searches always pass the che
 - The old filler reports no more tries than its budget, and all of it if it says that it ran out.
 
 **Only tested**
-- Reading the options, splitting a file into lines, and reading each line: whether it's a comment,
-  which word and rating it has, and which slot it names.
+- Reading the options, splitting a file into lines, skipping byte-order marks, and reading each
+  line: whether it's a comment, which word and rating it has, and which slot it names.
 - That good input is accepted, that too many loose words or too large a `--pick` are refused, and
   the messages for bad input. That exit code 4 comes only when the output couldn't be written.
 - The words that follow "This grid cannot be filled", and the advice about `--pick`.
@@ -161,8 +181,11 @@ that no report breaks these rules, but not that the searches always pass the che
   fill" or "out of budget" just when that search ended that way.
 - That the new search finds a fill when there is one and the budget allows, and that it takes the
   tightest slot and the most familiar word first. That its fill wins a tie with the old filler's.
+- That book-sized puzzles are settled in few tries, whatever the order of the loose words, and that
+  refining nearly always finishes on those with named words.
 - That refining prints the most familiar fill that it found, if its budget runs out.
-- That the old filler is given every placement in turn, and that its row adds up their tries.
+- That the old filler is given every placement in turn, apart from those that it would give up
+  without a try, and that its row adds up their tries.
 - All of the C code, including a "no fill" in its row of the table. It runs in a sandbox.
   test/memory.sh runs it and its glue under AddressSanitizer, UBSan and Valgrind, and makes each
   allocation of a small job fail in turn.
@@ -172,4 +195,5 @@ squares and up to three theme entries, which may go down or cross. Grids of up t
 five loose words, with and without a used file. The model tries every placement and every lettering
 of the grid, and has a plain version of each search. Puzzles of up to 7 by 7, with all 26 letters
 and a planted fill, have to be filled. test/large.py checks the printed grid and entries of larger
-ones.
+ones. test/book.py runs 1,000 random puzzles of 9 to 11 squares a side with the sample's list, and
+180 orders of loose words.
