@@ -179,12 +179,6 @@ pub fn Board.next_spots(self, puzzle: Puzzle) -> List<Spot> {
 
   var fewest: List<Spot>? = none
   for index, state in @slots {
-    invariant every fill: Fill {
-      every list: List<RatedWord> {
-        if @admits(fill, puzzle, list) and fewest is some(kept) { @has_next(kept, fill) }
-      }
-    }
-
     if not state.needs_loose() { continue }
     spots = @spots_in(index, puzzle)
     if fewest is not some(others) or spots.size < others.size { fewest = spots }

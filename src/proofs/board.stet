@@ -24,7 +24,6 @@ proof fn next_is_among(
   claim board.has_next(spots, fill)
 
   if waiting.find_where(word => fill.has_as_theme(word)) is some(first) {
-    count_skips_unplaced(fill, waiting, min(first, done))
     placed_words_are_placeable(waiting[done..], fill, board, puzzle, list)
 
     // Otherwise every word that the fill places would be among those that are too few.
@@ -76,8 +75,6 @@ proof fn placing_keeps_fill(
   claim after.admits(fill, puzzle, list)
 
   count_skips_unplaced(fill, before.waiting, spot.skipped)
-  prove fill.has_as_theme(before.waiting[spot.word])
-  prove fill.theme_count(others) == puzzle.pick - after.placement.size
 }
 
 // Each slot that has no listed word left holds a waiting word, and no two hold the same one.
@@ -86,17 +83,4 @@ proof fn each_need_takes_a_pick(fill: Fill, board: Board, puzzle: Puzzle, list: 
   claim board.slots.count(state => state.needs_loose()) <= puzzle.pick - board.placement.size
 
   each_word_has_one_entry(fill, board.waiting)
-  count_needs(board.slots, fill.entries, board.waiting)
-}
-
-proof fn count_needs(slots: [SlotState], entries: [Entry], waiting: [Word]) {
-  require slots.size == entries.size and every index, state in slots {
-    if state.needs_loose() { is_loose(entries[index], waiting) }
-  }
-
-  claim slots.count(state => state.needs_loose()) <= loose_entry_count(entries, waiting)
-
-  if slots.size > 0 {
-    count_needs(slots[..slots.size - 1], entries[..slots.size - 1], waiting)
-  }
 }
