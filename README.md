@@ -1,22 +1,17 @@
 # crossfill
-Fills small crossword grids with familiar words, for large-print puzzle books.
+crossfill fills small crossword grids with familiar words, for the editor of a large-print puzzle
+book. You give it a grid, a list of words that are rated by how well known they are, and any theme
+words. It prints the most familiar fill that it can find, and tells you whether a better one could
+exist. It also shows how its search compares with the editor's old C filler, which is in old/.
 
-The editor's old C module, in old/, looks up words by letter pattern and fills slots in reading
-order. This command keeps its lookup, but narrows the crossing slots after each choice and fills
-the tightest one next. A slot counts as tighter each time a word has to be taken back from it, so a
-hard corner is settled before the rest is tried again.
-
-It runs both searches, takes the better fill, and *polishes* it: it searches again without the least
-familiar words, until the lowest rating can't rise or the budget is spent. Last it *refines* it, by
-searching for the most familiar fill of all, so that one obscure word that can't be avoided doesn't
-let others in. Fills are compared by their ratings from the lowest up, so 30, 60, 60 is more
-familiar than 30, 35, 95.
-
-## Running it
-It needs a C compiler. Keep the folder out/crossfill.foreign beside the program.
+## Filling a grid
+You need Stet and a C compiler. Run these commands in this folder to build the program and fill the
+sample grid. If you move the program, keep the folder out/crossfill.foreign beside it.
 
     stet release -o out/crossfill
-    out/crossfill sample/grid.txt sample/words.txt --theme sample/theme.txt
+    out/crossfill sample/grid.txt sample/words.txt --theme sample/theme.txt --no-table
+
+The second command prints this report.
 
 ```text
 I C E # # # #
@@ -37,104 +32,128 @@ S W E E T # #
 13  DEN         90    11  TEN        90
 
 The least familiar word is rated 70. No fill is more familiar.
-
-Search               Result  Lowest  Average  Words tried  Seconds
-Old: reading order   filled      70     87.5        3,292    0.000
-New: tightest first  filled      70     87.5           12    0.000
-Polishing            filled      70     87.5            0    0.000
-Refining             filled      70     87.5            0    0.000
 ```
-Lowest and Average are the ratings of each search's fill, without the theme. A word is *tried* each
-time it's written into a slot. The new search does more work for each, so the time is shown too.
-The `Refining` row has the printed fill. If refining runs out of tries, the line below the fill
-suggests a larger budget, and says so if the lowest rating is already settled.
 
-| Input | Form |
+The place for an entry is called a *slot*, and the entries that aren't theme words are *filler*. Two
+fills are compared by their filler's ratings from the lowest up, and the first difference decides.
+So 30, 60, 60 is *more familiar* than 30, 35, 95.
+
+The program has a *budget* of words that it may try. If that runs out before it has ruled out a
+better fill, the last line suggests a larger one, and says so if the lowest rating can't rise.
+
+## Files and options
+The first argument is the grid. It has a line for each row, with `.` for a white square and `#` for
+a black one. The second is the word list. It has lines such as `APPLE;90`, with ratings from 0 for
+an obscure word to 100 for one that everyone knows.
+
+| Option | What it does |
 |-|-|
-| The grid | A line for each row, with `.` for a white square and `#` for a black one |
-| The word list | Lines such as `APPLE;90`, rated from 0 (obscure) to 100 (known to all) |
-| `--theme FILE` | Lines such as `6A sweet` or `3D ice cream`, by the grid's usual clue numbers, or loose words such as `toast` |
-| `--used FILE` | The words that the book has already used, one on each line. They stay out of the grid |
-| `--pick N` | Place exactly N of the loose words. The default is all of them that aren't used |
-| `--min-rating N` | Use no listed word that's rated below N. The default is 0 |
-| `--budget N` | How many words each search may try. Refining gets a tenth, rounded up. The default is 1,000,000 |
-| `--no-table` | Leave out the table of searches, whose seconds vary, so that reports can be compared |
+| `--theme FILE` | It gives the theme words. A line such as `6A sweet` or `3D ice cream` names a slot by its usual clue number, and a line such as `toast` is a loose word. |
+| `--pick N` | It places exactly N of the loose words. The default is all of them that aren't used. |
+| `--used FILE` | It keeps out the words that the book has already used. |
+| `--min-rating N` | It keeps out the listed words that are rated below N. The default is 0. |
+| `--budget N` | It sets how many words each search may try. The default is 1,000,000. |
+| `--no-table` | It leaves out the table of searches, whose seconds vary, so that reports can be compared. |
 
-| Exit code | Meaning |
+Words are read in either case, and without their spaces, hyphens and apostrophes. Blank lines and
+lines that start with # are skipped in every file but the grid. Files may be joined end to end, even
+if each begins with a byte-order mark.
+
+| Exit code | What it means |
 |-|-|
-| 0 | The grid was filled |
-| 1 | The grid cannot be filled from these words |
-| 2 | An option or a file is wrong |
-| 3 | The budget ran out, and a fill may still exist |
-| 4 | The output couldn't be written |
+| 0 | The grid was filled. |
+| 1 | The grid cannot be filled from these words. |
+| 2 | An option or a file is wrong. |
+| 3 | The budget ran out, and a fill may still exist. |
+| 4 | The output couldn't be written. |
 
-Words are read without their spaces, hyphens and apostrophes, and one that's listed twice takes its
-last rating. So `SHE'LL;40` after `SHELL;90` rates SHELL 40. Files may be joined end to end, even if
-each begins with a byte-order mark.
-
-## How far the searches get
-No search settles every puzzle. If the budget runs out, a fill may still exist, and unless the
-report says "No fill is more familiar", a better one may.
-
-The sample takes a few milliseconds. With its list, 2,150 random puzzles of 9 to 11 squares a side,
-most with two named words, all got a verdict within 2,000 tries. Half took under 0.2 seconds, and
-the slowest took 7. Refining ran out of budget on 8 of the 1,230 or so that could be filled.
-
-The budget limits tries and not time, and a try costs more with a longer list. With test/large.py's
-500,000 made-up words and the default budget, its 15 by 15 grid took 65 seconds, 10 of them
-refining, and a 7 by 7 with no black squares ran out of budget after 45. On a grid as large as the
-first, polishing and refining seldom finish, so obscure words that could be avoided may be left.
-
-## Loose words
-A theme line that doesn't begin with a digit is a *loose* word, and the program finds a slot for it.
-With `--pick`, it also chooses which ones to use. A placed word is a theme entry like any other, and
-one that isn't placed may still be filler. Those that aren't in the grid are listed below the
-entries, as in `Left out: JAM, ICECREAM.`
+### Loose words
+A theme line that doesn't begin with a digit is a *loose* word, and the program finds it a slot that
+no line names. With `--pick`, it also chooses which of the loose words to use. One way to choose
+them and give them slots is called a *placement*.
 
     printf '%s\n' toast egg jam tea milk bacon honey oats roll ham juice cream > breakfast.txt
     out/crossfill sample/grid.txt sample/words.txt --theme breakfast.txt --pick 3
 
-Polishing and refining may move the loose words and pick others, and what's said about a fill or an
-impossible grid is true of every placement. Each search has one budget for all the placements, and
-writing a loose word into a slot is a try. Slots that no listed word fits get their loose words
-first, and then the longest words are placed, whatever their order in the file. Only the old filler
-goes by that order, and it's given one placement after another.
+A placed word is a theme entry like any other. One that isn't placed may still be filler, with its
+rating from the list. Those that aren't in the grid at all are listed below the entries, as in
+`Left out: JAM, ICECREAM.` What the report says about a fill or an impossible grid is true of every
+placement.
 
-That example takes a fraction of a second, as do most themes for grids of up to 11 by 11. But with
-five or more words to place, there can be too many placements to go through. Of 60 random themes of
-up to 40 words, the slowest took half a minute, and refining ran out of budget on 5. Picking 6 of 40
-for a 13 by 13 took a minute with 500,000 words. With a list that long, placing a loose word can
-take a few milliseconds. So if placement after placement fails at once, the default budget can last
-more than an hour, and it's best to try the grid with `--pick 0` first. A grid that fails that way
-may still fill with its theme, since a loose word can go where no listed word fits.
-
-Memory doesn't grow with the number of placements, but placing hundreds of words takes gigabytes.
-
-## Used words
+### Used words
 To keep a book from repeating itself, add each finished puzzle's entries to a file, one word or
-phrase on each line, and give that file as `--used`. The program never writes to it. Blank lines and
-lines that start with # are skipped, and the file may be empty, repeat a word or have unlisted ones.
-Several words on one line are one phrase, so `dog cat` keeps out DOGCAT, and neither DOG nor CAT.
+phrase on each line, and give that file as `--used`. The program never writes to it. The file may be
+empty, repeat a word or have words that aren't in the list.
 
     printf '%s\n' '# Puzzle 1' elect dream 'ice cream' > used.txt
     out/crossfill sample/grid.txt sample/words.txt --theme sample/theme.txt --used used.txt
 
-A used word stays out of the grid whatever its rating, but only in the same spelling, so TEN doesn't
-keep out TENS. All the searches do without the used words, and so do the fills that the line below a
-fill speaks of. If there's none, the report says `This grid cannot be filled from the unused words.`
+A used word stays out of the grid whatever its rating. All the searches do without the used words,
+and so do the fills that the report speaks of. If there's no such fill, it says `This grid cannot be
+filled from the unused words.` A loose word that's used is passed over and listed as left out, and
+`--pick` chooses among the others.
 
-A loose word that's used is passed over, and is listed as left out. `--pick` chooses among the
-others. A used word on a theme line that names its slot, such as `6A sweet`, is an input error.
+## The table of searches
+Without `--no-table`, the report ends with a table that has a row for each search that was run.
+
+1. **The old filler** looks up words by letter pattern, and fills the slots in reading order. It's
+   given one placement after another, in the order of the theme file.
+2. **The new search** uses the same lookup, but narrows the crossing slots after each choice, and
+   fills the tightest one next. A slot counts as tighter each time a word has to be taken back from
+   it, so a hard corner is settled before the rest is tried again.
+3. **Polishing** takes the better of those two fills, and searches again without its least familiar
+   words, until the lowest rating can't rise or the budget is spent.
+4. **Refining** searches for the most familiar fill of all, so that one obscure word that can't be
+   avoided doesn't let others in. Its row has the fill that's printed.
+
+Polishing and refining may move the loose words and pick others. Each search has one budget for all
+the placements, and refining's is a tenth of `--budget`, rounded up.
+
+The columns Lowest and Average give the ratings of each search's filler. A word is *tried* each time
+it's written into a slot, even if it's a loose word. The new search does more work for each try, so
+the table shows the time too.
+
+## Limits
+**No search settles every puzzle.** If the budget runs out, a fill may still exist. Unless the
+report says "No fill is more familiar", a better one may exist.
+
+**Puzzles of a book's size take seconds at most.** The sample takes a few milliseconds. With its
+list, 2,150 random puzzles of 9 to 11 squares a side, most with two named words, all got a verdict
+within 2,000 tries. Half took under 0.2 seconds, and the slowest took 7. Refining ran out of budget
+on 8 of the 1,230 or so that could be filled.
+
+**The budget limits tries and not time,** and a try costs more with a longer list. With
+test/large.py's 500,000 made-up words and the default budget, its 15 by 15 grid took 65 seconds, 10
+of them refining, and a 7 by 7 with no black squares ran out of budget after 45. On a grid as large
+as the first, polishing and refining seldom finish, so obscure words that could be avoided may be
+left.
+
+**Five or more loose words can have too many placements to go through.** The breakfast example takes
+a fraction of a second, as do most themes for grids of up to 11 by 11. But of 60 random themes of up
+to 40 words, the slowest took half a minute, and refining ran out of budget on 5. Picking 6 of 40
+for a 13 by 13 took a minute with 500,000 words. Memory doesn't grow with the number of placements,
+but placing hundreds of words takes gigabytes.
+
+**A hopeless grid with loose words can run for more than an hour.** With 500,000 words, placing a
+loose word can take a few milliseconds, so the default budget lasts that long if placement after
+placement fails at once. It's best to try the grid with `--pick 0` first. A grid that fails that way
+may still fill with its theme, since a loose word can go where no listed word fits.
+
+**Words are told apart only by their letters.** A word that's listed twice takes its last rating, so
+`SHE'LL;40` after `SHELL;90` rates SHELL 40. A used word keeps out only the same spelling, so TEN
+doesn't keep out TENS. Several words on one line of the used file are one phrase, so `dog cat` keeps
+out DOGCAT, and neither DOG nor CAT.
+
+**A named theme word can't be a used word.** If the book has used SWEET, the theme line `6A sweet`
+is an input error.
 
 ## What you can rely on
-Here a *placement* is one way to choose the loose words and give them slots. A fill has to do
-without the used words and the listed words below `--min-rating`.
+In this section, a fill has to do without the used words and the listed words below `--min-rating`.
 
-**Proved**
-
-These hold for runs that end normally. They start from the lines of your files: reading a single
-line is only tested. Those about budgets go by each search's own count of its tries, and the
-counting is only tested too.
+### Proved
+The compiler proves these statements for every run that ends normally. They start from the lines of
+your files, because reading a single line is only tested. Those about budgets go by each search's
+own count of its tries, and the counting is only tested too.
 - The slots are exactly the grid's runs of two or more white squares, numbered in reading order. So
   every run of letters in a finished grid is checked as an entry.
 - The searches start from your grid, with each named theme word in its slot and no other letters.
@@ -157,8 +176,7 @@ counting is only tested too.
 - The new search and polishing each keep within the budget, and refining within a tenth of it,
   rounded up, however many placements there are.
 
-**Checked on every run**
-
+### Checked on every run
 If one of these checks fails, the program stops with exit code 101 and prints no report. It's proved
 that no report breaks these rules, but not that the searches always pass the checks.
 - Every entry is a theme word or comes from the list, and none appears twice.
@@ -169,26 +187,29 @@ that no report breaks these rules, but not that the searches always pass the che
   the polished fill only with a more familiar one.
 - The old filler reports no more tries than its budget, and all of it if it says that it ran out.
 
-**Only tested**
-- Reading the options, splitting a file into lines, skipping byte-order marks, and reading each
-  line: whether it's a comment, which word and rating it has, and which slot it names.
-- That good input is accepted, that too many loose words or too large a `--pick` are refused, and
-  the messages for bad input. That exit code 4 comes only when the output couldn't be written.
-- The words that follow "This grid cannot be filled", and the advice about `--pick`.
-- Printing the list of entries and the `Left out` line. The right numbers, words and ratings are
-  proved to be gathered for them.
-- The table of searches, and `--no-table`. It's only proved that its first two rows are given "no
-  fill" or "out of budget" just when that search ended that way.
-- That the new search finds a fill when there is one and the budget allows, and that it takes the
-  tightest slot and the most familiar word first. That its fill wins a tie with the old filler's.
-- That book-sized puzzles are settled in few tries, whatever the order of the loose words, and that
-  refining nearly always finishes on those with named words.
-- That refining prints the most familiar fill that it found, if its budget runs out.
-- That the old filler is given every placement in turn, apart from those that it would give up
-  without a try, and that its row adds up their tries.
-- All of the C code, including a "no fill" in its row of the table. It runs in a sandbox.
-  test/memory.sh runs it and its glue under AddressSanitizer, UBSan and Valgrind, and makes each
-  allocation of a small job fail in turn.
+### Only tested
+- Tests cover reading the options, splitting a file into lines and skipping byte-order marks. They
+  also cover reading each line: whether it's a comment, which word and rating it has, and which slot
+  it names.
+- They check that good input is accepted, that too many loose words or too large a `--pick` are
+  refused, and that bad input gets the right message. They check that exit code 4 comes only when
+  the output couldn't be written.
+- They check the words that follow "This grid cannot be filled", and the advice about `--pick`.
+- They check how the list of entries and the `Left out` line are printed. The right numbers, words
+  and ratings are proved to be gathered for them.
+- They check the table of searches, and `--no-table`. It's only proved that the table's first two
+  rows are given "no fill" or "out of budget" just when that search ended that way.
+- They check that the new search finds a fill when there is one and the budget allows, that it takes
+  the tightest slot and the most familiar word first, and that its fill wins a tie with the old
+  filler's.
+- They check that book-sized puzzles are settled in few tries, whatever the order of the loose
+  words, and that refining nearly always finishes on those with named words.
+- They check that refining prints the most familiar fill that it found, if its budget runs out.
+- They check that the old filler is given every placement in turn, apart from those that it would
+  give up without a try, and that its row adds up their tries.
+- All of the C code is only tested, including a "no fill" in its row of the table. It runs in a
+  sandbox. test/memory.sh runs it and its glue under AddressSanitizer, UBSan and Valgrind, and makes
+  each allocation of a small job fail in turn.
 
 The tests compare all four searches and the whole output with a model, on grids of up to 12 white
 squares and up to three theme entries, which may go down or cross. Grids of up to 9 also get up to
@@ -197,3 +218,5 @@ of the grid, and has a plain version of each search. Puzzles of up to 7 by 7, wi
 and a planted fill, have to be filled. test/large.py checks the printed grid and entries of larger
 ones. test/book.py runs 1,000 random puzzles of 9 to 11 squares a side with the sample's list, and
 180 orders of loose words.
+
+To check all of this yourself, run `stet prove --thorough` and `stet test --thorough --scripts`.

@@ -38,8 +38,13 @@ expect_exit 0 "$PROGRAM" --help
 expect_text out usage
 expect_text out '--used FILE'
 
-# The example in README.md.
-sample=$(dirname "$0")/../sample
+# The example in README.md prints exactly what's shown there.
+project=$(dirname "$0")/..
+sample=$project/sample
+expect_exit 0 "$PROGRAM" "$sample/grid.txt" "$sample/words.txt" --theme "$sample/theme.txt" \
+  --no-table
+sed -n '/^```text$/,/^```$/p' "$project/README.md" | sed '1d;$d' | diff - out
+
 expect_exit 0 "$PROGRAM" "$sample/grid.txt" "$sample/words.txt" --theme "$sample/theme.txt"
 expect_text out 'S W E E T # #'
 expect_text out '# # T R E A T'
