@@ -1,18 +1,61 @@
 // These tests run the real main, and the real C code, on a simulated machine.
 import random
 import server/scenarios { CommandResult, read_file, run_command, start_command, write_file }
+import ./fixtures { ample_budget, frame, ring }
 import ./model { Sample }
 import ./model_report { expected_report }
 import ./model_searches
 
-fn with_tool(scene: fn()) {
-  files: List<(Str, [u8])> = [
-    ("ring", "...\n.#.\n...\n"),
-    ("theme", "1A cat\n"),
-    ("list", "\u{feff}cow;90\ntop;80\nten;65\nwin;50\n"),
-  ]
+// What's in a command's input files. One that's none isn't named on the command line.
+data Files { grid: Text, list: Text, theme: Text? = none, used: Text? = none }
 
-  scenarios.run(main, autostart: false, files: files, scene)
+// The ring has just one fill with this theme, and none without it.
+const cat_ring = Files {
+  grid: ring,
+  list: "\u{feff}cow;90\ntop;80\nten;65\nwin;50\n",
+  theme: "1A cat\n",
+}
+
+const bare_ring = Files { ..cat_ring, theme: none }
+
+fn with_tool(scene: fn()) { scenarios.run(main, autostart: false, scene) }
+
+// Saves the files, and returns the arguments that name them.
+fn Files.save(self) -> Text {
+  write_file("grid.txt", @grid)
+  write_file("list.txt", @list)
+  var arguments = "grid.txt list.txt"
+  if @theme is some(theme) {
+    write_file("theme.txt", theme)
+    arguments.add(" --theme theme.txt")
+  }
+
+  if @used is some(used) {
+    write_file("used.txt", used)
+    arguments.add(" --used used.txt")
+  }
+
+  arguments
+}
+
+// Runs the command on these files, inside `with_tool`. It must leave the used file as it was.
+fn Files.run(self, options: Str = "") -> CommandResult {
+  ran = run_command("{@save()} {options}")
+  if @used is some(used) { expect read_file("used.txt") == used }
+  ran
+}
+
+// This is `with_tool` for a test that needs just one run.
+fn Files.expect_run(self, options: Str, expected: CommandResult) {
+  with_tool(() => { expect @run(options) == expected })
+}
+
+fn filled(report: Str) -> CommandResult { CommandResult { stdout: report } }
+fn impossible(report: Str) -> CommandResult { CommandResult { exit_code: 1, stdout: report } }
+fn out_of_budget(report: Str) -> CommandResult { CommandResult { exit_code: 3, stdout: report } }
+
+fn refusal(message: Str) -> CommandResult {
+  CommandResult { exit_code: 2, stderr: "crossfill: {message}\n" }
 }
 
 test "a fill is printed with its entries and the comparison" with scenarios {
@@ -34,9 +77,7 @@ test "a fill is printed with its entries and the comparison" with scenarios {
     Refining             filled      50     68.3            0    0.000
 
     """
-  with_tool(() => {
-    expect run_command("ring list --theme theme") == CommandResult { stdout: expected }
-  })
+  cat_ring.expect_run("", filled(expected))
 }
 
 test "running out of budget isn't reported as an impossible grid" with scenarios {
@@ -48,41 +89,36 @@ test "running out of budget isn't reported as an impossible grid" with scenarios
     New: tightest first  out of budget       -        -            2    0.000
 
     """
-  with_tool(() => {
-    expect run_command("ring list --theme theme --budget 2")
-      == CommandResult { exit_code: 3, stdout: expected }
-  })
+  cat_ring.expect_run("--budget 2", out_of_budget(expected))
 }
 
 test "--no-table leaves out the table and the blank line before it" with scenarios {
   with_tool(() => {
-    expect run_command("ring list --theme theme --budget 0 --no-table") == CommandResult {
-      exit_code: 3,
-      stdout: "The search budget ran out. A fill may still exist, so try a larger --budget.\n",
-    }
-
-    expect run_command("ring list --no-table")
-      == CommandResult { exit_code: 1, stdout: "This grid cannot be filled from this word list.\n" }
+    expect cat_ring.run("--budget 0 --no-table") == out_of_budget(
+      "The search budget ran out. A fill may still exist, so try a larger --budget.\n"
+    )
+    expect bare_ring.run("--no-table")
+      == impossible("This grid cannot be filled from this word list.\n")
   })
 }
 
 test "a fill isn't called the best when polishing ran out of budget" with scenarios {
   with_tool(() => {
-    write_file("choices", "cow;99\ncob;90\ncup;60\ntan;60\nwen;5\nben;10\npen;60")
-    expect run_command("ring choices --theme theme --budget 5").stdout
+    files = Files { ..cat_ring, list: "cow;99\ncob;90\ncup;60\ntan;60\nwen;5\nben;10\npen;60" }
+    expect files.run("--budget 5").stdout
       .contains("The least familiar word is rated 10. A larger --budget may do better.")
-    expect run_command("ring choices --theme theme --budget 6").stdout
+    expect files.run("--budget 6").stdout
       .contains("The least familiar word is rated 60. No fill is more familiar.")
   })
 }
 
 test "an impossible grid is reported with the words that it was tried with" with scenarios {
   with_tool(() => {
-    plain = run_command("ring list")
+    plain = bare_ring.run()
     expect plain.exit_code == 1
     expect plain.stdout.starts_with("This grid cannot be filled from this word list.\n")
 
-    strict = run_command("ring list --theme theme --min-rating 51")
+    strict = cat_ring.run("--min-rating 51")
     expect strict.exit_code == 1
     expect strict.stdout.starts_with(
       "This grid cannot be filled from the words rated 51 or higher.\n"
@@ -90,25 +126,28 @@ test "an impossible grid is reported with the words that it was tried with" with
   })
 }
 
+fn files_of(sample: Sample) -> Files {
+  Files {
+    grid: sample.grid_file(),
+    list: sample.list_file(),
+    theme: sample.theme_file(),
+    used: sample.used.map(used => used.join("\n")),
+  }
+}
+
 data Legal { grid: Text, lowest: Int, ratings: List<Int> }
 
 // Runs the command on one of the model's puzzles, and expects all that the model says it prints.
 // What it says about the grid is also compared with the fills that were found by trying them all.
 fn run_against_model(sample: Sample, min_rating: Int, budget: Int) -> Text {
-  write_file("grid", sample.grid_file())
-  write_file("theme", sample.theme_file())
-  write_file("list", sample.list_file())
-  var command = "grid list --theme theme --min-rating {min_rating} --budget {budget}"
-  if sample.pick < sample.unused().loose.size { command.add(" --pick {sample.pick}") }
-  if sample.used is some(used) {
-    write_file("used", used.join("\n"))
-    command.add(" --used used")
-  }
+  files = files_of(sample)
+  var options = "--min-rating {min_rating} --budget {budget}"
+  if sample.pick < sample.unused().loose.size { options.add(" --pick {sample.pick}") }
 
-  ran = run_command(command)
+  ran = files.run(options)
   expected = expected_report(sample, min_rating, budget)
   expect ran == CommandResult { stdout: expected.stdout, exit_code: expected.exit_code }
-  expect run_command("{command} --no-table") == CommandResult { ..ran, stdout: expected.verdict }
+  expect files.run("{options} --no-table") == CommandResult { ..ran, stdout: expected.verdict }
 
   // One grid can be a fill of several placements, with different ratings.
   var fills = sample.unused().placements().flat_map(placed => {
@@ -147,85 +186,67 @@ table Sighting    | text: Str {
   out_of_budget   | "The search budget ran out."
 }
 
+// Runs the command against the model on each puzzle: with budgets that are ample, just enough, one
+// too few and each of `more_budgets`, and then with a --min-rating. Each of `sightings` has to be
+// in several reports for that to mean anything.
+fn expect_model_reports(samples: [Sample], sightings: [Str], more_budgets: [Int] = []) {
+  with_tool(() => {
+    var reports = List<Text>()
+    for sample in samples {
+      just_enough = model_searches.search(sample.unused(), :tightest_first, 0, ample_budget).tries
+      budgets: List<Int> = [ample_budget, just_enough, max(just_enough - 1, 0)]
+      for budget in budgets + more_budgets { reports.push(run_against_model(sample, 0, budget)) }
+      reports.push(run_against_model(sample, 40, ample_budget))
+    }
+
+    for text in sightings { expect reports.count(report => report.contains(text)) >= 5 }
+  })
+}
+
 test "the output and the exit code are the model's, whatever the verdict" with scenarios {
   set_time_limit(120s)
-  with_tool(() => {
-    var outputs = List<Text>()
-    for seed in 0..400 {
-      sample = Sample.from_seed(u64(seed))
-      just_enough = model_searches.search(sample, :tightest_first, 0, 1_000_000).tries
-      for budget in [1_000_000, just_enough, max(just_enough - 1, 0)] {
-        outputs.push(run_against_model(sample, 0, budget))
-      }
-
-      outputs.push(run_against_model(sample, 40, 1_000_000))
-    }
-
-    // Each kind of report has to be reached for this test to mean anything.
-    for sighting in Sighting.all {
-      expect outputs.count(output => output.contains(sighting.text)) >= 5
-    }
-  })
+  samples = List.filled_by(400, seed => Sample.from_seed(u64(seed)))
+  expect_model_reports(samples, Sighting.all.map(sighting => sighting.text))
 }
 
 test "the output is the model's with loose words too, whatever the verdict" with scenarios {
   set_time_limit(120s)
-  with_tool(() => {
-    var outputs = List<Text>()
-    for seed in 0..300 {
-      sample = Sample.with_loose_words(u64(seed))
-      just_enough = model_searches.search(sample, :tightest_first, 0, 1_000_000).tries
-      for budget in [1_000_000, 50, just_enough, max(just_enough - 1, 0)] {
-        outputs.push(run_against_model(sample, 0, budget))
-      }
-
-      outputs.push(run_against_model(sample, 40, 1_000_000))
-    }
-
-    others = ["Left out: ", "A smaller --pick", "works. Another --pick", "\nAnother --pick"]
-    for text in Sighting.all.map(sighting => sighting.text) + others {
-      expect outputs.count(output => output.contains(text)) >= 5
-    }
-  })
+  samples = List.filled_by(300, seed => Sample.with_loose_words(u64(seed)))
+  others = ["Left out: ", "A smaller --pick", "works. Another --pick", "\nAnother --pick"]
+  expect_model_reports(
+    samples,
+    Sighting.all.map(sighting => sighting.text) + others,
+    more_budgets: [50],
+  )
 }
 
 test "the output is the model's with used words too, whatever the verdict" with scenarios {
   set_time_limit(120s)
-  with_tool(() => {
-    var outputs = List<Text>(), changed = 0, passed_over = 0
-    for seed in 0..400 {
-      sample = Sample.with_used_words(u64(seed))
-      just_enough = model_searches.search(sample.unused(), :tightest_first, 0, 1_000_000).tries
-      for budget in [just_enough, max(just_enough - 1, 0)] {
-        outputs.push(run_against_model(sample, 0, budget))
-      }
+  samples = List.filled_by(400, seed => Sample.with_used_words(u64(seed)))
+  expect_model_reports(samples, [
+    Sighting.best_fill.text,
+    Sighting.best_lowest.text,
+    Sighting.unfinished_fill.text,
+    Sighting.out_of_budget.text,
+    "from the unused words.\n",
+    "from the unused words rated 40 or higher.\n",
+    "A smaller --pick",
+  ])
 
-      outputs.push(run_against_model(sample, 40, 1_000_000))
-      output = run_against_model(sample, 0, 1_000_000)
-      outputs.push(output)
-      if not output.contains("least familiar") { continue }
+  // The used words have to make a difference for this test to mean anything.
+  var changed = 0, passed_over = 0
+  for sample in samples {
+    output = expected_report(sample, 0, ample_budget).stdout
+    if not output.contains("least familiar") { continue }
 
-      if output != expected_report(Sample { ..sample, used: none }, 0, 1_000_000).stdout {
-        changed += 1
-      }
-
-      if sample.loose.any(word => sample.is_used(word)) { passed_over += 1 }
+    if output != expected_report(Sample { ..sample, used: none }, 0, ample_budget).stdout {
+      changed += 1
     }
 
-    // The used words have to make a difference for this test to mean anything.
-    expect changed >= 30 and passed_over >= 30
-    for text in [
-      Sighting.best_fill.text,
-      Sighting.best_lowest.text,
-      Sighting.unfinished_fill.text,
-      Sighting.out_of_budget.text,
-      "from the unused words.\n",
-      "from the unused words rated 40 or higher.\n",
-      "A smaller --pick",
-    ] {
-      expect outputs.count(output => output.contains(text)) >= 5
-    }
-  })
+    if sample.loose.any(word => sample.is_used(word)) { passed_over += 1 }
+  }
+
+  expect changed >= 30 and passed_over >= 30
 }
 
 test "the output is the model's for any puzzle, rating and budget" (
@@ -240,40 +261,39 @@ test "the output is the model's for any puzzle, rating and budget" (
   })
 }
 
-fn refusal(message: Str) -> CommandResult {
-  CommandResult { exit_code: 2, stderr: "crossfill: {message}\n" }
-}
-
 test "bad input is reported with its file and line" with scenarios {
   with_tool(() => {
-    write_file("bad", "...\n..\n")
-    expect run_command("ring absent") == refusal("absent: no such file or folder")
-    expect run_command("bad list") == refusal("bad, line 2: every row must be as wide as the first")
-    expect run_command("ring bad")
-      == refusal("bad, line 1: expected a word and a rating, as in APPLE;90")
-    write_file("bad", "9D cat")
-    expect run_command("ring list --theme bad")
-      == refusal("bad, line 1: the grid has no slot named 9D")
-    expect run_command("ring list --min-rating 101").exit_code == 2
-    expect run_command("ring list --budget=-1").exit_code == 2
+    expect Files { ..bare_ring, grid: "...\n..\n" }.run()
+      == refusal("grid.txt, line 2: every row must be as wide as the first")
+    expect Files { ..bare_ring, list: "...\n..\n" }.run()
+      == refusal("list.txt, line 1: expected a word and a rating, as in APPLE;90")
+    expect Files { ..cat_ring, theme: "9D cat" }.run()
+      == refusal("theme.txt, line 1: the grid has no slot named 9D")
+    expect run_command("grid.txt absent") == refusal("absent: no such file or folder")
+    expect bare_ring.run("--min-rating 101").exit_code == 2
+    expect bare_ring.run("--budget=-1").exit_code == 2
   })
 }
 
 test "lost output has an exit code of its own" with scenarios {
   with_tool(() => {
-    process = start_command("ring list")
+    process = start_command(bare_ring.save())
     process.close_output()
     expect process.wait_for_exit(1m) == 4
   })
 }
 
 test "a comment doesn't hide the rest of a file whose lines end in CR" with scenarios {
+  mac_theme = Files {
+    grid: ring,
+    list: "cat;99\ncow;90\nten;65\nwin;50\n",
+    theme: "# Pets\r1A cow\r",
+  }
+
+  mac_list = Files { grid: ring, list: "# Mine\rcat;99\rcow;90\rten;65\rwin;50\r" }
   with_tool(() => {
-    write_file("mac_theme", "# Pets\r1A cow\r")
-    write_file("mac_list", "# Mine\rcat;99\rcow;90\rten;65\rwin;50\r")
-    write_file("four", "cat;99\ncow;90\nten;65\nwin;50\n")
-    expect run_command("ring four --theme mac_theme").stdout.starts_with("C O W\n")
-    expect run_command("ring mac_list").stdout.starts_with("C A T\n")
+    expect mac_theme.run().stdout.starts_with("C O W\n")
+    expect mac_list.run().stdout.starts_with("C A T\n")
   })
 }
 
@@ -302,38 +322,32 @@ fn resaved(file: Str, edit rng: random.Rng) -> Text {
 test "the output is the model's, whatever the files' comments, line ends and byte-order marks" (
   seed: u64,
 ) with scenarios {
-  with_tool(() => {
-    var rng = random.new(seed)
-    sample = each(Sample.from_seed(seed), Sample.with_used_words(seed))
-    write_file("grid", resaved(sample.grid_file(), edit rng))
-    write_file("theme", resaved(with_comments(sample.theme_file(), edit rng), edit rng))
-    write_file("list", resaved(with_comments(sample.list_file(), edit rng), edit rng))
-    var command = "grid list --theme theme --budget 200 --pick {sample.pick}"
-    if sample.used is some(used) {
-      write_file("used", resaved(with_comments(used.join("\n"), edit rng), edit rng))
-      command.add(" --used used")
-    }
+  var rng = random.new(seed)
+  sample = each(Sample.from_seed(seed), Sample.with_used_words(seed))
+  plain = files_of(sample)
+  files = Files {
+    grid: resaved(plain.grid, edit rng),
+    theme: plain.theme.map(theme => resaved(with_comments(theme, edit rng), edit rng)),
+    list: resaved(with_comments(plain.list, edit rng), edit rng),
+    used: plain.used.map(used => resaved(with_comments(used, edit rng), edit rng)),
+  }
 
-    expected = expected_report(sample, 0, 200)
-    expect run_command(command)
-      == CommandResult { stdout: expected.stdout, exit_code: expected.exit_code }
+  expected = expected_report(sample, 0, 200)
+  files.expect_run("--budget 200 --pick {sample.pick}", CommandResult {
+    stdout: expected.stdout,
+    exit_code: expected.exit_code,
   })
 }
 
 test "a bad line has the same number, whatever the line ends" with scenarios {
-  line_end = each(line_ends)
-  with_tool(() => {
-    write_file("bad", "# Pets\n\n9D cat\n".replace("\n", line_end))
-    expect run_command("ring list --theme bad")
-      == refusal("bad, line 3: the grid has no slot named 9D")
-  })
+  files = Files { ..cat_ring, theme: "# Pets\n\n9D cat\n".replace("\n", each(line_ends)) }
+  files.expect_run("", refusal("theme.txt, line 3: the grid has no slot named 9D"))
 }
 
 test "a second theme file doesn't silently replace the first" with scenarios {
   with_tool(() => {
     write_file("more", "3A win")
-    expect run_command("ring list --theme more --theme theme")
-      == refusal("--theme was given twice (see --help)")
+    expect cat_ring.run("--theme more") == refusal("--theme was given twice (see --help)")
   })
 }
 
@@ -341,15 +355,15 @@ test "a fill is only called the best for its lowest rating until refining has fi
     with scenarios {
   with_tool(() => {
     // TAN can't be avoided, so polishing keeps WEN, though CUP and PEN would do better.
-    write_file("forced", "cow;99\ncup;90\ntan;5\nwen;5\npen;90")
-    cut_short = run_command("ring forced --theme theme --budget 30").stdout
+    files = Files { ..cat_ring, list: "cow;99\ncup;90\ntan;5\nwen;5\npen;90" }
+    cut_short = files.run("--budget 30").stdout
     expect cut_short.starts_with("C A T\nO # A\nW E N\n")
       and cut_short.contains(
         "rated 5. No fill has a higher lowest rating. A larger --budget may improve the other words.\n"
       )
 
     // A tenth of this, rounded up, is the four tries that refining needs.
-    finished = run_command("ring forced --theme theme --budget 31").stdout
+    finished = files.run("--budget 31").stdout
     expect finished.starts_with("C A T\nU # A\nP E N\n")
     expect finished.contains("rated 5. No fill is more familiar.\n")
     expect finished.ends_with("""
@@ -358,20 +372,6 @@ test "a fill is only called the best for its lowest rating until refining has fi
 
       """)
   })
-}
-
-fn expect_result(grid: Str, theme: Str, list: Str, options: Str, expected: CommandResult) {
-  with_tool(() => {
-    write_file("grid", grid)
-    write_file("theme", theme)
-    write_file("list", list)
-    expect run_command("grid list --theme theme {options}") == expected
-  })
-}
-
-// Runs the command on these files, and expects a fill.
-fn expect_fill(grid: Str, theme: Str, list: Str, options: Str, expected: Str) {
-  expect_result(grid, theme, list, options, CommandResult { stdout: expected })
 }
 
 test "one obscure word doesn't let the others in" with scenarios {
@@ -401,13 +401,13 @@ test "one obscure word doesn't let the others in" with scenarios {
     The least familiar word is rated 40. No fill is more familiar.
 
     """
-  expect_fill(
-    "...####\n....###\n.....##\n#.....#\n##.....\n###....\n####...",
-    "6A TRUST",
-    list.words().list().join("\n"),
-    "--no-table",
-    expected,
-  )
+  files = Files {
+    grid: "...####\n....###\n.....##\n#.....#\n##.....\n###....\n####...",
+    list: list.words().list().join("\n"),
+    theme: "6A TRUST",
+  }
+
+  files.expect_run("--no-table", filled(expected))
 }
 
 test "the second weakest word decides when the weakest is forced" with scenarios {
@@ -423,13 +423,8 @@ test "the second weakest word decides when the weakest is forced" with scenarios
     The least familiar word is rated 30. No fill is more familiar.
 
     """
-  expect_fill(
-    "...\n.#.\n...",
-    "1A CAT",
-    "COB;30\nTEN;95\nBEN;35\nTOY;60\nBOY;60",
-    "--no-table",
-    expected,
-  )
+  files = Files { grid: ring, list: "COB;30\nTEN;95\nBEN;35\nTOY;60\nBOY;60", theme: "1A CAT" }
+  files.expect_run("--no-table", filled(expected))
 }
 
 test "the third weakest word decides when the two weakest tie" with scenarios {
@@ -445,13 +440,8 @@ test "the third weakest word decides when the two weakest tie" with scenarios {
     The least familiar word is rated 30. No fill is more familiar.
 
     """
-  expect_fill(
-    "...\n.#.\n...",
-    "1A CAT",
-    "COB;30\nTEN;80\nBIN;50\nTOY;50\nBOY;90",
-    "--no-table",
-    expected,
-  )
+  files = Files { grid: ring, list: "COB;30\nTEN;80\nBIN;50\nTOY;50\nBOY;90", theme: "1A CAT" }
+  files.expect_run("--no-table", filled(expected))
 }
 
 test "one point on the weakest word outweighs all the others" with scenarios {
@@ -467,13 +457,13 @@ test "one point on the weakest word outweighs all the others" with scenarios {
     The least familiar word is rated 50. No fill is more familiar.
 
     """
-  expect_fill(
-    "...\n.#.\n...",
-    "1A CAT",
-    "COB;49\nTEN;100\nBIN;100\nCOW;50\nTOY;50\nWAY;50",
-    "--no-table",
-    expected,
-  )
+  files = Files {
+    grid: ring,
+    list: "COB;49\nTEN;100\nBIN;100\nCOW;50\nTOY;50\nWAY;50",
+    theme: "1A CAT",
+  }
+
+  files.expect_run("--no-table", filled(expected))
 }
 
 test "a word isn't repeated to make a fill more familiar" with scenarios {
@@ -489,13 +479,8 @@ test "a word isn't repeated to make a fill more familiar" with scenarios {
     The least familiar word is rated 40. No fill is more familiar.
 
     """
-  expect_fill(
-    "...\n.#.\n...",
-    "1A TOT",
-    "TEN;90\nNUN;90\nTAP;40\nNAP;70\nPEN;80",
-    "--no-table",
-    expected,
-  )
+  files = Files { grid: ring, list: "TEN;90\nNUN;90\nTAP;40\nNAP;70\nPEN;80", theme: "1A TOT" }
+  files.expect_run("--no-table", filled(expected))
 }
 
 test "the polished fill is printed when another only ties with it" with scenarios {
@@ -511,13 +496,8 @@ test "the polished fill is printed when another only ties with it" with scenario
     The least familiar word is rated 30. No fill is more familiar.
 
     """
-  expect_fill(
-    "...\n.#.\n...",
-    "1A CAT",
-    "COB;30\nTEN;80\nBIN;50\nTOY;50\nBOY;80",
-    "--no-table",
-    expected,
-  )
+  files = Files { grid: ring, list: "COB;30\nTEN;80\nBIN;50\nTOY;50\nBOY;80", theme: "1A CAT" }
+  files.expect_run("--no-table", filled(expected))
 }
 
 test "a grid that's all theme has a Refining row, but no line about its ratings" with scenarios {
@@ -534,10 +514,9 @@ test "a grid that's all theme has a Refining row, but no line about its ratings"
     Refining             filled       -        -            0    0.000
 
     """
-  expect_fill("...", "1A CAT", "DOG;90", "", expected)
+  files = Files { grid: "...", list: "DOG;90", theme: "1A CAT" }
+  files.expect_run("", filled(expected))
 }
-
-const frame = "....\n.##.\n...."
 
 test "loose words that aren't entries are listed in the file's order" with scenarios {
   expected = """
@@ -554,13 +533,13 @@ test "loose words that aren't entries are listed in the file's order" with scena
     The least familiar word is rated 70. No fill is more familiar.
 
     """
-  expect_fill(
-    frame,
-    "jam\ntea\nice cream",
-    "SALT;90\nSUN;90\nNOVA;70\nTEA;80",
-    "--pick 0 --no-table",
-    expected,
-  )
+  files = Files {
+    grid: frame,
+    list: "SALT;90\nSUN;90\nNOVA;70\nTEA;80",
+    theme: "jam\ntea\nice cream",
+  }
+
+  files.expect_run("--pick 0 --no-table", filled(expected))
 }
 
 test "a loose word goes where the fill is most familiar" with scenarios {
@@ -576,13 +555,13 @@ test "a loose word goes where the fill is most familiar" with scenarios {
     The least familiar word is rated 70. No fill is more familiar.
 
     """
-  expect_fill(
-    frame,
-    "tea",
-    "TARN;40\nALSO;90\nNEO;40\nSALT;90\nSUN;90\nNOVA;70\nSOS;60\nSODA;90",
-    "--no-table",
-    expected,
-  )
+  files = Files {
+    grid: frame,
+    list: "TARN;40\nALSO;90\nNEO;40\nSALT;90\nSUN;90\nNOVA;70\nSOS;60\nSODA;90",
+    theme: "tea",
+  }
+
+  files.expect_run("--no-table", filled(expected))
 }
 
 test "a loose word may be mixed with named ones, and needn't meet --min-rating" with scenarios {
@@ -598,13 +577,13 @@ test "a loose word may be mixed with named ones, and needn't meet --min-rating" 
     The least familiar word is rated 70. No fill is more familiar.
 
     """
-  expect_fill(
-    frame,
-    "tea\n1A suet",
-    "SALT;90\nTEA;30\nSUN;90\nSOS;60\nSODA;90\nNOVA;70\nSTY;40\nYOGA;90",
-    "--min-rating 50 --no-table",
-    expected,
-  )
+  files = Files {
+    grid: frame,
+    list: "SALT;90\nTEA;30\nSUN;90\nSOS;60\nSODA;90\nNOVA;70\nSTY;40\nYOGA;90",
+    theme: "tea\n1A suet",
+  }
+
+  files.expect_run("--min-rating 50 --no-table", filled(expected))
 }
 
 test "--pick leaves out the words that don't work or fit nowhere" with scenarios {
@@ -622,13 +601,13 @@ test "--pick leaves out the words that don't work or fit nowhere" with scenarios
     The least familiar word is rated 70. No fill is more familiar.
 
     """
-  expect_fill(
-    frame,
-    "jam\nice cream\ntea",
-    "SALT;90\nSUN;90\nNOVA;70\nJOBS;80\nMAPS;90\nSOS;60",
-    "--pick 1 --no-table",
-    expected,
-  )
+  files = Files {
+    grid: frame,
+    list: "SALT;90\nSUN;90\nNOVA;70\nJOBS;80\nMAPS;90\nSOS;60",
+    theme: "jam\nice cream\ntea",
+  }
+
+  files.expect_run("--pick 1 --no-table", filled(expected))
 }
 
 test "a loose word that isn't picked may be filler" with scenarios {
@@ -646,13 +625,8 @@ test "a loose word that isn't picked may be filler" with scenarios {
     The least familiar word is rated 70. No fill is more familiar.
 
     """
-  expect_fill(
-    frame,
-    "salt\ntea\negg",
-    "SALT;90\nSUN;90\nNOVA;70\nTEA;80",
-    "--pick 1 --no-table",
-    expected,
-  )
+  files = Files { grid: frame, list: "SALT;90\nSUN;90\nNOVA;70\nTEA;80", theme: "salt\ntea\negg" }
+  files.expect_run("--pick 1 --no-table", filled(expected))
 }
 
 test "an impossible grid suggests a smaller --pick" with scenarios {
@@ -661,13 +635,8 @@ test "an impossible grid suggests a smaller --pick" with scenarios {
     No placement of the theme works. A smaller --pick may help.
 
     """
-  expect_result(
-    frame,
-    "milk\ntea",
-    "SALT;90\nSUN;90\nNOVA;70\nTEA;80",
-    "--no-table",
-    CommandResult { exit_code: 1, stdout: expected },
-  )
+  files = Files { grid: frame, list: "SALT;90\nSUN;90\nNOVA;70\nTEA;80", theme: "milk\ntea" }
+  files.expect_run("--no-table", impossible(expected))
 }
 
 test "placing a loose word is a try" with scenarios {
@@ -675,28 +644,28 @@ test "placing a loose word is a try" with scenarios {
     The search budget ran out. A fill may still exist, so try a larger --budget.
 
     """
-  expect_result("...\n###\n...", "tea\njam", "DOG;90", "--budget 1 --no-table", CommandResult {
-    exit_code: 3,
-    stdout: expected,
-  })
+  files = Files { grid: "...\n###\n...", list: "DOG;90", theme: "tea\njam" }
+  files.expect_run("--budget 1 --no-table", out_of_budget(expected))
 }
 
 test "a loose word that's left without a slot is refused" with scenarios {
-  expected = refusal("theme, line 2: there's no free slot of 3 squares left for JAM")
-  expect_result(frame, "tea\njam\n1D sun", "SALT;90\nNOVA;70", "--no-table", expected)
+  expected = refusal("theme.txt, line 2: there's no free slot of 3 squares left for JAM")
+  files = Files { grid: frame, list: "SALT;90\nNOVA;70", theme: "tea\njam\n1D sun" }
+  files.expect_run("--no-table", expected)
 }
 
 test "--pick can't ask for more words than can have slots" with scenarios {
   expected = refusal("--pick is 3, but only 2 loose words can have a slot")
-  expect_result(frame, "tea\njam\negg\ntoast", "SALT;90\nNOVA;70", "--pick 3 --no-table", expected)
+  files = Files { grid: frame, list: "SALT;90\nNOVA;70", theme: "tea\njam\negg\ntoast" }
+  files.expect_run("--pick 3 --no-table", expected)
 }
 
 test "without a theme, only --pick 0 is accepted" with scenarios {
   with_tool(() => {
-    expect run_command("ring list --pick 0") == run_command("ring list")
-    expect run_command("ring list --pick 1")
+    expect bare_ring.run("--pick 0") == bare_ring.run()
+    expect bare_ring.run("--pick 1")
       == refusal("--pick is 1, but only 0 loose words can have a slot")
-    expect run_command("ring list --pick=-1").exit_code == 2
+    expect bare_ring.run("--pick=-1").exit_code == 2
   })
 }
 
@@ -711,34 +680,8 @@ test "words that clash in every placement make an impossible grid, not an input 
     New: tightest first  no fill       -        -            2    0.000
 
     """
-  expect_result("...\n.##\n.##", "tea\njam", "TEN;90", "--min-rating 5", CommandResult {
-    exit_code: 1,
-    stdout: expected,
-  })
-}
-
-// Runs the command with a used file, and with a theme file if there's a theme.
-fn expect_with_used(
-  grid: Str,
-  theme: Str?,
-  list: Str,
-  used: Str,
-  options: Str,
-  expected: CommandResult,
-) {
-  with_tool(() => {
-    write_file("grid", grid)
-    write_file("list", list)
-    write_file("used", used)
-    var command = "grid list --used used {options}"
-    if theme is some(lines) {
-      write_file("theme", lines)
-      command.add(" --theme theme")
-    }
-
-    expect run_command(command) == expected
-    expect read_file("used") == used
-  })
+  files = Files { grid: "...\n.##\n.##", list: "TEN;90", theme: "tea\njam" }
+  files.expect_run("--min-rating 5", impossible(expected))
 }
 
 test "a used word stays out of the grid" with scenarios {
@@ -754,14 +697,14 @@ test "a used word stays out of the grid" with scenarios {
     The least familiar word is rated 30. No fill is more familiar.
 
     """
-  expect_with_used(
-    "...\n.#.\n...",
-    "1A CAT\n",
-    "COB;30\nTEN;95\nBEN;35\nTOY;60\nBOY;60\n",
-    "TOY\n",
-    "--no-table",
-    CommandResult { stdout: expected },
-  )
+  files = Files {
+    grid: ring,
+    list: "COB;30\nTEN;95\nBEN;35\nTOY;60\nBOY;60\n",
+    theme: "1A CAT\n",
+    used: "TOY\n",
+  }
+
+  files.expect_run("--no-table", filled(expected))
 }
 
 test "the used file is spelled by the usual rules, and only the same spelling counts"
@@ -778,14 +721,14 @@ test "the used file is spelled by the usual rules, and only the same spelling co
     The least familiar word is rated 70. No fill is more familiar.
 
     """
-  expect_with_used(
-    frame,
-    "1A suet\n",
-    "SALT;90\nSUN;90\nNOVA;70\nTEA;80\nSPY;20\nYOGA;90\nSOS;60\nSODA;90\nSPY;95\n",
-    "# Puzzle 1\n\ns-p y\nice cream\nteas\n# sun\nSpy\nsod\n",
-    "--no-table",
-    CommandResult { stdout: expected },
-  )
+  files = Files {
+    grid: frame,
+    list: "SALT;90\nSUN;90\nNOVA;70\nTEA;80\nSPY;20\nYOGA;90\nSOS;60\nSODA;90\nSPY;95\n",
+    theme: "1A suet\n",
+    used: "# Puzzle 1\n\ns-p y\nice cream\nteas\n# sun\nSpy\nsod\n",
+  }
+
+  files.expect_run("--no-table", filled(expected))
 }
 
 test "a used loose word is left out, in the theme file's order" with scenarios {
@@ -803,14 +746,14 @@ test "a used loose word is left out, in the theme file's order" with scenarios {
     The least familiar word is rated 60. No fill is more familiar.
 
     """
-  expect_with_used(
-    frame,
-    "egg\ntea\njam\ntwo\n",
-    "SALT;90\nSUN;90\nNOVA;70\nSOS;60\nSODA;90\nTEA;90\nTWO;50\nSOLO;80\n",
-    "tea\n",
-    "--pick 1 --no-table",
-    CommandResult { stdout: expected },
-  )
+  files = Files {
+    grid: frame,
+    list: "SALT;90\nSUN;90\nNOVA;70\nSOS;60\nSODA;90\nTEA;90\nTWO;50\nSOLO;80\n",
+    theme: "egg\ntea\njam\ntwo\n",
+    used: "tea\n",
+  }
+
+  files.expect_run("--pick 1 --no-table", filled(expected))
 }
 
 test "an empty used file keeps nothing out" with scenarios {
@@ -826,14 +769,14 @@ test "an empty used file keeps nothing out" with scenarios {
     The least familiar word is rated 30. No fill is more familiar.
 
     """
-  expect_with_used(
-    "...\n.#.\n...",
-    "1A CAT\n",
-    "COB;30\nTEN;95\nBEN;35\nTOY;60\nBOY;60\n",
-    "",
-    "--no-table",
-    CommandResult { stdout: expected },
-  )
+  files = Files {
+    grid: ring,
+    list: "COB;30\nTEN;95\nBEN;35\nTOY;60\nBOY;60\n",
+    theme: "1A CAT\n",
+    used: "",
+  }
+
+  files.expect_run("--no-table", filled(expected))
 }
 
 test "an impossible grid is reported with the unused words" with scenarios {
@@ -841,14 +784,14 @@ test "an impossible grid is reported with the unused words" with scenarios {
     This grid cannot be filled from the unused words.
 
     """
-  expect_with_used(
-    "...\n.#.\n...",
-    "1A CAT\n",
-    "COB;30\nTEN;95\nBEN;35\nTOY;60\nBOY;60\n",
-    "ten\nboy\n",
-    "--no-table",
-    CommandResult { exit_code: 1, stdout: expected },
-  )
+  files = Files {
+    grid: ring,
+    list: "COB;30\nTEN;95\nBEN;35\nTOY;60\nBOY;60\n",
+    theme: "1A CAT\n",
+    used: "ten\nboy\n",
+  }
+
+  files.expect_run("--no-table", impossible(expected))
 }
 
 test "the unused words are reported with --min-rating and the advice about --pick" with scenarios {
@@ -857,14 +800,14 @@ test "the unused words are reported with --min-rating and the advice about --pic
     No placement of the theme works. A smaller --pick may help.
 
     """
-  expect_with_used(
-    frame,
-    "tea\n",
-    "SALT;90\nSUN;90\nNOVA;70\nSOS;40\nSODA;90\n",
-    "nova\n",
-    "--min-rating 50 --no-table",
-    CommandResult { exit_code: 1, stdout: expected },
-  )
+  files = Files {
+    grid: frame,
+    list: "SALT;90\nSUN;90\nNOVA;70\nSOS;40\nSODA;90\n",
+    theme: "tea\n",
+    used: "nova\n",
+  }
+
+  files.expect_run("--min-rating 50 --no-table", impossible(expected))
 }
 
 test "a used word stays out of a grid that has no theme" with scenarios {
@@ -877,30 +820,31 @@ test "a used word stays out of a grid that has no theme" with scenarios {
     The least familiar word is rated 80. No fill is more familiar.
 
     """
-  expect_with_used("...", none, "DOG;90\nCAT;80\nEMU;40\n", "dog\n", "--no-table", CommandResult {
-    stdout: expected,
-  })
+  files = Files { grid: "...", list: "DOG;90\nCAT;80\nEMU;40\n", used: "dog\n" }
+  files.expect_run("--no-table", filled(expected))
 }
 
 test "a used line that isn't a word is reported with its file and line" with scenarios {
-  expected = refusal("used, line 3: a word must be made of the letters A to Z")
+  expected = refusal("used.txt, line 3: a word must be made of the letters A to Z")
   used = "# Puzzle 1\ndog\nCAT;80\n".replace("\n", each(line_ends))
-  expect_with_used("...", none, "DOG;90\nCAT;80\n", used, "--no-table", expected)
+  files = Files { grid: "...", list: "DOG;90\nCAT;80\n", used }
+  files.expect_run("--no-table", expected)
 }
 
 test "a used file has to be readable, and can't be replaced by a second" with scenarios {
   with_tool(() => {
     write_file("latin", [u8('a'), 0xe9])
-    expect run_command("ring list --used absent") == refusal("absent: no such file or folder")
-    expect run_command("ring list --used latin") == refusal("latin: it isn't UTF-8 text")
-    expect run_command("ring list --used absent --used latin")
+    expect bare_ring.run("--used absent") == refusal("absent: no such file or folder")
+    expect bare_ring.run("--used latin") == refusal("latin: it isn't UTF-8 text")
+    expect bare_ring.run("--used absent --used latin")
       == refusal("--used was given twice (see --help)")
   })
 }
 
 test "a named entry that's used is an input error" with scenarios {
-  expected = refusal("theme, line 2: the book has already used CAT")
-  expect_with_used("...", "# Pets\n1A cat", "DOG;90", "Cat", "--no-table", expected)
+  expected = refusal("theme.txt, line 2: the book has already used CAT")
+  files = Files { grid: "...", list: "DOG;90", theme: "# Pets\n1A cat", used: "Cat" }
+  files.expect_run("--no-table", expected)
 }
 
 test "without --pick, just the unused loose words are placed" with scenarios {
@@ -913,16 +857,16 @@ test "without --pick, just the unused loose words are placed" with scenarios {
     Left out: CAT, HORSE.
 
     """
-  expect_with_used("...", "cat\nemu\nhorse", "CAT;90", "horse\ncat", "--no-table", CommandResult {
-    stdout: expected,
-  })
+  files = Files { grid: "...", list: "CAT;90", theme: "cat\nemu\nhorse", used: "horse\ncat" }
+  files.expect_run("--no-table", filled(expected))
 }
 
 test "--pick can't ask for a used word" with scenarios {
   expected = refusal(
     "--pick is 2, but only 1 loose word can have a slot (the book has already used TEA, MILK)"
   )
-  expect_with_used(frame, "tea\njam\nmilk", "SALT;90", "milk\ntea\nsalt", "--pick 2", expected)
+  files = Files { grid: frame, list: "SALT;90", theme: "tea\njam\nmilk", used: "milk\ntea\nsalt" }
+  files.expect_run("--pick 2", expected)
 }
 
 test "a smaller --pick isn't suggested when every word is used" with scenarios {
@@ -934,10 +878,8 @@ test "a smaller --pick isn't suggested when every word is used" with scenarios {
     New: tightest first  no fill       -        -            0    0.000
 
     """
-  expect_with_used("...", "cat", "CAT;90\nDOG;90", "cat\ndog", "", CommandResult {
-    exit_code: 1,
-    stdout: expected,
-  })
+  files = Files { grid: "...", list: "CAT;90\nDOG;90", theme: "cat", used: "cat\ndog" }
+  files.expect_run("", impossible(expected))
 }
 
 test "files that begin with byte-order marks may be joined" with scenarios {
@@ -950,20 +892,20 @@ test "files that begin with byte-order marks may be joined" with scenarios {
     The least familiar word is rated 40. No fill is more familiar.
 
     """
-  expect_with_used(
-    "...\n",
-    none,
-    "\u{feff}DOG;90\nCAT;80\n\u{feff}EMU;40\nYAK;30\n",
-    "\u{feff}# Puzzle 1\ndog\n\u{feff}# Puzzle 2\n\u{feff}\u{feff}cat\n",
-    "--no-table",
-    CommandResult { stdout: expected },
-  )
+  files = Files {
+    grid: "...\n",
+    list: "\u{feff}DOG;90\nCAT;80\n\u{feff}EMU;40\nYAK;30\n",
+    used: "\u{feff}# Puzzle 1\ndog\n\u{feff}# Puzzle 2\n\u{feff}\u{feff}cat\n",
+  }
+
+  files.expect_run("--no-table", filled(expected))
 }
 
 test "a byte-order mark in the middle of a word is an input error" with scenarios {
-  expected = refusal("used, line 2: a word must be made of the letters A to Z")
+  expected = refusal("used.txt, line 2: a word must be made of the letters A to Z")
   used = "\u{feff}# Puzzle 1\ndog\u{feff}cat\n"
-  expect_with_used("...\n", none, "DOG;90\nCAT;80\nEMU;40\n", used, "--no-table", expected)
+  files = Files { grid: "...\n", list: "DOG;90\nCAT;80\nEMU;40\n", used }
+  files.expect_run("--no-table", expected)
 }
 
 // Only --pick 2 fills these two slots, since the list has no word for either.
@@ -975,10 +917,8 @@ test "a smaller --pick isn't suggested when a larger one might work" with scenar
     No placement of the theme works. Another --pick may help.
 
     """
-  expect_result(two_slots, "tea\njam\n", "SALT;90\n", "--pick 1 --no-table", CommandResult {
-    exit_code: 1,
-    stdout: expected,
-  })
+  files = Files { grid: two_slots, list: "SALT;90\n", theme: "tea\njam\n" }
+  files.expect_run("--pick 1 --no-table", impossible(expected))
 }
 
 test "another --pick is suggested when the grid can't be filled without its theme" with scenarios {
@@ -987,10 +927,8 @@ test "another --pick is suggested when the grid can't be filled without its them
     Another --pick may help.
 
     """
-  expect_result(two_slots, "tea\njam\n", "SALT;90\n", "--pick 0 --no-table", CommandResult {
-    exit_code: 1,
-    stdout: expected,
-  })
+  files = Files { grid: two_slots, list: "SALT;90\n", theme: "tea\njam\n" }
+  files.expect_run("--pick 0 --no-table", impossible(expected))
 }
 
 test "a smaller --pick is suggested when the other words are used or have no slot" with scenarios {
@@ -999,14 +937,8 @@ test "a smaller --pick is suggested when the other words are used or have no slo
     No placement of the theme works. A smaller --pick may help.
 
     """
-  expect_with_used(
-    two_slots,
-    "tea\njam\ntoast\n",
-    "SALT;90\n",
-    "jam\n",
-    "--pick 1 --no-table",
-    CommandResult { exit_code: 1, stdout: expected },
-  )
+  files = Files { grid: two_slots, list: "SALT;90\n", theme: "tea\njam\ntoast\n", used: "jam\n" }
+  files.expect_run("--pick 1 --no-table", impossible(expected))
 }
 
 test "the advice on --pick never leads away from a pick that fills" with scenarios {
@@ -1015,14 +947,9 @@ test "the advice on --pick never leads away from a pick that fills" with scenari
     var needs_larger = 0, needs_smaller = 0
     for seed in 0..300 {
       sample = Sample.with_used_words(u64(seed))
-      write_file("grid", sample.grid_file())
-      write_file("theme", sample.theme_file())
-      write_file("list", sample.list_file())
-      write_file("used", (sample.used else []).join("\n"))
-      runs = List.filled_by(sample.loose.size + 1, pick => {
-        run_command("grid list --theme theme --used used --min-rating 40 --pick {pick}")
-      })
-
+      files = files_of(sample)
+      runs =
+        List.filled_by(sample.loose.size + 1, pick => files.run("--min-rating 40 --pick {pick}"))
       for pick, ran in runs {
         if ran.exit_code != 1 { continue }
 
