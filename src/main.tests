@@ -126,6 +126,12 @@ test "an impossible grid is reported with the words that it was tried with" with
   })
 }
 
+test "a word that theme entries spell by crossing it has to meet --min-rating" with scenarios {
+  expected = "This grid cannot be filled from the words rated 50 or higher.\n"
+  files = Files { grid: "..\n..\n", list: "AN;50\nTO;49\n", theme: "1A at\n3A no\n" }
+  files.expect_run("--min-rating 50 --no-table", impossible(expected))
+}
+
 test "a grid that's all theme has a Refining row, but no line about its ratings" with scenarios {
   expected = """
     C A T

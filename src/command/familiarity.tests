@@ -139,6 +139,46 @@ test "a fill isn't called the best when polishing ran out of budget" with scenar
   })
 }
 
+test "a first fill is printed as it is when the budget is too small to improve it" with scenarios {
+  expected = """
+    C A T
+    O # A
+    B E N
+
+       Across  Rating       Down  Rating
+    1  CAT      theme    1  COB       90
+    3  BEN         10    2  TAN       60
+
+    The least familiar word is rated 10. A larger --budget may do better.
+
+    """
+  files = Files {
+    grid: ring,
+    list: "COW;99\nCOB;90\nCUP;60\nTAN;60\nWEN;5\nBEN;10\nPEN;60\n",
+    theme: "1A CAT\n",
+  }
+
+  files.expect_run("--budget 5 --no-table", filled(expected))
+}
+
+test "a polished fill is printed as it is when refining's tenth of the budget is too small"
+    with scenarios {
+  expected = """
+    C A T
+    O # E
+    B E N
+
+       Across  Rating       Down  Rating
+    1  CAT      theme    1  COB       30
+    3  BEN         35    2  TEN       95
+
+    The least familiar word is rated 30. No fill has a higher lowest rating. A larger --budget may improve the other words.
+
+    """
+  files = Files { grid: ring, list: "COB;30\nTEN;95\nBEN;35\nTOY;60\nBOY;60\n", theme: "1A CAT\n" }
+  files.expect_run("--budget 10 --no-table", filled(expected))
+}
+
 test "a fill is only called the best for its lowest rating until refining has finished"
     with scenarios {
   with_tool(() => {

@@ -21,9 +21,11 @@ test "bad input is reported with its file and line" with scenarios {
 }
 
 test "a second theme file doesn't silently replace the first" with scenarios {
+  files = Files { grid: ring, list: "COW;90\nTEN;65\nWIN;50\n", theme: "1A CAT\n" }
   with_tool(() => {
-    write_file("more", "3A win")
-    expect cat_ring.run("--theme more") == refusal("--theme was given twice (see --help)")
+    write_file("more.txt", "3A WIN\n")
+    expect files.run("--theme more.txt --no-table")
+      == refusal("--theme was given twice (see --help)")
   })
 }
 
@@ -61,6 +63,28 @@ test "a comment doesn't hide the rest of a file whose lines end in CR" with scen
     expect mac_theme.run().stdout.starts_with("C O W\n")
     expect mac_list.run().stdout.starts_with("C A T\n")
   })
+}
+
+test "one run's files may mix their line ends and byte-order marks" with scenarios {
+  expected = """
+    C A T
+    O # E
+    W I N
+
+       Across  Rating       Down  Rating
+    1  CAT      theme    1  COW       90
+    3  WIN         50    2  TEN       65
+
+    The least familiar word is rated 50. No fill is more familiar.
+
+    """
+  files = Files {
+    grid: "\u{feff}...\r\n\u{feff}.#.\r\n...\r\n",
+    list: "# Mine\rCOW;90\rTEN;65\u{2028}WIN;50\r",
+    theme: "\u{feff}# Pets\r\u{feff}1a Cat\r",
+  }
+
+  files.expect_run("--no-table", filled(expected))
 }
 
 test "a bad line has the same number, whatever the line ends" with scenarios {

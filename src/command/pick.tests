@@ -61,6 +61,19 @@ test "--pick can't ask for a used word" with scenarios {
   files.expect_run("--pick 2", expected)
 }
 
+test "a used word doesn't count toward --pick, even if there's a slot for it" with scenarios {
+  expected =
+    refusal("--pick is 2, but only 1 loose word can have a slot (the book has already used JAM)")
+  files = Files {
+    grid: frame,
+    list: "SALT;90\nSUN;90\nNOVA;70\nSOS;60\nSODA;90\n",
+    theme: "tea\njam\n",
+    used: "jam\n",
+  }
+
+  files.expect_run("--pick 2 --no-table", expected)
+}
+
 test "without a theme, only --pick 0 is accepted" with scenarios {
   with_tool(() => {
     expect bare_ring.run("--pick 0") == bare_ring.run()

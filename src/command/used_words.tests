@@ -87,6 +87,21 @@ test "the used file is spelled by the usual rules, and only the same spelling co
   files.expect_run("--no-table", filled(expected))
 }
 
+test "several words on a used line are one phrase, and SHE'LL gives SHELL its rating"
+    with scenarios {
+  expected = """
+    B E A C H
+
+       Across  Rating      Down  Rating
+    1  BEACH       70
+
+    The least familiar word is rated 70. No fill is more familiar.
+
+    """
+  files = Files { grid: ".....\n", list: "SHELL;90\nBEACH;70\nSHE'LL;40\n", used: "beach ball\n" }
+  files.expect_run("--no-table", filled(expected))
+}
+
 test "a used loose word is left out, in the theme file's order" with scenarios {
   expected = """
     S A L T
@@ -123,6 +138,32 @@ test "without --pick, just the unused loose words are placed" with scenarios {
 
     """
   files = Files { grid: "...", list: "CAT;90", theme: "cat\nemu\nhorse", used: "horse\ncat" }
+  files.expect_run("--no-table", filled(expected))
+}
+
+test "used loose words are left out in the theme file's order, and not the used file's"
+    with scenarios {
+  expected = """
+    S A L T
+    U # # E
+    N O V A
+
+       Across  Rating       Down  Rating
+    1  SALT        90    1  SUN       90
+    3  NOVA        70    2  TEA    theme
+
+    Left out: TOAST, JAM.
+
+    The least familiar word is rated 70. No fill is more familiar.
+
+    """
+  files = Files {
+    grid: frame,
+    list: "SALT;90\nSUN;90\nNOVA;70\nSOS;60\nSODA;90\n",
+    theme: "toast\ntea\njam\n",
+    used: "jam\ntoast\n",
+  }
+
   files.expect_run("--no-table", filled(expected))
 }
 
