@@ -3,10 +3,9 @@
 import os
 import random
 import re
-import subprocess
-import tempfile
-from collections import namedtuple
 from concurrent.futures import ThreadPoolExecutor
+
+from harness import run
 
 with open(os.path.join(os.path.dirname(__file__), "../sample/words.txt")) as sample:
     SAMPLE = {word: int(rating) for word, rating in re.findall(r"(?m)^(\w+);(\d+)", sample.read())}
@@ -32,7 +31,7 @@ TOP_HALVES = [
 LATTICE = """
 ...#.#...#... .#.#.#.#.###. .......#..... .###.###.###. .#...#.....#. .#.###.###### ...#.....#...
 ######.###.#. .#.....#...#. .###.###.###. .....#....... .###.#.#.#.#. ...#...#.#...
-"""
+""".split()
 
 BREAKFAST = """
 BACON BAGEL BISCUIT BRAN BUN CHAI COCOA CREAM CREPE CUP DISH EGG FIG FORK FRUIT GRANOLA GRITS HAM
@@ -82,34 +81,6 @@ YOLK.
 The least familiar word is rated 90. No fill is more familiar.
 """
 
-# `ratings` are the filler's, from the lowest up.
-Ran = namedtuple("Ran", "code output ratings")
-
-
-def run(grid, theme, options="", listed=SAMPLE):
-    """Spaces separate the grid's rows. Any fill is checked against the grid and the list."""
-    files = {
-        "grid": grid.split(),
-        "list": [f"{word};{rating}" for word, rating in listed.items()],
-        "theme": theme,
-    }
-    with tempfile.TemporaryDirectory(dir=".") as folder:
-        for name, lines in files.items():
-            with open(os.path.join(folder, name), "w") as file:
-                file.write("\n".join(lines))
-        command = [os.environ["PROGRAM"], "grid", "list", "--theme", "theme", *options.split()]
-        done = subprocess.run(command, cwd=folder, capture_output=True, text=True)
-    if done.returncode != 0:
-        return Ran(done.returncode, done.stdout + done.stderr, [])
-
-    rows = done.stdout.split("\n\n")[0].replace(" ", "").split()
-    assert re.sub("[A-Z]", ".", " ".join(rows)).split() == grid.split()
-    entries = re.findall("[A-Z]{2,}", " ".join(rows + ["".join(column) for column in zip(*rows)]))
-    themed = set(re.findall("([A-Z]+) +theme", done.stdout))
-    assert len(set(entries)) == len(entries)
-    assert themed <= {line.split()[-1] for line in theme}
-    return Ran(0, done.stdout, sorted(listed[word] for word in entries if word not in themed))
-
 
 def turned(rows, rng):
     """Returns the grid, which may have been mirrored or had its rows and columns swapped."""
@@ -142,13 +113,18 @@ def draw_puzzle(seed):
         word = next(word for word in words if len(word) == length)
         words.remove(word)
         theme.append(f"{name} {word}")
-    return " ".join(rows), theme
+    return rows, theme
 
 
 def run_drawn(count, options=""):
     """Returns the runs of the puzzles that the first few seeds give, in order."""
+
+    def run_one(seed):
+        rows, theme = draw_puzzle(seed)
+        return run(rows, SAMPLE, theme, options)
+
     with ThreadPoolExecutor(4) as pool:
-        return list(pool.map(lambda seed: run(*draw_puzzle(seed), options), range(count)))
+        return list(pool.map(run_one, range(count)))
 
 
 def test_an_easy_grid_with_named_words_is_filled():
@@ -156,7 +132,7 @@ def test_an_easy_grid_with_named_words_is_filled():
     ###...##... ###...##... #.....#.... ...#....### ....#....## .....#.....
     ##....#.... ###....#... ....#.....# ...##...### ...##...###
     """
-    ran = run(grid, ["9A TASTE", "19A TRIAL"])
+    ran = run(grid.split(), SAMPLE, ["9A TASTE", "19A TRIAL"])
     assert ran.code == 0, ran.output
 
 
@@ -166,7 +142,7 @@ def test_more_words_do_not_cost_the_fill():
     ...#...### .....#...# ....##.... ....##.... #...##....
     """
     for min_rating in [90, 80]:
-        ran = run(grid, [], f"--min-rating {min_rating}")
+        ran = run(grid.split(), SAMPLE, [], f"--min-rating {min_rating}")
         assert ran.code == 0 and ran.ratings[0] == 90, ran.output
 
 
@@ -175,7 +151,7 @@ def test_an_impossible_grid_is_called_impossible():
     ....#..... ....#..... ....#..... #....#.... ###...#...
     ...#...### ....#....# .....#.... .....#.... .....#....
     """
-    ran = run(grid, ["25A SPAR", "32A KING"], "--no-table")
+    ran = run(grid.split(), SAMPLE, ["25A SPAR", "32A KING"], "--no-table")
     assert (ran.code, ran.output) == (1, "This grid cannot be filled from this word list.\n"), ran
 
 
@@ -197,7 +173,7 @@ def test_obscure_words_that_can_be_avoided_stay_out():
     ##...#.... .....#.... .....#.... ....#..... ###...#...
     ...#...### .....#.... ....#..... ....#..... ....#...##
     """
-    ran = run(grid, ["12A TRET", "33A ELSE"])
+    ran = run(grid.split(), SAMPLE, ["12A TRET", "33A ELSE"])
     assert ran.code == 0 and sum(rating <= 40 for rating in ran.ratings) <= 2, ran.output
 
 
@@ -211,7 +187,7 @@ def test_nearly_every_drawn_puzzle_gets_its_most_familiar_fill():
 
 def test_loose_words_in_alphabetical_order_get_the_best_fill():
     for pick in [4, 6]:
-        ran = run(LATTICE, BREAKFAST, f"--pick {pick}")
+        ran = run(LATTICE, SAMPLE, BREAKFAST, f"--pick {pick}")
         assert ran.code == 0 and ran.ratings == [90] * (32 - pick), ran.output
 
 
@@ -221,7 +197,7 @@ def test_loose_words_go_where_the_only_best_fill_has_them():
     STORM TAX THE TOWEL TRACE WATER WHOLE YOU
     """.split()
     listed = {word: 90 if word in familiar else min(rating, 80) for word, rating in SAMPLE.items()}
-    ran = run(LATTICE, BREAKFAST, "--pick 4 --no-table", listed)
+    ran = run(LATTICE, listed, BREAKFAST, "--pick 4 --no-table")
     assert (ran.code, ran.output) == (0, ONLY_BEST_FILL), ran.output
 
 
@@ -229,16 +205,16 @@ def test_any_order_of_the_loose_words_gets_the_best_fill():
     failed = []
     for seed in range(60):
         rng = random.Random(seed)
-        rows, theme = turned(LATTICE.split(), rng), list(BREAKFAST)
+        rows, theme = turned(LATTICE, rng), list(BREAKFAST)
 
         # Slots that need a loose word may be the shortest as well as the longest.
         short = rng.randrange(4)
-        rows += ["#" * 13, ("..#" * short).ljust(13, "#")]
+        rows = rows + ["#" * 13, ("..#" * short).ljust(13, "#")]
         theme += ["OJ", "AM", "UP", "GO"]
         pick = 4 + short + rng.randrange(5)
         rng.shuffle(theme)
         for order in [theme, sorted(theme, key=len), sorted(theme, key=len, reverse=True)]:
-            ran = run(" ".join(rows), order, f"--pick {pick} --budget 10000")
+            ran = run(rows, SAMPLE, order, f"--pick {pick} --budget 10000")
             if ran.ratings != [90] * (32 + short - pick):
                 failed.append(seed)
     assert not failed, f"{len(failed)} of 180 orders cost the best fill, as with seed {failed[0]}"

@@ -1,9 +1,8 @@
 #!/usr/bin/env python3
 """Runs the built program on a list of 500,000 words, and checks each printed grid by itself."""
-import os
 import random
-import re
-import subprocess
+
+from harness import printed_rows, run
 
 NEWSPAPER = """
 ....#.....#....
@@ -65,53 +64,24 @@ def make_ratings():
 
 def check(grid, theme, ratings, loose=(), pick=0, used=frozenset()):
     """Returns the entries. `theme` maps a slot's name to its row and its word, which fills it."""
-    with open("grid", "w") as file:
-        file.write("\n".join(grid))
-    with open("theme", "w") as file:
-        file.writelines(f"{name} {word}\n" for name, (_, word) in theme.items())
-        file.writelines(f"{word}\n" for word in loose)
-    command = [os.environ["PROGRAM"], "grid", "list", "--theme", "theme", "--budget", "5000"]
-    if loose:
-        command += ["--pick", str(pick)]
-    if used:
-        with open("used", "w") as file:
-            file.writelines(f"{word.lower()}\n" for word in sorted(used))
-        command += ["--used", "used"]
-    output = subprocess.run(command, capture_output=True, text=True, check=True).stdout
+    lines = [f"{name} {word}" for name, (_, word) in theme.items()] + list(loose)
+    options = f"--budget 5000 --pick {pick}" if loose else "--budget 5000"
+    ran = run(grid, ratings, lines, options, used)
+    assert ran.code == 0, ran.output
+    assert all(printed_rows(ran.output)[row] == word for row, word in theme.values())
+    assert len(ran.placed) == pick
 
-    rows = [line.replace(" ", "") for line in output.splitlines()[: len(grid)]]
-    assert [re.sub("[A-Z]", ".", row) for row in rows] == grid
-    assert all(rows[row] == word for row, word in theme.values())
-    lines = rows + ["".join(column) for column in zip(*rows)]
-    entries = [entry for line in lines for entry in re.findall("[A-Z]{2,}", line)]
-    assert len(set(entries)) == len(entries)
-    assert used.isdisjoint(entries)
-    placed = set(re.findall("([A-Z]+) +theme", output)) & set(loose)
-    assert len(placed) == pick
-    if loose:
-        assert f"Left out: {', '.join(word for word in loose if word not in entries)}." in output
-    filler = set(entries) - placed - {word for _, word in theme.values()}
-    assert f"least familiar word is rated {min(ratings[word] for word in filler)}." in output
-
-    table = output.split("\n\n")[1]
-    listed = re.findall(r"\d+ +([A-Z]{2,}) +(\w+)", table)
-    expected = [(word, str(ratings[word]) if word in filler else "theme") for word in entries]
-    assert sorted(listed) == sorted(expected)
-
-    printed = [ratings[word] for word in filler]
-    polishing, refining = [line.split() for line in output.splitlines()[-2:]]
-    assert refining[:3] == ["Refining", "filled", str(min(printed))]
-    assert abs(float(refining[3]) - sum(printed) / len(printed)) < 0.051
-    assert int(refining[4]) <= 500 and int(polishing[2]) <= min(printed)
-    if "A larger --budget" in output:
+    polishing, refining = [line.split() for line in ran.output.splitlines()[-2:]]
+    assert refining[:3] == ["Refining", "filled", str(ran.ratings[0])]
+    assert abs(float(refining[3]) - sum(ran.ratings) / len(ran.ratings)) < 0.051
+    assert int(refining[4]) <= 500 and int(polishing[2]) <= ran.ratings[0]
+    if "A larger --budget" in ran.output:
         assert refining[4] == "500"
-    return set(entries)
+    return ran.entries
 
 
 def main():
     ratings = make_ratings()
-    with open("list", "w") as file:
-        file.writelines(f"{word};{rating}\n" for word, rating in ratings.items())
     check(NEWSPAPER, {"20A": (3, "LARGEPRINTBOOKS")}, ratings)
     check(CORNERED, {"20A": (3, "LARGEPRINTBOOKS")}, ratings)
     check(TALL, {}, ratings)
