@@ -105,7 +105,7 @@ fn improve_placements(
     }
   }
 
-  if board.to_place(puzzle) == 0 {
+  if board.is_placement_done(puzzle) {
     return improve_in_rounds(board, puzzle, list, edit best, edit setbacks, edit tries_left)
   }
 
@@ -147,7 +147,7 @@ fn improve_placements(
 }
 
 fn has_spot(fill: Fill, spot: Spot, board: Board) -> Bool {
-  fill.entries[spot.slot] == Entry { word: board.waiting[spot.word], rating: none }
+  fill.entries[spot.slot] == Entry { word: board.waiting[spot.waiting_at], rating: none }
 }
 
 // One search would spend its budget on the slots that it filled last, and never undo an obscure
@@ -161,7 +161,7 @@ fn improve_in_rounds(
   edit setbacks: Setbacks,
   edit tries_left: Size,
 ) -> Bool {
-  proved require board.placement.size == puzzle.pick
+  proved require board.is_placement_done(puzzle)
   claim tries_left <= old tries_left
   claim result or tries_left == 0
   claim best.profile >= old best.profile
@@ -191,7 +191,7 @@ fn improve(
   edit setbacks: Setbacks,
   edit tries_left: Size,
 ) -> Bool {
-  proved require board.placement.size == puzzle.pick
+  proved require board.is_placement_done(puzzle)
   claim tries_left <= old tries_left
   claim result or tries_left == 0
   claim best.profile >= old best.profile

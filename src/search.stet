@@ -72,7 +72,7 @@ fn place_rest(
     every fill: Fill { not board.admits(fill, puzzle, list) }
   }
 
-  if board.to_place(puzzle) == 0 {
+  if board.is_placement_done(puzzle) {
     return descend(board, puzzle, list, edit setbacks, edit tries_left)
   }
 
@@ -129,7 +129,7 @@ fn descend(
   edit setbacks: Setbacks,
   edit tries_left: Size,
 ) -> Outcome {
-  proved require board.placement.size == puzzle.pick
+  proved require board.is_placement_done(puzzle)
   claim tries_left <= old tries_left
   claim if result is :out_of_budget { tries_left == 0 }
   claim if result is :filled(fill) { obeys_rules(fill, puzzle, list) }

@@ -1,15 +1,15 @@
 // Placing the loose words, which are all given slots before any filler is tried.
 part of board
 
-// A waiting word and a slot for it, by their positions. Taking the spot leaves out the first
-// `skipped` waiting words.
-pub data Spot { word: Size, slot: Size, skipped: Size }
+// A word and a slot for it, by their positions in the board's `waiting` and `slots`. Once the spot
+// is taken, the first `skipped` waiting words won't be placed.
+pub data Spot { waiting_at: Size, slot: Size, skipped: Size }
 
 // The fill has this spot's word in this spot's slot, and places none of the words that it skips.
 pub spec fn Board.is_next(self, spot: Spot, fill: Fill) -> Bool {
-  spot.skipped <= spot.word < @waiting.size
+  spot.skipped <= spot.waiting_at < @waiting.size
     and spot.slot < fill.entries.size
-    and fill.entries[spot.slot].word == @waiting[spot.word]
+    and fill.entries[spot.slot].word == @waiting[spot.waiting_at]
     and fill.entries[spot.slot].rating is none
     and every earlier in 0..spot.skipped { not fill.has_as_theme(@waiting[earlier]) }
 }
@@ -25,12 +25,14 @@ fn in_placing_order(loose: [Word]) -> List<Word> { loose.sorted_by(word => (-wor
 // How many more loose words have to be placed.
 pub fn Board.to_place(self, puzzle: Puzzle) -> Int { puzzle.pick - @placement.size }
 
+pub fn Board.is_placement_done(self, puzzle: Puzzle) -> Bool { @to_place(puzzle) == 0 }
+
 // Returns ways to place one more loose word, such that each placement has just one of them. A slot
 // that has no listed word left needs a loose word, so the tightest of those comes first.
 pub fn Board.next_spots(self, puzzle: Puzzle) -> List<Spot> {
   claim every fill: Fill {
     every list: List<RatedWord> {
-      if @admits(fill, puzzle, list) and @placement.size != puzzle.pick { @has_next(result, fill) }
+      if @admits(fill, puzzle, list) and not @is_placement_done(puzzle) { @has_next(result, fill) }
     }
   }
 
@@ -74,13 +76,13 @@ fn Board.spots_in(self, slot: Size, puzzle: Puzzle) -> List<Spot> {
     invariant every done in 0..at {
       if allows_word(@allowed, puzzle.slots[slot], @waiting[done]) {
         any spot in spots {
-          spot.word == done and spot.slot == slot and spot.skipped == 0
+          spot.waiting_at == done and spot.slot == slot and spot.skipped == 0
         }
       }
     }
 
     if can_go_in(word, puzzle.slots[slot], @allowed) {
-      spots.push(Spot { word: at, slot, skipped: 0 })
+      spots.push(Spot { waiting_at: at, slot, skipped: 0 })
     }
   }
 
@@ -92,7 +94,7 @@ fn Board.spots_in(self, slot: Size, puzzle: Puzzle) -> List<Spot> {
 fn Board.spots_by_word(self, puzzle: Puzzle) -> List<Spot> {
   claim every fill: Fill {
     every list: List<RatedWord> {
-      if @admits(fill, puzzle, list) and @placement.size != puzzle.pick { @has_next(result, fill) }
+      if @admits(fill, puzzle, list) and not @is_placement_done(puzzle) { @has_next(result, fill) }
     }
   }
 
@@ -103,14 +105,14 @@ fn Board.spots_by_word(self, puzzle: Puzzle) -> List<Spot> {
     invariant @lists_spots(spots, done, puzzle)
 
     slots = @slots_for(@waiting[done], puzzle)
-    spots.append(slots.map(slot => Spot { word: done, slot, skipped: done }))
+    spots.append(slots.map(slot => Spot { waiting_at: done, slot, skipped: done }))
     if not slots.is_empty() { placeable -= 1 }
     done += 1
   }
 
   prove every fill: Fill {
     every list: List<RatedWord> {
-      if @admits(fill, puzzle, list) and @placement.size != puzzle.pick { @has_next(spots, fill) }
+      if @admits(fill, puzzle, list) and not @is_placement_done(puzzle) { @has_next(spots, fill) }
     }
   } by {
     next_is_among(spots, done, fill, self, puzzle, list)
@@ -125,7 +127,7 @@ spec fn Board.lists_spots(self, spots: [Spot], done: Int, puzzle: Puzzle) -> Boo
     every index in 0..@slots.size {
       if at < done and @has_room(word, index, puzzle) {
         any spot in spots {
-          spot.word == at and spot.slot == index and spot.skipped == at
+          spot.waiting_at == at and spot.slot == index and spot.skipped == at
         }
       }
     }
@@ -169,7 +171,8 @@ fn Board.slots_for(self, word: Word, puzzle: Puzzle) -> List<Size> {
 }
 
 // Returns the narrowed board with a loose word in a spot, or none if that leaves another slot with
-// no word. The words that it skips are left out.
+// no word. The words that it skips stop waiting, and so do all the rest if it was the last to
+// place.
 pub fn Board.after_placing_loose(self, puzzle: Puzzle, list: [RatedWord], spot: Spot) -> Board? {
   claim every fill: Fill {
     if @admits(fill, puzzle, list) and @is_next(spot, fill) {
@@ -179,16 +182,16 @@ pub fn Board.after_placing_loose(self, puzzle: Puzzle, list: [RatedWord], spot: 
 
   claim if @is_in_order() and result is some(board) { board.is_in_order() }
 
-  word = @waiting[spot.word]
+  word = @waiting[spot.waiting_at]
   :open(candidates) = @slots[spot.slot] else panic("a spot is in an open slot")
   as_filler: WordId? = candidates.value.first_where(id => list[id].word == word)
   var board = copy self, stale = List<Size>()
   board.slots[spot.slot] = :theme
   board.placement.push(PlacedWord { word, slot: spot.slot })
-  _ = board.waiting.remove(spot.word)
-  left_out = if board.to_place(puzzle) == 0 { board.waiting.size } else { spot.skipped }
-  gone = board.waiting[..left_out] + [word]
-  board.waiting.remove_range(0, left_out)
+  _ = board.waiting.remove(spot.waiting_at)
+  drop_count = if board.is_placement_done(puzzle) { board.waiting.size } else { spot.skipped }
+  gone = board.waiting[..drop_count] + [word]
+  board.waiting.remove_range(0, drop_count)
   board.narrow_squares(puzzle, list, spot.slot, [], [word], edit stale)
   prove every fill: Fill {
     if @admits(fill, puzzle, list) and @is_next(spot, fill) {

@@ -16,7 +16,7 @@ proof fn next_is_among(
 ) {
   spec waiting = board.waiting
 
-  require board.admits(fill, puzzle, list) and board.placement.size != puzzle.pick
+  require board.admits(fill, puzzle, list) and not board.is_placement_done(puzzle)
   require 0 <= done <= waiting.size and board.lists_spots(spots, done, puzzle)
   require done == waiting.size
     or board.placeable_count(waiting[done..], puzzle) < puzzle.pick - board.placement.size
@@ -64,13 +64,14 @@ proof fn placing_keeps_fill(
   puzzle: Puzzle,
   list: [RatedWord],
 ) {
-  spec others = before.waiting[spot.skipped..spot.word] + before.waiting[spot.word + 1..]
+  spec others =
+    before.waiting[spot.skipped..spot.waiting_at] + before.waiting[spot.waiting_at + 1..]
 
   require before.admits(fill, puzzle, list) and before.is_next(spot, fill)
   require allows_grid(after.allowed, fill.grid)
   require identical(after.slots, before.slots.with_item_at(spot.slot, :theme))
   require after.placement.size == before.placement.size + 1
-  require after.waiting == if after.placement.size == puzzle.pick { [] } else { others }
+  require after.waiting == if after.is_placement_done(puzzle) { [] } else { others }
 
   claim after.admits(fill, puzzle, list)
 

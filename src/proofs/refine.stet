@@ -6,7 +6,7 @@ spec fn sorted_ceilings(board: Board, list: [RatedWord]) -> [Rating] {
 
 // No fill of the board is more familiar than its slots' ceilings.
 proof fn none_beats_highest(board: Board, puzzle: Puzzle, list: [RatedWord]) {
-  require board.placement.size == puzzle.pick
+  require board.is_placement_done(puzzle)
   claim if is_ranked(list) and board.is_in_order() {
     every fill: Fill {
       if board.admits(fill, puzzle, list) { fill.sorted_ratings() <= sorted_ceilings(board, list) }
@@ -34,7 +34,7 @@ proof fn better_fills_meet(
   require 0 <= tied < min(hoped.size, to_beat.size) and hoped[tied] > to_beat[tied]
   require every at in 0..tied { hoped[at] == to_beat[at] }
 
-  require board.placement.size == puzzle.pick
+  require board.is_placement_done(puzzle)
 
   claim if is_ranked(list) and board.is_in_order() {
     every fill: Fill {
@@ -71,7 +71,7 @@ proof fn slot_meets(
 ) {
   spec hoped = sorted_ceilings(board, list)
 
-  require board.placement.size == puzzle.pick
+  require board.is_placement_done(puzzle)
   require is_ranked(list) and board.is_in_order() and board.admits(fill, puzzle, list)
   require 0 <= tied < min(hoped.size, to_beat.size) and hoped[tied] > to_beat[tied]
   require every at in 0..tied { hoped[at] == to_beat[at] }
@@ -98,7 +98,7 @@ proof fn is_below_ceilings(fill: Fill, board: Board, puzzle: Puzzle, list: [Rate
   spec ratings = fill.sorted_ratings()
   spec ceilings = sorted_ceilings(board, list)
 
-  require board.placement.size == puzzle.pick
+  require board.is_placement_done(puzzle)
   require is_ranked(list) and board.is_in_order() and board.admits(fill, puzzle, list)
 
   claim ratings.size == ceilings.size and every at, ceiling in ceilings { ratings[at] <= ceiling }
@@ -129,7 +129,7 @@ proof fn compare_counts(fill: Fill, board: Board, puzzle: Puzzle, list: [RatedWo
   spec in_fill = count_up_to(fill.sorted_ratings(), limit)
   spec in_ceilings = count_up_to(sorted_ceilings(board, list), limit)
 
-  require board.placement.size == puzzle.pick
+  require board.is_placement_done(puzzle)
   require is_ranked(list) and board.is_in_order() and board.admits(fill, puzzle, list)
 
   claim in_fill >= in_ceilings
