@@ -4,6 +4,7 @@ import cli
 import io
 import system
 import ./comparison { Verdict }
+import ./lines { BadLine, plain_text }
 import ./puzzle { Puzzle }
 import ./report { report }
 import ./words { Rating, Word }
@@ -35,26 +36,8 @@ table exit_code(verdict: Verdict) -> u8 {
   :out_of_budget => 3
 }
 
-// Ends each line with LF, and drops any byte-order marks that begin one. `lines` doesn't know the
-// other line ends that a Mac or a word processor may save, so a comment would run on past them.
-fn plain_text(saved: Str) -> Text {
-  var text = saved.replace("\r\n", "\n")
-  for line_end in ["\r", "\u{b}", "\u{c}", "\u{85}", "\u{2028}", "\u{2029}"] {
-    text = text.replace(line_end, "\n")
-  }
-
-  text.split('\n').map(line => without_marks(line)).join("\n")
-}
-
-// Files that have been joined end to end may each have begun with a mark.
-fn without_marks(line: Str) -> Str {
-  var rest = line
-  while rest.strip_prefix("\u{feff}") is some(after) { rest = after }
-  rest
-}
-
 // Reads a file and parses it, and names the file in any failure.
-fn load<T: Owned>(file: cli.File, parse: fn(Str) -> T fails words.BadLine) -> T {
+fn load<T: Owned>(file: cli.File, parse: fn(Str) -> T fails BadLine) -> T {
   text = io.read_text(file.path()) catch e { fail BadInput { message: e.unquoted() } }
 
   parse(plain_text(text)) catch bad {

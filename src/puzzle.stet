@@ -1,6 +1,7 @@
 // The puzzle to fill: a grid, its numbered slots and its theme entries.
 import ./layout { are_numbered, are_the_runs, is_run, starts_run }
-import ./words { BadLine, Word }
+import ./lines { BadLine, content_lines }
+import ./words { Word }
 
 pub const black: u8 = '#'
 pub const blank: u8 = '.'
@@ -214,19 +215,19 @@ pub fn Puzzle.add_theme(edit self, text: Str, pick: Size? = none, used: Set<Word
     @slots.count(slot => slot.theme is not none) + @offered.size
       == (old @slots).count(slot => slot.theme is not none)
         + (old @offered).size
-        + words.content_lines(text).size
+        + content_lines(text).size
   }
 
   claim if succeeds { @pick == (pick else @loose.size) }
   claim if succeeds and (old self).does_without(used) { @does_without(used) }
   claim if succeeds {
-    every (number, line) in words.content_lines(text) {
+    every (number, line) in content_lines(text) {
       if not names_slot(line) and words.parse_word(number, line) returns word { @offered.has(word) }
     }
   }
 
   claim if succeeds {
-    every (number, line) in words.content_lines(text) {
+    every (number, line) in content_lines(text) {
       if names_slot(line) and parse_theme_line(number, line) returns entry {
         any slot in @slots {
           slot.name().equals_no_case_ascii(entry.0) and slot.theme == entry.1
@@ -236,7 +237,7 @@ pub fn Puzzle.add_theme(edit self, text: Str, pick: Size? = none, used: Set<Word
   }
 
   var loose_lines = Map<Word, Int>()
-  for (number, line) in words.content_lines(text) {
+  for (number, line) in content_lines(text) {
     if not names_slot(line) {
       word = words.parse_word(number, line)
       if @has_in_theme(word) {

@@ -1,4 +1,5 @@
 // Words, the editor's rated list of them, and those that her book has used.
+import ./lines { BadLine, content_lines }
 
 pub const top_rating = 100
 
@@ -9,9 +10,6 @@ pub type Rating = Int where 0 <= it <= top_rating
 pub type Word = Text where it.size > 0 and it.bytes.all(letter => letter is 'A'..='Z')
 
 pub data RatedWord { word: Word, rating: Rating }
-
-// A line of an input file that can't be used.
-pub data BadLine { number: Int, problem: Text }
 
 // Returns a word or a phrase as a grid has it, so "ice cream" becomes ICECREAM.
 pub fn to_word(phrase: Str) -> Word? {
@@ -31,17 +29,6 @@ pub fn parse_word(number: Int, line: Str) -> Word {
 // Spaces, hyphens and apostrophes, as a keyboard types them and as a word processor sets them.
 fn is_punctuation(typed: Char) -> Bool {
   typed is ' ' | '\u{a0}' | '-' | '\u{2010}' | '\u{2011}' | '\'' | '‘' | '’'
-}
-
-// Returns the lines of a file that aren't blank or comments, with their line numbers.
-pub fn content_lines(text: Str) -> List<(Int, Str)> {
-  var lines = List<(Int, Str)>()
-  for index, line in text.lines() {
-    content = line.trim()
-    if not content.is_empty() and not content.starts_with("#") { lines.push((index + 1, content)) }
-  }
-
-  lines
 }
 
 // Reads the words that the book has used, of which there's one on each line.
