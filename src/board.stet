@@ -66,7 +66,7 @@ pub fn Board.start(puzzle: Puzzle, list: [RatedWord], candidates: [List<WordId>]
       }
     }),
     placement: [],
-    waiting: if puzzle.pick == 0 { [] } else { in_placing_order(puzzle.loose) },
+    waiting: if puzzle.pick == 0 { [] } else { in_placing_order(puzzle.pickable) },
   }
 
   if board.propagate(puzzle, list, List.filled_by(puzzle.slots.size, index => index)) {

@@ -16,10 +16,10 @@ pub spec fn obeys_rules(fill: Fill, puzzle: Puzzle, list: [RatedWord]) -> Bool {
     and fill.entries.size == puzzle.slots.size
     and (every i, slot in puzzle.slots { spells(fill.grid, slot, fill.entries[i].word) })
     and (every i, slot in puzzle.slots {
-      is_theme_or_listed(fill.entries[i], slot, puzzle.loose, list)
+      is_theme_or_listed(fill.entries[i], slot, puzzle.pickable, list)
     })
     and has_no_repeat(fill.entries)
-    and fill.theme_count(puzzle.loose) == puzzle.pick
+    and fill.theme_count(puzzle.pickable) == puzzle.pick
 }
 
 pub spec fn Fill.has_as_theme(self, word: Word) -> Bool {
@@ -106,7 +106,7 @@ pub fn Fill.check(grid: [u8], loose_slots: [Size], puzzle: Puzzle, list: [RatedW
   var entries = List<Entry>()
   for index, slot in puzzle.slots {
     entry = if loose_slots.has(index) {
-      try read_loose_entry(grid, slot, puzzle.loose)
+      try read_loose_entry(grid, slot, puzzle.pickable)
     } else {
       try read_entry(grid, slot, list)
     }
@@ -116,7 +116,7 @@ pub fn Fill.check(grid: [u8], loose_slots: [Size], puzzle: Puzzle, list: [RatedW
   }
 
   placed =
-    puzzle.loose.count(word => entries.any(entry => entry.word == word and entry.rating is none))
+    puzzle.pickable.count(word => entries.any(entry => entry.word == word and entry.rating is none))
   if placed == puzzle.pick { Fill { grid, entries } } else { none }
 }
 

@@ -83,7 +83,7 @@ fn load_used(options: Options) -> Set<Word> {
 fn load_puzzle(options: Options, used: Set<Word>) -> Puzzle {
   claim if succeeds {
     was_asked_for(result, options)
-      and result.pick == (options.pick else result.loose.size)
+      and result.pick == (options.pick else result.pickable.size)
       and result.does_without(used)
   }
 
@@ -94,7 +94,7 @@ fn load_puzzle(options: Options, used: Set<Word>) -> Puzzle {
 
   if options.pick is some(pick) and pick > puzzle.max_pick() {
     placeable = puzzle.max_pick().with_noun("loose word", "loose words")
-    passed_over = puzzle.offered.filter(word => used.has(word)).join(", ")
+    passed_over = puzzle.loose.filter(word => used.has(word)).join(", ")
     reason = if passed_over.is_empty() { "" } else { " (the book has already used {passed_over})" }
     fail BadInput { message: "--pick is {pick}, but only {placeable} can have a slot{reason}" }
   }
@@ -109,7 +109,7 @@ fn run(options: Options) -> (Text, u8) {
     any comparison.compare(puzzle, list, budget) returned compared {
       budget == options.budget
         and was_asked_for(puzzle, options)
-        and puzzle.pick == (options.pick else puzzle.loose.size)
+        and puzzle.pick == (options.pick else puzzle.pickable.size)
         and (any words.parse_list(text, floor, used) returned parsed {
           parsed == list
             and floor == options.min_rating

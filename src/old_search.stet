@@ -21,7 +21,7 @@ pub fn run_old_filler(
   budget: Size,
 ) -> Attempt {
   var tries_left = budget
-  outcome = place_rest(puzzle.squares, [], puzzle.loose, puzzle, list, lexicon, edit tries_left)
+  outcome = place_rest(puzzle.squares, [], puzzle.pickable, puzzle, list, lexicon, edit tries_left)
   Attempt { outcome, tries: budget - tries_left }
 }
 

@@ -30,25 +30,25 @@ pub spec fn spells(grid: [u8], slot: Slot, word: Word) -> Bool {
 
 // `squares` has the rows one after another. Each square is black, blank or a theme letter. The
 // slots are in reading order: by number, and across before down. `slots_at` has, for each square,
-// the positions in `slots` of those that pass through it. `offered` has the theme words that name
-// no slot, in the file's order. `loose` has those that the book hasn't used, and a fill has to
+// the positions in `slots` of those that pass through it. `loose` has the theme words that name no
+// slot, in the file's order. `pickable` has those that the book hasn't used, and a fill has to
 // place `pick` of them.
 pub type Puzzle {
   pub readonly width: Size,
   pub readonly squares: List<u8>,
   pub readonly slots: List<Slot>,
   pub readonly slots_at: List<List<Size>>,
-  pub readonly offered: List<Word> = [],
   pub readonly loose: List<Word> = [],
+  pub readonly pickable: List<Word> = [],
   pub readonly pick: Size = 0,
 }
   claim are_the_runs(@slots, @squares, @width)
   claim are_numbered(@slots)
   claim shows_theme(@squares, @slots)
-  claim are_distinct(@offered) and are_distinct(@loose)
-  claim every word in @loose { @offered.has(word) }
+  claim are_distinct(@loose) and are_distinct(@pickable)
+  claim every word in @pickable { @loose.has(word) }
   claim every slot in @slots {
-    if slot.theme is some(word) { not @offered.has(word) }
+    if slot.theme is some(word) { not @loose.has(word) }
   }
 
 pub spec fn are_distinct(loose: [Word]) -> Bool {
@@ -70,13 +70,13 @@ pub spec fn shows_theme(grid: [u8], slots: [Slot]) -> Bool {
     }
 }
 
-// No named entry is used, and the loose words are just the offered ones that aren't.
+// No named entry is used, and the pickable words are just the loose ones that aren't.
 pub spec fn Puzzle.does_without(self, used: Set<Word>) -> Bool {
   (every slot in @slots {
     if slot.theme is some(word) { not used.has(word) }
   })
     and every word: Word {
-      @loose.has(word) == (@offered.has(word) and not used.has(word))
+      @pickable.has(word) == (@loose.has(word) and not used.has(word))
     }
 }
 
@@ -85,8 +85,8 @@ pub fn Puzzle.parse(text: Str) -> Puzzle {
   claim if succeeds {
     result.squares == text.trim_end().lines().flat_map(line => line.trim().bytes)
       and (every line in text.trim_end().lines() { line.trim().size == result.width })
-      and result.offered.is_empty()
       and result.loose.is_empty()
+      and result.pickable.is_empty()
       and result.pick == 0
       and every slot in result.slots { slot.theme is none }
   }
@@ -212,17 +212,17 @@ fn white_neighbor(
 pub fn Puzzle.add_theme(edit self, text: Str, pick: Size? = none, used: Set<Word> = Set()) {
   claim @width == old @width and layout.same_blacks(@squares, old @squares)
   claim if succeeds {
-    @slots.count(slot => slot.theme is not none) + @offered.size
+    @slots.count(slot => slot.theme is not none) + @loose.size
       == (old @slots).count(slot => slot.theme is not none)
-        + (old @offered).size
+        + (old @loose).size
         + content_lines(text).size
   }
 
-  claim if succeeds { @pick == (pick else @loose.size) }
+  claim if succeeds { @pick == (pick else @pickable.size) }
   claim if succeeds and (old self).does_without(used) { @does_without(used) }
   claim if succeeds {
     every (number, line) in content_lines(text) {
-      if not names_slot(line) and words.parse_word(number, line) returns word { @offered.has(word) }
+      if not names_slot(line) and words.parse_word(number, line) returns word { @loose.has(word) }
     }
   }
 
@@ -244,8 +244,8 @@ pub fn Puzzle.add_theme(edit self, text: Str, pick: Size? = none, used: Set<Word
         fail BadLine { number, problem: "{word} is already in the theme" }
       }
 
-      @offered.push(word)
-      if not used.has(word) { @loose.push(word) }
+      @loose.push(word)
+      if not used.has(word) { @pickable.push(word) }
       loose_lines[word] = number
       continue
     }
@@ -268,17 +268,17 @@ pub fn Puzzle.add_theme(edit self, text: Str, pick: Size? = none, used: Set<Word
     fail BadLine { number: loose_lines[word], problem }
   }
 
-  @pick = pick else @loose.size
+  @pick = pick else @pickable.size
 }
 
 // Returns how many of the loose words can have a slot, going by lengths alone.
-pub fn Puzzle.max_pick(self) -> Int { @loose.size - @surplus().size }
+pub fn Puzzle.max_pick(self) -> Int { @pickable.size - @surplus().size }
 
 // Gives each loose word in turn a free slot of its length, and returns those that get none.
 fn Puzzle.surplus(self) -> List<Word> {
   var free_lengths = @slots.filter(slot => slot.theme is none).map(slot => slot.squares.size)
   var surplus = List<Word>()
-  for word in @loose {
+  for word in @pickable {
     match free_lengths.find(word.size) {
       some(at) => _ = free_lengths.swap_remove(at)
       none => surplus.push(word)
@@ -291,7 +291,7 @@ fn Puzzle.surplus(self) -> List<Word> {
 fn names_slot(line: Str) -> Bool { line.get(0) is some(first) and first.is_digit() }
 
 fn Puzzle.has_in_theme(self, word: Word) -> Bool {
-  @offered.has(word) or @slots.any(slot => slot.theme == word)
+  @loose.has(word) or @slots.any(slot => slot.theme == word)
 }
 
 // Returns the slot's name and its word.
@@ -306,8 +306,8 @@ fn parse_theme_line(number: Int, line: Str) -> (Str, Word) {
 }
 
 fn Puzzle.place(edit self, index: Size, word: Word) {
-  proved require index < @slots.size and @has_room(@slots[index], word) and not @offered.has(word)
-  claim @offered == old @offered and @loose == old @loose
+  proved require index < @slots.size and @has_room(@slots[index], word) and not @loose.has(word)
+  claim @loose == old @loose and @pickable == old @pickable
   claim @slots == (old @slots).with_item_at(index, Slot { ..(old @slots)[index], theme: word })
   claim @width == old @width and layout.same_blacks(@squares, old @squares)
 
@@ -334,7 +334,7 @@ spec fn Puzzle.has_room(self, slot: Slot, word: Word) -> Bool {
 
 // Says why a theme word can't go in a slot, or returns none if it can.
 fn Puzzle.objection(self, slot: Slot, word: Word) -> Text? {
-  claim if result is none { @has_room(slot, word) and not @offered.has(word) }
+  claim if result is none { @has_room(slot, word) and not @loose.has(word) }
 
   if slot.theme is some(other) { return "{slot.name()} already holds {other}" }
   if @has_in_theme(word) { return "{word} is already in the theme" }

@@ -115,7 +115,7 @@ test "a theme is refused at its first entry that repeats a word or clashes with 
 test "a line that doesn't begin with a digit is a loose word" {
   var puzzle = Puzzle.parse("...\n.#.\n...")
   puzzle.add_theme("tea\n1A cat\n# Sweet\n  Ice cream\n", pick: 1)
-  expect puzzle.loose.join(" ") == "TEA ICECREAM" and puzzle.squares == "CAT.#....".bytes
+  expect puzzle.pickable.join(" ") == "TEA ICECREAM" and puzzle.squares == "CAT.#....".bytes
 }
 
 test "a loose word is spelled by the usual rules" {
@@ -152,7 +152,7 @@ test "as many loose words can be picked as the model has room for" (seed: u64) {
 test "a used loose word is passed over, and needs no slot" {
   var puzzle = Puzzle.parse("....\n.##.\n....")
   puzzle.add_theme("egg\ntea\ntoast\njam", used: words.parse_used("Toast\negg\nteas"))
-  expect puzzle.offered.join(" ") == "EGG TEA TOAST JAM" and puzzle.loose.join(" ") == "TEA JAM"
+  expect puzzle.loose.join(" ") == "EGG TEA TOAST JAM" and puzzle.pickable.join(" ") == "TEA JAM"
   expect puzzle.pick == 2 and puzzle.max_pick() == 2
 }
 

@@ -163,10 +163,10 @@ fn list_left_out(fill: Fill, puzzle: Puzzle) -> Text {
 fn left_out(fill: Fill, puzzle: Puzzle) -> List<Word> {
   claim every word: Word {
     result.has(word)
-      == (puzzle.offered.has(word) and every entry in fill.entries { entry.word != word })
+      == (puzzle.loose.has(word) and every entry in fill.entries { entry.word != word })
   }
 
-  puzzle.offered.filter(word => not fill.entries.any(entry => entry.word == word))
+  puzzle.loose.filter(word => not fill.entries.any(entry => entry.word == word))
 }
 
 spec fn shows_run(cells: [Text], name: Str, run: Run) -> Bool {

@@ -41,8 +41,8 @@ proof fn count_filler(fill: Fill, puzzle: Puzzle, list: [RatedWord]) {
   require obeys_rules(fill, puzzle, list)
   claim fill.sorted_ratings().size + puzzle.pick == puzzle.slots.count(slot => slot.theme is none)
 
-  each_word_has_one_entry(fill, puzzle.loose)
-  split_free_slots(fill.entries, puzzle.slots, puzzle.loose)
+  each_word_has_one_entry(fill, puzzle.pickable)
+  split_free_slots(fill.entries, puzzle.slots, puzzle.pickable)
 }
 
 // A free slot has either filler or a loose word.
