@@ -2,6 +2,7 @@ import runtime
 import sim
 import tasks
 import ./fill { Entry }
+import ./fixtures { ample_budget, read_puzzle, ring }
 import ./model { Sample }
 import ./words { Rating }
 
@@ -35,7 +36,7 @@ test "only the new search can call a grid impossible" {
 
 test "the new search avoids a dead end that the old one walks into" {
   list = words.parse_list("cat;90\ncow;80\ntop;70\nten;60\nwin;50")
-  comparison = compare(Puzzle.parse("...\n.#.\n..."), list, 4)
+  comparison = compare(Puzzle.parse(ring), list, 4)
   expect comparison.reading_order.outcome is :out_of_budget
   expect comparison.tightest_first.tries == 4
   expect comparison.verdict is :filled(finished) and finished.refined.fill.grid == "CATO#EWIN".bytes
@@ -43,9 +44,8 @@ test "the new search avoids a dead end that the old one walks into" {
 
 test "a larger puzzle that has a fill gets one, and passes every check on the way" (seed: u64) {
   sample = Sample.fillable(seed)
-  var puzzle = Puzzle.parse(sample.grid_file())
-  puzzle.add_theme(sample.theme_file())
-  comparison = compare(puzzle, words.parse_list(sample.list_file()), 1_000_000)
+  puzzle = read_puzzle(sample.grid_file(), sample.theme_file())
+  comparison = compare(puzzle, words.parse_list(sample.list_file()), ample_budget)
   expect comparison.tightest_first.outcome is :filled(_)
 }
 
@@ -54,8 +54,7 @@ test "a larger puzzle that has a fill gets one, and passes every check on the wa
 fn reason_to_stop() -> Text? {
   sim.allow_panics(1)
   _ = tasks.isolated(() => {
-    var puzzle = Puzzle.parse("...\n.#.\n...")
-    puzzle.add_theme("1A CAT")
+    puzzle = read_puzzle(ring, "1A CAT")
     compare(puzzle, words.parse_list("cow;90\nten;60\nwin;50"), 9).verdict
   }) catch _ {
     stop = runtime.last_stop() else panic("the task was stopped")
@@ -96,9 +95,8 @@ test "a word that the old lookup misses can't make a grid look impossible" {
 
 test "both searches stop at their budgets when there are far too many placements, and none fills" {
   // The two short slots have just one word between them.
-  var puzzle = Puzzle.parse("..#..{"#...".repeat(20)}")
   loose = List.filled_by(40, n => "A{Char('A' + u8(n / 20))}{Char('A' + u8(n % 20))}")
-  puzzle.add_theme(loose.join("\n"), pick: 6)
+  puzzle = read_puzzle("..#..{"#...".repeat(20)}", loose.join("\n"), pick: 6)
   comparison = compare(puzzle, words.parse_list("{loose.join(";50\n")};50\nOF;50"), 5_000)
   expect comparison.verdict is :out_of_budget
   expect comparison.reading_order.tries == 5_000 and comparison.tightest_first.tries == 5_000

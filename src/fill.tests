@@ -1,9 +1,9 @@
+import ./fixtures { read_puzzle, ring }
 import ./words
 
 // The puzzle is a ring of four entries, whose top one is the theme word CAT.
 fn check_ring(grid: Str) -> Fill? {
-  var puzzle = Puzzle.parse("...\n.#.\n...")
-  puzzle.add_theme("1A CAT")
+  puzzle = read_puzzle(ring, "1A CAT")
   list = words.parse_list("cow;90\nten;80\nwin;70\ncat;60\ncot;50\ntot;40\ntat;30\ntan;20")
   Fill.check(grid.bytes, [], puzzle, list)
 }
@@ -31,8 +31,7 @@ test "a fill that breaks a rule is refused" { expect check_ring(each(Spoiled.all
 
 // The entries are CAT, COW, TEN and WIN. Of the loose words, only TEN is listed.
 fn check_placement(pick: Size, loose_slots: [Size]) -> Fill? {
-  var puzzle = Puzzle.parse("...\n.#.\n...")
-  puzzle.add_theme("1A CAT\ncow\nten\nhen", pick)
+  puzzle = read_puzzle(ring, "1A CAT\ncow\nten\nhen", pick)
   Fill.check("CATO#EWIN", loose_slots, puzzle, words.parse_list("ten;80\nwin;70"))
 }
 

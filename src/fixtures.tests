@@ -1,4 +1,6 @@
 // What the tests of several modules start from.
+import ./puzzle { Puzzle }
+import ./words
 
 // Its slots are 1A, 1D, 2D and 3A: the top, the left, the right and the bottom.
 pub const ring = "...\n.#.\n..."
@@ -8,3 +10,11 @@ pub const frame = "....\n.##.\n...."
 
 // No search of a test's puzzle needs this many tries.
 pub const ample_budget = 1_000_000
+
+// Reads a puzzle from the text of its files, as the command does.
+pub fn read_puzzle(grid: Str, theme: Str = "", pick: Size? = none, used: Str = "") -> Puzzle {
+  var puzzle = Puzzle.parse(grid)
+  puzzle.add_theme(theme, words.parse_used(used))
+  puzzle.set_pick(pick)
+  puzzle
+}

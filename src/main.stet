@@ -5,7 +5,7 @@ import io
 import system
 import ./comparison { Verdict }
 import ./lines { BadLine, plain_text }
-import ./puzzle { Puzzle }
+import ./puzzle { PickTooLarge, Puzzle }
 import ./report { report }
 import ./words { Rating, Word }
 
@@ -40,9 +40,11 @@ table exit_code(verdict: Verdict) -> u8 {
 fn load<T: Owned>(file: cli.File, parse: fn(Str) -> T fails BadLine) -> T {
   text = io.read_text(file.path()) catch e { fail BadInput { message: e.unquoted() } }
 
-  parse(plain_text(text)) catch bad {
-    fail BadInput { message: "{file.text()}, line {bad.number}: {bad.problem}" }
-  }
+  parse(plain_text(text)) catch bad { fail in_file(file, bad) }
+}
+
+fn in_file(file: cli.File, bad: BadLine) -> BadInput {
+  BadInput { message: "{file.text()}, line {bad.number}: {bad.problem}" }
 }
 
 spec fn was_read(text: Str, file: cli.File) -> Bool {
@@ -65,9 +67,9 @@ spec fn were_used(used: Set<Word>, options: Options) -> Bool {
 spec fn was_asked_for(puzzle: Puzzle, options: Options) -> Bool {
   any Puzzle.parse(grid) returned empty {
     was_read(grid, options.grid) and match options.theme {
-      none => puzzle == empty
-      some(file) => any Puzzle.add_theme(themed, theme, _, _) returned _ {
-        themed == puzzle and was_read(theme, file)
+      none => puzzle.has_grid_and_theme_of(empty)
+      some(file) => any Puzzle.add_theme(themed, theme, _) returned _ {
+        puzzle.has_grid_and_theme_of(themed) and was_read(theme, file)
       }
     }
   }
@@ -88,15 +90,13 @@ fn load_puzzle(options: Options, used: Set<Word>) -> Puzzle {
   }
 
   var puzzle = load(options.grid, text => Puzzle.parse(text))
-  if options.theme is some(file) {
-    load(file, text => puzzle.add_theme(text, options.pick, used))
-  }
+  if options.theme is some(file) { load(file, text => puzzle.add_theme(text, used)) }
 
-  if options.pick is some(pick) and pick > puzzle.max_pick() {
-    placeable = puzzle.max_pick().with_noun("loose word", "loose words")
-    passed_over = puzzle.loose.filter(word => used.has(word)).join(", ")
-    reason = if passed_over.is_empty() { "" } else { " (the book has already used {passed_over})" }
-    fail BadInput { message: "--pick is {pick}, but only {placeable} can have a slot{reason}" }
+  puzzle.set_pick(options.pick) catch e {
+    fail match e {
+      PickTooLarge(large) => BadInput { message: large.message }
+      BadLine(bad) => in_file(options.theme else panic("loose words come from a theme file"), bad)
+    }
   }
 
   puzzle
@@ -104,7 +104,7 @@ fn load_puzzle(options: Options, used: Set<Word>) -> Puzzle {
 
 fn run(options: Options) -> (Text, u8) {
   claim comparison.compare.calls.size <= 1 and Puzzle.parse.calls.size <= 1
-  claim before Puzzle.add_theme(empty, _, _, _) { Puzzle.parse returned empty }
+  claim before Puzzle.add_theme(empty, _, _) { Puzzle.parse returned empty }
   claim if succeeds {
     any comparison.compare(puzzle, list, budget) returned compared {
       budget == options.budget

@@ -1,4 +1,5 @@
 // These tests call the real C code, in its sandbox.
+import ./fixtures { read_puzzle, ring }
 
 fn look_up(lexicon: Lexicon, pattern: Str) -> List<u32> { lexicon.lookup(copy pattern.bytes) }
 
@@ -32,12 +33,9 @@ test "a lookup agrees with a plain scan" (spellings: List<List<Letter>>, pattern
 }
 
 fn fill(grid: Str, theme: Str, listed: [Word], budget: Size) -> Answer {
-  var puzzle = Puzzle.parse(grid)
-  puzzle.add_theme(theme)
+  puzzle = read_puzzle(grid, theme)
   fill_in_reading_order(Lexicon.index(listed), puzzle, puzzle.squares, [], budget)
 }
-
-const ring = "...\n.#.\n..."
 
 test "the old filler goes in reading order, and backs out of a dead end" {
   // It tries CAT COW TOP, then CAT COW TEN WIN.

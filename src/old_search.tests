@@ -1,14 +1,12 @@
+import ./fixtures { ample_budget, read_puzzle, ring }
 import ./model { Sample }
 import ./words
 
 fn attempt(grid: Str, theme: Str, pick: Size, listed: Str, budget: Size) -> Attempt {
-  var puzzle = Puzzle.parse(grid)
-  puzzle.add_theme(theme, pick)
+  puzzle = read_puzzle(grid, theme, pick)
   list = words.parse_list(listed)
   run_old_filler(puzzle, list, Lexicon.index(list.map(rated => rated.word)), budget)
 }
-
-const ring = "...\n.#.\n..."
 
 test "the tries of every placement are added up, placing included" {
   // It tries TEN TOP across the top, TEN TOP down the left, and then TEN CAT COW WIN.
@@ -30,7 +28,7 @@ test "the old filler finds a fill exactly when one of the model's placements has
   sample = Sample.with_loose_words(seed)
   fills = sample.placements().flat_map(placed => placed.all_fills().keys())
   found =
-    attempt(sample.grid_file(), sample.theme_file(), sample.pick, sample.list_file(), 1_000_000)
+    attempt(sample.grid_file(), sample.theme_file(), sample.pick, sample.list_file(), ample_budget)
   if fills.is_empty() {
     expect found.outcome is :impossible
   } else {

@@ -1,4 +1,7 @@
-// The puzzle to fill: a grid, its numbered slots and its theme entries.
+// The puzzle to fill: a grid, its numbered slots and its theme entries. This file reads the
+// grid, and its parts read the theme and settle how many of its loose words to place.
+part puzzle/theme, puzzle/pick
+
 import ./layout { are_numbered, are_the_runs, is_run, starts_run }
 import ./lines { BadLine, content_lines }
 import ./words { Word }
@@ -41,6 +44,7 @@ pub type Puzzle {
   pub readonly loose: List<Word> = [],
   pub readonly pickable: List<Word> = [],
   pub readonly pick: Size = 0,
+  loose_lines: Map<Word, Int> = Map(),  // each loose word's line in the theme file
 }
   claim are_the_runs(@slots, @squares, @width)
   claim are_numbered(@slots)
@@ -204,149 +208,4 @@ fn white_neighbor(
     }
 
   if (try squares.get(neighbor)) == black { none } else { neighbor }
-}
-
-// Reads a theme file. A line such as "12A ice cream" is written into its slot, and one such as
-// "ice cream" is kept as a loose word, unless it's used. Without `pick`, all of those are to be
-// placed.
-pub fn Puzzle.add_theme(edit self, text: Str, pick: Size? = none, used: Set<Word> = Set()) {
-  claim @width == old @width and layout.same_blacks(@squares, old @squares)
-  claim if succeeds {
-    @slots.count(slot => slot.theme is not none) + @loose.size
-      == (old @slots).count(slot => slot.theme is not none)
-        + (old @loose).size
-        + content_lines(text).size
-  }
-
-  claim if succeeds { @pick == (pick else @pickable.size) }
-  claim if succeeds and (old self).does_without(used) { @does_without(used) }
-  claim if succeeds {
-    every (number, line) in content_lines(text) {
-      if not names_slot(line) and words.parse_word(number, line) returns word { @loose.has(word) }
-    }
-  }
-
-  claim if succeeds {
-    every (number, line) in content_lines(text) {
-      if names_slot(line) and parse_theme_line(number, line) returns entry {
-        any slot in @slots {
-          slot.name().equals_no_case_ascii(entry.0) and slot.theme == entry.1
-        }
-      }
-    }
-  }
-
-  var loose_lines = Map<Word, Int>()
-  for (number, line) in content_lines(text) {
-    if not names_slot(line) {
-      word = words.parse_word(number, line)
-      if @has_in_theme(word) {
-        fail BadLine { number, problem: "{word} is already in the theme" }
-      }
-
-      @loose.push(word)
-      if not used.has(word) { @pickable.push(word) }
-      loose_lines[word] = number
-      continue
-    }
-
-    (name, word) = parse_theme_line(number, line)
-    index = @slots.find_where(slot => slot.name().equals_no_case_ascii(name))
-      else fail BadLine { number, problem: "the grid has no slot named {name}" }
-    if @objection(@slots[index], word) is some(problem) { fail BadLine { number, problem } }
-
-    // A named entry can't be passed over as a loose word is, since it has to stay in its slot.
-    if used.has(word) {
-      fail BadLine { number, problem: "the book has already used {word}" }
-    }
-
-    @place(index, word)
-  }
-
-  if pick is none and @surplus().first() is some(word) {
-    problem = "there's no free slot of {word.size.with_noun("square", "squares")} left for {word}"
-    fail BadLine { number: loose_lines[word], problem }
-  }
-
-  @pick = pick else @pickable.size
-}
-
-// Returns how many of the loose words can have a slot, going by lengths alone.
-pub fn Puzzle.max_pick(self) -> Int { @pickable.size - @surplus().size }
-
-// Gives each loose word in turn a free slot of its length, and returns those that get none.
-fn Puzzle.surplus(self) -> List<Word> {
-  var free_lengths = @slots.filter(slot => slot.theme is none).map(slot => slot.squares.size)
-  var surplus = List<Word>()
-  for word in @pickable {
-    match free_lengths.find(word.size) {
-      some(at) => _ = free_lengths.swap_remove(at)
-      none => surplus.push(word)
-    }
-  }
-
-  surplus
-}
-
-fn names_slot(line: Str) -> Bool { line.get(0) is some(first) and first.is_digit() }
-
-fn Puzzle.has_in_theme(self, word: Word) -> Bool {
-  @loose.has(word) or @slots.any(slot => slot.theme == word)
-}
-
-// Returns the slot's name and its word.
-fn parse_theme_line(number: Int, line: Str) -> (Str, Word) {
-  name = line.words().first() else panic("a content line isn't blank")
-  word = words.to_word(line[name.size..].trim()) else {
-    problem = "expected a slot and a word made of the letters A to Z, as in 1A APPLE"
-    fail BadLine { number, problem }
-  }
-
-  (name, word)
-}
-
-fn Puzzle.place(edit self, index: Size, word: Word) {
-  proved require index < @slots.size and @has_room(@slots[index], word) and not @loose.has(word)
-  claim @loose == old @loose and @pickable == old @pickable
-  claim @slots == (old @slots).with_item_at(index, Slot { ..(old @slots)[index], theme: word })
-  claim @width == old @width and layout.same_blacks(@squares, old @squares)
-
-  spec slot = @slots[index]
-  proof layout.run_rises(@squares, @width, slot.direction, slot.squares)
-  for position, square in @slots[index].squares {
-    invariant every done in 0..position { @squares[slot.squares[done]] == word[done] }
-    invariant every other, given in old @squares {
-      @squares[other] == given or (given == blank and slot.squares.has(other))
-    }
-
-    @squares[square] = word[position]
-  }
-
-  @slots[index].theme = word
-  proof layout.theme_keeps_layout(old @slots, old @squares, @slots, @squares, @width)
-}
-
-spec fn Puzzle.has_room(self, slot: Slot, word: Word) -> Bool {
-  slot.theme is none and word.size == slot.squares.size and every position, square in slot.squares {
-    square < @squares.size and (@squares[square] == blank or @squares[square] == word[position])
-  }
-}
-
-// Says why a theme word can't go in a slot, or returns none if it can.
-fn Puzzle.objection(self, slot: Slot, word: Word) -> Text? {
-  claim if result is none { @has_room(slot, word) and not @loose.has(word) }
-
-  if slot.theme is some(other) { return "{slot.name()} already holds {other}" }
-  if @has_in_theme(word) { return "{word} is already in the theme" }
-  if word.size != slot.squares.size {
-    return "{slot.name()} has {slot.squares.size} squares, but {word} has {word.size.with_noun("letter", "letters")}"
-  }
-
-  for position, held in slot.read(@squares) {
-    if held != blank and held != word[position] {
-      return "letter {position + 1} of {word} crosses the {Char(held)} of another theme entry"
-    }
-  }
-
-  none
 }

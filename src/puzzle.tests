@@ -1,4 +1,5 @@
 import random
+import ./fixtures { frame, read_puzzle, ring }
 import ./model { Sample }
 
 fn describe(puzzle: Puzzle) -> Text {
@@ -53,8 +54,7 @@ test "a bad grid is reported by its line" {
 }
 
 test "theme entries are written into their slots" {
-  var puzzle = Puzzle.parse("...\n.#.\n...")
-  puzzle.add_theme("# Pets\n1a cat\n1D\tC-o w\n")
+  puzzle = read_puzzle(ring, "# Pets\n1a cat\n1D\tC-o w\n")
   expect puzzle.squares == "CATO#.W..".bytes
   expect puzzle.slots.map(slot => slot.theme else "-").join(" ") == "CAT COW - -"
 }
@@ -71,8 +71,7 @@ table BadTheme | line: Str | problem: Str {
 
 test "a theme entry that doesn't fit is refused" {
   bad = each(BadTheme.all)
-  var puzzle = Puzzle.parse("...\n.#.\n...")
-  expect puzzle.add_theme("1A CAT\n{bad.line}") fails BadLine { number: 2, problem: bad.problem }
+  expect read_puzzle(ring, "1A CAT\n{bad.line}") fails BadLine { number: 2, problem: bad.problem }
 }
 
 test "a theme is refused at its first entry that repeats a word or clashes with another" {
@@ -113,30 +112,26 @@ test "a theme is refused at its first entry that repeats a word or clashes with 
 }
 
 test "a line that doesn't begin with a digit is a loose word" {
-  var puzzle = Puzzle.parse("...\n.#.\n...")
-  puzzle.add_theme("tea\n1A cat\n# Sweet\n  Ice cream\n", pick: 1)
+  puzzle = read_puzzle(ring, "tea\n1A cat\n# Sweet\n  Ice cream\n", pick: 1)
   expect puzzle.pickable.join(" ") == "TEA ICECREAM" and puzzle.squares == "CAT.#....".bytes
 }
 
 test "a loose word is spelled by the usual rules" {
-  var puzzle = Puzzle.parse("...")
-  expect puzzle.add_theme(each("A1 cat", "café", "-")) fails BadLine {
+  expect read_puzzle("...", each("A1 cat", "café", "-")) fails BadLine {
     number: 1,
     problem: "a word must be made of the letters A to Z",
   }
 }
 
 test "a repeated theme word is refused at the later line, whichever of them is loose" {
-  var puzzle = Puzzle.parse("...\n.#.\n...")
-  expect puzzle.add_theme(each("cat\n\nC-at", "1A cat\n\ncat", "cat\n\n1A cat")) fails BadLine {
+  expect read_puzzle(ring, each("cat\n\nC-at", "1A cat\n\ncat", "cat\n\n1A cat")) fails BadLine {
     number: 3,
     problem: "CAT is already in the theme",
   }
 }
 
 test "without a pick, the first loose word that's left without a slot is refused" {
-  var puzzle = Puzzle.parse("....\n.##.\n....")
-  expect puzzle.add_theme("milk\ntea\n\njam\ntoast\n1D sun") fails BadLine {
+  expect read_puzzle(frame, "milk\ntea\n\njam\ntoast\n1D sun") fails BadLine {
     number: 4,
     problem: "there's no free slot of 3 squares left for JAM",
   }
@@ -144,29 +139,25 @@ test "without a pick, the first loose word that's left without a slot is refused
 
 test "as many loose words can be picked as the model has room for" (seed: u64) {
   sample = Sample.with_loose_words(seed)
-  var puzzle = Puzzle.parse(sample.grid_file())
-  puzzle.add_theme(sample.theme_file(), pick: 0)
+  puzzle = read_puzzle(sample.grid_file(), sample.theme_file(), pick: 0)
   expect puzzle.max_pick() == sample.room()
 }
 
 test "a used loose word is passed over, and needs no slot" {
-  var puzzle = Puzzle.parse("....\n.##.\n....")
-  puzzle.add_theme("egg\ntea\ntoast\njam", used: words.parse_used("Toast\negg\nteas"))
+  puzzle = read_puzzle(frame, "egg\ntea\ntoast\njam", used: "Toast\negg\nteas")
   expect puzzle.loose.join(" ") == "EGG TEA TOAST JAM" and puzzle.pickable.join(" ") == "TEA JAM"
   expect puzzle.pick == 2 and puzzle.max_pick() == 2
 }
 
 test "a used loose word still can't be repeated" {
-  var puzzle = Puzzle.parse("...\n.#.\n...")
-  expect puzzle.add_theme(
-    each("cat\nC-at", "cat\n1A cat"),
-    used: words.parse_used("cat"),
-  ) fails BadLine { number: 2, problem: "CAT is already in the theme" }
+  expect read_puzzle(ring, each("cat\nC-at", "cat\n1A cat"), used: "cat") fails BadLine {
+    number: 2,
+    problem: "CAT is already in the theme",
+  }
 }
 
 test "a named entry that's used is refused" {
-  var puzzle = Puzzle.parse("...\n.#.\n...")
-  expect puzzle.add_theme("1A cat\n\n1D c-ow", used: words.parse_used("cats\nCow")) fails BadLine {
+  expect read_puzzle(ring, "1A cat\n\n1D c-ow", used: "cats\nCow") fails BadLine {
     number: 3,
     problem: "the book has already used COW",
   }

@@ -1,6 +1,7 @@
 import runtime
 import sim
 import tasks
+import ./fixtures { ample_budget, read_puzzle, ring }
 import ./model { Sample, beats }
 import ./model_searches
 import ./search
@@ -8,8 +9,7 @@ import ./words
 
 // Refines a fill, which is given as its rows joined together.
 fn refine_from(start: Str, grid: Str, theme: Str, listed: Str, budget: Size) -> Refined {
-  var puzzle = Puzzle.parse(grid)
-  puzzle.add_theme(theme)
+  puzzle = read_puzzle(grid, theme)
   list = words.parse_list(listed)
   fill = Fill.check(start.bytes, [], puzzle, list) else panic("the fill is legal")
   refine(fill, puzzle, list, Lexicon.index(list.map(rated => rated.word)), budget)
@@ -20,7 +20,7 @@ fn Sample.refine(self, start: Str, budget: Size) -> Refined {
 }
 
 fn refine_ring(start: Str, listed: Str, budget: Size) -> Refined {
-  refine_from(start, "...\n.#.\n...", "1A CAT", listed, budget)
+  refine_from(start, ring, "1A CAT", listed, budget)
 }
 
 // COB can't be avoided, and TEN is the favorite, but it needs BEN.
@@ -53,7 +53,7 @@ test "refining gets from the model's worst fill to its most familiar one" {
     sample = Sample.from_seed(u64(seed))
     fills = sample.all_fills().keys()
     worst = fills.min_by(fill => sample.sorted_ratings(fill)) else continue
-    refined = sample.refine(worst, 1_000_000)
+    refined = sample.refine(worst, ample_budget)
     found = refined.fill.grid.utf8_lossy()
     expect refined.is_best and fills.has(found)
     expect not fills.any(fill => beats(sample.sorted_ratings(fill), sample.sorted_ratings(found)))
@@ -69,7 +69,7 @@ test "a budget that runs out is all spent, and keeps the most familiar fill so f
   for seed in 0..200 {
     sample = Sample.from_seed(u64(seed))
     worst = sample.all_fills().keys().min_by(fill => sample.sorted_ratings(fill)) else continue
-    full = sample.refine(worst, 1_000_000)
+    full = sample.refine(worst, ample_budget)
     expect sample.refine(worst, full.tries) == full
 
     var last = worst
@@ -104,12 +104,11 @@ test "words that are too obscure for a better fill don't cost tries" {
 
 // Returns the first fill that the search finds, if there is one, and what refining makes of it.
 fn refine_first(grid: Str, theme: Str, pick: Size, listed: Str, budget: Size) -> (Fill, Refined)? {
-  var puzzle = Puzzle.parse(grid)
-  puzzle.add_theme(theme, pick)
+  puzzle = read_puzzle(grid, theme, pick)
   list = words.parse_list(listed)
   lexicon = Lexicon.index(list.map(rated => rated.word))
   :filled(first) =
-    search.fill_tightest_first(puzzle, list, lexicon, 0, 1_000_000).outcome else return none
+    search.fill_tightest_first(puzzle, list, lexicon, 0, ample_budget).outcome else return none
   (first, refine(first, puzzle, list, lexicon, budget))
 }
 
@@ -122,7 +121,7 @@ test "refining finds the most familiar fill of all the model's placements" {
       sample.theme_file(),
       sample.pick,
       sample.list_file(),
-      1_000_000,
+      ample_budget,
     ) else continue
     profiles = sample.placements()
       .flat_map(placed => placed.all_fills().map((fill, _) => placed.sorted_ratings(fill)))

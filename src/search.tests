@@ -1,4 +1,5 @@
 import random
+import ./fixtures { ample_budget, read_puzzle, ring }
 import ./model { Place, Sample }
 import ./model_searches { Search }
 import ./old_module
@@ -12,8 +13,7 @@ fn attempt(
   budget: Size,
   pick: Size? = none,
 ) -> Attempt {
-  var puzzle = Puzzle.parse(grid)
-  puzzle.add_theme(theme, pick)
+  puzzle = read_puzzle(grid, theme, pick)
   list = words.parse_list(listed)
   fill_tightest_first(puzzle, list, Lexicon.index(list.map(rated => rated.word)), floor, budget)
 }
@@ -25,8 +25,6 @@ fn Sample.attempt(self, floor: Rating, budget: Size) -> Attempt {
 fn has_crossing(places: [Place]) -> Bool {
   places.any(place => places.any(other => place.crosses(other)))
 }
-
-const ring = "...\n.#.\n..."
 
 test "the more familiar word is tried first" {
   expect attempt("...", "", "ant;10\nbee;90", 0, 9).outcome is :filled(fill)
@@ -59,7 +57,7 @@ test "a fill is found exactly when the model has one" {
     sample = Sample.from_seed(u64(seed))
     fills = sample.all_fills()
     for floor in [0, 20, 41] {
-      found = sample.attempt(floor, 1_000_000)
+      found = sample.attempt(floor, ample_budget)
       if fills.any((_, lowest) => lowest >= floor) {
         expect found.outcome is :filled(fill) and fills[fill.grid.utf8_lossy()] >= floor
         filled.push(sample)
@@ -83,7 +81,7 @@ test "a budget that's too small is reported as that, and one that's just enough 
   seed: u64,
 ) {
   sample = each(Sample.from_seed(seed), Sample.with_loose_words(seed))
-  full = sample.attempt(0, 1_000_000)
+  full = sample.attempt(0, ample_budget)
   expect sample.attempt(0, full.tries) == full
   for budget in 0..min(full.tries, 20) {
     expect sample.attempt(0, budget) == Attempt { outcome: :out_of_budget, tries: budget }
@@ -92,10 +90,9 @@ test "a budget that's too small is reported as that, and one that's just enough 
 
 test "the old filler agrees with the model too" (seed: u64) {
   sample = Sample.from_seed(seed)
-  var puzzle = Puzzle.parse(sample.grid_file())
-  puzzle.add_theme(sample.theme_file())
+  puzzle = read_puzzle(sample.grid_file(), sample.theme_file())
   lexicon = Lexicon.index(sample.ratings.map((word, _) => Word(word)))
-  answer = old_module.fill_in_reading_order(lexicon, puzzle, puzzle.squares, [], 1_000_000)
+  answer = old_module.fill_in_reading_order(lexicon, puzzle, puzzle.squares, [], ample_budget)
   fills = sample.all_fills()
   expect answer.ending == if fills.is_empty() { :exhausted } else { :filled }
   expect fills.is_empty() or fills.has(answer.grid.utf8_lossy())
@@ -113,8 +110,8 @@ fn Search.summary(self, sample: Sample) -> Text {
 test "the search makes the same choices as a plain one that narrows and takes the tightest slot" {
   for seed in 0..600 {
     sample = Sample.from_seed(u64(seed))
-    expected = model_searches.search(sample, :tightest_first, 0, 1_000_000)
-    found = sample.attempt(0, 1_000_000)
+    expected = model_searches.search(sample, :tightest_first, 0, ample_budget)
+    found = sample.attempt(0, ample_budget)
     summary: Text = match found.outcome {
       :filled(fill) => fill.entries.map(entry => entry.word).join(" ")
       :impossible => "no fill"
@@ -128,8 +125,7 @@ test "the search makes the same choices as a plain one that narrows and takes th
 test "the old filler makes the same choices as a plain one that goes in reading order" {
   for seed in 0..600 {
     sample = Sample.from_seed(u64(seed))
-    var puzzle = Puzzle.parse(sample.grid_file())
-    puzzle.add_theme(sample.theme_file())
+    puzzle = read_puzzle(sample.grid_file(), sample.theme_file())
     lexicon = Lexicon.index(words.parse_list(sample.list_file()).map(listed => listed.word))
     expected = model_searches.search(sample, :reading_order, 0, 200)
     answer = old_module.fill_in_reading_order(lexicon, puzzle, puzzle.squares, [], 200)
@@ -164,7 +160,7 @@ test "a fill is found exactly when one of the model's placements has one" {
     sample = Sample.with_loose_words(u64(seed))
     fills = sample.placements().flat_map(placed => placed.all_fills().entry_list())
     for floor in [0, 41] {
-      found = sample.attempt(floor, 1_000_000)
+      found = sample.attempt(floor, ample_budget)
       grids = fills.filter(fill => fill.value >= floor).map(fill => fill.key)
       if grids.is_empty() {
         expect found.outcome is :impossible
@@ -225,5 +221,5 @@ test "the order of the loose words changes neither the fill nor the tries" (seed
   sample = Sample.with_loose_words(seed)
   var shuffled = copy sample, rng = random.new(seed)
   rng.shuffle(edit shuffled.loose)
-  expect shuffled.attempt(0, 1_000_000) == sample.attempt(0, 1_000_000)
+  expect shuffled.attempt(0, ample_budget) == sample.attempt(0, ample_budget)
 }
