@@ -1,14 +1,14 @@
 // The words that each slot starts with, which come from the old module's lookup.
 import ./board { WordId, covers, is_rising }
 import ./fill { Fill, obeys_rules }
-import ./old_module { Lexicon }
+import ./job { Job }
 import ./puzzle { Puzzle, Slot, blank }
 import ./words { RatedWord, Rating, Word }
 
 // Returns, for each slot, the listed words that have its length and its theme letters.
-pub fn look_up(puzzle: Puzzle, lexicon: Lexicon) -> List<List<WordId>> {
+pub fn look_up(job: Job) -> List<List<WordId>> {
   // allow(slow-guard): a pattern is a few bytes, and testing them keeps the C code in bounds.
-  puzzle.slots.map(slot => lexicon.lookup(slot.read(puzzle.squares)))
+  job.puzzle.slots.map(slot => job.lexicon.lookup(slot.read(job.puzzle.squares)))
 }
 
 // Drops the words that are rated below `floor`, and those that the theme has already used.

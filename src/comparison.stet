@@ -1,12 +1,11 @@
 // Runs the old filler and the new search on one puzzle, and decides what to tell the editor.
 import ./fill { Fill, lowest_decides_first, obeys_rules }
-import ./old_module { Lexicon, OldModule }
+import ./job { Job }
+import ./old_module
 import ./old_search { is_as_answered, run_old_filler }
 import ./polish { Polished, is_unbeaten, polish }
-import ./puzzle { Puzzle }
 import ./refine { Refined, is_most_familiar, refine }
 import ./search { Attempt, Outcome }
-import ./words { RatedWord, is_ranked }
 
 pub data Run { outcome: Outcome, tries: Size, time: Duration }
 
@@ -34,24 +33,24 @@ spec fn is_no_worse(verdict: Verdict, outcome: Outcome) -> Bool {
 
 // Both searches get the same words in the same order. Each gets the whole budget, and so does the
 // polishing of the better fill. Refining gets a tenth, so that it adds little to the wait.
-pub fn compare(puzzle: Puzzle, list: [RatedWord], budget: Size) -> Comparison {
-  proved require is_ranked(list)
+pub fn compare(job: Job, budget: Size) -> Comparison {
   claim if result.verdict is :filled(Finished { polished, refined, .. }) {
-    obeys_rules(polished.fill, puzzle, list)
-      and obeys_rules(refined.fill, puzzle, list)
+    obeys_rules(polished.fill, job.puzzle, job.list)
+      and obeys_rules(refined.fill, job.puzzle, job.list)
       and polished.tries <= budget
   }
 
   claim if result.verdict is :filled(Finished { polished, refined, .. }) and polished.is_best {
-    is_unbeaten(polished.fill, puzzle, list) and is_unbeaten(refined.fill, puzzle, list)
+    is_unbeaten(polished.fill, job.puzzle, job.list)
+      and is_unbeaten(refined.fill, job.puzzle, job.list)
   }
 
   claim if result.verdict is :filled(Finished { refined, .. }) and refined.is_best {
-    is_most_familiar(refined.fill, puzzle, list)
+    is_most_familiar(refined.fill, job.puzzle, job.list)
   }
 
   claim if result.verdict is :impossible {
-    every fill: Fill { not obeys_rules(fill, puzzle, list) }
+    every fill: Fill { not obeys_rules(fill, job.puzzle, job.list) }
   }
 
   claim if result.verdict is :filled(Finished { polished, .. }) and not polished.is_best {
@@ -78,13 +77,11 @@ pub fn compare(puzzle: Puzzle, list: [RatedWord], budget: Size) -> Comparison {
   claim if result.reading_order.outcome is :out_of_budget { result.reading_order.tries == budget }
   claim result.reading_order.tries <= budget and result.tightest_first.tries <= budget
 
-  // The comparison is fair: the old filler gets every word. If there's nothing to place, its run is
-  // just what it reported.
-  claim before OldModule.index(words) { words == list.map(listed => listed.word) }
-  claim if puzzle.pick == 0 {
+  // If there's nothing to place, the old filler's run is just what it reported.
+  claim if job.puzzle.pick == 0 {
     any old_module.fill_in_reading_order(_, given, grid, loose_slots, allowed) returned answer {
-      given == puzzle
-        and grid == puzzle.squares
+      given == job.puzzle
+        and grid == job.puzzle.squares
         and loose_slots.is_empty()
         and allowed == budget
         and result.reading_order.tries == answer.tries
@@ -92,17 +89,16 @@ pub fn compare(puzzle: Puzzle, list: [RatedWord], budget: Size) -> Comparison {
     }
   }
 
-  lexicon = Lexicon.index(list.map(listed => listed.word))
-  reading_order = timed(() => run_old_filler(puzzle, list, lexicon, budget))
-  tightest_first = timed(() => search.fill_tightest_first(puzzle, list, lexicon, 0, budget))
+  reading_order = timed(() => run_old_filler(job, budget))
+  tightest_first = timed(() => search.fill_tightest_first(job, 0, budget))
 
   proof if (reading_order.outcome, tightest_first.outcome) is (:filled(a), :filled(b)) {
-    lowest_decides_first(a, b, puzzle, list)
-    lowest_decides_first(b, a, puzzle, list)
+    lowest_decides_first(a, b, job.puzzle, job.list)
+    lowest_decides_first(b, a, job.puzzle, job.list)
   }
 
   verdict: Verdict = match judge(reading_order.outcome, tightest_first.outcome) {
-    :filled(first) => :filled(finish(first, puzzle, list, lexicon, budget))
+    :filled(first) => :filled(finish(first, job, budget))
     :impossible => :impossible
     :out_of_budget => :out_of_budget
   }
@@ -110,20 +106,14 @@ pub fn compare(puzzle: Puzzle, list: [RatedWord], budget: Size) -> Comparison {
   Comparison { reading_order, tightest_first, verdict }
 }
 
-fn finish(
-  first: Fill,
-  puzzle: Puzzle,
-  list: [RatedWord],
-  lexicon: Lexicon,
-  budget: Size,
-) -> Finished {
-  proved require obeys_rules(first, puzzle, list) and is_ranked(list)
+fn finish(first: Fill, job: Job, budget: Size) -> Finished {
+  proved require obeys_rules(first, job.puzzle, job.list)
 
   start = Clock.monotonic()
-  polished = polish(first, puzzle, list, lexicon, budget)
+  polished = polish(first, job, budget)
   between = Clock.monotonic()
-  refined = refine(polished.fill, puzzle, list, lexicon, budget.ceil_div(10))
-  proof lowest_decides_first(refined.fill, polished.fill, puzzle, list)
+  refined = refine(polished.fill, job, budget.ceil_div(10))
+  proof lowest_decides_first(refined.fill, polished.fill, job.puzzle, job.list)
   Finished {
     polished,
     polishing_time: between - start,

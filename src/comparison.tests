@@ -2,8 +2,9 @@ import runtime
 import sim
 import tasks
 import ./fill { Entry }
-import ./fixtures { ample_budget, read_puzzle, ring }
+import ./fixtures { ample_budget, job_of, read_job, ring }
 import ./model { Sample }
+import ./old_module { OldModule }
 import ./words { Rating }
 
 fn rated(ratings: [Rating]) -> Outcome {
@@ -35,17 +36,14 @@ test "only the new search can call a grid impossible" {
 }
 
 test "the new search avoids a dead end that the old one walks into" {
-  list = words.parse_list("cat;90\ncow;80\ntop;70\nten;60\nwin;50")
-  comparison = compare(Puzzle.parse(ring), list, 4)
+  comparison = compare(read_job(ring, "", "cat;90\ncow;80\ntop;70\nten;60\nwin;50"), 4)
   expect comparison.reading_order.outcome is :out_of_budget
   expect comparison.tightest_first.tries == 4
   expect comparison.verdict is :filled(finished) and finished.refined.fill.grid == "CATO#EWIN".bytes
 }
 
 test "a larger puzzle that has a fill gets one, and passes every check on the way" (seed: u64) {
-  sample = Sample.fillable(seed)
-  puzzle = read_puzzle(sample.grid_file(), sample.theme_file())
-  comparison = compare(puzzle, words.parse_list(sample.list_file()), ample_budget)
+  comparison = compare(job_of(Sample.fillable(seed)), ample_budget)
   expect comparison.tightest_first.outcome is :filled(_)
 }
 
@@ -54,8 +52,7 @@ test "a larger puzzle that has a fill gets one, and passes every check on the wa
 fn reason_to_stop() -> Text? {
   sim.allow_panics(1)
   _ = tasks.isolated(() => {
-    puzzle = read_puzzle(ring, "1A CAT")
-    compare(puzzle, words.parse_list("cow;90\nten;60\nwin;50"), 9).verdict
+    compare(read_job(ring, "1A CAT", "cow;90\nten;60\nwin;50"), 9).verdict
   }) catch _ {
     stop = runtime.last_stop() else panic("the task was stopped")
     return if stop.message.is_empty() { stop.kind } else { stop.message }
@@ -96,8 +93,9 @@ test "a word that the old lookup misses can't make a grid look impossible" {
 test "both searches stop at their budgets when there are far too many placements, and none fills" {
   // The two short slots have just one word between them.
   loose = List.filled_by(40, n => "A{Char('A' + u8(n / 20))}{Char('A' + u8(n % 20))}")
-  puzzle = read_puzzle("..#..{"#...".repeat(20)}", loose.join("\n"), pick: 6)
-  comparison = compare(puzzle, words.parse_list("{loose.join(";50\n")};50\nOF;50"), 5_000)
+  listed = "{loose.join(";50\n")};50\nOF;50"
+  comparison =
+    compare(read_job("..#..{"#...".repeat(20)}", loose.join("\n"), listed, pick: 6), 5_000)
   expect comparison.verdict is :out_of_budget
   expect comparison.reading_order.tries == 5_000 and comparison.tightest_first.tries == 5_000
 }

@@ -1,4 +1,6 @@
 // What the tests of several modules start from.
+import ./job { Job }
+import ./model { Sample }
 import ./puzzle { Puzzle }
 import ./words
 
@@ -17,4 +19,12 @@ pub fn read_puzzle(grid: Str, theme: Str = "", pick: Size? = none, used: Str = "
   puzzle.add_theme(theme, words.parse_used(used))
   puzzle.set_pick(pick)
   puzzle
+}
+
+pub fn read_job(grid: Str, theme: Str, list: Str, pick: Size? = none) -> Job {
+  Job(read_puzzle(grid, theme, pick), words.parse_list(list))
+}
+
+pub fn job_of(sample: Sample) -> Job {
+  read_job(sample.grid_file(), sample.theme_file(), sample.list_file(), sample.pick)
 }

@@ -4,6 +4,7 @@ import cli
 import io
 import system
 import ./comparison { Verdict }
+import ./job { Job }
 import ./lines { BadLine, plain_text }
 import ./puzzle { PickTooLarge, Puzzle }
 import ./report { report }
@@ -106,20 +107,20 @@ fn run(options: Options) -> (Text, u8) {
   claim comparison.compare.calls.size <= 1 and Puzzle.parse.calls.size <= 1
   claim before Puzzle.add_theme(empty, _, _) { Puzzle.parse returned empty }
   claim if succeeds {
-    any comparison.compare(puzzle, list, budget) returned compared {
+    any comparison.compare(job, budget) returned compared {
       budget == options.budget
-        and was_asked_for(puzzle, options)
-        and puzzle.pick == (options.pick else puzzle.pickable.size)
+        and was_asked_for(job.puzzle, options)
+        and job.puzzle.pick == (options.pick else job.puzzle.pickable.size)
         and (any words.parse_list(text, floor, used) returned parsed {
-          parsed == list
+          parsed == job.list
             and floor == options.min_rating
             and was_read(text, options.list)
             and were_used(used, options)
-            and puzzle.does_without(used)
+            and job.puzzle.does_without(used)
         })
         and result.0 == report(
           compared,
-          puzzle,
+          job.puzzle,
           options.min_rating,
           options.used is not none,
           not options.no_table,
@@ -134,7 +135,7 @@ fn run(options: Options) -> (Text, u8) {
 
   // No entry of the printed fill is in the used file, whether it's filler or part of the theme.
   claim words.parse_used.calls.size <= 1
-  claim every comparison.compare(_, _, _) returned compared {
+  claim every comparison.compare(_, _) returned compared {
     every words.parse_used(_) returned used {
       if compared.verdict is :filled(finished) {
         every entry in finished.refined.fill.entries { not used.has(entry.word) }
@@ -145,10 +146,11 @@ fn run(options: Options) -> (Text, u8) {
   used = load_used(options)
   puzzle = load_puzzle(options, used)
   list = load(options.list, text => words.parse_list(text, options.min_rating, used))
+  job = Job(puzzle, list)
 
-  compared = comparison.compare(puzzle, list, options.budget)
+  compared = comparison.compare(job, options.budget)
   output =
-    report(compared, puzzle, options.min_rating, options.used is not none, not options.no_table)
+    report(compared, job.puzzle, options.min_rating, options.used is not none, not options.no_table)
   (output, exit_code(compared.verdict))
 }
 
@@ -162,15 +164,15 @@ fn main() -> u8 {
 
   // Scripts act on these codes, so nothing else may exit with them. --help quits before `run`.
   claim if result == 0 {
-    any comparison.compare(_, _, _) returned compared { compared.verdict is :filled(_) }
+    any comparison.compare(_, _) returned compared { compared.verdict is :filled(_) }
   }
 
   claim if result == 1 {
-    any comparison.compare(_, _, _) returned compared { compared.verdict is :impossible }
+    any comparison.compare(_, _) returned compared { compared.verdict is :impossible }
   }
 
   claim if result == 3 {
-    any comparison.compare(_, _, _) returned compared { compared.verdict is :out_of_budget }
+    any comparison.compare(_, _) returned compared { compared.verdict is :out_of_budget }
   }
 
   options = cli.read<Options>("crossfill", reject_repeats: true) catch e { return cli.report(e) }

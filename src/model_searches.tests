@@ -13,6 +13,15 @@ pub type Ending = filled(Fill) | no_fill | out_of_budget
 
 pub data Search { ending: Ending, tries: Int }
 
+// Returns a search's fill as its words in reading order, or else why it has none.
+pub fn Search.summary(self, sample: Sample) -> Text {
+  match @ending {
+    :filled(fill) => model.places(sample.rows).map(place => fill.words[place]).join(" ")
+    :no_fill => "no fill"
+    :out_of_budget => "out of budget"
+  }
+}
+
 // The words that each place could still take, the most familiar first.
 type Choices = Map<Place, List<Text>>
 

@@ -1,5 +1,7 @@
 // These tests call the real C code, in its sandbox.
-import ./fixtures { read_puzzle, ring }
+import ./fixtures { ample_budget, job_of, read_puzzle, ring }
+import ./model { Sample }
+import ./model_searches
 
 fn look_up(lexicon: Lexicon, pattern: Str) -> List<u32> { lexicon.lookup(copy pattern.bytes) }
 
@@ -56,4 +58,33 @@ test "the old filler tells a spent budget from a finished search" {
   expect fill(ring, "", listed, 5).ending == :filled
   expect fill(ring, "1A ZIP", listed, 0).ending == :exhausted
   expect fill("...", "1A ZIP", listed, 0).ending == :filled
+}
+
+test "the old filler agrees with the model" (seed: u64) {
+  sample = Sample.from_seed(seed)
+  answer = fill(
+    sample.grid_file(),
+    sample.theme_file(),
+    sample.ratings.map((word, _) => Word(word)),
+    ample_budget,
+  )
+  fills = sample.all_fills()
+  expect answer.ending == if fills.is_empty() { :exhausted } else { :filled }
+  expect fills.is_empty() or fills.has(answer.grid.utf8_lossy())
+}
+
+test "the old filler makes the same choices as a plain one that goes in reading order" {
+  for seed in 0..600 {
+    sample = Sample.from_seed(u64(seed))
+    job = job_of(sample)
+    expected = model_searches.search(sample, :reading_order, 0, 200)
+    answer = fill_in_reading_order(job.lexicon, job.puzzle, job.puzzle.squares, [], 200)
+    summary: Text = match answer.ending {
+      :filled => job.puzzle.slots.map(slot => slot.read(answer.grid).utf8_lossy()).join(" ")
+      :exhausted => "no fill"
+      :out_of_budget => "out of budget"
+    }
+
+    expect (summary, answer.tries) == (expected.summary(sample), expected.tries)
+  }
 }

@@ -1,9 +1,10 @@
 // The old filler knows nothing of loose words, so it's given one placement after another.
 import ./fill { Fill, obeys_rules }
-import ./old_module { Answer, Lexicon }
-import ./puzzle { Puzzle, Slot, blank }
+import ./job { Job }
+import ./old_module { Answer }
+import ./puzzle { Slot, blank }
 import ./search { Attempt, Outcome }
-import ./words { RatedWord, Word }
+import ./words { Word }
 
 pub spec fn is_as_answered(outcome: Outcome, answer: Answer) -> Bool {
   match outcome {
@@ -13,15 +14,10 @@ pub spec fn is_as_answered(outcome: Outcome, answer: Answer) -> Bool {
   }
 }
 
-// Placing and filling share the one budget. `lexicon` is the index of `list`.
-pub fn run_old_filler(
-  puzzle: Puzzle,
-  list: [RatedWord],
-  lexicon: Lexicon,
-  budget: Size,
-) -> Attempt {
+// Placing and filling share the one budget.
+pub fn run_old_filler(job: Job, budget: Size) -> Attempt {
   var tries_left = budget
-  outcome = place_rest(puzzle.squares, [], puzzle.pickable, puzzle, list, lexicon, edit tries_left)
+  outcome = place_rest(job.puzzle.squares, [], job.puzzle.pickable, job, edit tries_left)
   Attempt { outcome, tries: budget - tries_left }
 }
 
@@ -31,17 +27,15 @@ fn place_rest(
   grid: [u8],
   loose_slots: [Size],
   waiting: [Word],
-  puzzle: Puzzle,
-  list: [RatedWord],
-  lexicon: Lexicon,
+  job: Job,
   edit tries_left: Size,
 ) -> Outcome {
   claim tries_left <= old tries_left
   claim if result is :out_of_budget { tries_left == 0 }
-  claim if result is :filled(fill) { obeys_rules(fill, puzzle, list) }
-  claim if loose_slots.size == puzzle.pick {
+  claim if result is :filled(fill) { obeys_rules(fill, job.puzzle, job.list) }
+  claim if loose_slots.size == job.puzzle.pick {
     any old_module.fill_in_reading_order(_, given, squares, themed, allowed) returned answer {
-      given == puzzle
+      given == job.puzzle
         and squares == grid
         and themed == loose_slots
         and allowed == old tries_left
@@ -50,23 +44,19 @@ fn place_rest(
     }
   }
 
-  to_place = puzzle.pick - loose_slots.size
+  to_place = job.puzzle.pick - loose_slots.size
   if to_place == 0 {
-    return fill_placement(grid, loose_slots, puzzle, list, lexicon, edit tries_left)
+    return fill_placement(grid, loose_slots, job, edit tries_left)
   }
 
   // A call costs as much as a hundred tries, so the old filler is spared the placements that it
   // would give up without one. Otherwise an unlucky order of the words would cost many seconds.
-  stuck_at: Size? = if to_place == 1 {
-    first_slot_if_stuck(grid, loose_slots, puzzle, lexicon)
-  } else {
-    none
-  }
+  stuck_at: Size? = if to_place == 1 { first_slot_if_stuck(grid, loose_slots, job) } else { none }
 
   for at, word in waiting {
     if waiting.size - at < to_place { break }
 
-    for index, slot in puzzle.slots {
+    for index, slot in job.puzzle.slots {
       if slot.theme is not none or loose_slots.has(index) { continue }
       next = with_word(grid, slot, word) else continue
       if tries_left == 0 { return :out_of_budget }
@@ -75,8 +65,7 @@ fn place_rest(
       if stuck_at is some(first) and first != index { continue }
 
       later = waiting[at + 1..]
-      outcome =
-        place_rest(next, loose_slots + [index], later, puzzle, list, lexicon, edit tries_left)
+      outcome = place_rest(next, loose_slots + [index], later, job, edit tries_left)
       if outcome is not :impossible { return outcome }
     }
   }
@@ -85,12 +74,12 @@ fn place_rest(
 }
 
 // Returns the slot that the old filler would start with, if no listed word matches it.
-fn first_slot_if_stuck(grid: [u8], loose_slots: [Size], puzzle: Puzzle, lexicon: Lexicon) -> Size? {
-  for index, slot in puzzle.slots {
+fn first_slot_if_stuck(grid: [u8], loose_slots: [Size], job: Job) -> Size? {
+  for index, slot in job.puzzle.slots {
     if slot.theme is not none or loose_slots.has(index) { continue }
 
     // allow(slow-guard): a pattern is a few bytes, and testing them keeps the C code in bounds.
-    return if lexicon.lookup(slot.read(grid)).is_empty() { index } else { none }
+    return if job.lexicon.lookup(slot.read(grid)).is_empty() { index } else { none }
   }
 
   none
@@ -109,19 +98,13 @@ fn with_word(grid: [u8], slot: Slot, word: Word) -> List<u8>? {
   written
 }
 
-fn fill_placement(
-  grid: [u8],
-  loose_slots: [Size],
-  puzzle: Puzzle,
-  list: [RatedWord],
-  lexicon: Lexicon,
-  edit tries_left: Size,
-) -> Outcome {
-  answer = old_module.fill_in_reading_order(lexicon, puzzle, grid, loose_slots, tries_left)
+fn fill_placement(grid: [u8], loose_slots: [Size], job: Job, edit tries_left: Size) -> Outcome {
+  answer = old_module.fill_in_reading_order(job.lexicon, job.puzzle, grid, loose_slots, tries_left)
   tries_left -= answer.tries
   match answer.ending {
     :filled => :filled(
-      Fill.check(answer.grid, loose_slots, puzzle, list) else panic("the old filler broke a rule")
+      Fill.check(answer.grid, loose_slots, job.puzzle, job.list)
+        else panic("the old filler broke a rule")
     )
     :exhausted => :impossible
     :out_of_budget => :out_of_budget

@@ -1,7 +1,7 @@
 // A first fill often has one obscure word, where the search was cornered. Polishing searches again
 // without any word that's rated so low, for as long as that succeeds.
 import ./fill { Fill, lowest_decides_first, obeys_rules }
-import ./old_module { Lexicon }
+import ./job { Job }
 import ./puzzle { Puzzle }
 import ./search
 import ./words { RatedWord, Rating }
@@ -21,31 +21,28 @@ pub spec fn is_unbeaten(fill: Fill, puzzle: Puzzle, list: [RatedWord]) -> Bool {
 }
 
 // All the rounds share the one budget.
-pub fn polish(
-  first: Fill,
-  puzzle: Puzzle,
-  list: [RatedWord],
-  lexicon: Lexicon,
-  budget: Size,
-) -> Polished {
-  claim if obeys_rules(first, puzzle, list) { obeys_rules(result.fill, puzzle, list) }
-  claim if result.is_best { is_unbeaten(result.fill, puzzle, list) }
+pub fn polish(first: Fill, job: Job, budget: Size) -> Polished {
+  claim if obeys_rules(first, job.puzzle, job.list) {
+    obeys_rules(result.fill, job.puzzle, job.list)
+  }
+
+  claim if result.is_best { is_unbeaten(result.fill, job.puzzle, job.list) }
   claim result.fill.is_no_more_obscure_than(first)
-  claim if obeys_rules(first, puzzle, list) { not first.is_more_familiar_than(result.fill) }
+  claim if obeys_rules(first, job.puzzle, job.list) { not first.is_more_familiar_than(result.fill) }
   claim result.tries <= budget
   claim result.is_best or result.tries == budget
 
   var fill = first, tries: Size = 0
   while next_floor(fill) is some(floor) {
-    invariant if obeys_rules(first, puzzle, list) {
-      obeys_rules(fill, puzzle, list) and not first.is_more_familiar_than(fill)
+    invariant if obeys_rules(first, job.puzzle, job.list) {
+      obeys_rules(fill, job.puzzle, job.list) and not first.is_more_familiar_than(fill)
     }
 
-    attempt = search.fill_tightest_first(puzzle, list, lexicon, floor, budget - tries)
+    attempt = search.fill_tightest_first(job, floor, budget - tries)
     tries += attempt.tries
     match attempt.outcome {
       :filled(better) => {
-        proof lowest_decides_first(fill, better, puzzle, list)
+        proof lowest_decides_first(fill, better, job.puzzle, job.list)
         fill = better
       }
       :impossible => break

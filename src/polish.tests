@@ -1,28 +1,22 @@
-import ./fixtures { ample_budget, frame, read_puzzle, ring }
+import ./fixtures { ample_budget, frame, job_of, read_job, ring }
 import ./model { Sample }
-import ./words
+import ./search { first_fill }
 
 // Polishes the first fill that the search finds, if there is one.
-fn polish_first(grid: Str, theme: Str, listed: Str, budget: Size) -> Polished? {
-  puzzle = read_puzzle(grid, theme)
-  list = words.parse_list(listed)
-  lexicon = Lexicon.index(list.map(rated => rated.word))
-  :filled(first) =
-    search.fill_tightest_first(puzzle, list, lexicon, 0, ample_budget).outcome else return none
-  polish(first, puzzle, list, lexicon, budget)
-}
+fn polish_first(job: Job, budget: Size) -> Polished? { polish(try first_fill(job), job, budget) }
 
 test "a favorite word is given up if it forces an obscure one, unless the budget runs out" {
-  listed = "cow;99\ncup;60\ntan;60\nwen;5\npen;60"
-  polished = polish_first(ring, "1A CAT", listed, 3) else panic("there's a fill")
+  job = read_job(ring, "1A CAT", "cow;99\ncup;60\ntan;60\nwen;5\npen;60")
+  polished = polish_first(job, 3) else panic("there's a fill")
   expect polished.fill.grid == "CATU#APEN".bytes and polished.is_best
 
-  cut_short = polish_first(ring, "1A CAT", listed, 2) else panic("there's a fill")
+  cut_short = polish_first(job, 2) else panic("there's a fill")
   expect cut_short.fill.grid == "CATO#AWEN".bytes and not cut_short.is_best and cut_short.tries == 2
 }
 
 test "a fill of theme words or top-rated words needs no polish" {
-  polished = polish_first("...", each("", "1A CAT"), "dog;100", 0) else panic("there's a fill")
+  polished =
+    polish_first(read_job("...", each("", "1A CAT"), "dog;100"), 0) else panic("there's a fill")
   expect polished.is_best and polished.tries == 0
 }
 
@@ -31,12 +25,11 @@ test "polishing reaches the model's best lowest rating" {
   for seed in 0..500 {
     sample = Sample.from_seed(u64(seed))
     fills = sample.all_fills()
-    polished =
-      polish_first(sample.grid_file(), sample.theme_file(), sample.list_file(), ample_budget)
+    polished = polish_first(job_of(sample), ample_budget)
     expect polished.map(best => fills[best.fill.grid.utf8_lossy()]) == fills.values().max()
     expect polished is none or polished?.is_best == true
 
-    first = polish_first(sample.grid_file(), sample.theme_file(), sample.list_file(), 0)
+    first = polish_first(job_of(sample), 0)
     if first?.fill != polished?.fill { improved += 1 }
   }
 
@@ -46,7 +39,7 @@ test "polishing reaches the model's best lowest rating" {
 
 test "polishing may move a loose word" {
   // TEA goes down the left at first, where it needs TARN.
-  listed = "tarn;40\nalso;90\nneo;40\nsalt;90\nsun;90\nnova;70"
-  polished = polish_first(frame, "tea", listed, 100) else panic("there's a fill")
+  job = read_job(frame, "tea", "tarn;40\nalso;90\nneo;40\nsalt;90\nsun;90\nnova;70")
+  polished = polish_first(job, 100) else panic("there's a fill")
   expect polished.fill.grid == "SALTU##ENOVA".bytes and polished.is_best and polished.tries == 4
 }

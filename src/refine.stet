@@ -6,7 +6,7 @@ part proofs/refine
 import ./board { Board, Setbacks, SlotState, Spot, is_entry, no_setbacks }
 import ./candidates
 import ./fill { Entry, Fill, Profile, filler_count_is_fixed, lowest_decides_first, obeys_rules }
-import ./old_module { Lexicon }
+import ./job { Job }
 import ./puzzle { Puzzle }
 import ./words { RatedWord, Rating, is_ranked }
 
@@ -26,46 +26,41 @@ pub spec fn is_most_familiar(fill: Fill, puzzle: Puzzle, list: [RatedWord]) -> B
   }
 }
 
-// Returns `polished` unless it finds a more familiar fill. `lexicon` is the index of `list`.
-pub fn refine(
-  polished: Fill,
-  puzzle: Puzzle,
-  list: [RatedWord],
-  lexicon: Lexicon,
-  budget: Size,
-) -> Refined {
-  proved require obeys_rules(polished, puzzle, list) and is_ranked(list)
-  claim obeys_rules(result.fill, puzzle, list)
-  claim if result.is_best { is_most_familiar(result.fill, puzzle, list) }
+// Returns `polished` unless it finds a more familiar fill.
+pub fn refine(polished: Fill, job: Job, budget: Size) -> Refined {
+  proved require obeys_rules(polished, job.puzzle, job.list)
+  claim obeys_rules(result.fill, job.puzzle, job.list)
+  claim if result.is_best { is_most_familiar(result.fill, job.puzzle, job.list) }
   claim result.fill == polished or result.fill.is_more_familiar_than(polished)
   claim result.tries <= budget
   claim result.is_best or result.tries == budget
 
   prove every other: Fill {
-    if obeys_rules(other, puzzle, list) {
+    if obeys_rules(other, job.puzzle, job.list) {
       other.sorted_ratings().size == polished.sorted_ratings().size
     }
   } by {
-    filler_count_is_fixed(other, polished, puzzle, list)
+    filler_count_is_fixed(other, polished, job.puzzle, job.list)
   }
 
   floor = polished.lowest_rating() else return Refined { fill: polished, is_best: true, tries: 0 }
-  matches = candidates.look_up(puzzle, lexicon)
-  usable = candidates.usable(matches, puzzle, list, floor)
+  matches = candidates.look_up(job)
+  usable = candidates.usable(matches, job.puzzle, job.list, floor)
   var best = Best { grid: polished.grid, profile: polished.profile() }
-  var setbacks = no_setbacks(puzzle), tries_left = budget
-  is_best = match Board.start(puzzle, list, usable) {
+  var setbacks = no_setbacks(job.puzzle), tries_left = budget
+  is_best = match Board.start(job.puzzle, job.list, usable) {
     some(board) =>
-      improve_placements(board, polished, puzzle, list, edit best, edit setbacks, edit tries_left)
+      improve_placements(board, polished, job, edit best, edit setbacks, edit tries_left)
     none => true
   }
 
-  if is_best and not candidates.is_complete(matches, puzzle, list) {
+  if is_best and not candidates.is_complete(matches, job.puzzle, job.list) {
     panic("the old module's lookup is wrong")
   }
 
   fill = if best.profile > polished.profile() {
-    Fill.check(best.grid, best.loose_slots, puzzle, list) else panic("the search broke a rule")
+    Fill.check(best.grid, best.loose_slots, job.puzzle, job.list)
+      else panic("the search broke a rule")
   } else {
     polished
   }
@@ -74,11 +69,11 @@ pub fn refine(
 
   // The words below `floor` weren't missed.
   prove every other: Fill {
-    if obeys_rules(other, puzzle, list) and other.is_more_familiar_than(polished) {
+    if obeys_rules(other, job.puzzle, job.list) and other.is_more_familiar_than(polished) {
       other.is_rated_at_least(floor)
     }
   } by {
-    lowest_decides_first(other, polished, puzzle, list)
+    lowest_decides_first(other, polished, job.puzzle, job.list)
   }
 
   Refined { fill, is_best, tries: budget - tries_left }
@@ -89,37 +84,36 @@ pub fn refine(
 fn improve_placements(
   board: Board,
   polished: Fill,
-  puzzle: Puzzle,
-  list: [RatedWord],
+  job: Job,
   edit best: Best,
   edit setbacks: Setbacks,
   edit tries_left: Size,
 ) -> Bool {
-  proved require obeys_rules(polished, puzzle, list)
+  proved require obeys_rules(polished, job.puzzle, job.list)
   claim tries_left <= old tries_left
   claim result or tries_left == 0
   claim best.profile >= old best.profile
-  claim if result and is_ranked(list) and board.is_in_order() {
+  claim if result and board.is_in_order() {
     every fill: Fill {
-      if board.admits(fill, puzzle, list) { fill.sorted_ratings() <= best.profile }
+      if board.admits(fill, job.puzzle, job.list) { fill.sorted_ratings() <= best.profile }
     }
   }
 
-  if board.is_placement_done(puzzle) {
-    return improve_in_rounds(board, puzzle, list, edit best, edit setbacks, edit tries_left)
+  if board.is_placement_done(job.puzzle) {
+    return improve_in_rounds(board, job, edit best, edit setbacks, edit tries_left)
   }
 
   // At best, the loose words that are still to come take the slots with the lowest ceilings.
-  hoped = copy highest_profile(board, list).last_items(polished.ratings().size)
-  proof none_beats_last_ceilings(board, polished, puzzle, list, hoped)
+  hoped = copy highest_profile(board, job.list).last_items(polished.ratings().size)
+  proof none_beats_last_ceilings(board, polished, job.puzzle, job.list, hoped)
 
   // On a large grid, one placement can use up the budget. So the polished fill's goes first.
-  var spots = board.next_spots(puzzle)
+  var spots = board.next_spots(job.puzzle)
   spots.sort_by(spot => not has_spot(polished, spot, board))
   for at, spot in spots {
-    invariant if is_ranked(list) and board.is_in_order() {
+    invariant if board.is_in_order() {
       every fill: Fill {
-        if board.admits(fill, puzzle, list) and board.has_next(spots[..at], fill) {
+        if board.admits(fill, job.puzzle, job.list) and board.has_next(spots[..at], fill) {
           fill.sorted_ratings() <= best.profile
         }
       }
@@ -129,16 +123,8 @@ fn improve_placements(
     if tries_left == 0 { return false }
 
     tries_left -= 1
-    next = board.after_placing_loose(puzzle, list, spot) else continue
-    if not improve_placements(
-      next,
-      polished,
-      puzzle,
-      list,
-      edit best,
-      edit setbacks,
-      edit tries_left,
-    ) {
+    next = board.after_placing_loose(job.puzzle, job.list, spot) else continue
+    if not improve_placements(next, polished, job, edit best, edit setbacks, edit tries_left) {
       return false
     }
   }
@@ -155,26 +141,25 @@ fn has_spot(fill: Fill, spot: Spot, board: Board) -> Bool {
 // first. Returns false if the budget ran out.
 fn improve_in_rounds(
   board: Board,
-  puzzle: Puzzle,
-  list: [RatedWord],
+  job: Job,
   edit best: Best,
   edit setbacks: Setbacks,
   edit tries_left: Size,
 ) -> Bool {
-  proved require board.is_placement_done(puzzle)
+  proved require board.is_placement_done(job.puzzle)
   claim tries_left <= old tries_left
   claim result or tries_left == 0
   claim best.profile >= old best.profile
-  claim if result and is_ranked(list) and board.is_in_order() {
+  claim if result and board.is_in_order() {
     every fill: Fill {
-      if board.admits(fill, puzzle, list) { fill.sorted_ratings() <= best.profile }
+      if board.admits(fill, job.puzzle, job.list) { fill.sorted_ratings() <= best.profile }
     }
   }
 
-  var round: Size = min(first_round_per_slot * puzzle.slots.size, tries_left)
+  var round: Size = min(first_round_per_slot * job.puzzle.slots.size, tries_left)
   loop {
     var round_left = round
-    is_settled = improve(board, puzzle, list, edit best, edit setbacks, edit round_left)
+    is_settled = improve(board, job, edit best, edit setbacks, edit round_left)
     tries_left -= round - round_left
     if is_settled or tries_left == 0 { return is_settled }
 
@@ -185,46 +170,45 @@ fn improve_in_rounds(
 // Replaces `best` with each fill of the board that beats it. Returns false if the budget ran out.
 fn improve(
   take board: Board,
-  puzzle: Puzzle,
-  list: [RatedWord],
+  job: Job,
   edit best: Best,
   edit setbacks: Setbacks,
   edit tries_left: Size,
 ) -> Bool {
-  proved require board.is_placement_done(puzzle)
+  proved require board.is_placement_done(job.puzzle)
   claim tries_left <= old tries_left
   claim result or tries_left == 0
   claim best.profile >= old best.profile
-  claim if result and is_ranked(list) and (old board).is_in_order() {
+  claim if result and (old board).is_in_order() {
     every fill: Fill {
-      if (old board).admits(fill, puzzle, list) { fill.sorted_ratings() <= best.profile }
+      if (old board).admits(fill, job.puzzle, job.list) { fill.sorted_ratings() <= best.profile }
     }
   }
 
   loop {
-    invariant if is_ranked(list) and (old board).is_in_order() {
+    invariant if (old board).is_in_order() {
       board.is_in_order() and every fill: Fill {
-        if (old board).admits(fill, puzzle, list) and fill.sorted_ratings() > best.profile {
-          board.admits(fill, puzzle, list)
+        if (old board).admits(fill, job.puzzle, job.list) and fill.sorted_ratings() > best.profile {
+          board.admits(fill, job.puzzle, job.list)
         }
       }
     }
 
-    hoped = highest_profile(board, list)
-    proof none_beats_highest(board, puzzle, list)
+    hoped = highest_profile(board, job.list)
+    proof none_beats_highest(board, job.puzzle, job.list)
     if hoped <= best.profile { return true }
 
     // At its best, the board only ties with the first few ratings. So it can't afford one more word
     // that's below the next.
     tied = hoped.common_prefix(best.profile).size
     floor = best.profile[tied]
-    proof better_fills_meet(board, puzzle, list, best.profile, tied)
-    if not board.drop_obscure(puzzle, list, floor) { return true }
-    if highest_profile(board, list) != hoped { continue }
+    proof better_fills_meet(board, job.puzzle, job.list, best.profile, tied)
+    if not board.drop_obscure(job.puzzle, job.list, floor) { return true }
+    if highest_profile(board, job.list) != hoped { continue }
 
     index = board.tightest_slot(setbacks) else {
       best = Best {
-        grid: board.grid(puzzle, list),
+        grid: board.grid(job.puzzle, job.list),
         loose_slots: board.loose_slots(),
         profile: hoped,
       }
@@ -236,9 +220,9 @@ fn improve(
 
     // No fill has a word here that's been placed elsewhere.
     prove every fill: Fill {
-      if board.admits(fill, puzzle, list) {
+      if board.admits(fill, job.puzzle, job.list) {
         every id in ids.value {
-          not (board.has_placed(id) and is_entry(id, fill.entries[index], list))
+          not (board.has_placed(id) and is_entry(id, fill.entries[index], job.list))
         }
       }
     }
@@ -247,13 +231,13 @@ fn improve(
     if tries_left == 0 { return false }
 
     tries_left -= 1
-    if board.after_placing(puzzle, list, index, ids.value[at]) is some(next) {
-      if not improve(next, puzzle, list, edit best, edit setbacks, edit tries_left) { return false }
+    if board.after_placing(job.puzzle, job.list, index, ids.value[at]) is some(next) {
+      if not improve(next, job, edit best, edit setbacks, edit tries_left) { return false }
     }
 
     // Taking a word out once it's been tried lowers what the rest of the board can hope for.
     setbacks[index] += 1
-    if not board.drop_first(puzzle, list, index, at + 1) { return true }
+    if not board.drop_first(job.puzzle, job.list, index, at + 1) { return true }
   }
 }
 

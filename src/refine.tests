@@ -1,26 +1,20 @@
 import runtime
 import sim
 import tasks
-import ./fixtures { ample_budget, read_puzzle, ring }
+import ./fixtures { ample_budget, job_of, read_job, ring }
 import ./model { Sample, beats }
 import ./model_searches
-import ./search
-import ./words
+import ./search { first_fill }
+import ./old_module
 
 // Refines a fill, which is given as its rows joined together.
-fn refine_from(start: Str, grid: Str, theme: Str, listed: Str, budget: Size) -> Refined {
-  puzzle = read_puzzle(grid, theme)
-  list = words.parse_list(listed)
-  fill = Fill.check(start.bytes, [], puzzle, list) else panic("the fill is legal")
-  refine(fill, puzzle, list, Lexicon.index(list.map(rated => rated.word)), budget)
-}
-
-fn Sample.refine(self, start: Str, budget: Size) -> Refined {
-  refine_from(start, @grid_file(), @theme_file(), @list_file(), budget)
+fn refine_from(start: Str, job: Job, budget: Size) -> Refined {
+  fill = Fill.check(start.bytes, [], job.puzzle, job.list) else panic("the fill is legal")
+  refine(fill, job, budget)
 }
 
 fn refine_ring(start: Str, listed: Str, budget: Size) -> Refined {
-  refine_from(start, ring, "1A CAT", listed, budget)
+  refine_from(start, read_job(ring, "1A CAT", listed), budget)
 }
 
 // COB can't be avoided, and TEN is the favorite, but it needs BEN.
@@ -43,7 +37,7 @@ test "a fill that only ties doesn't replace the polished one" {
 }
 
 test "a fill of theme words or top-rated words needs no tries" {
-  refined = refine_from("CAT", "...", each("", "1A CAT"), "cat;100\ndog;100", 0)
+  refined = refine_from("CAT", read_job("...", each("", "1A CAT"), "cat;100\ndog;100"), 0)
   expect refined.is_best and refined.tries == 0
 }
 
@@ -53,7 +47,7 @@ test "refining gets from the model's worst fill to its most familiar one" {
     sample = Sample.from_seed(u64(seed))
     fills = sample.all_fills().keys()
     worst = fills.min_by(fill => sample.sorted_ratings(fill)) else continue
-    refined = sample.refine(worst, ample_budget)
+    refined = refine_from(worst, job_of(sample), ample_budget)
     found = refined.fill.grid.utf8_lossy()
     expect refined.is_best and fills.has(found)
     expect not fills.any(fill => beats(sample.sorted_ratings(fill), sample.sorted_ratings(found)))
@@ -69,12 +63,12 @@ test "a budget that runs out is all spent, and keeps the most familiar fill so f
   for seed in 0..200 {
     sample = Sample.from_seed(u64(seed))
     worst = sample.all_fills().keys().min_by(fill => sample.sorted_ratings(fill)) else continue
-    full = sample.refine(worst, ample_budget)
-    expect sample.refine(worst, full.tries) == full
+    full = refine_from(worst, job_of(sample), ample_budget)
+    expect refine_from(worst, job_of(sample), full.tries) == full
 
     var last = worst
     for budget in 0..full.tries {
-      refined = sample.refine(worst, budget)
+      refined = refine_from(worst, job_of(sample), budget)
       found = refined.fill.grid.utf8_lossy()
       expect not refined.is_best and refined.tries == budget
       expect found == last or beats(sample.sorted_ratings(found), sample.sorted_ratings(last))
@@ -102,27 +96,13 @@ test "words that are too obscure for a better fill don't cost tries" {
   expect refined.is_best and refined.tries == 0
 }
 
-// Returns the first fill that the search finds, if there is one, and what refining makes of it.
-fn refine_first(grid: Str, theme: Str, pick: Size, listed: Str, budget: Size) -> (Fill, Refined)? {
-  puzzle = read_puzzle(grid, theme, pick)
-  list = words.parse_list(listed)
-  lexicon = Lexicon.index(list.map(rated => rated.word))
-  :filled(first) =
-    search.fill_tightest_first(puzzle, list, lexicon, 0, ample_budget).outcome else return none
-  (first, refine(first, puzzle, list, lexicon, budget))
-}
-
 test "refining finds the most familiar fill of all the model's placements" {
   var moved = 0
   for seed in 0..500 {
     sample = Sample.with_loose_words(u64(seed))
-    (first, refined) = refine_first(
-      sample.grid_file(),
-      sample.theme_file(),
-      sample.pick,
-      sample.list_file(),
-      ample_budget,
-    ) else continue
+    job = job_of(sample)
+    first = first_fill(job) else continue
+    refined = refine(first, job, ample_budget)
     profiles = sample.placements()
       .flat_map(placed => placed.all_fills().map((fill, _) => placed.sorted_ratings(fill)))
     found = refined.fill.profile().map(rating => Int(rating))
@@ -140,8 +120,8 @@ test "refining finds the most familiar fill of all the model's placements" {
 }
 
 test "placements aren't gone through when no slot has a word that could do better" {
-  (_, refined) = refine_first("...#...#...", "tea\njam\negg", 2, "cat;90\ndog;40", 0)
-    else panic("there's a fill")
+  job = read_job("...#...#...", "tea\njam\negg", "cat;90\ndog;40", pick: 2)
+  refined = refine(first_fill(job) else panic("there's a fill"), job, 0)
   expect refined.is_best and refined.tries == 0
 }
 
@@ -159,7 +139,7 @@ test "refining goes in rounds as the plain one does" {
     model_searches.search(sample, :tightest_first, 0, 6).ending else panic("it fills")
   budget = each(120, 121, 360, 10_000)
   expected = model_searches.refine(sample, first, budget)
-  refined = sample.refine(listed.join("#"), budget)
+  refined = refine_from(listed.join("#"), job_of(sample), budget)
   expect (refined.tries, refined.is_best) == (expected.tries, not expected.ran_out)
   expect refined.is_best == (budget == 10_000)
 }

@@ -1,25 +1,16 @@
 import random
-import ./fixtures { ample_budget, read_puzzle, ring }
+import ./fixtures { ample_budget, job_of, read_job, ring }
 import ./model { Place, Sample }
-import ./model_searches { Search }
-import ./old_module
-import ./words { Word }
+import ./model_searches
 
-fn attempt(
-  grid: Str,
-  theme: Str,
-  listed: Str,
-  floor: Rating,
-  budget: Size,
-  pick: Size? = none,
-) -> Attempt {
-  puzzle = read_puzzle(grid, theme, pick)
-  list = words.parse_list(listed)
-  fill_tightest_first(puzzle, list, Lexicon.index(list.map(rated => rated.word)), floor, budget)
+// Returns the fill that polishing and refining would start from, if there is one.
+pub fn first_fill(job: Job) -> Fill? {
+  :filled(fill) = fill_tightest_first(job, 0, ample_budget).outcome else return none
+  fill
 }
 
-fn Sample.attempt(self, floor: Rating, budget: Size) -> Attempt {
-  attempt(@grid_file(), @theme_file(), @list_file(), floor, budget, @pick)
+fn attempt(job: Job, budget: Size, floor: Rating = 0) -> Attempt {
+  fill_tightest_first(job, floor, budget)
 }
 
 fn has_crossing(places: [Place]) -> Bool {
@@ -27,12 +18,13 @@ fn has_crossing(places: [Place]) -> Bool {
 }
 
 test "the more familiar word is tried first" {
-  expect attempt("...", "", "ant;10\nbee;90", 0, 9).outcome is :filled(fill)
+  expect attempt(read_job("...", "", "ant;10\nbee;90"), 9).outcome is :filled(fill)
     and fill.grid == "BEE".bytes
 }
 
 test "a grid that could only be filled by repeating a word is impossible" {
-  expect attempt(ring, each("", "1A TOT"), "tot;1\ntat;1\ntut;1", 0, 100).outcome is :impossible
+  expect attempt(read_job(ring, each("", "1A TOT"), "tot;1\ntat;1\ntut;1"), 100).outcome
+    is :impossible
 }
 
 test "a slot whose words have all been used is the tightest" {
@@ -42,13 +34,13 @@ test "a slot whose words have all been used is the tightest" {
     .###.###.######
     ###########....
     """
-  expect attempt(grid, "1D AT\n2D BE\n3D DO", "ant;9\nbee;9\ndog;9\nfish;9\ngoat;9", 0, 3)
+  expect attempt(read_job(grid, "1D AT\n2D BE\n3D DO", "ant;9\nbee;9\ndog;9\nfish;9\ngoat;9"), 3)
     == Attempt { outcome: :impossible, tries: 3 }
 }
 
 test "a word that theme entries spell by crossing it has to be in the list" {
-  expect attempt("..\n..", "1A AT\n3A NO", "an;1", 0, 9).outcome is :impossible
-  expect attempt("..\n..", "1A AT\n3A NO", "an;1\nto;1", 0, 9).outcome is :filled(_)
+  expect attempt(read_job("..\n..", "1A AT\n3A NO", "an;1"), 9).outcome is :impossible
+  expect attempt(read_job("..\n..", "1A AT\n3A NO", "an;1\nto;1"), 9).outcome is :filled(_)
 }
 
 test "a fill is found exactly when the model has one" {
@@ -57,7 +49,7 @@ test "a fill is found exactly when the model has one" {
     sample = Sample.from_seed(u64(seed))
     fills = sample.all_fills()
     for floor in [0, 20, 41] {
-      found = sample.attempt(floor, ample_budget)
+      found = attempt(job_of(sample), ample_budget, floor)
       if fills.any((_, lowest) => lowest >= floor) {
         expect found.outcome is :filled(fill) and fills[fill.grid.utf8_lossy()] >= floor
         filled.push(sample)
@@ -81,29 +73,10 @@ test "a budget that's too small is reported as that, and one that's just enough 
   seed: u64,
 ) {
   sample = each(Sample.from_seed(seed), Sample.with_loose_words(seed))
-  full = sample.attempt(0, ample_budget)
-  expect sample.attempt(0, full.tries) == full
+  full = attempt(job_of(sample), ample_budget)
+  expect attempt(job_of(sample), full.tries) == full
   for budget in 0..min(full.tries, 20) {
-    expect sample.attempt(0, budget) == Attempt { outcome: :out_of_budget, tries: budget }
-  }
-}
-
-test "the old filler agrees with the model too" (seed: u64) {
-  sample = Sample.from_seed(seed)
-  puzzle = read_puzzle(sample.grid_file(), sample.theme_file())
-  lexicon = Lexicon.index(sample.ratings.map((word, _) => Word(word)))
-  answer = old_module.fill_in_reading_order(lexicon, puzzle, puzzle.squares, [], ample_budget)
-  fills = sample.all_fills()
-  expect answer.ending == if fills.is_empty() { :exhausted } else { :filled }
-  expect fills.is_empty() or fills.has(answer.grid.utf8_lossy())
-}
-
-// Returns a search's fill as its words in reading order, or else why it has none.
-fn Search.summary(self, sample: Sample) -> Text {
-  match @ending {
-    :filled(fill) => model.places(sample.rows).map(place => fill.words[place]).join(" ")
-    :no_fill => "no fill"
-    :out_of_budget => "out of budget"
+    expect attempt(job_of(sample), budget) == Attempt { outcome: :out_of_budget, tries: budget }
   }
 }
 
@@ -111,7 +84,7 @@ test "the search makes the same choices as a plain one that narrows and takes th
   for seed in 0..600 {
     sample = Sample.from_seed(u64(seed))
     expected = model_searches.search(sample, :tightest_first, 0, ample_budget)
-    found = sample.attempt(0, ample_budget)
+    found = attempt(job_of(sample), ample_budget)
     summary: Text = match found.outcome {
       :filled(fill) => fill.entries.map(entry => entry.word).join(" ")
       :impossible => "no fill"
@@ -122,36 +95,21 @@ test "the search makes the same choices as a plain one that narrows and takes th
   }
 }
 
-test "the old filler makes the same choices as a plain one that goes in reading order" {
-  for seed in 0..600 {
-    sample = Sample.from_seed(u64(seed))
-    puzzle = read_puzzle(sample.grid_file(), sample.theme_file())
-    lexicon = Lexicon.index(words.parse_list(sample.list_file()).map(listed => listed.word))
-    expected = model_searches.search(sample, :reading_order, 0, 200)
-    answer = old_module.fill_in_reading_order(lexicon, puzzle, puzzle.squares, [], 200)
-    summary: Text = match answer.ending {
-      :filled => puzzle.slots.map(slot => slot.read(answer.grid).utf8_lossy()).join(" ")
-      :exhausted => "no fill"
-      :out_of_budget => "out of budget"
-    }
-
-    expect (summary, answer.tries) == (expected.summary(sample), expected.tries)
-  }
-}
-
 test "a loose word that's listed isn't used again as filler" {
-  expect attempt("...#...", "tea", "tea;90", 0, 9).outcome is :impossible
-  expect attempt("...#...", "tea", "tea;90\njam;5", 0, 9).outcome is :filled(fill)
+  expect attempt(read_job("...#...", "tea", "tea;90"), 9).outcome is :impossible
+  expect attempt(read_job("...#...", "tea", "tea;90\njam;5"), 9).outcome is :filled(fill)
     and fill.grid == "TEA#JAM".bytes
 }
 
 test "loose words may cross where no listed word would fit" {
-  expect attempt(ring, "win\nten\ncow\ncat", "", 0, 4).outcome is :filled(_)
+  expect attempt(read_job(ring, "win\nten\ncow\ncat", ""), 4).outcome is :filled(_)
 }
 
 test "a loose word that fits nowhere is noticed before the others are tried" {
-  expect attempt("..#..#..#...\n#########.##", "at\nby\nof\ntea\n4D go", "gas;90", 0, 0).outcome
-    is :impossible
+  expect attempt(
+    read_job("..#..#..#...\n#########.##", "at\nby\nof\ntea\n4D go", "gas;90"),
+    0,
+  ).outcome is :impossible
 }
 
 test "a fill is found exactly when one of the model's placements has one" {
@@ -160,7 +118,7 @@ test "a fill is found exactly when one of the model's placements has one" {
     sample = Sample.with_loose_words(u64(seed))
     fills = sample.placements().flat_map(placed => placed.all_fills().entry_list())
     for floor in [0, 41] {
-      found = sample.attempt(floor, ample_budget)
+      found = attempt(job_of(sample), ample_budget, floor)
       grids = fills.filter(fill => fill.value >= floor).map(fill => fill.key)
       if grids.is_empty() {
         expect found.outcome is :impossible
@@ -184,11 +142,11 @@ test "one hopeless placement doesn't use up the budget" {
   // Eight slots have just seven listed words, so TEA has to be picked. But MILK comes first, and it
   // takes thousands of tries to rule that out.
   listed = "goat;1\nant;1\nbee;1\ncat;1\ndog;1\neel;1\nfox;1\ngnu;1"
-  expect attempt("....{"#...".repeat(8)}", "milk\ntea", listed, 0, 200, pick: 1).outcome
+  expect attempt(read_job("....{"#...".repeat(8)}", "milk\ntea", listed, pick: 1), 200).outcome
     is :filled(_)
 
   // A longer turn still settles it.
-  expect attempt("....{"#...".repeat(8)}", "milk", listed, 0, 100_000).outcome is :impossible
+  expect attempt(read_job("....{"#...".repeat(8)}", "milk", listed), 100_000).outcome is :impossible
 }
 
 test "the search takes turns as the plain one does" {
@@ -203,23 +161,24 @@ test "the search takes turns as the plain one does" {
 
   budget = each(71, 72, 200, 1_000)
   expected = model_searches.search(sample, :tightest_first, 0, budget)
-  found = sample.attempt(0, budget)
+  found = attempt(job_of(sample), budget)
   expect found.tries == expected.tries
   expect (found.outcome is :out_of_budget) == (expected.ending is :out_of_budget)
 }
 
 test "a slot that no listed word fits gets its loose word first" {
-  expect attempt("....#..", "milk\noats\noj", "goat;1", 0, 2, pick: 1).outcome is :filled(fill)
+  expect attempt(read_job("....#..", "milk\noats\noj", "goat;1", pick: 1), 2).outcome
+      is :filled(fill)
     and fill.grid == "GOAT#OJ".bytes
 }
 
 test "a grid is impossible at once if more slots need a loose word than are to be placed" {
-  expect attempt("...#...#...", "tea\njam\negg", "", 0, 0, pick: 2).outcome is :impossible
+  expect attempt(read_job("...#...#...", "tea\njam\negg", "", pick: 2), 0).outcome is :impossible
 }
 
 test "the order of the loose words changes neither the fill nor the tries" (seed: u64) {
   sample = Sample.with_loose_words(seed)
   var shuffled = copy sample, rng = random.new(seed)
   rng.shuffle(edit shuffled.loose)
-  expect shuffled.attempt(0, ample_budget) == sample.attempt(0, ample_budget)
+  expect attempt(job_of(shuffled), ample_budget) == attempt(job_of(sample), ample_budget)
 }
