@@ -3,72 +3,59 @@ import ./fill { Fill, lowest_decides_first, obeys_rules }
 import ./job { Job }
 import ./old_module
 import ./old_search { is_as_answered, run_old_filler }
-import ./polish { Polished, is_unbeaten, polish }
-import ./refine { Refined, is_most_familiar, refine }
-import ./search { Attempt, Outcome }
+import ./polish { polish }
+import ./refine { refine }
+import ./results { Improved, Outcome, Run, measure }
+import ./search { fill_tightest_first }
 
-pub data Run { outcome: Outcome, tries: Size, time: Duration }
+// What the editor is told. The better first fill is polished and then refined, and the refined fill
+// is the one that's printed.
+pub type Verdict =
+  | filled(polishing: Run<Improved>, refining: Run<Improved>)
+  | impossible
+  | out_of_budget
 
-// What became of the better first fill. The refined fill is the one that's printed.
-pub data Finished {
-  polished: Polished,
-  polishing_time: Duration,
-  refined: Refined,
-  refining_time: Duration,
-}
+pub data Comparison { reading_order: Run<Outcome>, tightest_first: Run<Outcome>, verdict: Verdict }
 
-// What the editor is told.
-pub type Verdict = filled(Finished) | impossible | out_of_budget
-
-pub data Comparison { reading_order: Run, tightest_first: Run, verdict: Verdict }
-
-spec fn is_no_worse(verdict: Verdict, outcome: Outcome) -> Bool {
+spec fn is_no_worse(verdict: Verdict, outcome: Outcome, job: Job) -> Bool {
   if outcome is :filled(first) {
-    verdict is :filled(Finished { polished, refined, .. })
-      and polished.fill.is_no_more_obscure_than(first)
-      and refined.fill.is_no_more_obscure_than(first)
-      and not first.is_more_familiar_than(refined.fill)
+    obeys_rules(first, job.puzzle, job.list)
+      and verdict is :filled(polishing, refining)
+      and polishing.outcome.fill.is_no_more_obscure_than(first)
+      and not first.is_more_familiar_than(refining.outcome.fill)
   }
 }
 
 // Both searches get the same words in the same order. Each gets the whole budget, and so does the
 // polishing of the better fill. Refining gets a tenth, so that it adds little to the wait.
 pub fn compare(job: Job, budget: Size) -> Comparison {
-  claim if result.verdict is :filled(Finished { polished, refined, .. }) {
+  claim if result.verdict is :filled(Run { outcome: polished, .. }, Run { outcome: refined, .. }) {
     obeys_rules(polished.fill, job.puzzle, job.list)
       and obeys_rules(refined.fill, job.puzzle, job.list)
-      and polished.tries <= budget
-  }
-
-  claim if result.verdict is :filled(Finished { polished, refined, .. }) and polished.is_best {
-    is_unbeaten(polished.fill, job.puzzle, job.list)
-      and is_unbeaten(refined.fill, job.puzzle, job.list)
-  }
-
-  claim if result.verdict is :filled(Finished { refined, .. }) and refined.is_best {
-    is_most_familiar(refined.fill, job.puzzle, job.list)
+      and polished.has_earned_standing(job.puzzle, job.list)
+      and refined.has_earned_standing(job.puzzle, job.list)
+      and (refined.standing is :most_familiar or refined.standing == polished.standing)
+      and (refined.fill == polished.fill or refined.fill.is_more_familiar_than(polished.fill))
   }
 
   claim if result.verdict is :impossible {
     every fill: Fill { not obeys_rules(fill, job.puzzle, job.list) }
   }
 
-  claim if result.verdict is :filled(Finished { polished, .. }) and not polished.is_best {
-    polished.tries == budget
+  claim if result.verdict is :filled(polishing, _) {
+    polishing.tries <= budget
+      and (polishing.outcome.standing is :best_lowest or polishing.tries == budget)
   }
 
   // Refining's budget is a tenth, rounded up, and it only gives up when that's all spent.
-  claim if result.verdict is :filled(Finished { refined, .. }) {
-    10 * refined.tries < budget + 10 and (refined.is_best or 10 * refined.tries >= budget)
-  }
-
-  claim if result.verdict is :filled(Finished { polished, refined, .. }) {
-    refined.fill == polished.fill or refined.fill.is_more_familiar_than(polished.fill)
+  claim if result.verdict is :filled(_, refining) {
+    10 * refining.tries < budget + 10
+      and (refining.outcome.standing is :most_familiar or 10 * refining.tries >= budget)
   }
 
   // A fill that either search found is never lost, and the one that's printed is no less familiar.
-  claim is_no_worse(result.verdict, result.reading_order.outcome)
-  claim is_no_worse(result.verdict, result.tightest_first.outcome)
+  claim is_no_worse(result.verdict, result.reading_order.outcome, job)
+  claim is_no_worse(result.verdict, result.tightest_first.outcome, job)
 
   claim if result.verdict is :out_of_budget {
     result.tightest_first.outcome is :out_of_budget and result.tightest_first.tries == budget
@@ -89,8 +76,9 @@ pub fn compare(job: Job, budget: Size) -> Comparison {
     }
   }
 
-  reading_order = timed(() => run_old_filler(job, budget))
-  tightest_first = timed(() => search.fill_tightest_first(job, 0, budget))
+  reading_order = measure(budget, (edit tries_left) => run_old_filler(job, edit tries_left))
+  tightest_first =
+    measure(budget, (edit tries_left) => fill_tightest_first(job, 0, edit tries_left))
 
   proof if (reading_order.outcome, tightest_first.outcome) is (:filled(a), :filled(b)) {
     lowest_decides_first(a, b, job.puzzle, job.list)
@@ -98,7 +86,7 @@ pub fn compare(job: Job, budget: Size) -> Comparison {
   }
 
   verdict: Verdict = match judge(reading_order.outcome, tightest_first.outcome) {
-    :filled(first) => :filled(finish(first, job, budget))
+    :filled(first) => finish(first, job, budget)
     :impossible => :impossible
     :out_of_budget => :out_of_budget
   }
@@ -106,26 +94,15 @@ pub fn compare(job: Job, budget: Size) -> Comparison {
   Comparison { reading_order, tightest_first, verdict }
 }
 
-fn finish(first: Fill, job: Job, budget: Size) -> Finished {
+fn finish(first: Fill, job: Job, budget: Size) -> Verdict {
   proved require obeys_rules(first, job.puzzle, job.list)
 
-  start = Clock.monotonic()
-  polished = polish(first, job, budget)
-  between = Clock.monotonic()
-  refined = refine(polished.fill, job, budget.ceil_div(10))
-  proof lowest_decides_first(refined.fill, polished.fill, job.puzzle, job.list)
-  Finished {
-    polished,
-    polishing_time: between - start,
-    refined,
-    refining_time: Clock.monotonic() - between,
-  }
-}
-
-fn timed(attempt: fn() -> Attempt) -> Run {
-  start = Clock.monotonic()
-  Attempt { outcome, tries } = attempt()
-  Run { outcome, tries, time: Clock.monotonic() - start }
+  polishing = measure(budget, (edit tries_left) => polish(first, job, edit tries_left))
+  refining = measure(
+    budget.ceil_div(10),
+    (edit tries_left) => refine(polishing.outcome, job, edit tries_left),
+  )
+  :filled(polishing, refining)
 }
 
 // A fill from either search will do, since it has been checked. But the C code's word that there's

@@ -39,7 +39,8 @@ test "the new search avoids a dead end that the old one walks into" {
   comparison = compare(read_job(ring, "", "cat;90\ncow;80\ntop;70\nten;60\nwin;50"), 4)
   expect comparison.reading_order.outcome is :out_of_budget
   expect comparison.tightest_first.tries == 4
-  expect comparison.verdict is :filled(finished) and finished.refined.fill.grid == "CATO#EWIN".bytes
+  expect comparison.verdict is :filled(_, refining)
+    and refining.outcome.fill.grid == "CATO#EWIN".bytes
 }
 
 test "a larger puzzle that has a fill gets one, and passes every check on the way" (seed: u64) {

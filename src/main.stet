@@ -32,7 +32,7 @@ const bad_input_code: u8 = 2
 const lost_output_code: u8 = 4
 
 table exit_code(verdict: Verdict) -> u8 {
-  :filled(_)     => 0
+  :filled(_, _)  => 0
   :impossible    => 1
   :out_of_budget => 3
 }
@@ -126,7 +126,7 @@ fn run(options: Options) -> (Text, u8) {
           not options.no_table,
         )
         and match compared.verdict {
-          :filled(_) => result.1 == 0
+          :filled(_, _) => result.1 == 0
           :impossible => result.1 == 1
           :out_of_budget => result.1 == 3
         }
@@ -137,8 +137,8 @@ fn run(options: Options) -> (Text, u8) {
   claim words.parse_used.calls.size <= 1
   claim every comparison.compare(_, _) returned compared {
     every words.parse_used(_) returned used {
-      if compared.verdict is :filled(finished) {
-        every entry in finished.refined.fill.entries { not used.has(entry.word) }
+      if compared.verdict is :filled(_, refining) {
+        every entry in refining.outcome.fill.entries { not used.has(entry.word) }
       }
     }
   }
@@ -164,7 +164,7 @@ fn main() -> u8 {
 
   // Scripts act on these codes, so nothing else may exit with them. --help quits before `run`.
   claim if result == 0 {
-    any comparison.compare(_, _) returned compared { compared.verdict is :filled(_) }
+    any comparison.compare(_, _) returned compared { compared.verdict is :filled(_, _) }
   }
 
   claim if result == 1 {

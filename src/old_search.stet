@@ -3,7 +3,7 @@ import ./fill { Fill, obeys_rules }
 import ./job { Job }
 import ./old_module { Answer }
 import ./puzzle { Slot, blank }
-import ./search { Attempt, Outcome }
+import ./results { Outcome }
 import ./words { Word }
 
 pub spec fn is_as_answered(outcome: Outcome, answer: Answer) -> Bool {
@@ -15,10 +15,8 @@ pub spec fn is_as_answered(outcome: Outcome, answer: Answer) -> Bool {
 }
 
 // Placing and filling share the one budget.
-pub fn run_old_filler(job: Job, budget: Size) -> Attempt {
-  var tries_left = budget
-  outcome = place_rest(job.puzzle.squares, [], job.puzzle.pickable, job, edit tries_left)
-  Attempt { outcome, tries: budget - tries_left }
+pub fn run_old_filler(job: Job, edit tries_left: Size) -> Outcome {
+  place_rest(job.puzzle.squares, [], job.puzzle.pickable, job, edit tries_left)
 }
 
 // `grid` has loose words in `loose_slots` so far, and the rest are to come from `waiting`. Words go

@@ -8,33 +8,28 @@ import ./candidates
 import ./fill { Entry, Fill, Profile, filler_count_is_fixed, lowest_decides_first, obeys_rules }
 import ./job { Job }
 import ./puzzle { Puzzle }
+import ./results { Improved }
 import ./words { RatedWord, Rating, is_ranked }
 
 // The first round has enough tries for an easy grid, and each later one has twice as many.
 const first_round_per_slot = 20
 
-// `is_best` says that no fill is more familiar. It's false if the budget ran out first.
-pub data Refined { fill: Fill, is_best: Bool, tries: Size }
-
 // The most familiar fill so far. Checking a fill reads the word list for each entry, and a large
 // grid is improved many times over, so only the last one is checked.
 data Best { grid: List<u8>, loose_slots: List<Size> = [], profile: Profile }
 
-pub spec fn is_most_familiar(fill: Fill, puzzle: Puzzle, list: [RatedWord]) -> Bool {
-  every other: Fill {
-    if obeys_rules(other, puzzle, list) { not other.is_more_familiar_than(fill) }
-  }
-}
-
-// Returns `polished` unless it finds a more familiar fill.
-pub fn refine(polished: Fill, job: Job, budget: Size) -> Refined {
-  proved require obeys_rules(polished, job.puzzle, job.list)
+// Keeps the polished fill unless it finds a more familiar one, and keeps its standing if the budget
+// runs out.
+pub fn refine(start: Improved, job: Job, edit tries_left: Size) -> Improved {
+  proved require obeys_rules(start.fill, job.puzzle, job.list)
+  proved require start.has_earned_standing(job.puzzle, job.list)
   claim obeys_rules(result.fill, job.puzzle, job.list)
-  claim if result.is_best { is_most_familiar(result.fill, job.puzzle, job.list) }
-  claim result.fill == polished or result.fill.is_more_familiar_than(polished)
-  claim result.tries <= budget
-  claim result.is_best or result.tries == budget
+    and result.has_earned_standing(job.puzzle, job.list)
+  claim result.fill == start.fill or result.fill.is_more_familiar_than(start.fill)
+  claim tries_left <= old tries_left
+  claim result.standing is :most_familiar or (result.standing == start.standing and tries_left == 0)
 
+  polished = start.fill
   prove every other: Fill {
     if obeys_rules(other, job.puzzle, job.list) {
       other.sorted_ratings().size == polished.sorted_ratings().size
@@ -43,18 +38,18 @@ pub fn refine(polished: Fill, job: Job, budget: Size) -> Refined {
     filler_count_is_fixed(other, polished, job.puzzle, job.list)
   }
 
-  floor = polished.lowest_rating() else return Refined { fill: polished, is_best: true, tries: 0 }
+  floor = polished.lowest_rating() else return Improved { fill: polished, standing: :most_familiar }
   matches = candidates.look_up(job)
   usable = candidates.usable(matches, job.puzzle, job.list, floor)
   var best = Best { grid: polished.grid, profile: polished.profile() }
-  var setbacks = no_setbacks(job.puzzle), tries_left = budget
-  is_best = match Board.start(job.puzzle, job.list, usable) {
+  var setbacks = no_setbacks(job.puzzle)
+  is_finished = match Board.start(job.puzzle, job.list, usable) {
     some(board) =>
       improve_placements(board, polished, job, edit best, edit setbacks, edit tries_left)
     none => true
   }
 
-  if is_best and not candidates.is_complete(matches, job.puzzle, job.list) {
+  if is_finished and not candidates.is_complete(matches, job.puzzle, job.list) {
     panic("the old module's lookup is wrong")
   }
 
@@ -76,7 +71,7 @@ pub fn refine(polished: Fill, job: Job, budget: Size) -> Refined {
     lowest_decides_first(other, polished, job.puzzle, job.list)
   }
 
-  Refined { fill, is_best, tries: budget - tries_left }
+  Improved { fill, standing: if is_finished { :most_familiar } else { start.standing } }
 }
 
 // Runs `improve` on each placement that begins with the board's. Returns false if the budget ran

@@ -4,16 +4,24 @@ import tasks
 import ./fixtures { ample_budget, job_of, read_job, ring }
 import ./model { Sample, beats }
 import ./model_searches
+import ./results { Run, measure }
 import ./search { first_fill }
 import ./old_module
 
-// Refines a fill, which is given as its rows joined together.
-fn refine_from(start: Str, job: Job, budget: Size) -> Refined {
-  fill = Fill.check(start.bytes, [], job.puzzle, job.list) else panic("the fill is legal")
-  refine(fill, job, budget)
+fn refine_fill(fill: Fill, job: Job, budget: Size) -> Run<Improved> {
+  start = Improved { fill, standing: :unsettled }
+  measure(budget, (edit tries_left) => refine(start, job, edit tries_left))
 }
 
-fn refine_ring(start: Str, listed: Str, budget: Size) -> Refined {
+fn is_settled(run: Run<Improved>) -> Bool { run.outcome.standing is :most_familiar }
+
+// Refines a fill, which is given as its rows joined together.
+fn refine_from(start: Str, job: Job, budget: Size) -> Run<Improved> {
+  fill = Fill.check(start.bytes, [], job.puzzle, job.list) else panic("the fill is legal")
+  refine_fill(fill, job, budget)
+}
+
+fn refine_ring(start: Str, listed: Str, budget: Size) -> Run<Improved> {
   refine_from(start, read_job(ring, "1A CAT", listed), budget)
 }
 
@@ -22,23 +30,25 @@ const one_forced = "cob;30\nten;95\nben;35\ntoy;60\nboy;60"
 
 test "an obscure word is given up, though another can't be" {
   refined = refine_ring("CATO#EBEN", one_forced, 100)
-  expect refined.fill.grid == "CATO#OBOY".bytes and refined.is_best
+  expect refined.outcome.fill.grid == "CATO#OBOY".bytes and is_settled(refined)
 }
 
 test "the fill stands, and isn't called the best, when there's no budget to look for another" {
   refined = refine_ring("CATO#EBEN", one_forced, 0)
-  expect refined.fill.grid == "CATO#EBEN".bytes and not refined.is_best and refined.tries == 0
+  expect refined.outcome.fill.grid == "CATO#EBEN".bytes
+    and not is_settled(refined)
+    and refined.tries == 0
 }
 
 test "a fill that only ties doesn't replace the polished one" {
   start = each("CATO#EBIN", "CATO#OBOY")
   refined = refine_ring(start, "cob;30\nten;80\nbin;50\ntoy;50\nboy;80", 100)
-  expect refined.fill.grid == start.bytes and refined.is_best
+  expect refined.outcome.fill.grid == start.bytes and is_settled(refined)
 }
 
 test "a fill of theme words or top-rated words needs no tries" {
   refined = refine_from("CAT", read_job("...", each("", "1A CAT"), "cat;100\ndog;100"), 0)
-  expect refined.is_best and refined.tries == 0
+  expect is_settled(refined) and refined.tries == 0
 }
 
 test "refining gets from the model's worst fill to its most familiar one" {
@@ -48,8 +58,8 @@ test "refining gets from the model's worst fill to its most familiar one" {
     fills = sample.all_fills().keys()
     worst = fills.min_by(fill => sample.sorted_ratings(fill)) else continue
     refined = refine_from(worst, job_of(sample), ample_budget)
-    found = refined.fill.grid.utf8_lossy()
-    expect refined.is_best and fills.has(found)
+    found = refined.outcome.fill.grid.utf8_lossy()
+    expect is_settled(refined) and fills.has(found)
     expect not fills.any(fill => beats(sample.sorted_ratings(fill), sample.sorted_ratings(found)))
     if found != worst { improved += 1 }
   }
@@ -69,10 +79,10 @@ test "a budget that runs out is all spent, and keeps the most familiar fill so f
     var last = worst
     for budget in 0..full.tries {
       refined = refine_from(worst, job_of(sample), budget)
-      found = refined.fill.grid.utf8_lossy()
-      expect not refined.is_best and refined.tries == budget
+      found = refined.outcome.fill.grid.utf8_lossy()
+      expect not is_settled(refined) and refined.tries == budget
       expect found == last or beats(sample.sorted_ratings(found), sample.sorted_ratings(last))
-      if found != worst and refined.fill != full.fill { partly_improved += 1 }
+      if found != worst and refined.outcome.fill != full.outcome.fill { partly_improved += 1 }
       last = found
     }
   }
@@ -93,7 +103,7 @@ test "words that are too obscure for a better fill don't cost tries" {
   // TAX and BIN look better than TOY and BOY, but each needs a partner that's rated below them.
   listed = "cob;30\ntoy;60\nboy;60\ntax;99\nbox;50\nten;50\nbin;99"
   refined = refine_ring("CATO#OBOY", listed, 0)
-  expect refined.is_best and refined.tries == 0
+  expect is_settled(refined) and refined.tries == 0
 }
 
 test "refining finds the most familiar fill of all the model's placements" {
@@ -102,15 +112,15 @@ test "refining finds the most familiar fill of all the model's placements" {
     sample = Sample.with_loose_words(u64(seed))
     job = job_of(sample)
     first = first_fill(job) else continue
-    refined = refine(first, job, ample_budget)
+    refined = refine_fill(first, job, ample_budget)
     profiles = sample.placements()
       .flat_map(placed => placed.all_fills().map((fill, _) => placed.sorted_ratings(fill)))
-    found = refined.fill.profile().map(rating => Int(rating))
-    expect refined.is_best
+    found = refined.outcome.fill.profile().map(rating => Int(rating))
+    expect is_settled(refined)
       and profiles.has(found)
       and not profiles.any(other => beats(other, found))
     if first.entries.map(entry => entry.rating is none)
-        != refined.fill.entries.map(entry => entry.rating is none) {
+        != refined.outcome.fill.entries.map(entry => entry.rating is none) {
       moved += 1
     }
   }
@@ -121,8 +131,8 @@ test "refining finds the most familiar fill of all the model's placements" {
 
 test "placements aren't gone through when no slot has a word that could do better" {
   job = read_job("...#...#...", "tea\njam\negg", "cat;90\ndog;40", pick: 2)
-  refined = refine(first_fill(job) else panic("there's a fill"), job, 0)
-  expect refined.is_best and refined.tries == 0
+  refined = refine_fill(first_fill(job) else panic("there's a fill"), job, 0)
+  expect is_settled(refined) and refined.tries == 0
 }
 
 test "refining goes in rounds as the plain one does" {
@@ -140,6 +150,6 @@ test "refining goes in rounds as the plain one does" {
   budget = each(120, 121, 360, 10_000)
   expected = model_searches.refine(sample, first, budget)
   refined = refine_from(listed.join("#"), job_of(sample), budget)
-  expect (refined.tries, refined.is_best) == (expected.tries, not expected.ran_out)
-  expect refined.is_best == (budget == 10_000)
+  expect (refined.tries, is_settled(refined)) == (expected.tries, not expected.ran_out)
+  expect is_settled(refined) == (budget == 10_000)
 }

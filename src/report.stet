@@ -1,9 +1,10 @@
 // The text that the editor reads.
 import unicode
-import ./comparison { Comparison, Finished, Run }
+import ./comparison { Comparison }
 import ./fill { Entry, Fill }
 import ./layout
 import ./puzzle { Direction, Puzzle, Slot }
+import ./results { Improved, Outcome, Run, Standing }
 import ./words { Rating, Word }
 
 // `min_rating` and `has_used_file` say how the word list was read.
@@ -16,12 +17,12 @@ pub fn report(
 ) -> Text {
   claim result.starts_with("This grid cannot be filled") == (comparison.verdict is :impossible)
   claim result.starts_with("The search budget ran out.") == (comparison.verdict is :out_of_budget)
-  claim if comparison.verdict is :filled(finished) {
-    result.starts_with(describe_fill(finished, puzzle))
+  claim if comparison.verdict is :filled(_, refining) {
+    result.starts_with(describe_fill(refining.outcome, puzzle))
   }
 
   verdict = match comparison.verdict {
-    :filled(finished) => describe_fill(finished, puzzle)
+    :filled(_, refining) => describe_fill(refining.outcome, puzzle)
     :impossible => "This grid cannot be filled from {describe_list(min_rating, has_used_file)}.\n{pick_advice(puzzle)}"
     :out_of_budget =>
       "The search budget ran out. A fill may still exist, so try a larger --budget.\n"
@@ -31,7 +32,7 @@ pub fn report(
 
   // The first three bytes tell the verdicts apart.
   prove match comparison.verdict {
-    :filled(_) => text[0] == '\n' or text[1] is ' ' | '\n'
+    :filled(_, _) => text[0] == '\n' or text[1] is ' ' | '\n'
     :impossible => text[2] == 'i'
     :out_of_budget => text[2] == 'e'
   }
@@ -58,34 +59,30 @@ fn pick_advice(puzzle: Puzzle) -> Str {
   }
 }
 
-fn describe_fill(finished: Finished, puzzle: Puzzle) -> Text {
-  spec printed = finished.refined.fill
+fn describe_fill(refined: Improved, puzzle: Puzzle) -> Text {
+  spec printed = refined.fill
   claim begins_with_grid(result, printed.grid, puzzle.width)
   claim result.size > 2 * printed.grid.size and result[2 * printed.grid.size] == '\n'
   claim if printed.lowest_rating() is some(lowest) {
-    if finished.refined.is_best {
-      result.ends_with("rated {lowest}. No fill is more familiar.\n")
-    } else if finished.polished.is_best {
-      result.ends_with(
+    match refined.standing {
+      :most_familiar => result.ends_with("rated {lowest}. No fill is more familiar.\n")
+      :best_lowest => result.ends_with(
         "rated {lowest}. No fill has a higher lowest rating. A larger --budget may improve the other words.\n"
       )
-    } else {
-      result.ends_with("rated {lowest}. A larger --budget may do better.\n")
+      :unsettled => result.ends_with("rated {lowest}. A larger --budget may do better.\n")
     }
   }
 
-  fill = finished.refined.fill
+  fill = refined.fill
   shown = "{draw_grid(fill, puzzle)}\n{list_entries(fill, puzzle)}{list_left_out(fill, puzzle)}"
   lowest = fill.lowest_rating() else return shown
-  prospects = if finished.refined.is_best {
-    "No fill is more familiar."
-  } else if finished.polished.is_best {
-    "No fill has a higher lowest rating. A larger --budget may improve the other words."
-  } else {
-    "A larger --budget may do better."
-  }
+  "{shown}\nThe least familiar word is rated {lowest}. {prospects(refined.standing)}\n"
+}
 
-  "{shown}\nThe least familiar word is rated {lowest}. {prospects}\n"
+table prospects(standing: Standing) -> Str {
+  :most_familiar => "No fill is more familiar."
+  :best_lowest   => "No fill has a higher lowest rating. A larger --budget may improve the other words."
+  :unsettled     => "A larger --budget may do better."
 }
 
 // Each square is followed by a space, or by a line break if it ends its row.
@@ -169,7 +166,7 @@ fn left_out(fill: Fill, puzzle: Puzzle) -> List<Word> {
   puzzle.loose.filter(word => not fill.entries.any(entry => entry.word == word))
 }
 
-spec fn shows_run(cells: [Text], name: Str, run: Run) -> Bool {
+spec fn shows_run(cells: [Text], name: Str, run: Run<Outcome>) -> Bool {
   cells.size == 6
     and cells[0] == name
     and (cells[1] == "no fill") == (run.outcome is :impossible)
@@ -185,36 +182,33 @@ fn compare_runs(comparison: Comparison) -> Text {
 
   var rows: List<List<Text>> = [
     ["Search", "Result", "Lowest", "Average", "Words tried", "Seconds"],
-    run_cells("Old: reading order", comparison.reading_order),
-    run_cells("New: tightest first", comparison.tightest_first),
+    search_row("Old: reading order", comparison.reading_order),
+    search_row("New: tightest first", comparison.tightest_first),
   ]
 
-  if comparison.verdict is :filled(Finished { polished, polishing_time, refined, refining_time }) {
-    rows.push(run_cells("Polishing", Run {
-      outcome: :filled(polished.fill),
-      tries: polished.tries,
-      time: polishing_time,
-    }))
-
-    rows.push(run_cells("Refining", Run {
-      outcome: :filled(refined.fill),
-      tries: refined.tries,
-      time: refining_time,
-    }))
+  if comparison.verdict is :filled(polishing, refining) {
+    rows.push(improvement_row("Polishing", polishing))
+    rows.push(improvement_row("Refining", refining))
   }
 
   unicode.format_table(rows, [:left, :left, :right, :right, :right, :right])
 }
 
-fn run_cells(name: Str, run: Run) -> List<Text> {
+fn search_row(name: Str, run: Run<Outcome>) -> List<Text> {
   claim shows_run(result, name, run)
 
-  (ending, ratings) = match run.outcome {
-    :filled(fill) => ("filled", fill.ratings())
-    :impossible => ("no fill", List<Rating>())
-    :out_of_budget => ("out of budget", List<Rating>())
+  match run.outcome {
+    :filled(fill) => row(name, "filled", fill.ratings(), run)
+    :impossible => row(name, "no fill", [], run)
+    :out_of_budget => row(name, "out of budget", [], run)
   }
+}
 
+fn improvement_row(name: Str, run: Run<Improved>) -> List<Text> {
+  row(name, "filled", run.outcome.fill.ratings(), run)
+}
+
+fn row<T>(name: Str, ending: Str, ratings: [Rating], run: Run<T>) -> List<Text> {
   cells: List<Text> = [name, ending]
   cells
     + familiarity_cells(ratings)

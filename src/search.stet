@@ -4,27 +4,22 @@ import ./board { Board, Setbacks, Spot, is_entry, no_setbacks }
 import ./candidates
 import ./fill { Fill, obeys_rules }
 import ./job { Job }
+import ./results { Outcome }
 import ./words { Rating }
 
 // An easy placement fills in a try or two for each slot.
 const first_turn_per_slot = 10
 const turn_growth = 10
 
-// :impossible means that every possibility was ruled out. :out_of_budget says nothing either way.
-pub type Outcome = filled(Fill) | impossible | out_of_budget
-
-// `tries` counts the words that were written into a slot, whether they stayed or not.
-pub data Attempt { outcome: Outcome, tries: Size }
-
 // Looks for a fill whose filler is all rated `floor` or higher.
-pub fn fill_tightest_first(job: Job, floor: Rating, budget: Size) -> Attempt {
-  claim result.tries <= budget
-  claim if result.outcome is :out_of_budget { result.tries == budget }
-  claim if result.outcome is :filled(fill) {
+pub fn fill_tightest_first(job: Job, floor: Rating, edit tries_left: Size) -> Outcome {
+  claim tries_left <= old tries_left
+  claim if result is :out_of_budget { tries_left == 0 }
+  claim if result is :filled(fill) {
     obeys_rules(fill, job.puzzle, job.list) and fill.is_rated_at_least(floor)
   }
 
-  claim if result.outcome is :impossible {
+  claim if result is :impossible {
     every fill: Fill {
       not (obeys_rules(fill, job.puzzle, job.list) and fill.is_rated_at_least(floor))
     }
@@ -32,7 +27,7 @@ pub fn fill_tightest_first(job: Job, floor: Rating, budget: Size) -> Attempt {
 
   matches = candidates.look_up(job)
   usable = candidates.usable(matches, job.puzzle, job.list, floor)
-  var setbacks = no_setbacks(job.puzzle), tries_left = budget
+  var setbacks = no_setbacks(job.puzzle)
   outcome: Outcome = match Board.start(job.puzzle, job.list, usable) {
     some(board) => place_rest(board, job, edit setbacks, edit tries_left)
     none => :impossible
@@ -47,7 +42,7 @@ pub fn fill_tightest_first(job: Job, floor: Rating, budget: Size) -> Attempt {
     panic("the search used a word that's rated too low")
   }
 
-  Attempt { outcome, tries: budget - tries_left }
+  outcome
 }
 
 // Goes through the placements that begin with the board's, until one of them fills.

@@ -2,15 +2,16 @@ import random
 import ./fixtures { ample_budget, job_of, read_job, ring }
 import ./model { Place, Sample }
 import ./model_searches
+import ./results { Run, measure }
 
 // Returns the fill that polishing and refining would start from, if there is one.
 pub fn first_fill(job: Job) -> Fill? {
-  :filled(fill) = fill_tightest_first(job, 0, ample_budget).outcome else return none
+  :filled(fill) = attempt(job, ample_budget).outcome else return none
   fill
 }
 
-fn attempt(job: Job, budget: Size, floor: Rating = 0) -> Attempt {
-  fill_tightest_first(job, floor, budget)
+fn attempt(job: Job, budget: Size, floor: Rating = 0) -> Run<Outcome> {
+  measure(budget, (edit tries_left) => fill_tightest_first(job, floor, edit tries_left))
 }
 
 fn has_crossing(places: [Place]) -> Bool {
@@ -35,7 +36,7 @@ test "a slot whose words have all been used is the tightest" {
     ###########....
     """
   expect attempt(read_job(grid, "1D AT\n2D BE\n3D DO", "ant;9\nbee;9\ndog;9\nfish;9\ngoat;9"), 3)
-    == Attempt { outcome: :impossible, tries: 3 }
+    == Run { outcome: :impossible, tries: 3, time: 0s }
 }
 
 test "a word that theme entries spell by crossing it has to be in the list" {
@@ -76,7 +77,8 @@ test "a budget that's too small is reported as that, and one that's just enough 
   full = attempt(job_of(sample), ample_budget)
   expect attempt(job_of(sample), full.tries) == full
   for budget in 0..min(full.tries, 20) {
-    expect attempt(job_of(sample), budget) == Attempt { outcome: :out_of_budget, tries: budget }
+    expect attempt(job_of(sample), budget)
+      == Run { outcome: :out_of_budget, tries: budget, time: 0s }
   }
 }
 
