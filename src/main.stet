@@ -7,7 +7,7 @@ import ./comparison { Verdict }
 import ./job { Job }
 import ./lines { BadLine, plain_text }
 import ./puzzle { PickTooLarge, Puzzle }
-import ./report { report }
+import ./report { ReportOptions, report }
 import ./words { Rating, Word }
 
 // Fills a crossword grid with familiar words, and compares the new search with the old one.
@@ -118,13 +118,11 @@ fn run(options: Options) -> (Text, u8) {
             and were_used(used, options)
             and job.puzzle.does_without(used)
         })
-        and result.0 == report(
-          compared,
-          job.puzzle,
-          options.min_rating,
-          options.used is not none,
-          not options.no_table,
-        )
+        and result.0 == report(compared, job.puzzle, ReportOptions {
+          min_rating: options.min_rating,
+          has_used_file: options.used is not none,
+          has_table: not options.no_table,
+        })
         and match compared.verdict {
           :filled(_, _) => result.1 == 0
           :impossible => result.1 == 1
@@ -149,8 +147,12 @@ fn run(options: Options) -> (Text, u8) {
   job = Job(puzzle, list)
 
   compared = comparison.compare(job, options.budget)
-  output =
-    report(compared, job.puzzle, options.min_rating, options.used is not none, not options.no_table)
+  output = report(compared, job.puzzle, ReportOptions {
+    min_rating: options.min_rating,
+    has_used_file: options.used is not none,
+    has_table: not options.no_table,
+  })
+
   (output, exit_code(compared.verdict))
 }
 

@@ -7,14 +7,10 @@ import ./puzzle { Direction, Puzzle, Slot }
 import ./results { Improved, Outcome, Run, Standing }
 import ./words { Rating, Word }
 
-// `min_rating` and `has_used_file` say how the word list was read.
-pub fn report(
-  comparison: Comparison,
-  puzzle: Puzzle,
-  min_rating: Rating,
-  has_used_file: Bool,
-  has_table: Bool,
-) -> Text {
+// What the report needs from the command line. The first two say how the word list was read.
+pub data ReportOptions { min_rating: Rating, has_used_file: Bool, has_table: Bool }
+
+pub fn report(comparison: Comparison, puzzle: Puzzle, options: ReportOptions) -> Text {
   claim result.starts_with("This grid cannot be filled") == (comparison.verdict is :impossible)
   claim result.starts_with("The search budget ran out.") == (comparison.verdict is :out_of_budget)
   claim if comparison.verdict is :filled(_, refining) {
@@ -23,12 +19,13 @@ pub fn report(
 
   verdict = match comparison.verdict {
     :filled(_, refining) => describe_fill(refining.outcome, puzzle)
-    :impossible => "This grid cannot be filled from {describe_list(min_rating, has_used_file)}.\n{pick_advice(puzzle)}"
+    :impossible =>
+      "This grid cannot be filled from {describe_list(options)}.\n{pick_advice(puzzle)}"
     :out_of_budget =>
       "The search budget ran out. A fill may still exist, so try a larger --budget.\n"
   }
 
-  text = if has_table { "{verdict}\n{compare_runs(comparison)}" } else { verdict }
+  text = if options.has_table { "{verdict}\n{compare_runs(comparison)}" } else { verdict }
 
   // The first three bytes tell the verdicts apart.
   prove match comparison.verdict {
@@ -40,12 +37,12 @@ pub fn report(
   text
 }
 
-fn describe_list(min_rating: Rating, has_used_file: Bool) -> Text {
-  match (has_used_file, min_rating) {
+fn describe_list(options: ReportOptions) -> Text {
+  match (options.has_used_file, options.min_rating) {
     (false, 0) => "this word list"
-    (false, _) => "the words rated {min_rating} or higher"
+    (false, _) => "the words rated {options.min_rating} or higher"
     (true, 0) => "the unused words"
-    (true, _) => "the unused words rated {min_rating} or higher"
+    (true, _) => "the unused words rated {options.min_rating} or higher"
   }
 }
 
