@@ -1,14 +1,17 @@
 // One obscure word that can't be avoided is no reason to let others in. Refining looks for the most
 // familiar fill of all. It searches as the new search does, but goes on after each fill, and gives
 // up on a board as soon as its most familiar words couldn't beat the best fill so far.
+//
+// So its searches never end with :filled. They end with :impossible once no fill of their board
+// could beat the best one, or else with :out_of_budget.
 part proofs/refine
 
-import ./board { Board, Setbacks, SlotState, Spot, is_entry, no_setbacks }
-import ./candidates
+import ./board { Board, SlotState, Spot }
 import ./fill { Entry, Fill, Profile, filler_count_is_fixed, lowest_decides_first, obeys_rules }
 import ./job { Job }
 import ./puzzle { Puzzle }
-import ./results { Improved }
+import ./results { Improved, Outcome }
+import ./searcher { Searcher, checked_fill, search_from_start }
 import ./words { RatedWord, Rating, is_ranked }
 
 // The first round has enough tries for an easy grid, and each later one has twice as many.
@@ -39,23 +42,13 @@ pub fn refine(start: Improved, job: Job, edit tries_left: Size) -> Improved {
   }
 
   floor = polished.lowest_rating() else return Improved { fill: polished, standing: :most_familiar }
-  matches = candidates.look_up(job)
-  usable = candidates.usable(matches, job.puzzle, job.list, floor)
   var best = Best { grid: polished.grid, profile: polished.profile() }
-  var setbacks = no_setbacks(job.puzzle)
-  is_finished = match Board.start(job.puzzle, job.list, usable) {
-    some(board) =>
-      improve_placements(board, polished, job, edit best, edit setbacks, edit tries_left)
-    none => true
-  }
-
-  if is_finished and not candidates.is_complete(matches, job.puzzle, job.list) {
-    panic("the old module's lookup is wrong")
-  }
+  outcome = search_from_start(job, floor, edit tries_left, (board, edit searcher) => {
+    improve_placements(board, polished, edit best, edit searcher)
+  })
 
   fill = if best.profile > polished.profile() {
-    Fill.check(best.grid, best.loose_slots, job.puzzle, job.list)
-      else panic("the search broke a rule")
+    checked_fill(best.grid, best.loose_slots, job.puzzle, job.list)
   } else {
     polished
   }
@@ -71,60 +64,58 @@ pub fn refine(start: Improved, job: Job, edit tries_left: Size) -> Improved {
     lowest_decides_first(other, polished, job.puzzle, job.list)
   }
 
-  Improved { fill, standing: if is_finished { :most_familiar } else { start.standing } }
+  Improved { fill, standing: if outcome is :impossible { :most_familiar } else { start.standing } }
 }
 
-// Runs `improve` on each placement that begins with the board's. Returns false if the budget ran
-// out.
+// Runs `improve` on each placement that begins with the board's.
 fn improve_placements(
   board: Board,
   polished: Fill,
-  job: Job,
   edit best: Best,
-  edit setbacks: Setbacks,
-  edit tries_left: Size,
-) -> Bool {
-  proved require obeys_rules(polished, job.puzzle, job.list)
-  claim tries_left <= old tries_left
-  claim result or tries_left == 0
+  edit searcher: Searcher,
+) -> Outcome {
+  proved require obeys_rules(polished, searcher.puzzle, searcher.list)
+  claim searcher.follows(old searcher)
+  claim result is :impossible or (result is :out_of_budget and searcher.tries_left == 0)
   claim best.profile >= old best.profile
-  claim if result and board.is_in_order() {
+  claim if result is :impossible and board.is_in_order() {
     every fill: Fill {
-      if board.admits(fill, job.puzzle, job.list) { fill.sorted_ratings() <= best.profile }
+      if board.admits(fill, searcher.puzzle, searcher.list) {
+        fill.sorted_ratings() <= best.profile
+      }
     }
   }
 
-  if board.is_placement_done(job.puzzle) {
-    return improve_in_rounds(board, job, edit best, edit setbacks, edit tries_left)
+  if board.is_placement_done(searcher.puzzle) {
+    return improve_in_rounds(board, edit best, edit searcher)
   }
 
   // At best, the loose words that are still to come take the slots with the lowest ceilings.
-  hoped = copy highest_profile(board, job.list).last_items(polished.ratings().size)
-  proof none_beats_last_ceilings(board, polished, job.puzzle, job.list, hoped)
+  hoped = copy highest_profile(board, searcher.list).last_items(polished.ratings().size)
+  proof none_beats_last_ceilings(board, polished, searcher.puzzle, searcher.list, hoped)
 
   // On a large grid, one placement can use up the budget. So the polished fill's goes first.
-  var spots = board.next_spots(job.puzzle)
+  var spots = board.next_spots(searcher.puzzle)
   spots.sort_by(spot => not has_spot(polished, spot, board))
   for at, spot in spots {
     invariant if board.is_in_order() {
       every fill: Fill {
-        if board.admits(fill, job.puzzle, job.list) and board.has_next(spots[..at], fill) {
+        if board.admits(fill, searcher.puzzle, searcher.list)
+            and board.has_next(spots[..at], fill) {
           fill.sorted_ratings() <= best.profile
         }
       }
     }
 
-    if hoped <= best.profile { return true }
-    if tries_left == 0 { return false }
+    if hoped <= best.profile { return :impossible }
+    if not searcher.spend_try() { return :out_of_budget }
 
-    tries_left -= 1
-    next = board.after_placing_loose(job.puzzle, job.list, spot) else continue
-    if not improve_placements(next, polished, job, edit best, edit setbacks, edit tries_left) {
-      return false
-    }
+    next = board.after_placing_loose(searcher.puzzle, searcher.list, spot) else continue
+    outcome = improve_placements(next, polished, edit best, edit searcher)
+    if outcome is not :impossible { return outcome }
   }
 
-  true
+  :impossible
 }
 
 fn has_spot(fill: Fill, spot: Spot, board: Board) -> Bool {
@@ -133,106 +124,82 @@ fn has_spot(fill: Fill, spot: Spot, board: Board) -> Bool {
 
 // One search would spend its budget on the slots that it filled last, and never undo an obscure
 // word that it chose early. So it starts again in rounds, and the setbacks put the hard slots
-// first. Returns false if the budget ran out.
-fn improve_in_rounds(
-  board: Board,
-  job: Job,
-  edit best: Best,
-  edit setbacks: Setbacks,
-  edit tries_left: Size,
-) -> Bool {
-  proved require board.is_placement_done(job.puzzle)
-  claim tries_left <= old tries_left
-  claim result or tries_left == 0
+// first.
+fn improve_in_rounds(board: Board, edit best: Best, edit searcher: Searcher) -> Outcome {
+  proved require board.is_placement_done(searcher.puzzle)
+  claim searcher.follows(old searcher)
+  claim result is :impossible or (result is :out_of_budget and searcher.tries_left == 0)
   claim best.profile >= old best.profile
-  claim if result and board.is_in_order() {
+  claim if result is :impossible and board.is_in_order() {
     every fill: Fill {
-      if board.admits(fill, job.puzzle, job.list) { fill.sorted_ratings() <= best.profile }
+      if board.admits(fill, searcher.puzzle, searcher.list) {
+        fill.sorted_ratings() <= best.profile
+      }
     }
   }
 
-  var round: Size = min(first_round_per_slot * job.puzzle.slots.size, tries_left)
+  var round: Size = first_round_per_slot * searcher.puzzle.slots.size
   loop {
-    var round_left = round
-    is_settled = improve(board, job, edit best, edit setbacks, edit round_left)
-    tries_left -= round - round_left
-    if is_settled or tries_left == 0 { return is_settled }
+    outcome = searcher.lend(round, (edit borrower) => improve(board, edit best, edit borrower))
+    if outcome is :impossible or searcher.tries_left == 0 { return outcome }
 
-    round = min(2 * round, tries_left)
+    round = min(2 * round, searcher.tries_left)
   }
 }
 
-// Replaces `best` with each fill of the board that beats it. Returns false if the budget ran out.
-fn improve(
-  take board: Board,
-  job: Job,
-  edit best: Best,
-  edit setbacks: Setbacks,
-  edit tries_left: Size,
-) -> Bool {
-  proved require board.is_placement_done(job.puzzle)
-  claim tries_left <= old tries_left
-  claim result or tries_left == 0
+// Replaces `best` with each fill of the board that beats it.
+fn improve(take board: Board, edit best: Best, edit searcher: Searcher) -> Outcome {
+  proved require board.is_placement_done(searcher.puzzle)
+  claim searcher.follows(old searcher)
+  claim result is :impossible or (result is :out_of_budget and searcher.tries_left == 0)
   claim best.profile >= old best.profile
-  claim if result and (old board).is_in_order() {
+  claim if result is :impossible and (old board).is_in_order() {
     every fill: Fill {
-      if (old board).admits(fill, job.puzzle, job.list) { fill.sorted_ratings() <= best.profile }
+      if (old board).admits(fill, searcher.puzzle, searcher.list) {
+        fill.sorted_ratings() <= best.profile
+      }
     }
   }
 
   loop {
     invariant if (old board).is_in_order() {
       board.is_in_order() and every fill: Fill {
-        if (old board).admits(fill, job.puzzle, job.list) and fill.sorted_ratings() > best.profile {
-          board.admits(fill, job.puzzle, job.list)
+        if (old board).admits(fill, searcher.puzzle, searcher.list)
+            and fill.sorted_ratings() > best.profile {
+          board.admits(fill, searcher.puzzle, searcher.list)
         }
       }
     }
 
-    hoped = highest_profile(board, job.list)
-    proof none_beats_highest(board, job.puzzle, job.list)
-    if hoped <= best.profile { return true }
+    hoped = highest_profile(board, searcher.list)
+    proof none_beats_highest(board, searcher.puzzle, searcher.list)
+    if hoped <= best.profile { return :impossible }
 
     // At its best, the board only ties with the first few ratings. So it can't afford one more word
     // that's below the next.
     tied = hoped.common_prefix(best.profile).size
     floor = best.profile[tied]
-    proof better_fills_meet(board, job.puzzle, job.list, best.profile, tied)
-    if not board.drop_obscure(job.puzzle, job.list, floor) { return true }
-    if highest_profile(board, job.list) != hoped { continue }
+    proof better_fills_meet(board, searcher.puzzle, searcher.list, best.profile, tied)
+    if not board.drop_obscure(searcher.puzzle, searcher.list, floor) { return :impossible }
+    if highest_profile(board, searcher.list) != hoped { continue }
 
-    index = board.tightest_slot(setbacks) else {
+    index = board.tightest_slot(searcher.setbacks) else {
       best = Best {
-        grid: board.grid(job.puzzle, job.list),
+        grid: board.grid(searcher.puzzle, searcher.list),
         loose_slots: board.loose_slots(),
         profile: hoped,
       }
 
-      return true
-    }
-
-    :open(ids) = board.slots[index] else panic("the tightest slot is an open one")
-
-    // No fill has a word here that's been placed elsewhere.
-    prove every fill: Fill {
-      if board.admits(fill, job.puzzle, job.list) {
-        every id in ids.value {
-          not (board.has_placed(id) and is_entry(id, fill.entries[index], job.list))
-        }
-      }
-    }
-
-    at = ids.value.find_where(id => not board.has_placed(id)) else return true
-    if tries_left == 0 { return false }
-
-    tries_left -= 1
-    if board.after_placing(job.puzzle, job.list, index, ids.value[at]) is some(next) {
-      if not improve(next, job, edit best, edit setbacks, edit tries_left) { return false }
+      return :impossible
     }
 
     // Taking a word out once it's been tried lowers what the rest of the board can hope for.
-    setbacks[index] += 1
-    if not board.drop_first(job.puzzle, job.list, index, at + 1) { return true }
+    ending = searcher.try_first_word(
+      edit board,
+      index,
+      (take next, edit deeper) => improve(next, edit best, edit deeper),
+    )
+    if ending is some(outcome) { return outcome }
   }
 }
 
