@@ -16,12 +16,12 @@ pub spec fn is_as_answered(outcome: Outcome, answer: Answer) -> Bool {
 
 // Placing and filling share the one budget.
 pub fn run_old_filler(job: Job, edit tries_left: Size) -> Outcome {
-  place_rest(job.puzzle.squares, [], job.puzzle.pickable, job, edit tries_left)
+  try_placements(job.puzzle.squares, [], job.puzzle.pickable, job, edit tries_left)
 }
 
 // `grid` has loose words in `loose_slots` so far, and the rest are to come from `waiting`. Words go
 // in the file's order, and slots in reading order.
-fn place_rest(
+fn try_placements(
   grid: [u8],
   loose_slots: [Size],
   waiting: [Word],
@@ -47,23 +47,22 @@ fn place_rest(
     return fill_placement(grid, loose_slots, job, edit tries_left)
   }
 
-  // A call costs as much as a hundred tries, so the old filler is spared the placements that it
-  // would give up without one. Otherwise an unlucky order of the words would cost many seconds.
-  stuck_at: Size? = if to_place == 1 { first_slot_if_stuck(grid, loose_slots, job) } else { none }
-
+  must_take = slot_that_last_word_must_take(grid, loose_slots, job)
   for at, word in waiting {
     if waiting.size - at < to_place { break }
 
     for index, slot in job.puzzle.slots {
-      if slot.theme is not none or loose_slots.has(index) { continue }
+      if not is_free(slot, index, loose_slots) { continue }
       next = with_word(grid, slot, word) else continue
       if tries_left == 0 { return :out_of_budget }
 
+      // Writing the word is a try, even if that's as far as the placement gets. So the row's count
+      // is the same as if the old filler had been called, and had given up.
       tries_left -= 1
-      if stuck_at is some(first) and first != index { continue }
+      if must_take is some(needed) and index != needed { continue }
 
       later = waiting[at + 1..]
-      outcome = place_rest(next, loose_slots + [index], later, job, edit tries_left)
+      outcome = try_placements(next, loose_slots + [index], later, job, edit tries_left)
       if outcome is not :impossible { return outcome }
     }
   }
@@ -71,16 +70,28 @@ fn place_rest(
   :impossible
 }
 
-// Returns the slot that the old filler would start with, if no listed word matches it.
-fn first_slot_if_stuck(grid: [u8], loose_slots: [Size], job: Job) -> Size? {
+// The old filler starts with the first free slot, and gives up without a try if no listed word
+// matches it. More letters can't mend that, so a loose word has to take the slot. Returns it if
+// there's just one word left to do so. While there are more, a later one could, and placing those
+// costs tries that have to be counted.
+//
+// This only saves time. A call of the old filler costs as much as a hundred tries, so an unlucky
+// order of the words would otherwise cost many seconds.
+fn slot_that_last_word_must_take(grid: [u8], loose_slots: [Size], job: Job) -> Size? {
+  if job.puzzle.pick - loose_slots.size != 1 { return none }
+
   for index, slot in job.puzzle.slots {
-    if slot.theme is not none or loose_slots.has(index) { continue }
+    if not is_free(slot, index, loose_slots) { continue }
 
     // allow(slow-guard): a pattern is a few bytes, and testing them keeps the C code in bounds.
     return if job.lexicon.lookup(slot.read(grid)).is_empty() { index } else { none }
   }
 
   none
+}
+
+fn is_free(slot: Slot, index: Size, loose_slots: [Size]) -> Bool {
+  slot.theme is none and not loose_slots.has(index)
 }
 
 // Returns the grid with a word written into a slot, or none if it doesn't fit.
