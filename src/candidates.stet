@@ -11,7 +11,7 @@ pub fn look_up(job: Job) -> List<List<WordId>> {
   job.puzzle.slots.map(slot => job.lexicon.lookup(slot.read(job.puzzle.squares)))
 }
 
-// Drops the words that are rated below `floor`, and those that the theme has already used.
+// Drops the words that are rated below `floor`, and those that a named theme entry would repeat.
 pub fn usable(
   matches: [List<WordId>],
   puzzle: Puzzle,

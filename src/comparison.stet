@@ -26,8 +26,9 @@ spec fn is_no_worse(verdict: Verdict, outcome: Outcome, job: Job) -> Bool {
   }
 }
 
-// Both searches get the same words in the same order. Each gets the whole budget, and so does the
-// polishing of the better fill. Refining gets a tenth, so that it adds little to the wait.
+// Both searches get the same listed words in the same order, though each has its own order for the
+// loose words. Each gets the whole budget, and so does the polishing of the better fill. Refining
+// gets a tenth, and can still take most of the time, since the others seldom spend all of theirs.
 pub fn compare(job: Job, budget: Size) -> Comparison {
   claim if result.verdict is :filled(Run { outcome: polished, .. }, Run { outcome: refined, .. }) {
     obeys_rules(polished.fill, job.puzzle, job.list)
