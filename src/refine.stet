@@ -10,7 +10,7 @@ import ./board { Board, SlotState, Spot }
 import ./fill { Entry, Fill, Profile, filler_count_is_fixed, lowest_decides_first, obeys_rules }
 import ./job { Job }
 import ./puzzle { Puzzle }
-import ./results { Improved, Outcome }
+import ./results { Improved, Outcome, is_most_familiar, is_unbeaten }
 import ./searcher { Searcher, checked_fill, search_from_start }
 import ./words { RatedWord, Rating, is_ranked }
 
@@ -47,6 +47,14 @@ pub fn refine(start: Improved, job: Job, edit tries_left: Size) -> Improved {
     improve_placements(board, polished, edit best, edit searcher)
   })
 
+  prove every other: Fill {
+    if outcome is :impossible
+        and obeys_rules(other, job.puzzle, job.list)
+        and other.is_rated_at_least(floor) {
+      other.sorted_ratings() <= best.profile
+    }
+  }
+
   fill = if best.profile > polished.profile() {
     checked_fill(best.grid, best.loose_slots, job.puzzle, job.list)
   } else {
@@ -64,6 +72,9 @@ pub fn refine(start: Improved, job: Job, edit tries_left: Size) -> Improved {
     lowest_decides_first(other, polished, job.puzzle, job.list)
   }
 
+  prove if outcome is :impossible { is_most_familiar(fill, job.puzzle, job.list) }
+  proof most_familiar_is_unbeaten(fill, job.puzzle, job.list)
+  proof lowest_decides_first(fill, polished, job.puzzle, job.list)
   Improved { fill, standing: if outcome is :impossible { :most_familiar } else { start.standing } }
 }
 

@@ -78,6 +78,8 @@ pub fn Searcher.try_first_word(
   index: Size,
   explore: fn(take Board, edit Searcher) -> Outcome,
 ) -> Outcome? {
+  proved require board.is_placement_done(@puzzle)
+
   :open(ids) = board.slots[index] else panic("the tightest slot is an open one")
 
   // No fill has a word here that's been placed elsewhere.
@@ -103,5 +105,7 @@ pub fn Searcher.try_first_word(
 
 // Reads the fill out of a grid that a search has finished.
 pub fn checked_fill(grid: [u8], loose_slots: [Size], puzzle: Puzzle, list: [RatedWord]) -> Fill {
+  claim obeys_rules(result, puzzle, list)
+
   Fill.check(grid, loose_slots, puzzle, list) else panic("the search broke a rule")
 }

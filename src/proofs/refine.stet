@@ -1,5 +1,16 @@
 part of refine
 
+proof fn most_familiar_is_unbeaten(fill: Fill, puzzle: Puzzle, list: [RatedWord]) {
+  require obeys_rules(fill, puzzle, list)
+  claim if is_most_familiar(fill, puzzle, list) { is_unbeaten(fill, puzzle, list) } by {
+    prove every other: Fill {
+      if obeys_rules(other, puzzle, list) { fill.is_no_more_obscure_than(other) }
+    } by {
+      lowest_decides_first(fill, other, puzzle, list)
+    }
+  }
+}
+
 spec fn sorted_ceilings(board: Board, list: [RatedWord]) -> [Rating] {
   board.slots.filter_map(state => state.first_rating(list)).sorted()
 }
