@@ -150,8 +150,10 @@ proof fn compare_counts(fill: Fill, board: Board, puzzle: Puzzle, list: [RatedWo
 
   compare_unsorted(fill.entries, board.slots, list, limit)
 
-  // Sorting changes neither count.
+  // Sorting doesn't change the fill's count.
   sorting_keeps_count(fill.entries.filter_map(entry => entry.rating), limit)
+
+  // Nor does it change the ceilings' count.
   sorting_keeps_count(board.slots.filter_map(state => state.first_rating(list)), limit)
 }
 
@@ -244,7 +246,11 @@ proof fn compare_counts_above(
     <= count_above(sorted_ceilings(board, list), limit)
 
   compare_unsorted_above(fill.entries, board.slots, list, limit)
+
+  // Sorting doesn't change the fill's count.
   sorting_keeps_count(fill.entries.filter_map(entry => entry.rating), limit)
+
+  // Nor does it change the ceilings' count.
   sorting_keeps_count(board.slots.filter_map(state => state.first_rating(list)), limit)
 }
 
